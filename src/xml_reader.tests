@@ -1,0 +1,68 @@
+fn texts(source: [u8]) -> List<Text> {
+  XmlReader.parse(source).nodes
+    .filter_map(node => if node.content is :text(text) { text } else { none })
+}
+
+const docbook_4 = `<!DOCTYPE a PUBLIC "-//OASIS//DTD DocBook XML V4.5//EN" "docbookx.dtd"`
+
+test "nodes come in document order, with their parents and lines" {
+  nodes = XmlReader.parse("<a>\n<b>x</b>\n\n<c/></a>").nodes
+  expect nodes.map(node => (node.parent else -1, Int(node.line)))
+    == [(-1, 1), (0, 1), (0, 2), (2, 2), (0, 2), (0, 4)]
+}
+
+test "a name has its namespace and the prefix that it was written with" {
+  :element(root) = XmlReader.parse(`<d:a xmlns:d="urn:d" xml:id="x"/>`).nodes[0].content
+    else panic("the root is an element")
+  expect root.name == Name { written: "d:a", namespace: "urn:d", local: "a" }
+  expect root.attributes.map(attribute => attribute.name.written) == ["xmlns:d", "xml:id"]
+}
+
+test "text is joined across comments, entities and CDATA" {
+  expect texts("<a>x<!-- note -->&amp;<![CDATA[<y>]]></a>") == ["x&<y>"]
+  expect texts("{docbook_4} [<!ENTITY lift 'L9'>]><a>&lift;&mdash;</a>") == ["L9—"]
+}
+
+test "the declared encoding is used" {
+  expect texts(concat([`<?xml version="1.0" encoding="ISO-8859-1"?><a>`, [0xb0], "</a>"])) == ["°"]
+  for encoding in ["no-such", "shift_jis"] {
+    expect texts("<?xml version='1.0' encoding='{encoding}'?><a/>") fails Malformed { line: 1, .. }
+  }
+}
+
+test "malformed XML is refused, with its line" {
+  expect texts("<a>\n<b></a>") fails Malformed { line: 2, message: "mismatched tag" }
+  expect texts("") fails Malformed { line: 1, message: "no element found" }
+  expect texts("<a>\n<x:b/></a>") fails Malformed { line: 2, message: "unbound prefix" }
+}
+
+test "no entity is lost silently" {
+  expect texts("{docbook_4}>\n<a>&lift;</a>") fails Malformed {
+    line: 2,
+    message: "undefined entity &lift;",
+  }
+
+  expect texts("{docbook_4}>\n<a condition='x &more;'/>") fails Malformed {
+    line: 2,
+    message: "undefined entity &more; in an attribute",
+  }
+
+  expect texts("{docbook_4} [<!ENTITY all 'x &more;'>]>\n<a condition='&all;'/>") fails Malformed {
+    line: 2,
+    message: "undefined entity &more; in an attribute",
+  }
+
+  expect texts("<!DOCTYPE a [<!ENTITY part SYSTEM 'part.xml'>]><a>&part;</a>") fails Malformed {
+    line: 1,
+    message: "the entity part is in another file",
+  }
+}
+
+test "entities that expand to gigabytes are refused" {
+  var source = "<!DOCTYPE a [<!ENTITY e0 '{"x".repeat(1000)}'>"
+  for level in 1..9 {
+    source.add("<!ENTITY e{level} '{"&e{level - 1};".repeat(10)}'>")
+  }
+
+  expect texts("{source}]><a>&e8;</a>") fails Malformed { .. }
+}
