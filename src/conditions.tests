@@ -1,0 +1,35 @@
+fn holds(written: Str) -> Bool {
+  Condition.parse(written)
+    .holds(Configuration { drive: "traction", door: "center", controller: "relay" })
+}
+
+test "each option is compared with its own type, exactly" {
+  expect holds("drive=traction") and holds("door=center") and holds("controller=relay")
+  expect not holds("drive=center") and not holds("door=relay") and not holds("controller=traction")
+  expect not holds("drive=Traction") and not holds("drive=tract")
+}
+
+test "a comma offers several types" {
+  expect holds("drive=gearless,traction") and holds(" drive = traction , gearless ")
+  expect not holds("drive=gearless,hydraulic")
+}
+
+test "'and' needs both sides, and ';' either" {
+  expect holds("drive=traction and door=center") and not holds("drive=traction and door=side")
+  expect holds("drive=hydraulic; door=center") and not holds("drive=hydraulic; door=side")
+  expect holds("drive=hydraulic and door=side; controller=relay")
+  expect holds("controller=relay; drive=hydraulic and door=side")
+}
+
+test "a condition that could be misread is refused" {
+  expect holds("") fails BadCondition { reason: `expected OPTION=TYPE, but found ""` }
+  expect holds("drive=a;b") fails BadCondition { reason: `expected OPTION=TYPE, but found "b"` }
+  expect holds("doors=a") fails BadCondition { reason: `"doors" isn't drive, door or controller` }
+  expect holds("door!=a") fails BadCondition { reason: `"door!" isn't drive, door or controller` }
+  expect holds("door=a,") fails BadCondition { reason: `"" isn't the name of a type` }
+  expect holds("door=a or b") fails BadCondition { reason: `"a or b" isn't the name of a type` }
+  expect holds("door=a|b") fails BadCondition { reason: `"a|b" isn't the name of a type` }
+  expect holds("door=a and door=b") fails BadCondition {
+    reason: `"and" joins two tests of the door`,
+  }
+}
