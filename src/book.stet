@@ -1,0 +1,79 @@
+// A DocBook document as a flat list of passages, each with its condition.
+import ./conditions { Condition }
+import ./xml_reader { Content, Doctype, Element, Node, Parsed }
+
+const docbook_namespace = "http://docbook.org/ns/docbook"
+const xinclude_namespace = "http://www.w3.org/2001/XInclude"
+
+// Something to tell the writers about a line of the master.
+pub data Remark { line: Size, message: Text }
+
+// An element or a run of text. `parent` is the position of the element that encloses it.
+pub data Passage { parent: Size?, line: Size, content: Content, condition: Condition? }
+
+// The passages are in document order, so the root comes first.
+pub type Book { pub readonly doctype: Doctype?, pub readonly passages: List<Passage> }
+  claim every at, passage in @passages {
+    if passage.parent is some(parent) { parent < at }
+  }
+
+// Adds a flaw for each piece of markup that can't be cut safely.
+pub fn Book.from_xml(take parsed: Parsed, edit flaws: List<Remark>) -> Book {
+  Parsed { doctype, nodes } = take parsed
+  var passages = List<Passage>()
+  for node in take nodes {
+    Node { parent, line, content } = take node
+    if parent is some(at) and at >= passages.size { panic("nodes come after their parents") }
+
+    var condition: Condition? = none
+    if content is :element(element) {
+      if unsupported(element, is_root: parent is none) is some(message) {
+        flaws.push(Remark { line, message })
+      }
+
+      condition = condition_of(element) catch e {
+        flaws.push(Remark { line, message: "bad condition: {e.reason}" })
+        none
+      }
+    }
+
+    passages.push(Passage { parent, line, content, condition })
+  }
+
+  Book { doctype, passages }
+}
+
+fn condition_of(element: Element) -> Condition? {
+  Condition.parse(try attribute(element, "condition"))
+}
+
+// Ignoring any of these would let passages into a manual without their conditions being checked.
+fn unsupported(element: Element, is_root: Bool) -> Text? {
+  if is_root and not is_docbook(element) { return "this isn't DocBook's namespace" }
+  if element.name.namespace == xinclude_namespace and element.name.local == "include" {
+    return "XInclude isn't supported, so merge the master into one file first"
+  }
+
+  for option in conditions.Option.all {
+    if attribute(element, option.name) is some(value) {
+      return "write condition=\"{option.name}={value}\" in place of a {option.name} attribute"
+    }
+  }
+
+  none
+}
+
+// DocBook 4 has no namespace.
+pub fn is_docbook(element: Element) -> Bool {
+  element.name.namespace == docbook_namespace or element.name.namespace.is_empty()
+}
+
+pub fn attribute(element: Element, local: Str, namespace: Str = "") -> Str? {
+  from element
+
+  found = try element.attributes.first_where(each => {
+    each.name.local == local and each.name.namespace == namespace
+  })
+
+  found.value
+}

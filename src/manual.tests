@@ -1,0 +1,29 @@
+import ./conditions { Configuration }
+import ./samples { hydraulic, master_of, traction }
+
+// Returns what's inside the manual's root element.
+fn body_for(configuration: Configuration, body: Str) -> Text {
+  master = master_of(body)
+  manual = render(Cut.new(master, configuration))
+  inside = manual.cut_text("<book>").1 else panic("the root isn't empty")
+  inside.trim_suffix("</book>\n")
+}
+
+test "a passage that doesn't apply goes, and the text around it stays" {
+  body =
+    `<para>Check the <phrase role="x" condition="drive=hydraulic">oil and </phrase>brake.</para>`
+  expect body_for(traction, body) == "<para>Check the brake.</para>"
+  expect body_for(hydraulic, body)
+    == `<para>Check the <phrase role="x">oil and </phrase>brake.</para>`
+}
+
+test "a passage appears only if all its enclosing conditions hold" {
+  body = `<a/><b condition="drive=hydraulic"><c><d condition="controller=relay">x</d><e condition="door=center"/></c></b>`
+  expect body_for(traction, body) == "<a/>"
+  expect body_for(hydraulic, body) == "<a/><b><c><d>x</d></c></b>"
+}
+
+test "deep nesting is no trouble" {
+  body = "{"<a>".repeat(20_000)}x{"</a>".repeat(20_000)}"
+  expect body_for(traction, body) == body
+}

@@ -1,0 +1,19 @@
+// The master manual, read once and then cut for each order.
+import ./book { Book, Remark }
+import ./xml_reader { XmlReader }
+
+pub type Master { pub readonly book: Book }
+
+pub data BadMaster { flaws: List<Remark> }
+
+pub fn Master.parse(source: [u8]) -> Master {
+  parsed = XmlReader.parse(source) catch e {
+    fail BadMaster { flaws: [Remark { line: e.line, message: e.message }] }
+  }
+
+  var flaws = List<Remark>()
+  book = Book.from_xml(parsed, edit flaws)
+  if not flaws.is_empty() { fail BadMaster { flaws: flaws.sorted_by(flaw => flaw.line) } }
+
+  Master { book }
+}

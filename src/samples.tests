@@ -1,0 +1,18 @@
+// What the tests of several modules share.
+import ./book { Remark }
+import ./conditions { Configuration }
+import ./master { Master }
+
+pub const traction = Configuration { drive: "traction", door: "center", controller: "relay" }
+pub const hydraulic = Configuration { drive: "hydraulic", door: "side", controller: "relay" }
+
+pub fn master_of(body: Str) -> Master { Master.parse("<book>{body}</book>") }
+
+pub fn lines_of(remarks: [Remark]) -> List<Text> {
+  remarks.map(remark => "{remark.line}: {remark.message}")
+}
+
+pub fn flaws_in(body: Str) -> List<Text> {
+  _ = master_of(body) catch e { return lines_of(e.flaws) }
+  []
+}
