@@ -1,19 +1,82 @@
-// manuals MASTER
+// manuals MASTER ORDERS OUT
 import cli
 import io
-import ./xml_reader { XmlReader }
+import printf
+import ./master { Master }
+import ./orders { Order, parse_orders }
+import ./publish { manual_path, publish }
+import ./report { Report }
 
-// Reads a master DocBook manual.
-data Options { master: cli.File }
+// Cuts a master DocBook manual down to each ordered elevator, and writes it to OUT/ORDER.xml.
+data Options {
+  master: cli.File,  // the master manual
+  orders: cli.File,  // a CSV file with the columns order, drive, door and controller
+  out: cli.File,     // the folder for the manuals
+}
 
-Options is cli.Cli { master as "MASTER" }
+Options is cli.Cli { master as "MASTER", orders as "ORDERS", out as "OUT" }
+
+type Failure = bad_input(List<Text>) | output_failed(Text)
+
+fn read_master(file: cli.File) -> Master {
+  source = io.read(file.path()) catch e { fail Failure.bad_input([e.unquoted()]) }
+  Master.parse(source) catch e {
+    fail Failure.bad_input(e.flaws.map(flaw => "{file.setting()}:{flaw.line}: {flaw.message}"))
+  }
+}
+
+fn read_orders(file: cli.File) -> List<Order> {
+  text = io.read_text(file.path()) catch e { fail Failure.bad_input([e.unquoted()]) }
+  parse_orders(text) catch e {
+    fail Failure.bad_input(["{file.setting()}:{e.line}: {e.message}"])
+  }
+}
+
+fn protect_inputs(options: Options, orders: [Order]) {
+  for order in orders {
+    path = manual_path(options.out.path(), order)
+    is_input = (io.is_same_file(path, options.master.path())
+        or io.is_same_file(path, options.orders.path())) catch e {
+      fail Failure.output_failed(e.unquoted())
+    }
+
+    if is_input {
+      fail Failure.bad_input(["the manual for {order.number} would replace an input"])
+    }
+  }
+}
+
+fn run(options: Options) -> u8 {
+  master = read_master(options.master)
+  orders = read_orders(options.orders)
+  protect_inputs(options, orders)
+
+  // The report is printed last, so that a closed pipe can't stop the work halfway.
+  var report = Report.new()
+  publish(master, orders, options.out.path(), edit report) catch e {
+    fail Failure.output_failed(e.unquoted())
+  }
+
+  io.write_stdout(report.text) catch e { fail Failure.output_failed("the report was lost: {e}") }
+  0
+}
+
+fn complain(message: Str) {
+  io.print_error("manuals: {printf.replace_control_chars(message)}")
+}
 
 fn main() -> u8 {
   options = cli.read<Options>("manuals") catch e { return cli.report(e) }
-  source = io.read(options.master.path()) catch e { return io.report(2, "manuals: {e}") }
-  _ = XmlReader.parse(source) catch e {
-    return io.report(2, "manuals: {options.master}:{e.line}: {e.message}")
+  run(options) catch failure {
+    match failure {
+      :bad_input(messages) => {
+        for message in messages { complain(message) }
+        2
+      }
+      :output_failed(message) => {
+        complain(message)
+        3
+      }
+    }
   }
-
-  0
 }

@@ -1,0 +1,68 @@
+// These tests run the real main on a simulated machine.
+import server/scenarios {
+  CommandResult, check_all_or_nothing, check_concurrent, read_file, run_command, write_file,
+}
+
+const declaration = "<?xml version=\"1.0\" encoding=\"UTF-8\"?>\n"
+const header = "order,drive,door,controller\n"
+
+fn with_tool(scene: fn()) {
+  master = `<book><para condition="drive=traction">Ropes</para><para condition="drive=hydraulic">Oil</para></book>`
+  orders = "{header}T,traction,center,relay\nH,hydraulic,side,relay\n"
+  scenarios.run(main, autostart: false, files: [("m.xml", master), ("o.csv", orders)], scene)
+}
+
+test "each order gets its own manual" with scenarios {
+  with_tool(() => {
+    expect run_command("m.xml o.csv out") == CommandResult { stdout: "T: written\nH: written\n" }
+    expect read_file("out/T.xml") == "{declaration}<book><para>Ropes</para></book>\n"
+    expect read_file("out/H.xml") == "{declaration}<book><para>Oil</para></book>\n"
+  })
+}
+
+fn refusal(message: Str) -> CommandResult {
+  CommandResult { exit_code: 2, stderr: "manuals: {message}\n" }
+}
+
+test "bad input is refused before anything is written" with scenarios {
+  with_tool(() => {
+    write_file("bad.xml", "<book>\n</para>")
+    write_file("bad.csv", "{header}T,traction,center,relay\nH,,side,relay\n")
+    expect run_command("bad.xml o.csv out") == refusal("bad.xml:2: mismatched tag")
+    expect run_command("m.xml bad.csv out") == refusal("bad.csv:3: the drive is blank")
+    expect run_command("none.xml o.csv out") == refusal("none.xml: no such file or folder")
+    expect read_file("out/T.xml") is none
+  })
+}
+
+test "a manual never replaces the master" with scenarios {
+  with_tool(() => {
+    before = read_file("m.xml")
+    write_file("o.csv", "{header}m,traction,center,relay\n")
+    expect run_command("m.xml o.csv .") == refusal("the manual for m would replace an input")
+    expect read_file("m.xml") == before
+  })
+}
+
+test "a manual that can't be saved is an error" with scenarios {
+  with_tool(() => {
+    write_file("out/H.xml/in-the-way", "")
+    expect run_command("m.xml o.csv out")
+      == CommandResult { exit_code: 3, stderr: "manuals: out/H.xml: it's a folder\n" }
+  })
+}
+
+test "whatever fails, a manual is the old one or the new one" with scenarios {
+  with_tool(() => {
+    write_file("o.csv", "{header}T,traction,center,relay\n")
+    write_file("out/T.xml", "an earlier manual")
+    check_all_or_nothing("m.xml o.csv out")
+  })
+}
+
+test "two runs at once don't mix their manuals" with scenarios {
+  with_tool(() => {
+    write_file("newer.xml", "<book>Newer</book>")
+    check_concurrent("m.xml o.csv out", "newer.xml o.csv out")
+  })
+}
