@@ -3,6 +3,7 @@ import ./conditions { Condition }
 import ./xml_reader { Content, Doctype, Element, Node, Parsed }
 
 const docbook_namespace = "http://docbook.org/ns/docbook"
+const xml_namespace = "http://www.w3.org/XML/1998/namespace"
 const xinclude_namespace = "http://www.w3.org/2001/XInclude"
 
 // Something to tell the writers about a line of the master.
@@ -76,4 +77,15 @@ pub fn attribute(element: Element, local: Str, namespace: Str = "") -> Str? {
   })
 
   found.value
+}
+
+pub fn id_of(element: Element) -> Str? {
+  id = attribute(element, "id", xml_namespace)
+  if id is none and is_docbook(element) { attribute(element, "id") } else { id }
+}
+
+// Names an element for a message, as in `step "release-brake"`.
+pub fn Book.describe(self, at: Size) -> Text {
+  :element(element) = @passages[at].content else return "text"
+  if id_of(element) is some(id) { "{element.name.local} \"{id}\"" } else { element.name.local }
 }

@@ -1,8 +1,9 @@
 // The master manual, read once and then cut for each order.
 import ./book { Book, Remark }
+import ./references { Reference, find_references }
 import ./xml_reader { XmlReader }
 
-pub type Master { pub readonly book: Book }
+pub type Master { pub readonly book: Book, pub readonly references: List<Reference> }
 
 pub data BadMaster { flaws: List<Remark> }
 
@@ -13,7 +14,8 @@ pub fn Master.parse(source: [u8]) -> Master {
 
   var flaws = List<Remark>()
   book = Book.from_xml(parsed, edit flaws)
+  references = find_references(book, edit flaws)
   if not flaws.is_empty() { fail BadMaster { flaws: flaws.sorted_by(flaw => flaw.line) } }
 
-  Master { book }
+  Master { book, references }
 }
