@@ -89,3 +89,11 @@ pub fn Book.describe(self, at: Size) -> Text {
   :element(element) = @passages[at].content else return "text"
   if id_of(element) is some(id) { "{element.name.local} \"{id}\"" } else { element.name.local }
 }
+
+// Names an element in a message that's about another line.
+pub fn Book.locate(self, at: Size) -> Text { "{@describe(at)} on line {@passages[at].line}" }
+
+// Makes a sentence whose subject is the passage.
+pub fn Book.remark(self, at: Size, predicate: Str) -> Remark {
+  Remark { line: @passages[at].line, message: "{@describe(at)} {predicate}" }
+}

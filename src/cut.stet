@@ -54,3 +54,5 @@ pub fn Cut.new(master: Master, configuration: Configuration) -> Cut {
 
   Cut { master, configuration, kept }
 }
+
+pub spec fn Cut.has(self, at: Int) -> Bool { belongs(@master.book.passages, @configuration, at) }

@@ -7,6 +7,9 @@ import ./orders { Order, parse_orders }
 import ./publish { manual_path, publish }
 import ./report { Report }
 
+// Only save_manual writes a file, and its callers have to prove that the manual passes the checks.
+claim never uses files except [files.read, io.make_folders, io.lock, io.remove, publish.save_manual]
+
 // Cuts a master DocBook manual down to each ordered elevator, and writes it to OUT/ORDER.xml.
 data Options {
   master: cli.File,  // the master manual
@@ -52,13 +55,13 @@ fn run(options: Options) -> u8 {
   protect_inputs(options, orders)
 
   // The report is printed last, so that a closed pipe can't stop the work halfway.
-  var report = Report.new()
+  var report = Report.new(options.master.text())
   publish(master, orders, options.out.path(), edit report) catch e {
     fail Failure.output_failed(e.unquoted())
   }
 
   io.write_stdout(report.text) catch e { fail Failure.output_failed("the report was lost: {e}") }
-  0
+  if report.has_withheld { 1 } else { 0 }
 }
 
 fn complain(message: Str) {

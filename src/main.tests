@@ -66,3 +66,26 @@ test "two runs at once don't mix their manuals" with scenarios {
     check_concurrent("m.xml o.csv out", "newer.xml o.csv out")
   })
 }
+
+test "a withheld manual is removed, and the other orders go ahead" with scenarios {
+  with_tool(() => {
+    expect run_command("m.xml o.csv out").exit_code == 0
+    write_file(
+      "m.xml",
+      "<book><xref linkend='oil'/>\n<para id='oil' condition='door=side'/><para condition='door=center'/></book>",
+    )
+    expect run_command("m.xml o.csv out") == CommandResult {
+      exit_code: 1,
+      stdout: """
+        T: WITHHELD
+          m.xml:1: xref points to para "oil" on line 2, which is cut
+        H: written
+
+        """,
+    }
+
+    expect read_file("out/T.xml") is none
+    expect read_file("out/H.xml")
+      == "{declaration}<book><xref linkend=\"oil\"/>\n<para id=\"oil\"/></book>\n"
+  })
+}

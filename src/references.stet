@@ -23,10 +23,7 @@ pub fn find_references(book: Book, edit flaws: List<Remark>) -> List<Reference> 
     if not is_docbook(element) { continue }
 
     if leads_to_another_document(element) {
-      flaws.push(Remark {
-        line: passage.line,
-        message: "{book.describe(source)} points outside the manual",
-      })
+      flaws.push(book.remark(source, "points outside the manual"))
     }
 
     for id in ids_named_by(element) {

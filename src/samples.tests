@@ -1,6 +1,8 @@
 // What the tests of several modules share.
 import ./book { Remark }
+import ./checks { find_problems }
 import ./conditions { Configuration }
+import ./cut { Cut }
 import ./master { Master }
 
 pub const traction = Configuration { drive: "traction", door: "center", controller: "relay" }
@@ -15,4 +17,11 @@ pub fn lines_of(remarks: [Remark]) -> List<Text> {
 pub fn flaws_in(body: Str) -> List<Text> {
   _ = master_of(body) catch e { return lines_of(e.flaws) }
   []
+}
+
+pub fn problems_for(configuration: Configuration, body: Str) -> List<Text> {
+  master = master_of(body)
+  lines_of(
+    find_problems(Cut.new(master, configuration)).map(problem => problem.explain(master.book))
+  )
 }
