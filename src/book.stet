@@ -9,8 +9,10 @@ const xinclude_namespace = "http://www.w3.org/2001/XInclude"
 // Something to tell the writers about a line of the master.
 pub data Remark { line: Size, message: Text }
 
+pub type Kind = step | warning | other
+
 // An element or a run of text. `parent` is the position of the element that encloses it.
-pub data Passage { parent: Size?, line: Size, content: Content, condition: Condition? }
+pub data Passage { parent: Size?, line: Size, content: Content, kind: Kind, condition: Condition? }
 
 // The passages are in document order, so the root comes first.
 pub type Book { pub readonly doctype: Doctype?, pub readonly passages: List<Passage> }
@@ -38,10 +40,21 @@ pub fn Book.from_xml(take parsed: Parsed, edit flaws: List<Remark>) -> Book {
       }
     }
 
-    passages.push(Passage { parent, line, content, condition })
+    passages.push(Passage { parent, line, content, kind: kind_of(content), condition })
   }
 
   Book { doctype, passages }
+}
+
+fn kind_of(content: Content) -> Kind {
+  :element(element) = content else return :other
+  if not is_docbook(element) { return :other }
+
+  match element.name.local {
+    "step" => :step
+    "warning" | "caution" | "danger" => :warning
+    else => :other
+  }
 }
 
 fn condition_of(element: Element) -> Condition? {

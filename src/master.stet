@@ -1,9 +1,17 @@
 // The master manual, read once and then cut for each order.
 import ./book { Book, Remark }
 import ./references { Reference, find_references }
+import ./safeguards { Safeguard, find_safeguards, is_linked }
 import ./xml_reader { XmlReader }
 
-pub type Master { pub readonly book: Book, pub readonly references: List<Reference> }
+pub type Master {
+  pub readonly book: Book,
+  pub readonly references: List<Reference>,
+  pub readonly safeguards: Set<Safeguard>,
+}
+  claim every link: Safeguard {
+    @safeguards.has(link) == is_linked(@book.passages, @references, link)
+  }
 
 pub data BadMaster { flaws: List<Remark> }
 
@@ -17,5 +25,6 @@ pub fn Master.parse(source: [u8]) -> Master {
   references = find_references(book, edit flaws)
   if not flaws.is_empty() { fail BadMaster { flaws: flaws.sorted_by(flaw => flaw.line) } }
 
-  Master { book, references }
+  safeguards = find_safeguards(book, references)
+  Master { book, references, safeguards }
 }
