@@ -1,4 +1,5 @@
 // A DocBook document as a flat list of passages, each with its condition.
+import unicode
 import ./conditions { Condition }
 import ./xml_reader { Content, Doctype, Element, Node, Parsed }
 
@@ -9,7 +10,13 @@ const xinclude_namespace = "http://www.w3.org/2001/XInclude"
 // Something to tell the writers about a line of the master.
 pub data Remark { line: Size, message: Text }
 
-pub type Kind = step | warning | other
+pub type Kind =
+  | step
+  | step_list  // a procedure, or a step's substeps
+  | warning
+  | matter  // words, a picture or a reference
+  | aside   // a title or a note, which says nothing without what it accompanies
+  | other
 
 // An element or a run of text. `parent` is the position of the element that encloses it.
 pub data Passage { parent: Size?, line: Size, content: Content, kind: Kind, condition: Condition? }
@@ -47,12 +54,22 @@ pub fn Book.from_xml(take parsed: Parsed, edit flaws: List<Remark>) -> Book {
 }
 
 fn kind_of(content: Content) -> Kind {
-  :element(element) = content else return :other
-  if not is_docbook(element) { return :other }
+  match content {
+    :element(element) => kind_of_element(element)
+    :text(text) => if unicode.trim(text).is_empty() { :other } else { :matter }
+    :instruction(_) => :other
+  }
+}
+
+fn kind_of_element(element: Element) -> Kind {
+  if not is_docbook(element) { return :matter }
 
   match element.name.local {
     "step" => :step
     "warning" | "caution" | "danger" => :warning
+    "procedure" | "substeps" => :step_list
+    "xref" | "link" | "ulink" | "imagedata" | "graphic" | "inlinegraphic" | "videodata" => :matter
+    "title" | "titleabbrev" | "info" | "indexterm" | "remark" | "note" | "tip" => :aside
     else => :other
   }
 }

@@ -3,8 +3,9 @@ import ./book { Book, Remark }
 import ./cut { Cut }
 import ./references { Reference }
 import ./safeguards { Safeguard, is_linked }
+import ./substance { find_substance, says_something }
 
-pub type Problem = nothing_kept | dangling(Reference) | lost_warning(Safeguard)
+pub type Problem = nothing_kept | dangling(Reference) | lost_warning(Safeguard) | emptied(Size)
 
 pub spec fn references_resolve(cut: Cut) -> Bool {
   every reference in cut.master.references {
@@ -20,15 +21,25 @@ pub spec fn steps_keep_warnings(cut: Cut) -> Bool {
   }
 }
 
+pub spec fn nothing_is_emptied(cut: Cut) -> Bool {
+  every at, passage in cut.master.book.passages {
+    if passage.kind is :step | :step_list | :warning
+        and cut.has(at)
+        and cut.master.has_substance[at] {
+      says_something(cut.master.book.passages, cut.kept, at)
+    }
+  }
+}
+
 pub spec fn is_fit_to_issue(cut: Cut) -> Bool {
-  cut.has(0) and references_resolve(cut) and steps_keep_warnings(cut)
+  cut.has(0) and references_resolve(cut) and steps_keep_warnings(cut) and nothing_is_emptied(cut)
 }
 
 pub fn find_problems(cut: Cut) -> List<Problem> {
   claim result.is_empty() == is_fit_to_issue(cut)
 
   if not cut.kept[0] { return [:nothing_kept] }
-  lost_warnings(cut) + dangling_references(cut)
+  lost_warnings(cut) + dangling_references(cut) + emptied_passages(cut)
 }
 
 fn lost_warnings(cut: Cut) -> List<Problem> {
@@ -50,11 +61,27 @@ fn dangling_references(cut: Cut) -> List<Problem> {
     .map(reference => Problem.dangling(reference))
 }
 
+fn emptied_passages(cut: Cut) -> List<Problem> {
+  claim result.is_empty() == nothing_is_emptied(cut)
+
+  has_substance = find_substance(cut.master.book, cut.kept)
+  var problems = List<Problem>()
+  for at, passage in cut.master.book.passages {
+    is_emptied = cut.kept[at] and cut.master.has_substance[at] and not has_substance[at]
+    if is_emptied and passage.kind is :step | :step_list | :warning { problems.push(:emptied(at)) }
+  }
+
+  problems
+}
+
 pub fn Problem.explain(self, book: Book) -> Remark {
   match self {
     :nothing_kept => book.remark(0, "doesn't apply to this elevator")
     :dangling(reference) =>
       book.remark(reference.source, "points to {book.locate(reference.target)}, which is cut")
     :lost_warning(link) => book.remark(link.step, "is kept, but {book.locate(link.warning)} is cut")
+    :emptied(at) if book.passages[at].kind == :step_list =>
+      book.remark(at, "is kept, but has no step left to do")
+    :emptied(at) => book.remark(at, "is kept, but all that it says is cut")
   }
 }

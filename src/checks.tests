@@ -64,3 +64,40 @@ test "a warning may be cut with its step, or if it has none" {
 
   expect problems_for(traction, body).is_empty()
 }
+
+test "a warning can't be left with only its title" {
+  body = "<warning id='oil'><title>Danger</title> <para> <phrase condition='door=side'>Oil</phrase> </para></warning>"
+  expect problems_for(hydraulic, body).is_empty()
+  expect problems_for(traction, body) == [`1: warning "oil" is kept, but all that it says is cut`]
+}
+
+test "a step can't be left with nothing to do" {
+  left = each(
+    "",
+    "<title>Drain</title>",
+    "<warning>Oil</warning>",
+    "<note>Slowly</note>",
+    "<?page?>",
+    "\u{a0}",
+  )
+  body = "<step>{left}<para condition='door=side'>Drain.</para></step>"
+  expect problems_for(hydraulic, body).is_empty()
+  expect problems_for(traction, body) == ["1: step is kept, but all that it says is cut"]
+}
+
+test "a reference or a picture is enough for a step" {
+  left = each("<xref linkend='a'/>", "<imagedata fileref='a.png'/>", "<svg xmlns='urn:svg'/>")
+  body = "<para id='a'/><step>{left}<para condition='door=side'>Drain.</para></step>"
+  expect problems_for(traction, body).is_empty()
+}
+
+test "a list of steps can't be left with none" {
+  name = each("procedure", "substeps")
+  body = "<{name}><para>Do this:</para><step condition='door=side'>Drain.</step></{name}>"
+  expect problems_for(hydraulic, body).is_empty()
+  expect problems_for(traction, body) == ["1: {name} is kept, but has no step left to do"]
+}
+
+test "what's already empty in the master isn't the cut's fault" {
+  expect problems_for(traction, "<procedure><step/></procedure><warning/>").is_empty()
+}

@@ -2,13 +2,19 @@
 import ./book { Book, Remark }
 import ./references { Reference, find_references }
 import ./safeguards { Safeguard, find_safeguards, is_linked }
+import ./substance { find_substance, says_something }
 import ./xml_reader { XmlReader }
 
 pub type Master {
   pub readonly book: Book,
   pub readonly references: List<Reference>,
   pub readonly safeguards: Set<Safeguard>,
+  pub readonly has_substance: List<Bool>,  // for each passage, before any cut
 }
+  claim @has_substance.size == @book.passages.size
+  claim every at, has_any in @has_substance {
+    has_any == says_something(@book.passages, List.filled(@book.passages.size, true), at)
+  }
   claim every link: Safeguard {
     @safeguards.has(link) == is_linked(@book.passages, @references, link)
   }
@@ -26,5 +32,6 @@ pub fn Master.parse(source: [u8]) -> Master {
   if not flaws.is_empty() { fail BadMaster { flaws: flaws.sorted_by(flaw => flaw.line) } }
 
   safeguards = find_safeguards(book, references)
-  Master { book, references, safeguards }
+  has_substance = find_substance(book, List.filled(book.passages.size, true))
+  Master { book, references, safeguards, has_substance }
 }

@@ -1,0 +1,53 @@
+// Works out which passages have anything to say. A warning whose every paragraph is cut is as lost
+// as one that's cut whole, though its element and its title are still there.
+import ./book { Book, Kind, Passage }
+
+table counts_toward(child: Kind, parent: Kind) -> Bool {
+  :step              | _          => true
+  _                  | :step_list => false
+  :warning or :aside | _          => false
+  _                  | _          => true
+}
+
+pub spec fn says_something(passages: [Passage], kept: [Bool], at: Int) -> Bool {
+  decreases max(passages.size - at, 0)
+
+  passage = passages.get(at) else return false
+  kept.get(at) == true
+    and (passage.kind == :matter or any child in at + 1..passages.size {
+      passages[child].parent == at
+        and counts_toward(passages[child].kind, passage.kind)
+        and says_something(passages, kept, child)
+    })
+}
+
+pub fn find_substance(book: Book, kept: [Bool]) -> List<Bool> {
+  require kept.size == book.passages.size
+  claim result.size == kept.size
+  claim every at, has_any in result { has_any == says_something(book.passages, kept, at) }
+
+  // Going backward, a passage's children are done before it is.
+  passages = book.passages
+  var found = List.filled(passages.size, false)
+  for at in reverse 0..passages.size {
+    invariant found.size == passages.size
+    invariant every done in at..passages.size {
+      found[done] == says_something(passages, kept, done)
+    }
+
+    invariant every left in 0..at {
+      found[left] == any child in at..passages.size {
+        passages[child].parent == left
+          and counts_toward(passages[child].kind, passages[left].kind)
+          and says_something(passages, kept, child)
+      }
+    }
+
+    passage = passages[at]
+    found[at] = kept[at] and (found[at] or passage.kind == :matter)
+    parent = passage.parent else continue
+    if found[at] and counts_toward(passage.kind, passages[parent].kind) { found[parent] = true }
+  }
+
+  found
+}
