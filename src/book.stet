@@ -127,3 +127,7 @@ pub fn Book.locate(self, at: Size) -> Text { "{@describe(at)} on line {@passages
 pub fn Book.remark(self, at: Size, predicate: Str) -> Remark {
   Remark { line: @passages[at].line, message: "{@describe(at)} {predicate}" }
 }
+
+pub fn Book.is_named(self, at: Size, local: Str) -> Bool {
+  @passages[at].content is :element(element) and is_docbook(element) and element.name.local == local
+}

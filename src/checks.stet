@@ -1,11 +1,17 @@
 // Finds what a cut leaves stranded. Any problem withholds the manual.
 import ./book { Book, Remark }
+import ./choices { Choice }
 import ./cut { Cut }
 import ./references { Reference }
 import ./safeguards { Safeguard, is_linked }
 import ./substance { find_substance, says_something }
 
-pub type Problem = nothing_kept | dangling(Reference) | lost_warning(Safeguard) | emptied(Size)
+pub type Problem =
+  | nothing_kept
+  | dangling(Reference)
+  | lost_warning(Safeguard)
+  | emptied(Size)
+  | undecided(Choice, left: List<Size>)
 
 pub spec fn references_resolve(cut: Cut) -> Bool {
   every reference in cut.master.references {
@@ -31,15 +37,25 @@ pub spec fn nothing_is_emptied(cut: Cut) -> Bool {
   }
 }
 
+pub spec fn choices_leave_one(cut: Cut) -> Bool {
+  every choice in cut.master.choices {
+    if cut.has(choice.parent) { choice.alternatives.count(at => cut.has(at)) == 1 }
+  }
+}
+
 pub spec fn is_fit_to_issue(cut: Cut) -> Bool {
-  cut.has(0) and references_resolve(cut) and steps_keep_warnings(cut) and nothing_is_emptied(cut)
+  cut.has(0)
+    and references_resolve(cut)
+    and steps_keep_warnings(cut)
+    and nothing_is_emptied(cut)
+    and choices_leave_one(cut)
 }
 
 pub fn find_problems(cut: Cut) -> List<Problem> {
   claim result.is_empty() == is_fit_to_issue(cut)
 
   if not cut.kept[0] { return [:nothing_kept] }
-  lost_warnings(cut) + dangling_references(cut) + emptied_passages(cut)
+  lost_warnings(cut) + dangling_references(cut) + emptied_passages(cut) + undecided_choices(cut)
 }
 
 fn lost_warnings(cut: Cut) -> List<Problem> {
@@ -74,6 +90,18 @@ fn emptied_passages(cut: Cut) -> List<Problem> {
   problems
 }
 
+fn undecided_choices(cut: Cut) -> List<Problem> {
+  claim result.is_empty() == choices_leave_one(cut)
+
+  var problems = List<Problem>()
+  for choice in cut.master.choices {
+    left = choice.alternatives.filter(at => cut.kept[at])
+    if cut.kept[choice.parent] and left.size != 1 { problems.push(:undecided(choice, left)) }
+  }
+
+  problems
+}
+
 pub fn Problem.explain(self, book: Book) -> Remark {
   match self {
     :nothing_kept => book.remark(0, "doesn't apply to this elevator")
@@ -83,5 +111,18 @@ pub fn Problem.explain(self, book: Book) -> Remark {
     :emptied(at) if book.passages[at].kind == :step_list =>
       book.remark(at, "is kept, but has no step left to do")
     :emptied(at) => book.remark(at, "is kept, but all that it says is cut")
+    :undecided(choice, left) => {
+      lines = left.map(at => "{book.passages[at].line}").join(", ")
+      outcome = if left.is_empty() {
+        "no alternative"
+      } else {
+        "{left.size} alternatives, on lines {lines}"
+      }
+
+      Remark {
+        line: book.passages[choice.alternatives[0]].line,
+        message: "{choice.name} leaves {outcome}",
+      }
+    }
   }
 }

@@ -1,5 +1,6 @@
 // The master manual, read once and then cut for each order.
 import ./book { Book, Remark }
+import ./choices { Choice, find_choices }
 import ./references { Reference, find_references }
 import ./safeguards { Safeguard, find_safeguards, is_linked }
 import ./substance { find_substance, says_something }
@@ -9,6 +10,7 @@ pub type Master {
   pub readonly book: Book,
   pub readonly references: List<Reference>,
   pub readonly safeguards: Set<Safeguard>,
+  pub readonly choices: List<Choice>,
   pub readonly has_substance: List<Bool>,  // for each passage, before any cut
 }
   claim @has_substance.size == @book.passages.size
@@ -29,9 +31,10 @@ pub fn Master.parse(source: [u8]) -> Master {
   var flaws = List<Remark>()
   book = Book.from_xml(parsed, edit flaws)
   references = find_references(book, edit flaws)
+  choices = find_choices(book, edit flaws)
   if not flaws.is_empty() { fail BadMaster { flaws: flaws.sorted_by(flaw => flaw.line) } }
 
   safeguards = find_safeguards(book, references)
   has_substance = find_substance(book, List.filled(book.passages.size, true))
-  Master { book, references, safeguards, has_substance }
+  Master { book, references, safeguards, choices, has_substance }
 }
