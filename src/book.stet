@@ -1,6 +1,6 @@
 // A DocBook document as a flat list of passages, each with its condition.
 import unicode
-import ./conditions { Condition }
+import ./conditions { Condition, Option }
 import ./xml_reader { Content, Doctype, Element, Node, Parsed }
 
 const docbook_namespace = "http://docbook.org/ns/docbook"
@@ -85,7 +85,7 @@ fn unsupported(element: Element, is_root: Bool) -> Text? {
     return "XInclude isn't supported, so merge the master into one file first"
   }
 
-  for option in conditions.Option.all {
+  for option in Option.all {
     if attribute(element, option.name) is some(value) {
       return "write condition=\"{option.name}={value}\" in place of a {option.name} attribute"
     }
@@ -130,4 +130,19 @@ pub fn Book.remark(self, at: Size, predicate: Str) -> Remark {
 
 pub fn Book.is_named(self, at: Size, local: Str) -> Bool {
   @passages[at].content is :element(element) and is_docbook(element) and element.name.local == local
+}
+
+// The types that the book's conditions name, for each option that they mention.
+pub fn Book.named_types(self) -> Map<Option, Set<Text>> {
+  var named = Map<Option, Set<Text>>()
+  for passage in @passages {
+    condition = passage.condition else continue
+    for clause in condition.clauses {
+      for requirement in clause.requirements {
+        named.get_or_insert(requirement.option, Set()).extend(requirement.types)
+      }
+    }
+  }
+
+  named
 }

@@ -1,6 +1,7 @@
 // Finds what a cut leaves stranded. Any problem withholds the manual.
 import ./book { Book, Remark }
 import ./choices { Choice }
+import ./conditions { Option }
 import ./cut { Cut }
 import ./references { Reference }
 import ./safeguards { Safeguard, is_linked }
@@ -8,10 +9,15 @@ import ./substance { find_substance, says_something }
 
 pub type Problem =
   | nothing_kept
+  | unknown_type(Option, ordered: Text, named: List<Text>)
   | dangling(Reference)
   | lost_warning(Safeguard)
   | emptied(Size)
   | undecided(Choice, left: List<Size>)
+
+pub spec fn types_are_known(cut: Cut) -> Bool {
+  every option, named in cut.master.named_types { named.has(cut.configuration.type_of(option)) }
+}
 
 pub spec fn references_resolve(cut: Cut) -> Bool {
   every reference in cut.master.references {
@@ -45,6 +51,7 @@ pub spec fn choices_leave_one(cut: Cut) -> Bool {
 
 pub spec fn is_fit_to_issue(cut: Cut) -> Bool {
   cut.has(0)
+    and types_are_known(cut)
     and references_resolve(cut)
     and steps_keep_warnings(cut)
     and nothing_is_emptied(cut)
@@ -55,7 +62,26 @@ pub fn find_problems(cut: Cut) -> List<Problem> {
   claim result.is_empty() == is_fit_to_issue(cut)
 
   if not cut.kept[0] { return [:nothing_kept] }
+
+  // Other problems would only be the results of a misspelled type.
+  unknown = unknown_types(cut)
+  if not unknown.is_empty() { return unknown }
+
   lost_warnings(cut) + dangling_references(cut) + emptied_passages(cut) + undecided_choices(cut)
+}
+
+fn unknown_types(cut: Cut) -> List<Problem> {
+  claim result.is_empty() == types_are_known(cut)
+
+  var problems = List<Problem>()
+  for option, named in cut.master.named_types {
+    ordered = cut.configuration.type_of(option)
+    if not named.has(ordered) {
+      problems.push(:unknown_type(option, ordered, named.keys().sorted()))
+    }
+  }
+
+  problems
 }
 
 fn lost_warnings(cut: Cut) -> List<Problem> {
@@ -105,6 +131,10 @@ fn undecided_choices(cut: Cut) -> List<Problem> {
 pub fn Problem.explain(self, book: Book) -> Remark {
   match self {
     :nothing_kept => book.remark(0, "doesn't apply to this elevator")
+    :unknown_type(option, ordered, named) => Remark {
+      line: book.passages[0].line,
+      message: "no condition names the {option.name} type \"{ordered}\", only {named.join(", ")}",
+    }
     :dangling(reference) =>
       book.remark(reference.source, "points to {book.locate(reference.target)}, which is cut")
     :lost_warning(link) => book.remark(link.step, "is kept, but {book.locate(link.warning)} is cut")

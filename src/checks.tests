@@ -1,3 +1,4 @@
+import ./conditions { Configuration }
 import ./master { Master }
 import ./samples { hydraulic, problems_for, traction }
 
@@ -100,4 +101,14 @@ test "a list of steps can't be left with none" {
 
 test "what's already empty in the master isn't the cut's fault" {
   expect problems_for(traction, "<procedure><step/></procedure><warning/>").is_empty()
+}
+
+test "a type that no condition names is taken for a mistake" {
+  misspelled = Configuration { ..hydraulic, drive: "Hydraulic" }
+  expect problems_for(misspelled, "")
+    == [`1: no condition names the drive type "Hydraulic", only hydraulic, traction`]
+}
+
+test "any type will do for an option that the master never asks about" {
+  expect problems_for(Configuration { ..hydraulic, controller: "new" }, "").is_empty()
 }

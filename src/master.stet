@@ -1,6 +1,7 @@
 // The master manual, read once and then cut for each order.
 import ./book { Book, Remark }
 import ./choices { Choice, find_choices }
+import ./conditions { Option }
 import ./references { Reference, find_references }
 import ./safeguards { Safeguard, find_safeguards, is_linked }
 import ./substance { find_substance, says_something }
@@ -11,6 +12,7 @@ pub type Master {
   pub readonly references: List<Reference>,
   pub readonly safeguards: Set<Safeguard>,
   pub readonly choices: List<Choice>,
+  pub readonly named_types: Map<Option, Set<Text>>,
   pub readonly has_substance: List<Bool>,  // for each passage, before any cut
 }
   claim @has_substance.size == @book.passages.size
@@ -36,5 +38,6 @@ pub fn Master.parse(source: [u8]) -> Master {
 
   safeguards = find_safeguards(book, references)
   has_substance = find_substance(book, List.filled(book.passages.size, true))
-  Master { book, references, safeguards, choices, has_substance }
+  named_types = book.named_types()
+  Master { book, references, safeguards, choices, named_types, has_substance }
 }

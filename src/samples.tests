@@ -19,8 +19,11 @@ pub fn flaws_in(body: Str) -> List<Text> {
   []
 }
 
+// Names the samples' types, so that each test's own markup needn't.
+const all_types = "<para condition='drive=traction,hydraulic; door=center,side'/>"
+
 pub fn problems_for(configuration: Configuration, body: Str) -> List<Text> {
-  master = master_of(body)
+  master = master_of(body + all_types)
   lines_of(
     find_problems(Cut.new(master, configuration)).map(problem => problem.explain(master.book))
   )
