@@ -1,28 +1,38 @@
 // Writes a cut out as a DocBook manual.
 import ./cut { Cut }
-import ./xml_reader { Element }
+import ./numbering { StepNumber, number_steps }
+import ./xml_reader { Attribute, Element, Name }
 import ./xml_writer { XmlWriter }
 
+// Conditions are left out, or DocBook's own profiling might cut the manual again.
 pub fn render(cut: Cut) -> Text {
   book = cut.master.book
+  numbers = number_steps(book, cut.kept)
   var writer = XmlWriter.new(book.doctype)
   for at, passage in book.passages {
     if not cut.kept[at] { continue }
 
-    if passage.content is :element(element) and passage.condition is not none {
-      writer.add(at, passage.parent, :element(without_condition(element)))
-    } else {
-      writer.add(at, passage.parent, passage.content)
+    match passage.content {
+      :element(element) if passage.kind == :step =>
+        writer.add(at, passage.parent, :element(labeled(element, numbers[at])))
+      :element(element) if passage.condition is not none =>
+        writer.add(at, passage.parent, :element(without(element, "condition")))
+      else => writer.add(at, passage.parent, passage.content)
     }
   }
 
   writer.finish()
 }
 
-// A condition that stayed would have DocBook's own profiling cut the manual again.
-fn without_condition(element: Element) -> Element {
-  Element {
-    ..element,
-    attributes: element.attributes.filter(each => each.name.written != "condition"),
-  }
+// A step has no attribute for its number, but `xreflabel` is the name that references give it.
+fn labeled(step: Element, number: StepNumber) -> Element {
+  var element = without(without(step, "condition"), "xreflabel")
+  name = Name { written: "xreflabel", namespace: "", local: "xreflabel" }
+  element.attributes.push(Attribute { name, value: "Step {number.label}" })
+  element
+}
+
+fn without(take element: Element, attribute: Str) -> Element {
+  element.attributes.retain(each => each.name.written != attribute)
+  element
 }

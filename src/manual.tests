@@ -27,3 +27,10 @@ test "deep nesting is no trouble" {
   body = "{"<a>".repeat(20_000)}x{"</a>".repeat(20_000)}"
   expect body_for(traction, body) == body
 }
+
+test "each step is labeled with its new number" {
+  body = `<step condition="door=side">Drain.</step><step xreflabel="Step 9">Test.</step>`
+  expect body_for(traction, body) == `<step xreflabel="Step 1">Test.</step>`
+  expect body_for(hydraulic, body)
+    == `<step xreflabel="Step 1">Drain.</step><step xreflabel="Step 2">Test.</step>`
+}
