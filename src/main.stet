@@ -60,6 +60,7 @@ fn run(options: Options) -> u8 {
     fail Failure.output_failed(e.unquoted())
   }
 
+  report.add_section("Step numbers that can't be updated", master.fixed_numbers)
   io.write_stdout(report.text) catch e { fail Failure.output_failed("the report was lost: {e}") }
   if report.has_withheld { 1 } else { 0 }
 }

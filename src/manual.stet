@@ -1,4 +1,5 @@
 // Writes a cut out as a DocBook manual.
+import ./checks { references_resolve }
 import ./cut { Cut }
 import ./numbering { StepNumber, number_steps }
 import ./xml_reader { Attribute, Element, Name }
@@ -6,11 +7,25 @@ import ./xml_writer { XmlWriter }
 
 // Conditions are left out, or DocBook's own profiling might cut the manual again.
 pub fn render(cut: Cut) -> Text {
+  proved require references_resolve(cut)
+
   book = cut.master.book
   numbers = number_steps(book, cut.kept)
   var writer = XmlWriter.new(book.doctype)
   for at, passage in book.passages {
     if not cut.kept[at] { continue }
+
+    if cut.master.mentions.get(at) is some(mention) {
+      text = "{mention.before}{numbers[mention.step].label}{mention.after}"
+      if passage.content is :element(element) {
+        writer.add(at, passage.parent, :element(as_link(element)))
+        writer.add(at, at, :text(text))
+      } else {
+        writer.add(at, passage.parent, :text(text))
+      }
+
+      continue
+    }
 
     match passage.content {
       :element(element) if passage.kind == :step =>
@@ -29,6 +44,16 @@ fn labeled(step: Element, number: StepNumber) -> Element {
   var element = without(without(step, "condition"), "xreflabel")
   name = Name { written: "xreflabel", namespace: "", local: "xreflabel" }
   element.attributes.push(Attribute { name, value: "Step {number.label}" })
+  element
+}
+
+// An xref can't have text of its own.
+fn as_link(reference: Element) -> Element {
+  var element = without(reference, "condition")
+  if element.name.written.strip_suffix("xref") is some(prefix) {
+    element.name = Name { ..element.name, written: "{prefix}link", local: "link" }
+  }
+
   element
 }
 

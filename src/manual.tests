@@ -34,3 +34,47 @@ test "each step is labeled with its new number" {
   expect body_for(hydraulic, body)
     == `<step xreflabel="Step 1">Drain.</step><step xreflabel="Step 2">Test.</step>`
 }
+
+// The step "test" is 2.a in the master, and 1.a for a traction elevator.
+fn reference_for_traction(reference: Str) -> Text {
+  steps = "<step condition='door=side'/><step><substeps><step id='test'/></substeps></step>"
+  body_for(traction, "{reference}<para id='title'/>{steps}").cut_text("<para id").0
+}
+
+test "a reference to a step prints the step's new number" {
+  name = each("xref", "link")
+  expect reference_for_traction("<{name} linkend='test' condition='door=center'/>")
+    == `<link linkend="test">Step 1.a</link>`
+}
+
+test "a number that's typed in a link to a step is updated" {
+  (typed, printed) = each(
+    ("step 2.a", "step 1.a"),
+    ("see Step\u{a0}7b.", "see Step\u{a0}1.a."),
+    ("step 2 of the test", "step 1.a of the test"),
+    ("2.a", "1.a"),
+  )
+
+  expect reference_for_traction("<link linkend='test'>{typed}</link>")
+    == "<link linkend=\"test\">{printed}</link>"
+}
+
+test "other numbers and references are left alone" {
+  reference = each(
+    `<link linkend="test">the 24 V check</link>`,
+    `<link linkend="test">40</link>`,
+    `<link linkend="test">step 2 or step 3</link>`,
+    `<link linkend="test">step 2 <b/>or step 3</link>`,
+    `<link linkend="title">step 2</link>`,
+    `<xref linkend="test" endterm="title"/>`,
+    `<xref linkend="title"/>`,
+  )
+
+  expect reference_for_traction(reference) == reference
+}
+
+test "a reference keeps its namespace's prefix" {
+  namespace = `xmlns:d="http://docbook.org/ns/docbook"`
+  expect reference_for_traction("<d:xref {namespace} linkend='test'/>")
+    == "<d:link {namespace} linkend=\"test\">Step 1.a</d:link>"
+}

@@ -2,6 +2,7 @@
 import ./book { Book, Remark }
 import ./choices { Choice, find_choices }
 import ./conditions { Option }
+import ./mentions { Mention, find_fixed_numbers, find_mentions }
 import ./references { Reference, find_references }
 import ./safeguards { Safeguard, find_safeguards, is_linked }
 import ./substance { find_substance, says_something }
@@ -12,6 +13,8 @@ pub type Master {
   pub readonly references: List<Reference>,
   pub readonly safeguards: Set<Safeguard>,
   pub readonly choices: List<Choice>,
+  pub readonly mentions: Map<Size, Mention>,
+  pub readonly fixed_numbers: List<Remark>,
   pub readonly named_types: Map<Option, Set<Text>>,
   pub readonly has_substance: List<Bool>,  // for each passage, before any cut
 }
@@ -38,6 +41,17 @@ pub fn Master.parse(source: [u8]) -> Master {
 
   safeguards = find_safeguards(book, references)
   has_substance = find_substance(book, List.filled(book.passages.size, true))
+  mentions = find_mentions(book, references)
+  fixed_numbers = find_fixed_numbers(book, references, mentions)
   named_types = book.named_types()
-  Master { book, references, safeguards, choices, named_types, has_substance }
+  Master {
+    book,
+    references,
+    safeguards,
+    choices,
+    mentions,
+    fixed_numbers,
+    named_types,
+    has_substance,
+  }
 }

@@ -19,6 +19,14 @@ pub fn Report.add_withheld(edit self, order: Order, reasons: [Remark]) {
   @add_remarks(reasons)
 }
 
+pub fn Report.add_section(edit self, heading: Str, remarks: [Remark]) {
+  if remarks.is_empty() { return }
+
+  if not @text.is_empty() { @add_line("") }
+  @add_line("{heading}:")
+  @add_remarks(remarks)
+}
+
 fn Report.add_remarks(edit self, remarks: [Remark]) {
   for remark in remarks.sorted_by(each => each.line) {
     @add_line("  {@master_name}:{remark.line}: {remark.message}")

@@ -1,0 +1,25 @@
+import ./samples { lines_of, master_of }
+
+fn fixed_numbers_in(body: Str) -> List<Text> {
+  lines_of(master_of("<step id='a'/>{body}").fixed_numbers)
+}
+
+test "a step's number that isn't a link is pointed out" {
+  expect fixed_numbers_in(
+    "<para>Repeat step 3.\nTighten to 40 Nm.\nSkip Steps\u{a0}2.a to 4.</para>"
+  ) == ["1: the number 3 is printed as it's typed", "3: the number 2.a is printed as it's typed"]
+  expect fixed_numbers_in("<para>Mind the doorstep 2 m away, and step. 3 more follow.</para>")
+    .is_empty()
+}
+
+test "so is a number in a link to a step, unless it's updated" {
+  text = each("Schritt 1", "step <emphasis>1</emphasis>", "step 1(a)")
+  expect fixed_numbers_in("<link linkend='a'>{text}</link>")
+    == ["1: the number 1 is printed as it's typed"]
+  expect fixed_numbers_in("<link linkend='a'>step 1</link>").is_empty()
+}
+
+test "any text can be searched for numbers" (text: Text) {
+  for number in numbers_in(text) { expect text[number.start].is_digit() }
+  _ = step_number_in(text, "1")
+}
