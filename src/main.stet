@@ -6,6 +6,7 @@ import ./master { Master }
 import ./orders { Order, parse_orders }
 import ./publish { manual_path, publish }
 import ./report { Report }
+import ./unused { describe_unused, find_unused }
 
 // Only save_manual writes a file, and its callers have to prove that the manual passes the checks.
 claim never uses files except [files.read, io.make_folders, io.lock, io.remove, publish.save_manual]
@@ -60,6 +61,8 @@ fn run(options: Options) -> u8 {
     fail Failure.output_failed(e.unquoted())
   }
 
+  unused = find_unused(master, orders).map(at => describe_unused(master, at))
+  report.add_section("Passages that no order uses", unused)
   report.add_section("Step numbers that can't be updated", master.fixed_numbers)
   io.write_stdout(report.text) catch e { fail Failure.output_failed("the report was lost: {e}") }
   if report.has_withheld { 1 } else { 0 }

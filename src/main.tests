@@ -89,3 +89,25 @@ test "a withheld manual is removed, and the other orders go ahead" with scenario
       == "{declaration}<book><xref linkend=\"oil\"/>\n<para id=\"oil\"/></book>\n"
   })
 }
+
+test "unused passages and fixed numbers are reported, and withhold nothing" with scenarios {
+  with_tool(() => {
+    write_file(
+      "m.xml",
+      "<book>Repeat step 2.\n<para condition='controller=relay'/><para condition='controller=can'/></book>",
+    )
+    expect run_command("m.xml o.csv out") == CommandResult {
+      stdout: """
+        T: written
+        H: written
+
+        Passages that no order uses:
+          m.xml:2: para for controller=can
+
+        Step numbers that can't be updated:
+          m.xml:1: the number 2 is printed as it's typed
+
+        """,
+    }
+  })
+}
