@@ -1,6 +1,6 @@
 import ./conditions { Configuration }
 import ./master { Master }
-import ./samples { hydraulic, problems_for, traction }
+import ./samples { hydraulic, lines_of, master_of, problems_for, traction }
 
 test "a reference to a passage that's cut is a problem" {
   body =
@@ -111,4 +111,15 @@ test "a type that no condition names is taken for a mistake" {
 
 test "any type will do for an option that the master never asks about" {
   expect problems_for(Configuration { ..hydraulic, controller: "new" }, "").is_empty()
+}
+
+test "a warning that outlives all its steps is pointed out, but isn't a problem" {
+  body = "<warning id='oil'>Oil</warning><step condition='door=side'><xref linkend='oil'/></step>"
+  master = master_of(body)
+  expect problems_for(traction, body).is_empty()
+  expect lines_of(spare_warnings(Cut.new(master, traction)))
+    == [`1: warning "oil" is kept, but all its steps are cut`]
+
+  shared = master_of("<step><xref linkend='oil'/></step>{body}<warning>Unlinked</warning>")
+  expect spare_warnings(Cut.new(shared, traction)).is_empty()
 }

@@ -1,6 +1,6 @@
 // Keeps the output folder in step with the master and the orders.
 import io
-import ./checks { Problem, find_problems, is_fit_to_issue }
+import ./checks { Problem, find_problems, is_fit_to_issue, spare_warnings }
 import ./cut { Cut }
 import ./manual
 import ./master { Master }
@@ -17,7 +17,7 @@ pub fn publish(master: Master, orders: [Order], folder: Path, edit report: Repor
     cut = Cut.new(master, order.configuration)
     problems = save_or_withhold(cut, manual_path(folder, order))
     if problems.is_empty() {
-      report.add_written(order)
+      report.add_written(order, spare_warnings(cut))
     } else {
       report.add_withheld(order, problems.map(problem => problem.explain(master.book)))
     }

@@ -11,7 +11,10 @@ pub type Report {
 
 pub fn Report.new(master_name: Str) -> Report { Report { master_name } }
 
-pub fn Report.add_written(edit self, order: Order) { @add_line("{order.number}: written") }
+pub fn Report.add_written(edit self, order: Order, notes: [Remark]) {
+  @add_line("{order.number}: written")
+  @add_remarks(notes)
+}
 
 pub fn Report.add_withheld(edit self, order: Order, reasons: [Remark]) {
   @has_withheld = true
