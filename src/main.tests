@@ -2,6 +2,7 @@
 import server/scenarios {
   CommandResult, check_all_or_nothing, check_concurrent, read_file, run_command, write_file,
 }
+import ./model { Model, Move, orders_csv }
 
 const declaration = "<?xml version=\"1.0\" encoding=\"UTF-8\"?>\n"
 const header = "order,drive,door,controller\n"
@@ -109,5 +110,24 @@ test "unused passages and fixed numbers are reported, and withhold nothing" with
 
         """,
     }
+  })
+}
+
+test "the manuals and the unused passages match a plain model's" (moves: List<Move>)
+    with scenarios {
+  // Generated lists are short, so this gives them a step whose number differs between orders.
+  start: List<Move> = [:open(:step, :hydraulic), :close, :open(:step, :untagged), :close]
+  model = Model.new(each([], start) + moves)
+  with_tool(() => {
+    write_file("m.xml", model.master())
+    write_file("o.csv", orders_csv)
+    outcome = run_command("m.xml o.csv out")
+    for order in ["A", "B", "C"] { expect read_file("out/{order}.xml") == model.manual(order) }
+
+    is_any_withheld = ["A", "B", "C"].any(order => model.manual(order) is none)
+    expect outcome.exit_code == if is_any_withheld { 1 } else { 0 }
+
+    unused = outcome.stdout.cut_text("Passages that no order uses:\n").1 else ""
+    expect unused.lines().map(line => Text(line.cut_text(" for ").0)) == model.unused()
   })
 }
