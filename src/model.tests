@@ -67,7 +67,7 @@ fn Model.children(self, path: [Int]) -> List<Int> {
   children
 }
 
-// With no order, this writes the master, where element n starts on line n + 2.
+// With no order, this writes the master, where element n starts on line n + 1.
 fn Model.write(self, order: Str?, path: [Int]) -> Text {
   var xml = ""
   for at in @children(path) {
@@ -154,7 +154,7 @@ pub fn Model.unused(self) -> List<Text> {
   var unused = List<Text>()
   for at, item in @items {
     if item.tag != :untagged and not ["A", "B", "C"].any(order => @has(order, item.path)) {
-      unused.push("  m.xml:{at + 2}: {item.name} \"e{at}\"")
+      unused.push("  m.xml:{at + 1}: {item.name} \"e{at}\"")
     }
   }
 

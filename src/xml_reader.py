@@ -1,4 +1,5 @@
 """The Python side of xml_reader.stet."""
+import itertools
 import re
 from html.entities import html5
 from xml.etree import ElementTree
@@ -116,14 +117,24 @@ def entity_names(markup):
     return re.findall(r"&([^#;]+);", markup)
 
 
+def split_by_line(source):
+    """Cuts the source between tokens, so that all those in a piece start on one line. Returns (line, piece) pairs."""
+    parser = expat.ParserCreate()
+    offsets = {1: 0}
+    parser.DefaultHandler = lambda _: offsets.setdefault(parser.CurrentLineNumber, parser.CurrentByteIndex)
+    parser.Parse(source, True)
+    bounds = itertools.pairwise([*offsets.values(), len(source)])
+    return [(line, source[start:end]) for line, (start, end) in zip(offsets, bounds)]
+
+
 def collect_nodes(source):
     collector = NodeCollector()
     parser = ElementTree.XMLParser(target=collector)
     parser.entity.update(CHARACTER_ENTITIES)
 
     # The parser doesn't say where it is, so it gets a line at a time.
-    for collector.line, line in enumerate(source.splitlines(keepends=True), start=1):
-        parser.feed(line)
+    for collector.line, piece in split_by_line(source):
+        parser.feed(piece)
         if hasattr(parser, "flush"):  # Since 3.11.9, it may otherwise put off parsing a line.
             parser.flush()
     return parser.close()

@@ -11,6 +11,17 @@ test "nodes come in document order, with their parents and lines" {
     == [(-1, 1), (0, 1), (0, 2), (2, 2), (0, 2), (0, 4)]
 }
 
+test "a tag's line is the one that it starts on, in any encoding" {
+  source = "<a>\r\n<!--\r\n--><b\r\nk='1'/></a>"
+  utf16 = concat([[0xff, 0xfe], source.bytes.flat_map(byte => [byte, 0])])
+  expect XmlReader.parse(each(concat([source]), utf16)).nodes.last()?.line == 3
+}
+
+test "a long comment is read once, and not again for each of its lines" {
+  comment = "<!--{"<para>An old chapter</para>\n".repeat(100_000)}-->"
+  expect XmlReader.parse("<a>{comment}<b/></a>").nodes.last()?.line == 100_001
+}
+
 test "a name has its namespace and the prefix that it was written with" {
   :element(root) = XmlReader.parse(`<d:a xmlns:d="urn:d" xml:id="x"/>`).nodes[0].content
     else panic("the root is an element")
