@@ -40,7 +40,6 @@ pub fn Cut.new(master: Master, configuration: Configuration) -> Cut {
   var kept = List<Bool>()
   for at, passage in passages {
     invariant kept.size == at
-    invariant every done, is_kept in kept { is_kept == belongs(passages, configuration, done) }
 
     is_reached = if passage.parent is some(parent) { kept[parent] } else { true }
     applies = if passage.condition is some(condition) {

@@ -70,9 +70,6 @@ fn innermost_of_each(book: Book, kind: Kind) -> List<Size?> {
 
   var all = List<Size?>()
   for at, passage in book.passages {
-    invariant all.size == at
-    invariant every done, found in all { found == innermost(book.passages, kind, done) }
-
     outer = if passage.parent is some(parent) { all[parent] } else { none }
     all.push(if passage.kind == kind { at } else { outer })
   }

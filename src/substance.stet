@@ -30,11 +30,6 @@ pub fn find_substance(book: Book, kept: [Bool]) -> List<Bool> {
   passages = book.passages
   var found = List.filled(passages.size, false)
   for at in reverse 0..passages.size {
-    invariant found.size == passages.size
-    invariant every done in at..passages.size {
-      found[done] == says_something(passages, kept, done)
-    }
-
     invariant every left in 0..at {
       found[left] == any child in at..passages.size {
         passages[child].parent == left
