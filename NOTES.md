@@ -15,13 +15,43 @@ SPEC.md doesn't say how the master is marked up, so these are decisions for the 
 - **What if an order names a type that the master never does?** It is probably misspelled, and its
   manual would silently lack whole procedures, so it is withheld. A type with no passages of its
   own therefore has to be named in some condition.
+- **Should a step number in plain text withhold a manual?** "Repeat step 3" has no link, so it
+  can't be checked or updated. For now the report lists it, and the manual is written.
 
 ## Rules that must always hold
 1. A passage is in my manual exactly when its own condition and all the enclosing ones hold.
 2. I never get a manual that has a step but lacks a warning linked to that step.
-3. Every reference in my manual points to something in that same manual.
+3. Every linked reference in my manual points to something in that same manual.
 4. Where the master offers alternatives, my manual has exactly one of them.
 5. My steps are numbered without gaps, and a reference to a step gives that step's number.
 6. A passage is reported as unused exactly when no order uses it.
-7. A withheld manual isn't in the output folder, even from an earlier run, and no manual there is
-   half written.
+7. A manual that's reported as withheld isn't in the output folder, even from an earlier run, and no
+   manual there is half written.
+
+## Other rules
+- Bad input stops the run before the output folder is touched.
+- A master is bad input if an id is repeated or doesn't exist, a reference leads to another
+  document, or an alternative has no other beside it. Web, mail and phone addresses are allowed.
+- It has to be one file, with no XInclude or external entities. Its DTD isn't read, but character
+  names such as `&mdash;` work in the text of a master that has one.
+- A `drive`, `door` or `controller` attribute is refused. DocBook's other profiling attributes, such
+  as `audience`, are passed through.
+- A type's name is compared exactly, including its case, and has no spaces.
+- A warning in a substep is linked to that substep, and not to the steps above it.
+- A warning that's kept though all its steps are cut is reported, and the manual is written.
+- A title, a note or a warning alone doesn't give a step something to say.
+- Only `step` elements are numbered, as 1, 1.a, 1.a.i and so on. A step in a `stepalternatives` has
+  the number of the step that offers it.
+- Each step's `xreflabel` is replaced by its number, as in "Step 2.a". An `xref` to a step becomes a
+  `link` with that text, unless it has an `endterm`.
+- A number that's typed in a link to a step is updated if it's the link's only number, and it either
+  follows the word "step" or is the whole text and matches the master's numbering. Any other is
+  reported.
+- Manuals are UTF-8, and have no comments or `condition` attributes. Pictures aren't copied, and
+  their paths aren't changed.
+- An order whose manual is withheld still counts as using its passages. Unused passages inside
+  other unused ones are listed too.
+- An order's number names its file, so it can't start with a dot, have a slash, or differ from
+  another only in case. Other columns of the orders are ignored.
+- Files in the output folder that belong to no listed order are left alone. Runs on one folder take
+  turns.
