@@ -53,8 +53,10 @@ NOTES.md has the smaller rules.
 - The passages found to be unused are exactly the tagged ones that no order keeps.
 
 **Only tested:** parsing the XML, the conditions and the orders; recognizing steps, warnings,
-references, alternatives and named types in the markup; turning counts into labels such as 2.a and
-putting them in references; writing the kept passages to the right order's file; and the report.
+references, alternatives and named types in the markup; what counts as something to say; turning
+counts into labels such as 2.a and putting them in references; writing the kept passages to the
+right order's file; and the report.
+
 Whole runs are compared with a plain model on generated masters. Crashes, failing disks and two runs
 at once are simulated. A 10 MB master and 108 orders take about 4 seconds and 115 MB.
 
