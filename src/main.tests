@@ -2,7 +2,7 @@
 import server/scenarios {
   CommandResult, check_all_or_nothing, check_concurrent, read_file, run_command, write_file,
 }
-import ./model { Model, Move, orders_csv }
+import ./model { Dialect, Model, Move, likely_moves, orders_csv }
 
 const declaration = "<?xml version=\"1.0\" encoding=\"UTF-8\"?>\n"
 const header = "order,drive,door,controller\n"
@@ -113,21 +113,55 @@ test "unused passages and fixed numbers are reported, and withhold nothing" with
   })
 }
 
-test "the manuals and the unused passages match a plain model's" (moves: List<Move>)
+// Gives each heading with its remarks, which are sorted as text.
+fn sections_of(report: Str) -> List<(Text, List<Text>)> {
+  var sections = List<(Text, List<Text>)>()
+  for line in report.lines() {
+    if line.strip_prefix("  m.xml:") is some(remark) {
+      sections[sections.size - 1].1.push(remark)
+    } else if not line.is_empty() {
+      sections.push((line, []))
+    }
+  }
+
+  for edit section in sections { section.1.sort() }
+  sections
+}
+
+fn compare_with(plain: Model) {
+  with_tool(() => {
+    write_file("m.xml", plain.master())
+    write_file("o.csv", orders_csv)
+    for order in model.orders { write_file("out/{order}.xml", "an earlier manual") }
+
+    outcome = run_command("m.xml o.csv out")
+    expect outcome.stderr == ""
+    expect sections_of(outcome.stdout) == plain.report()
+    for order in model.orders { expect read_file("out/{order}.xml") == plain.manual(order) }
+
+    is_any_withheld = model.orders.any(order => plain.manual(order) is none)
+    expect outcome.exit_code == if is_any_withheld { 1 } else { 0 }
+  })
+}
+
+test "the manuals and the report match a plain model's" (dialect: Dialect, moves: List<Move>)
     with scenarios {
   // Generated lists are short, so this gives them a step whose number differs between orders.
-  start: List<Move> = [:open(:step, :hydraulic), :close, :open(:step, :untagged), :close]
-  model = Model.new(each([], start) + moves)
-  with_tool(() => {
-    write_file("m.xml", model.master())
-    write_file("o.csv", orders_csv)
-    outcome = run_command("m.xml o.csv out")
-    for order in ["A", "B", "C"] { expect read_file("out/{order}.xml") == model.manual(order) }
+  start: List<Move> = [
+    :open(:step, :hydraulic, true),
+    :close,
+    :open(:step, :untagged, true),
+    :close,
+  ]
+  compare_with(Model.new(dialect, each([], start) + moves))
+}
 
-    is_any_withheld = ["A", "B", "C"].any(order => model.manual(order) is none)
-    expect outcome.exit_code == if is_any_withheld { 1 } else { 0 }
+// These are the seeds that model.tests shows to reach every kind of markup.
+test "they match on longer masters, with steps in their lists" with scenarios {
+  seed = each(0..200)
+  compare_with(Model.new(Dialect.all[seed % 3], likely_moves(u64(seed))))
+}
 
-    unused = outcome.stdout.cut_text("Passages that no order uses:\n").1 else ""
-    expect unused.lines().map(line => Text(line.cut_text(" for ").0)) == model.unused()
-  })
+test "they match on any such master" (dialect: Dialect, seed: u64) with scenarios {
+  compare_with(Model.new(dialect, likely_moves(seed)))
 }

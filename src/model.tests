@@ -1,47 +1,132 @@
 // A slow, plain model of the spec, which shares no code with the program. It builds a master from
-// generated moves, and works out each order's manual as it goes.
+// generated moves, and works out each order's manual and the report.
+import random
 
 pub table Tag | attribute: Str                           | orders: Str {
-  untagged    | ""                                       | "ABC"
-  everyone    | ` condition="drive=traction; door=side"` | "ABC"
+  untagged    | ""                                       | "ABCD"
+  everyone    | ` condition="drive=traction; door=side"` | "ABCD"
   traction    | ` condition="drive=traction"`            | "AB"
-  hydraulic   | ` condition="drive=hydraulic"`           | "C"
-  side        | ` condition="door=side,manual"`          | "BC"
+  hydraulic   | ` condition="drive=hydraulic"`           | "CD"
+  side        | ` condition="door=side,manual"`          | "BCD"
   both        | ` condition="drive=traction and door=side"` | "B"
+  relay       | ` condition="controller=relay"`          | "ABC"
+  battery     | ` condition="controller=battery"`        | "D"
   nobody      | ` condition="controller=can"`            | ""
 }
 
+// Each differs from the one before it in a single option.
+pub const orders: List<Text> = ["A", "B", "C", "D"]
 pub const orders_csv = """
   order,drive,door,controller
   A,traction,center,relay
   B,traction,side,relay
   C,hydraulic,side,relay
+  D,hydraulic,side,battery
   """
 
-const all_types = "drive=traction,hydraulic; door=center,side; controller=relay"
+const all_types = "drive=traction,hydraulic; door=center,side; controller=relay,battery"
+const xlink = ` xmlns:l="http://www.w3.org/1999/xlink"`
 
-pub type Shape = section | step | warning
-pub type Move = open(Shape, Tag) | close | refer(Tag, target: u8) | choose(Tag, Tag)
+pub table Dialect | prefix: Str | id: Str  | namespace: Str {
+  docbook_4       | ""          | "id"     | ""
+  docbook_5       | ""          | "xml:id" | ` xmlns="http://docbook.org/ns/docbook"`
+  prefixed        | "d:"        | "xml:id" | ` xmlns:d="http://docbook.org/ns/docbook"`
+}
 
-// `path` lists the elements from the outermost down to this one. `target` is for an xref.
-type Item { name: Text, tag: Tag, path: List<Int>, target: Int? = none, choice: Int? = none }
+pub type Shape =
+  | section
+  | step
+  | warning
+  | caution
+  | danger
+  | note
+  | procedure
+  | substeps
+  | stepalternatives
 
-pub type Model { items: List<Item> }
+// How a reference is written.
+pub type Link = xref | address | typed_step | bare_number | voltage
 
-pub fn Model.new(moves: [Move]) -> Model {
-  opened = moves.count(move => move is :open(_, _))
+// An element that's opened without text has only what's put in it, so a cut can empty it.
+pub type Move =
+  | open(Shape, Tag, has_text: Bool)
+  | close
+  | say(Tag)
+  | refer(Link, Tag, target: u8)
+  | choose(Tag, Tag)
+
+// Generated lists are short and seldom nest, so this makes longer ones, with steps in their lists.
+// Tags are rare in some, or nearly every manual would be withheld.
+pub fn likely_moves(seed: u64) -> List<Move> {
+  var rng = random.new(seed), moves = List<Move>()
+  rarity = 2 + rng.below(8)
+  for _ in 0..4 + rng.below(16) {
+    tag = draw_tag(edit rng, rarity)
+    step = Move.open(:step, draw_tag(edit rng, rarity), rng.below(4) > 0)
+    match rng.below(13) {
+      0 => moves.extend([:open(:procedure, tag, false), step])
+      1 | 2 => moves.extend([:open(:substeps, tag, false), step])
+      3 => moves.extend([:open(:stepalternatives, tag, false), step])
+      4 | 5 => moves.extend([:close, step])
+      6 | 7 => {
+        shape = [Shape.warning, :caution, :danger, :note][rng.below(4)]
+        moves.push(:open(shape, draw_tag(edit rng, 2), rng.below(2) > 0))
+        moves.push(:say(tag))
+        if rng.below(2) > 0 { moves.push(:refer(:xref, :untagged, u8(rng.below(256)))) }
+        moves.push(:close)
+      }
+      8 => moves.push(:say(tag))
+      9 => moves.push(:choose(:relay, if tag == :untagged { :battery } else { tag }))
+      10 => moves.extend([:close, :close])
+      else => moves.push(:refer(Link.all[rng.below(Link.all.size)], tag, u8(rng.below(256))))
+    }
+  }
+
+  moves
+}
+
+fn draw_tag(edit rng: random.Rng, rarity: Int) -> Tag {
+  if rng.below(rarity) > 0 { :untagged } else { Tag.all[rng.below(Tag.all.size)] }
+}
+
+// `path` lists the elements from the outermost down to this one. Element n starts on line n + 1.
+type Item {
+  name: Text,
+  tag: Tag,
+  path: List<Int>,
+  has_text: Bool = true,
+  link: Link? = none,
+  target: Int? = none,
+  choice: Int? = none,
+}
+
+fn Item.is_warning(self) -> Bool { @name is "warning" | "caution" | "danger" }
+fn Item.is_list(self) -> Bool { @name is "procedure" | "substeps" }
+fn Item.around(self) -> List<Int> { copy @path[..@path.size - 1] }
+
+pub type Model { dialect: Dialect, items: List<Item> }
+
+pub fn Model.new(dialect: Dialect, moves: [Move]) -> Model {
+  opened = moves.count(move => move is :open(_, _, _))
   var items = List<Item>(), open = List<Int>(), targets = List<Int>()
   for move in moves {
     at = items.size
     match move {
-      :open(shape, tag) => {
+      :open(shape, tag, has_text) => {
         open.push(at)
         targets.push(at)
-        items.push(Item { name: shape.name, tag, path: open })
+        items.push(Item { name: shape.name, tag, path: open, has_text })
       }
       :close => _ = open.pop()
-      :refer(tag, target) => if opened > 0 {
-        items.push(Item { name: "xref", tag, path: open + [at], target: Int(target) % opened })
+      :say(tag) => items.push(Item { name: "para", tag, path: open + [at] })
+      :refer(link, tag, target) => if opened > 0 {
+        name = match link {
+          :xref => "xref"
+          :address if dialect == :docbook_4 => "ulink"
+          else => "link"
+        }
+
+        items.push(Item { name, tag, path: open + [at], link, target: Int(target) % opened })
       }
       :choose(first, second) => {
         items.push(Item { name: "para", tag: first, path: open + [at], choice: at })
@@ -51,112 +136,298 @@ pub fn Model.new(moves: [Move]) -> Model {
   }
 
   for edit item in items { item.target = item.target.map(nth => targets[nth]) }
-  Model { items }
+  Model { dialect, items }
 }
 
-fn Model.has(self, order: Str, path: [Int]) -> Bool {
-  path.all(at => @items[at].tag.orders.contains(order))
+// No order stands for the master, which has everything.
+fn Model.has(self, order: Str?, path: [Int]) -> Bool {
+  number = order else return true
+  path.all(at => @items[at].tag.orders.contains(number))
 }
 
-fn Model.children(self, path: [Int]) -> List<Int> {
+fn Model.children(self, order: Str?, path: [Int]) -> List<Int> {
   var children = List<Int>()
   for at, item in @items {
-    if item.path[..item.path.size - 1] == path { children.push(at) }
+    if item.around() == path and @has(order, item.path) { children.push(at) }
   }
 
   children
 }
 
-// With no order, this writes the master, where element n starts on line n + 1.
+fn Model.steps_in(self, order: Str?, path: [Int]) -> List<Int> {
+  @children(order, path).filter(at => @items[at].name == "step")
+}
+
+// The step's place in its list, after that of each step above it.
+fn Model.places(self, order: Str?, step: Int) -> List<Int> {
+  path = @items[step].around()
+  own: List<Int> = [@steps_in(order, path).count(at => at <= step)]
+  [.., owner, list] = path else return own
+  if @items[owner].name != "step" { return own }
+
+  match @items[list].name {
+    "substeps" => @places(order, owner) + own
+    "stepalternatives" => @places(order, owner)
+    else => own
+  }
+}
+
+fn Model.label(self, order: Str?, step: Int) -> Text {
+  var parts = List<Text>()
+  for depth, place in @places(order, step) {
+    var letters = "", left = place
+    while left > 0 {
+      letters.insert(0, "abcdefghijklmnopqrstuvwxyz"[(left - 1) % 26..][..1])
+      left = (left - 1) / 26
+    }
+
+    roman = "i".repeat(place)
+      .replace("iiiii", "v")
+      .replace("iiii", "iv")
+      .replace("vv", "x")
+      .replace("viv", "ix")
+      .replace("xxxxx", "l")
+      .replace("xxxx", "xl")
+    parts.push(["{place}", letters, roman, letters.upper_ascii(), roman.upper_ascii()][depth % 5])
+  }
+
+  parts.join(".")
+}
+
+fn Model.step_named_by(self, item: Item) -> Int? {
+  target = try item.target
+  if @items[target].name == "step" { target } else { none }
+}
+
+fn Model.text(self, order: Str?, at: Int) -> Text {
+  item = @items[at]
+  link = item.link else return if item.has_text { "Text {at}" } else { "" }
+  label = @step_named_by(item).map(step => @label(order, step))
+  printed = if order is none { none } else { label }
+  match link {
+    :xref | :address => printed.map(number => "Step {number}") else ""
+    :typed_step => "see step {printed else "99"}, first"
+    :bare_number => label else "7"
+    :voltage => "the 24 V check"
+  }
+}
+
 fn Model.write(self, order: Str?, path: [Int]) -> Text {
   var xml = ""
-  for at in @children(path) {
+  for at in @children(order, path) {
     item = @items[at]
-    if order is some(number) and not @has(number, item.path) { continue }
-
-    var name = copy item.name, attributes = " id=\"e{at}\"", text = "Text {at}"
+    var name = copy item.name, attributes = " {@dialect.id}=\"e{at}\""
     if item.choice is some(choice) { attributes.add(" role=\"choice:{choice}\"") }
     if item.target is some(target) {
-      attributes.add(" linkend=\"e{target}\"")
-      text = ""
+      attributes.add(match item.link {
+        some(:address) if name == "ulink" => " url=\"#e{target}\""
+        some(:address) => " l:href=\"#e{target}\""
+        else => " linkend=\"e{target}\""
+      })
     }
 
-    if order is some(number) {
-      if name == "step" { attributes.add(" xreflabel=\"{@label(number, at)}\"") }
-      if item.target is some(target) and @items[target].name == "step" {
-        name = "link"
-        text = @label(number, target)
-      }
-    } else {
+    if order is none {
       // The line break is inside the tag, so that it isn't part of any manual.
       attributes.add("{item.tag.attribute}\n")
+    } else if name == "step" {
+      attributes.add(" xreflabel=\"Step {@label(order, at)}\"")
+    } else if name == "xref" and @step_named_by(item) is not none {
+      name = "link"
     }
 
-    inside = text + @write(order, item.path)
-    xml.add(
-      if inside.is_empty() {
-        "<{name}{attributes}/>"
-      } else {
-        "<{name}{attributes}>{inside}</{name}>"
-      }
-    )
+    xml.add(@element(name, attributes, @text(order, at) + @write(order, item.path)))
   }
 
   xml
 }
 
-fn Model.label(self, order: Str, step: Int) -> Text {
-  path = @items[step].path
-  number = @children(path[..path.size - 1]).count(at => {
-    at <= step and @items[at].name == "step" and @has(order, @items[at].path)
-  })
-
-  "Step {number}"
+fn Model.element(self, local: Str, attributes: Str, inside: Str) -> Text {
+  name = "{@dialect.prefix}{local}"
+  if inside.is_empty() { "<{name}{attributes}/>" } else { "<{name}{attributes}>{inside}</{name}>" }
 }
 
-// Whether a manual keeps the step around one element, but not the warning around another.
-fn Model.loses_warning(self, order: Str, in_step: Item, in_warning: Item) -> Bool {
-  step = in_step.path.last_where(at => @items[at].name == "step") else return false
-  warning = in_warning.path.last_where(at => @items[at].name == "warning") else return false
-  @has(order, @items[step].path) and not @has(order, @items[warning].path)
+fn Model.book(self, order: Str?) -> Text {
+  condition = if order is none { " condition=\"{all_types}\"" } else { "" }
+  @element("book", "{@dialect.namespace}{xlink}{condition}", "Title{@write(order, [])}")
 }
 
-fn Model.is_withheld(self, order: Str) -> Bool {
-  for item in @items {
-    if item.name == "warning" and @loses_warning(order, item, item) { return true }
-
-    if item.target is some(at) {
-      target = @items[at]
-      if @has(order, item.path) and not @has(order, target.path) { return true }
-      if @loses_warning(order, item, target) or @loses_warning(order, target, item) { return true }
-    }
-
-    if item.choice is not none and @has(order, item.path[..item.path.size - 1]) {
-      left = @items.count(other => other.choice == item.choice and @has(order, other.path))
-      if left != 1 { return true }
-    }
-  }
-
-  false
-}
-
-pub fn Model.master(self) -> Text {
-  "<book condition=\"{all_types}\">Title{@write(none, [])}</book>"
-}
+pub fn Model.master(self) -> Text { @book(none) }
 
 pub fn Model.manual(self, order: Str) -> Text? {
-  if @is_withheld(order) { return none }
-  "<?xml version=\"1.0\" encoding=\"UTF-8\"?>\n<book>Title{@write(order, [])}</book>\n"
+  if not @reasons_to_withhold(order).is_empty() { return none }
+  "<?xml version=\"1.0\" encoding=\"UTF-8\"?>\n{@book(order)}\n"
 }
 
-// Gives the line, name and id of each.
-pub fn Model.unused(self) -> List<Text> {
-  var unused = List<Text>()
+// Each is a step and a warning.
+fn Model.safeguards(self) -> Set<(Int, Int)> {
+  var links = Set<(Int, Int)>()
   for at, item in @items {
-    if item.tag != :untagged and not ["A", "B", "C"].any(order => @has(order, item.path)) {
-      unused.push("  m.xml:{at + 1}: {item.name} \"e{at}\"")
+    var ends: List<(Int, Int)> = if item.is_warning() { [(at, at)] } else { [] }
+    if item.target is some(target) { ends.extend([(at, target), (target, at)]) }
+    for (in_step, in_warning) in ends {
+      step = @items[in_step].path.last_where(outer => @items[outer].name == "step") else continue
+      warning =
+        @items[in_warning].path.last_where(outer => @items[outer].is_warning()) else continue
+      links.add((step, warning))
     }
   }
 
-  unused
+  links
+}
+
+fn Model.says_something(self, order: Str?, at: Int) -> Bool {
+  item = @items[at]
+  if item.is_list() {
+    return @steps_in(order, item.path).any(step => @says_something(order, step))
+  }
+
+  item.has_text or @children(order, item.path).any(child => {
+    not @items[child].is_warning()
+      and @items[child].name != "note"
+      and @says_something(order, child)
+  })
+}
+
+fn Model.named(self, at: Int) -> Text { "{@items[at].name} \"e{at}\"" }
+fn Model.remark(self, at: Int, predicate: Str) -> Text { "{at + 1}: {@named(at)} {predicate}" }
+
+pub fn Model.reasons_to_withhold(self, order: Str) -> List<Text> {
+  var reasons = List<Text>()
+  for (step, warning) in @safeguards() {
+    if @has(order, @items[step].path) and not @has(order, @items[warning].path) {
+      reasons.push(@remark(step, "is kept, but {@named(warning)} on line {warning + 1} is cut"))
+    }
+  }
+
+  for at, item in @items {
+    if item.choice == at and @has(order, item.around()) {
+      reasons.extend(@undecided(order, "choice:{at}", [at, at + 1]))
+    }
+
+    if not @has(order, item.path) { continue }
+
+    if item.target is some(target) and not @has(order, @items[target].path) {
+      reasons.push(@remark(at, "points to {@named(target)} on line {target + 1}, which is cut"))
+    }
+
+    if @says_something(none, at) and not @says_something(order, at) {
+      if item.is_list() {
+        reasons.push(@remark(at, "is kept, but has no step left to do"))
+      }
+
+      if item.name == "step" or item.is_warning() {
+        reasons.push(@remark(at, "is kept, but all that it says is cut"))
+      }
+    }
+
+    steps = @steps_in(none, item.path)
+    if item.name == "stepalternatives" and steps.any(step => @items[step].tag != :untagged) {
+      reasons.extend(@undecided(order, item.name, steps))
+    }
+  }
+
+  reasons
+}
+
+fn Model.undecided(self, order: Str, name: Str, alternatives: [Int]) -> List<Text> {
+  lines = alternatives.filter(at => @has(order, @items[at].path)).map(at => "{at + 1}")
+  start = "{alternatives[0] + 1}: {name} leaves"
+  match lines.size {
+    0 => ["{start} no alternative"]
+    1 => []
+    else => ["{start} {lines.size} alternatives, on lines {lines.join(", ")}"]
+  }
+}
+
+fn Model.spare_warnings(self, order: Str) -> List<Text> {
+  links = @safeguards().keys()
+  var notes = List<Text>()
+  for at, item in @items {
+    steps = links.filter(link => link.1 == at).map(link => link.0)
+    is_needed = steps.any(step => @has(order, @items[step].path))
+    if @has(order, item.path) and not steps.is_empty() and not is_needed {
+      notes.push(@remark(at, "is kept, but all its steps are cut"))
+    }
+  }
+
+  notes
+}
+
+// Gives each heading with its remarks, which are sorted as text.
+pub fn Model.report(self) -> List<(Text, List<Text>)> {
+  var report = orders.map(order => {
+    reasons = @reasons_to_withhold(order)
+    if reasons.is_empty() {
+      ("{order}: written", @spare_warnings(order).sorted())
+    } else {
+      ("{order}: WITHHELD", reasons.sorted())
+    }
+  })
+
+  var unused = List<Text>(), fixed = List<Text>()
+  for at, item in @items {
+    if item.tag != :untagged and not orders.any(order => @has(order, item.path)) {
+      unused.push(@remark(at, "for {item.tag.attribute.split('"').get(1) else ""}"))
+    }
+
+    is_to_step = @step_named_by(item) is not none
+    number = match item.link {
+      some(:voltage) if is_to_step => 24
+      some(:typed_step) if not is_to_step => 99
+      else => continue
+    }
+
+    fixed.push("{at + 2}: the number {number} is printed as it's typed")
+  }
+
+  if not unused.is_empty() {
+    report.push(("Passages that no order uses:", unused.sorted()))
+  }
+
+  if not fixed.is_empty() {
+    report.push(("Step numbers that can't be updated:", fixed.sorted()))
+  }
+
+  report
+}
+
+// Without this, a change to the moves could leave the comparisons with nothing to compare.
+test "the likely moves give manuals of each kind, and each reason as the only one" {
+  var manuals = "", only_reasons = "", has_controller_mattered = false
+  for seed in 0..200 {
+    model = Model.new(:docbook_4, likely_moves(u64(seed)))
+    for order in orders {
+      manuals.add(model.manual(order) else "")
+      if model.reasons_to_withhold(order) is [only] { only_reasons.add("{only}\n") }
+    }
+
+    if model.manual("C") is some(relay)
+        and model.manual("D") is some(battery)
+        and relay != battery {
+      has_controller_mattered = true
+    }
+  }
+
+  expect has_controller_mattered
+  for shape in Shape.all.filter(shape => shape != :section) {
+    expect manuals.contains("<{shape.name} ")
+  }
+
+  for text in ["Step 1.b\"", "Step 1.a.ii\"", "Step 2</link>", "see step 1.a,", ">1.a</link>"] {
+    expect manuals.contains(text)
+  }
+
+  for text in [
+    "but warning",
+    "but caution",
+    "but danger",
+    "points to",
+    "no step left",
+    "all that it says",
+    "no alternative",
+    "2 alternatives",
+    "stepalternatives leaves",
+  ] {
+    expect only_reasons.contains(text)
+  }
 }
