@@ -85,6 +85,10 @@ fn unsupported(element: Element, is_root: Bool) -> Text? {
     return "XInclude isn't supported, so merge the master into one file first"
   }
 
+  if attribute(element, "condition", docbook_namespace) is not none {
+    return "write the condition attribute without a prefix"
+  }
+
   for option in Option.all {
     if attribute(element, option.name) is some(value) {
       return "write condition=\"{option.name}={value}\" in place of a {option.name} attribute"

@@ -11,6 +11,8 @@ test "every bad condition is listed, even inside another passage" {
 test "markup that would get past the cut is refused" {
   expect flaws_in("<para door='side'/>")
     == [`1: write condition="door=side" in place of a door attribute`]
+  expect flaws_in("<d:para xmlns:d='http://docbook.org/ns/docbook' d:condition='door=side'/>")
+    == ["1: write the condition attribute without a prefix"]
   expect flaws_in("<i:include xmlns:i='http://www.w3.org/2001/XInclude' href='doors.xml'/>")
     == ["1: XInclude isn't supported, so merge the master into one file first"]
   expect Master.parse("<book xmlns='http://docbook.org/ns/docbok'/>") fails BadMaster {

@@ -68,9 +68,15 @@ test "other numbers and references are left alone" {
     `<link linkend="title">step 2</link>`,
     `<xref linkend="test" endterm="title"/>`,
     `<xref linkend="title"/>`,
+    `<xref linkend="title" annotations="test"/>`,
   )
 
   expect reference_for_traction(reference) == reference
+}
+
+test "a reference prints the number of the step that it leads to, and not another that it names" {
+  body = `<xref linkend="a" annotations="b"/><step id="a"/><step id="b"/>`
+  expect body_for(traction, body).starts_with(`<link linkend="a" annotations="b">Step 1</link>`)
 }
 
 test "a reference keeps its namespace's prefix" {

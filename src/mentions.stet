@@ -1,8 +1,8 @@
 // Finds the places where a step's number is printed, so that each manual can put its own there.
 import unicode
-import ./book { Book, Remark, attribute }
+import ./book { Book, Remark, attribute, id_of }
 import ./numbering { number_steps }
-import ./references { Reference }
+import ./references { Reference, destinations_of }
 
 // The step's number goes between `before` and `after`.
 pub data Mention { step: Size, before: Text, after: Text }
@@ -28,12 +28,16 @@ pub fn find_mentions(book: Book, references: [Reference]) -> Map<Size, Mention> 
   mentions
 }
 
-// A link with an `endterm` takes its text from there.
+// A link with an `endterm` takes its text from there. One that names a step in another attribute,
+// such as `annotations`, doesn't lead to it.
 fn is_link_to_step(book: Book, reference: Reference) -> Bool {
   book.passages[reference.target].kind == :step
     and ["xref", "link", "ulink"].any(name => book.is_named(reference.source, name))
     and book.passages[reference.source].content is :element(element)
     and attribute(element, "endterm") is none
+    and book.passages[reference.target].content is :element(step)
+    and id_of(step) is some(id)
+    and destinations_of(element).has(id)
 }
 
 // Replacing a torque or a voltage would be far worse than leaving a stale number, so this only

@@ -4,9 +4,9 @@ import ./xml_reader { Element }
 
 const xlink_namespace = "http://www.w3.org/1999/xlink"
 
-// The attributes of DocBook that hold an id, or several with spaces between them.
+// Besides `linkend`, these attributes of DocBook hold an id, or several with spaces between them.
 const id_attributes: List<Text> = [
-  "linkend", "linkends", "endterm", "otherterm", "arearefs", "startref", "zone", "annotations",
+  "linkends", "endterm", "otherterm", "arearefs", "startref", "zone", "annotations",
   "annotates",
 ]
 
@@ -24,6 +24,10 @@ pub fn find_references(book: Book, edit flaws: List<Remark>) -> List<Reference> 
 
     if leads_to_another_document(element) {
       flaws.push(book.remark(source, "points outside the manual"))
+    }
+
+    if destinations_of(element).size > 1 {
+      flaws.push(book.remark(source, "points to more than one place"))
     }
 
     for id in ids_named_by(element) {
@@ -54,28 +58,40 @@ fn positions_by_id(book: Book, edit flaws: List<Remark>) -> Map<Text, Size> {
   positions
 }
 
-fn ids_named_by(element: Element) -> List<Text> {
+// The ids that a reader who follows the link is sent to.
+pub fn destinations_of(element: Element) -> List<Text> {
   var ids = List<Text>()
-  for name in id_attributes {
-    value = attribute(element, name) else continue
-    if value.is_blank() { ids.push_unique("") }
-    for id in value.words() { ids.push_unique(id) }
+  add_ids(edit ids, attribute(element, "linkend"))
+  for address in addresses_of(element) {
+    if address?.strip_prefix("#") is some(id) { ids.push_unique(id) }
   }
 
-  if address_of(element)?.strip_prefix("#") is some(id) { ids.push_unique(id) }
   ids
 }
 
+fn ids_named_by(element: Element) -> List<Text> {
+  var ids = destinations_of(element)
+  for name in id_attributes { add_ids(edit ids, attribute(element, name)) }
+  ids
+}
+
+fn add_ids(edit ids: List<Text>, listed: Str?) {
+  value = listed else return
+  if value.is_blank() { ids.push_unique("") }
+  for id in value.words() { ids.push_unique(id) }
+}
+
 // DocBook 4 has `ulink url` where DocBook 5 has `xlink:href`.
-fn address_of(element: Element) -> Str? {
-  attribute(element, "href", xlink_namespace) else attribute(element, "url")
+fn addresses_of(element: Element) -> [Str?; 2] {
+  [attribute(element, "href", xlink_namespace), attribute(element, "url")]
 }
 
 // A web or mail address is something for the reader to type, and not a cross-reference.
 fn leads_to_another_document(element: Element) -> Bool {
-  if element.name.local == "olink" { return true }
-  address = address_of(element) else return false
-  not ["#", "http:", "https:", "mailto:", "tel:"].any(
-    start => address.lower_ascii().starts_with(start)
-  )
+  element.name.local == "olink" or addresses_of(element).any(found => {
+    address = found else return false
+    not ["#", "http:", "https:", "mailto:", "tel:"].any(
+      start => address.lower_ascii().starts_with(start)
+    )
+  })
 }

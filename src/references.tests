@@ -39,6 +39,19 @@ test "a reference to another document is refused, but a web address isn't" {
   expect flaws_in("<link {xlink} l:href='https://example.com/#a'/>").is_empty()
 }
 
+test "a link can lead to only one place" {
+  targets = "<step id='a'/><step id='b'/>"
+  ends = each("linkend='a b'", "linkend='a' l:href='#b'", "l:href='#a' url='#b'")
+  expect flaws_in("{targets}<link {xlink} {ends}/>") == ["1: link points to more than one place"]
+  expect flaws_in("{targets}<link {xlink} linkend='a' l:href='#a'/>").is_empty()
+}
+
+test "one address doesn't hide another" {
+  link = "<link {xlink} l:href='https://example.com/'"
+  expect flaws_in("{link} url='#a'/>") == [`1: nothing has the id "a"`]
+  expect flaws_in("{link} url='parts.xml'/>") == ["1: link points outside the manual"]
+}
+
 test "a drawing's own ids and links are left alone" {
   drawing = "<svg xmlns='http://www.w3.org/2000/svg' {xlink}><g id='a'/><use l:href='#a'/></svg>"
   expect master_of(drawing.repeat(2)).references.is_empty()
