@@ -1,9 +1,9 @@
 // Finds what a cut leaves stranded. Any problem withholds the manual.
-import ./book { Book, Remark }
+import ./book { Book, Passage, Remark }
 import ./choices { Choice }
-import ./conditions { Option }
-import ./cut { Cut }
-import ./references { Reference }
+import ./conditions { Configuration, Option }
+import ./cut { Cut, belongs }
+import ./references { Reference, has_id, names_id }
 import ./safeguards { Safeguard, is_linked }
 import ./substance { find_substance, says_something }
 
@@ -19,16 +19,22 @@ pub spec fn types_are_known(cut: Cut) -> Bool {
   every option, named in cut.master.named_types { named.has(cut.configuration.type_of(option)) }
 }
 
-pub spec fn references_resolve(cut: Cut) -> Bool {
-  every reference in cut.master.references {
-    if cut.has(reference.source) { cut.has(reference.target) }
+pub spec fn references_resolve(passages: [Passage], configuration: Configuration) -> Bool {
+  every source, referrer in passages {
+    every id: Text {
+      if belongs(passages, configuration, source) and names_id(referrer, id) {
+        any target, named in passages {
+          has_id(named, id) and belongs(passages, configuration, target)
+        }
+      }
+    }
   }
 }
 
-pub spec fn steps_keep_warnings(cut: Cut) -> Bool {
+pub spec fn steps_keep_warnings(passages: [Passage], configuration: Configuration) -> Bool {
   every link: Safeguard {
-    if is_linked(cut.master.book.passages, cut.master.references, link) and cut.has(link.step) {
-      cut.has(link.warning)
+    if is_linked(passages, link) and belongs(passages, configuration, link.step) {
+      belongs(passages, configuration, link.warning)
     }
   }
 }
@@ -52,8 +58,8 @@ pub spec fn choices_leave_one(cut: Cut) -> Bool {
 pub spec fn is_fit_to_issue(cut: Cut) -> Bool {
   cut.has(0)
     and types_are_known(cut)
-    and references_resolve(cut)
-    and steps_keep_warnings(cut)
+    and references_resolve(cut.master.book.passages, cut.configuration)
+    and steps_keep_warnings(cut.master.book.passages, cut.configuration)
     and nothing_is_emptied(cut)
     and choices_leave_one(cut)
 }
@@ -85,7 +91,7 @@ fn unknown_types(cut: Cut) -> List<Problem> {
 }
 
 fn lost_warnings(cut: Cut) -> List<Problem> {
-  claim result.is_empty() == steps_keep_warnings(cut)
+  claim result.is_empty() == steps_keep_warnings(cut.master.book.passages, cut.configuration)
 
   var problems = List<Problem>()
   for link in cut.master.safeguards {
@@ -96,7 +102,18 @@ fn lost_warnings(cut: Cut) -> List<Problem> {
 }
 
 fn dangling_references(cut: Cut) -> List<Problem> {
-  claim result.is_empty() == references_resolve(cut)
+  claim result.is_empty() == references_resolve(cut.master.book.passages, cut.configuration)
+
+  spec passages = cut.master.book.passages
+  prove every source, referrer in passages {
+    every target, named in passages {
+      every id: Text {
+        if names_id(referrer, id) and has_id(named, id) {
+          cut.master.references.has(Reference { source, target })
+        }
+      }
+    }
+  }
 
   cut.master.references
     .filter(reference => cut.kept[reference.source] and not cut.kept[reference.target])

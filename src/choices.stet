@@ -5,6 +5,8 @@ import ./book { Book, Remark, attribute }
 pub data Choice { name: Text, parent: Size, alternatives: List<Size> }
 
 pub fn find_choices(book: Book, edit flaws: List<Remark>) -> List<Choice> {
+  claim flaws.size >= old flaws.size
+
   named_choices(book, edit flaws) + step_alternatives(book)
 }
 

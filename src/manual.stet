@@ -7,7 +7,7 @@ import ./xml_writer { XmlWriter }
 
 // Conditions are left out, or DocBook's own profiling might cut the manual again.
 pub fn render(cut: Cut) -> Text {
-  proved require references_resolve(cut)
+  proved require references_resolve(cut.master.book.passages, cut.configuration)
 
   book = cut.master.book
   numbers = number_steps(book, cut.kept)

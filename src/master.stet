@@ -3,7 +3,10 @@ import ./book { Book, Remark }
 import ./choices { Choice, find_choices }
 import ./conditions { Option }
 import ./mentions { Mention, find_fixed_numbers, find_mentions }
-import ./references { Reference, find_references }
+import ./references {
+  Reference, are_the_references, find_references, has_one_destination, ids_are_unique,
+  named_ids_exist,
+}
 import ./safeguards { Safeguard, find_safeguards, is_linked }
 import ./substance { find_substance, says_something }
 import ./xml_reader { XmlReader }
@@ -22,9 +25,10 @@ pub type Master {
   claim every at, has_any in @has_substance {
     has_any == says_something(@book.passages, List.filled(@book.passages.size, true), at)
   }
-  claim every link: Safeguard {
-    @safeguards.has(link) == is_linked(@book.passages, @references, link)
-  }
+  claim are_the_references(@book.passages, @references)
+  claim ids_are_unique(@book.passages) and named_ids_exist(@book.passages)
+  claim every passage in @book.passages { has_one_destination(passage) }
+  claim every link: Safeguard { @safeguards.has(link) == is_linked(@book.passages, link) }
 
 pub data BadMaster { flaws: List<Remark> }
 

@@ -1,6 +1,6 @@
 // Finds which warnings are linked to which steps.
 import ./book { Book, Kind, Passage }
-import ./references { Reference }
+import ./references { Reference, are_the_references, refers }
 
 // A step, and a warning that it mustn't be printed without. Both are positions of passages.
 pub data Safeguard { step: Size, warning: Size }
@@ -22,17 +22,20 @@ pub spec fn joins(passages: [Passage], link: Safeguard, in_step: Int, in_warning
 }
 
 // The warning is in the step, or something in one of them refers to something in the other.
-pub spec fn is_linked(passages: [Passage], references: [Reference], link: Safeguard) -> Bool {
-  joins(passages, link, link.warning, link.warning) or any reference in references {
-    joins(passages, link, reference.source, reference.target)
-      or joins(passages, link, reference.target, reference.source)
+pub spec fn is_linked(passages: [Passage], link: Safeguard) -> Bool {
+  joins(passages, link, link.warning, link.warning) or any reference: Reference {
+    refers(passages, reference.source, reference.target) and spans(passages, link, reference)
   }
 }
 
+spec fn spans(passages: [Passage], link: Safeguard, reference: Reference) -> Bool {
+  joins(passages, link, reference.source, reference.target)
+    or joins(passages, link, reference.target, reference.source)
+}
+
 pub fn find_safeguards(book: Book, references: [Reference]) -> Set<Safeguard> {
-  claim every link: Safeguard {
-    result.has(link) == is_linked(book.passages, references, link)
-  }
+  proved require are_the_references(book.passages, references)
+  claim every link: Safeguard { result.has(link) == is_linked(book.passages, link) }
 
   steps = innermost_of_each(book, :step)
   warnings = innermost_of_each(book, :warning)
@@ -48,7 +51,9 @@ pub fn find_safeguards(book: Book, references: [Reference]) -> Set<Safeguard> {
 
   for done, reference in references {
     invariant every link: Safeguard {
-      links.has(link) == is_linked(book.passages, references[..done], link)
+      links.has(link)
+        == (joins(book.passages, link, link.warning, link.warning)
+          or any earlier in references[..done] { spans(book.passages, link, earlier) })
     }
 
     add_link(edit links, steps[reference.source], warnings[reference.target])
