@@ -132,7 +132,15 @@ pub fn Book.remark(self, at: Size, predicate: Str) -> Remark {
   Remark { line: @passages[at].line, message: "{@describe(at)} {predicate}" }
 }
 
+pub spec fn is_element(content: Content, local: Str) -> Bool {
+  content is :element(element)
+    and element.name.local == local
+    and element.name.namespace is "" | "http://docbook.org/ns/docbook"
+}
+
 pub fn Book.is_named(self, at: Size, local: Str) -> Bool {
+  claim result == is_element(@passages[at].content, local)
+
   @passages[at].content is :element(element) and is_docbook(element) and element.name.local == local
 }
 

@@ -1,6 +1,6 @@
 // Finds what a cut leaves stranded. Any problem withholds the manual.
 import ./book { Book, Passage, Remark }
-import ./choices { Choice }
+import ./choices { Choice, is_alternative, is_whole }
 import ./conditions { Configuration, Option }
 import ./cut { Cut, belongs }
 import ./references { Reference, has_id, names_id }
@@ -49,9 +49,37 @@ pub spec fn nothing_is_emptied(cut: Cut) -> Bool {
   }
 }
 
-pub spec fn choices_leave_one(cut: Cut) -> Bool {
-  every choice in cut.master.choices {
-    if cut.has(choice.parent) { choice.alternatives.count(at => cut.has(at)) == 1 }
+spec fn is_chosen(
+  passages: [Passage],
+  configuration: Configuration,
+  parent: Int,
+  name: Str,
+  at: Int,
+) -> Bool {
+  is_alternative(passages, parent, name, at) and belongs(passages, configuration, at)
+}
+
+spec fn has_one_chosen(
+  passages: [Passage],
+  configuration: Configuration,
+  parent: Int,
+  name: Str,
+) -> Bool {
+  opaque
+
+  any chosen: Size {
+    is_chosen(passages, configuration, parent, name, chosen) and every other: Size {
+      if is_chosen(passages, configuration, parent, name, other) { other == chosen }
+    }
+  }
+}
+
+pub spec fn choices_leave_one(passages: [Passage], configuration: Configuration) -> Bool {
+  every parent: Size, name: Text, offered: Size {
+    if is_alternative(passages, parent, name, offered)
+        and belongs(passages, configuration, parent) {
+      has_one_chosen(passages, configuration, parent, name)
+    }
   }
 }
 
@@ -61,7 +89,7 @@ pub spec fn is_fit_to_issue(cut: Cut) -> Bool {
     and references_resolve(cut.master.book.passages, cut.configuration)
     and steps_keep_warnings(cut.master.book.passages, cut.configuration)
     and nothing_is_emptied(cut)
-    and choices_leave_one(cut)
+    and choices_leave_one(cut.master.book.passages, cut.configuration)
 }
 
 pub fn find_problems(cut: Cut) -> List<Problem> {
@@ -134,15 +162,37 @@ fn emptied_passages(cut: Cut) -> List<Problem> {
 }
 
 fn undecided_choices(cut: Cut) -> List<Problem> {
-  claim result.is_empty() == choices_leave_one(cut)
+  claim result.is_empty() == choices_leave_one(cut.master.book.passages, cut.configuration)
 
   var problems = List<Problem>()
-  for choice in cut.master.choices {
-    left = choice.alternatives.filter(at => cut.kept[at])
+  for done, choice in cut.master.choices {
+    invariant problems.is_empty() == every earlier in cut.master.choices[..done] {
+      if belongs(cut.master.book.passages, cut.configuration, earlier.parent) {
+        has_one_chosen(cut.master.book.passages, cut.configuration, earlier.parent, earlier.name)
+      }
+    }
+
+    left = alternatives_left(cut, choice)
     if cut.kept[choice.parent] and left.size != 1 { problems.push(:undecided(choice, left)) }
   }
 
   problems
+}
+
+fn alternatives_left(cut: Cut, choice: Choice) -> List<Size> {
+  proved require is_whole(cut.master.book.passages, choice)
+  claim (result.size == 1)
+    == has_one_chosen(cut.master.book.passages, cut.configuration, choice.parent, choice.name)
+
+  left = choice.alternatives.filter(at => cut.kept[at])
+  prove every at: Size {
+    left.has(at)
+      == is_chosen(cut.master.book.passages, cut.configuration, choice.parent, choice.name, at)
+  }
+
+  prove if left.size > 0 { left.has(left[0]) }
+  prove if left.size > 1 { left[0] < left[1] and left.has(left[1]) }
+  left
 }
 
 pub fn Problem.explain(self, book: Book) -> Remark {

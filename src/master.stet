@@ -1,6 +1,6 @@
 // The master manual, read once and then cut for each order.
 import ./book { Book, Remark }
-import ./choices { Choice, find_choices }
+import ./choices { Choice, are_the_choices, find_choices }
 import ./conditions { Option }
 import ./mentions { Mention, find_fixed_numbers, find_mentions }
 import ./references {
@@ -28,6 +28,7 @@ pub type Master {
   claim are_the_references(@book.passages, @references)
   claim ids_are_unique(@book.passages) and named_ids_exist(@book.passages)
   claim every passage in @book.passages { has_one_destination(passage) }
+  claim are_the_choices(@book.passages, @choices)
   claim every link: Safeguard { @safeguards.has(link) == is_linked(@book.passages, link) }
 
 pub data BadMaster { flaws: List<Remark> }
