@@ -26,12 +26,53 @@ pub type Book { pub readonly doctype: Doctype?, pub readonly passages: List<Pass
   claim every at, passage in @passages {
     if passage.parent is some(parent) { parent < at }
   }
+  claim every passage in @passages { has_right_kind(passage) }
+
+// This covers the kinds that the rules name.
+spec fn has_right_kind(passage: Passage) -> Bool {
+  content = passage.content
+  (passage.kind == :step) == is_element(content, "step")
+    and (passage.kind == :step_list)
+      == (is_element(content, "procedure") or is_element(content, "substeps"))
+    and (passage.kind == :warning)
+      == (is_element(content, "warning")
+        or is_element(content, "caution")
+        or is_element(content, "danger"))
+}
+
+spec fn has_right_condition(passage: Passage) -> Bool {
+  :element(element) = passage.content else return passage.condition is none
+  written = attribute(element, "condition") else return passage.condition is none
+  Condition.parse(written) returns condition and passage.condition == condition
+}
+
+// There's a passage for each node, with the condition that's written on it.
+pub spec fn is_read_from(book: Book, parsed: Parsed) -> Bool {
+  book.doctype == parsed.doctype
+    and book.passages.size == parsed.nodes.size
+    and every at, passage in book.passages {
+      is_copy_of(passage, parsed.nodes[at]) and has_right_condition(passage)
+    }
+}
+
+spec fn is_copy_of(passage: Passage, node: Node) -> Bool {
+  passage.parent == node.parent and passage.line == node.line and passage.content == node.content
+}
 
 // Adds a flaw for each piece of markup that can't be cut safely.
 pub fn Book.from_xml(take parsed: Parsed, edit flaws: List<Remark>) -> Book {
+  claim if flaws.is_empty() { is_read_from(result, old parsed) }
+
   Parsed { doctype, nodes } = take parsed
   var passages = List<Passage>()
-  for node in take nodes {
+  for done, node in take nodes {
+    invariant passages.size == done
+    invariant every passage in passages { has_right_kind(passage) }
+    invariant every at, passage in passages { is_copy_of(passage, (old parsed).nodes[at]) }
+    invariant every passage in passages {
+      if flaws.is_empty() { has_right_condition(passage) }
+    }
+
     Node { parent, line, content } = take node
     if parent is some(at) and at >= passages.size { panic("nodes come after their parents") }
 
@@ -105,6 +146,15 @@ pub fn is_docbook(element: Element) -> Bool {
 
 pub fn attribute(element: Element, local: Str, namespace: Str = "") -> Str? {
   from element
+  claim if result is some(value) {
+    any each in element.attributes {
+      each.name.local == local and each.name.namespace == namespace and each.value == value
+    }
+  } else {
+    every each in element.attributes {
+      each.name.local != local or each.name.namespace != namespace
+    }
+  }
 
   found = try element.attributes.first_where(each => {
     each.name.local == local and each.name.namespace == namespace
@@ -144,16 +194,23 @@ pub fn Book.is_named(self, at: Size, local: Str) -> Bool {
   @passages[at].content is :element(element) and is_docbook(element) and element.name.local == local
 }
 
-// The types that the book's conditions name, for each option that they mention.
-pub fn Book.named_types(self) -> Map<Option, Set<Text>> {
-  var named = Map<Option, Set<Text>>()
-  for passage in @passages {
-    condition = passage.condition else continue
-    for clause in condition.clauses {
-      for requirement in clause.requirements {
-        named.get_or_insert(requirement.option, Set()).extend(requirement.types)
-      }
-    }
+pub spec fn names_type(passages: [Passage], option: Option, name: Str) -> Bool {
+  opaque
+
+  any passage in passages {
+    passage.condition is some(condition) and condition.names(option, name)
+  }
+}
+
+// The types that the book's conditions name for this option.
+pub fn Book.named_types(self, option: Option) -> Set<Text> {
+  claim every name: Text { result.has(name) == names_type(@passages, option, name) }
+
+  var named = Set<Text>()
+  for at, passage in @passages {
+    invariant every name: Text { named.has(name) == names_type(@passages[..at], option, name) }
+
+    if passage.condition is some(condition) { named.extend(condition.types_of(option)) }
   }
 
   named

@@ -1,8 +1,9 @@
 // Finds what a cut leaves stranded. Any problem withholds the manual.
-import ./book { Book, Passage, Remark }
+import ./book { Book, Passage, Remark, names_type }
 import ./choices { Choice, is_alternative, is_whole }
 import ./conditions { Configuration, Option }
 import ./cut { Cut, belongs }
+import ./master { Master }
 import ./references { Reference, has_id, names_id }
 import ./safeguards { Safeguard, is_linked }
 import ./substance { find_substance, says_something }
@@ -15,8 +16,16 @@ pub type Problem =
   | emptied(Size)
   | undecided(Choice, left: List<Size>)
 
-pub spec fn types_are_known(cut: Cut) -> Bool {
-  every option, named in cut.master.named_types { named.has(cut.configuration.type_of(option)) }
+// Any type will do for an option that no condition asks about.
+spec fn is_known(passages: [Passage], option: Option, ordered: Str) -> Bool {
+  names_type(passages, option, ordered)
+    or every name: Text { not names_type(passages, option, name) }
+}
+
+pub spec fn types_are_known(passages: [Passage], configuration: Configuration) -> Bool {
+  is_known(passages, :drive, configuration.drive)
+    and is_known(passages, :door, configuration.door)
+    and is_known(passages, :controller, configuration.controller)
 }
 
 pub spec fn references_resolve(passages: [Passage], configuration: Configuration) -> Bool {
@@ -85,7 +94,7 @@ pub spec fn choices_leave_one(passages: [Passage], configuration: Configuration)
 
 pub spec fn is_fit_to_issue(cut: Cut) -> Bool {
   cut.has(0)
-    and types_are_known(cut)
+    and types_are_known(cut.master.book.passages, cut.configuration)
     and references_resolve(cut.master.book.passages, cut.configuration)
     and steps_keep_warnings(cut.master.book.passages, cut.configuration)
     and nothing_is_emptied(cut)
@@ -105,17 +114,25 @@ pub fn find_problems(cut: Cut) -> List<Problem> {
 }
 
 fn unknown_types(cut: Cut) -> List<Problem> {
-  claim result.is_empty() == types_are_known(cut)
+  claim result.is_empty() == types_are_known(cut.master.book.passages, cut.configuration)
 
   var problems = List<Problem>()
-  for option, named in cut.master.named_types {
-    ordered = cut.configuration.type_of(option)
-    if not named.has(ordered) {
-      problems.push(:unknown_type(option, ordered, named.keys().sorted()))
+  for option in Option.all {
+    if unknown_type(cut.master, option, cut.configuration.type_of(option)) is some(problem) {
+      problems.push(problem)
     }
   }
 
   problems
+}
+
+fn unknown_type(master: Master, option: Option, ordered: Str) -> Problem? {
+  claim (result is none) == is_known(master.book.passages, option, ordered)
+
+  named = master.named_types[option]
+  prove if not named.is_empty() { named.has(named.keys()[0]) }
+  if named.is_empty() or named.has(ordered) { return none }
+  :unknown_type(option, ordered, named.keys().sorted())
 }
 
 fn lost_warnings(cut: Cut) -> List<Problem> {

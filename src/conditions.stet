@@ -43,6 +43,27 @@ pub fn Condition.holds(self, configuration: Configuration) -> Bool {
   }))
 }
 
+pub spec fn Condition.names(self, option: Option, name: Str) -> Bool {
+  any clause in @clauses {
+    any requirement in clause.requirements {
+      requirement.option == option and requirement.types.has(name)
+    }
+  }
+}
+
+pub fn Condition.types_of(self, option: Option) -> List<Text> {
+  claim every name: Text { result.has(name) == @names(option, name) }
+
+  var types = List<Text>()
+  for clause in @clauses {
+    for requirement in clause.requirements {
+      if requirement.option == option { types.extend(requirement.types) }
+    }
+  }
+
+  types
+}
+
 pub fn Condition.parse(written: Str) -> Condition {
   var clauses = List<Clause>()
   for clause in written.split(';') {

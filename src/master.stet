@@ -1,5 +1,5 @@
 // The master manual, read once and then cut for each order.
-import ./book { Book, Remark }
+import ./book { Book, Remark, is_read_from, names_type }
 import ./choices { Choice, are_the_choices, find_choices }
 import ./conditions { Option }
 import ./mentions { Mention, find_fixed_numbers, find_mentions }
@@ -29,11 +29,21 @@ pub type Master {
   claim ids_are_unique(@book.passages) and named_ids_exist(@book.passages)
   claim every passage in @book.passages { has_one_destination(passage) }
   claim are_the_choices(@book.passages, @choices)
+  claim every option: Option {
+    @named_types.get(option) is some(named)
+      and every name: Text { named.has(name) == names_type(@book.passages, option, name) }
+  }
   claim every link: Safeguard { @safeguards.has(link) == is_linked(@book.passages, link) }
 
 pub data BadMaster { flaws: List<Remark> }
 
 pub fn Master.parse(source: [u8]) -> Master {
+  claim if succeeds {
+    any XmlReader.parse(given) returned parsed {
+      given == source and is_read_from(result.book, parsed)
+    }
+  }
+
   parsed = XmlReader.parse(source) catch e {
     fail BadMaster { flaws: [Remark { line: e.line, message: e.message }] }
   }
@@ -48,7 +58,8 @@ pub fn Master.parse(source: [u8]) -> Master {
   has_substance = find_substance(book, List.filled(book.passages.size, true))
   mentions = find_mentions(book, references)
   fixed_numbers = find_fixed_numbers(book, references, mentions)
-  named_types = book.named_types()
+  var named_types = Map<Option, Set<Text>>()
+  for option in Option.all { named_types[option] = book.named_types(option) }
   Master {
     book,
     references,
