@@ -36,3 +36,14 @@ test "an alternative has the number of the step that offers it" {
   body = "<step/><step><stepalternatives><step/><step><substeps><step/></substeps></step></stepalternatives></step><step/>"
   expect labels_for(traction, body) == "1 2 2 2 2.a 3"
 }
+
+// The claims share the table of digits with the code, so this spells each decimal digit by itself.
+test "every Roman numeral is spelled in the usual way" {
+  ones = ["", "i", "ii", "iii", "iv", "v", "vi", "vii", "viii", "ix"]
+  tens = ["", "x", "xx", "xxx", "xl", "l", "lx", "lxx", "lxxx", "xc"]
+  hundreds = ["", "c", "cc", "ccc", "cd", "d", "dc", "dcc", "dccc", "cm"]
+  for n in 1..4000 {
+    expect roman(n)
+      == "{"m".repeat(n / 1000)}{hundreds[n / 100 % 10]}{tens[n / 10 % 10]}{ones[n % 10]}"
+  }
+}
