@@ -26,7 +26,19 @@ pub type Book { pub readonly doctype: Doctype?, pub readonly passages: List<Pass
   claim every at, passage in @passages {
     if passage.parent is some(parent) { parent < at }
   }
+  claim is_nested(@passages)
   claim every passage in @passages { has_right_kind(passage) }
+
+// Whatever comes between an element and one of its children is inside that element too.
+pub spec fn is_nested(passages: [Passage]) -> Bool {
+  every child, passage in passages {
+    every between in 0..child {
+      if passage.parent is some(parent) and parent < between {
+        passages[between].parent is some(inner) and inner >= parent
+      }
+    }
+  }
+}
 
 // This covers the kinds that the rules name.
 spec fn has_right_kind(passage: Passage) -> Bool {
@@ -66,7 +78,7 @@ pub fn Book.from_xml(take parsed: Parsed, edit flaws: List<Remark>) -> Book {
   Parsed { doctype, nodes } = take parsed
   var passages = List<Passage>()
   for done, node in take nodes {
-    invariant passages.size == done
+    invariant passages.size == done and is_nested(passages)
     invariant every passage in passages { has_right_kind(passage) }
     invariant every at, passage in passages { is_copy_of(passage, (old parsed).nodes[at]) }
     invariant every passage in passages {
@@ -74,7 +86,7 @@ pub fn Book.from_xml(take parsed: Parsed, edit flaws: List<Remark>) -> Book {
     }
 
     Node { parent, line, content } = take node
-    if parent is some(at) and at >= passages.size { panic("nodes come after their parents") }
+    if parent is some(at) and not is_open(passages, at) { panic("nodes come in document order") }
 
     var condition: Condition? = none
     if content is :element(element) {
@@ -92,6 +104,30 @@ pub fn Book.from_xml(take parsed: Parsed, edit flaws: List<Remark>) -> Book {
   }
 
   Book { doctype, passages }
+}
+
+// Whether this is the last passage, or one that encloses it.
+fn is_open(passages: [Passage], outer: Size) -> Bool {
+  proved require is_nested(passages)
+  claim if result {
+    outer < passages.size and every at in outer + 1..passages.size {
+      passages[at].parent is some(parent) and parent >= outer
+    }
+  }
+
+  var inner = passages.size - 1
+  while inner > outer {
+    invariant inner < passages.size
+    invariant every at in inner + 1..passages.size {
+      passages[at].parent is some(parent) and parent >= inner
+    }
+
+    parent = passages[inner].parent else return false
+    if parent >= inner { return false }
+    inner = parent
+  }
+
+  inner == outer
 }
 
 fn kind_of(content: Content) -> Kind {

@@ -140,6 +140,10 @@ fn lost_warnings(cut: Cut) -> List<Problem> {
 
   var problems = List<Problem>()
   for link in cut.master.safeguards {
+    invariant problems.is_empty() == every done in cut.master.safeguards {
+      _rest.has(done) or not cut.has(done.step) or cut.has(done.warning)
+    }
+
     if cut.kept[link.step] and not cut.kept[link.warning] { problems.push(:lost_warning(link)) }
   }
 

@@ -2,7 +2,7 @@
 import ./book { Book, Remark, is_read_from, names_type }
 import ./choices { Choice, are_the_choices, find_choices }
 import ./conditions { Option }
-import ./mentions { Mention, find_fixed_numbers, find_mentions }
+import ./mentions { Mention, are_the_mentions, find_fixed_numbers, find_mentions, links_to_step }
 import ./references {
   Reference, are_the_references, find_references, has_one_destination, ids_are_unique,
   named_ids_exist,
@@ -33,7 +33,15 @@ pub type Master {
     @named_types.get(option) is some(named)
       and every name: Text { named.has(name) == names_type(@book.passages, option, name) }
   }
+  claim are_the_mentions(@book.passages, @mentions)
   claim every link: Safeguard { @safeguards.has(link) == is_linked(@book.passages, link) }
+
+// So the step whose number a link prints is the only one that a reader could take it to mean.
+pub proof fn a_link_has_one_step(master: Master, link: Size, first: Size, second: Size) {
+  require links_to_step(master.book.passages, link, first),
+    links_to_step(master.book.passages, link, second)
+  claim first == second
+}
 
 pub data BadMaster { flaws: List<Remark> }
 

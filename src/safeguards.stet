@@ -23,6 +23,8 @@ pub spec fn joins(passages: [Passage], link: Safeguard, in_step: Int, in_warning
 
 // The warning is in the step, or something in one of them refers to something in the other.
 pub spec fn is_linked(passages: [Passage], link: Safeguard) -> Bool {
+  opaque
+
   joins(passages, link, link.warning, link.warning) or any reference: Reference {
     refers(passages, reference.source, reference.target) and spans(passages, link, reference)
   }
