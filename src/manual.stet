@@ -15,13 +15,14 @@ pub fn render(cut: Cut) -> Text {
   for at, passage in book.passages {
     if not cut.kept[at] { continue }
 
+    writer.close_up_to(passage.parent)
     if cut.master.mentions.get(at) is some(mention) {
       text = "{mention.before}{numbers[mention.step].label}{mention.after}"
       if passage.content is :element(element) {
-        writer.add(at, passage.parent, :element(as_link(element)))
-        writer.add(at, at, :text(text))
+        writer.add(at, :element(as_link(element)))
+        writer.add(at, :text(text))
       } else {
-        writer.add(at, passage.parent, :text(text))
+        writer.add(at, :text(text))
       }
 
       continue
@@ -29,10 +30,10 @@ pub fn render(cut: Cut) -> Text {
 
     match passage.content {
       :element(element) if passage.kind == :step =>
-        writer.add(at, passage.parent, :element(labeled(element, numbers[at])))
+        writer.add(at, :element(labeled(element, numbers[at])))
       :element(element) if passage.condition is not none =>
-        writer.add(at, passage.parent, :element(without(element, "condition")))
-      else => writer.add(at, passage.parent, passage.content)
+        writer.add(at, :element(without(element, "condition")))
+      else => writer.add(at, passage.content)
     }
   }
 

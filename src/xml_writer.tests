@@ -5,7 +5,11 @@ const declaration = "<?xml version=\"1.0\" encoding=\"UTF-8\"?>\n"
 fn copy_of(source: Str) -> Text {
   parsed = XmlReader.parse(source)
   var writer = XmlWriter.new(parsed.doctype)
-  for at, node in parsed.nodes { writer.add(at, node.parent, node.content) }
+  for at, node in parsed.nodes {
+    writer.close_up_to(node.parent)
+    writer.add(at, node.content)
+  }
+
   writer.finish()
 }
 
