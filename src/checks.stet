@@ -2,7 +2,7 @@
 import ./book { Book, Passage, Remark, names_type }
 import ./choices { Choice, is_alternative, is_whole }
 import ./conditions { Configuration, Option }
-import ./cut { Cut, belongs }
+import ./cut { Cut, belongs, kept_by }
 import ./master { Master }
 import ./references { Reference, has_id, names_id }
 import ./safeguards { Safeguard, is_linked }
@@ -48,12 +48,12 @@ pub spec fn steps_keep_warnings(passages: [Passage], configuration: Configuratio
   }
 }
 
-pub spec fn nothing_is_emptied(cut: Cut) -> Bool {
-  every at, passage in cut.master.book.passages {
+pub spec fn nothing_is_emptied(passages: [Passage], configuration: Configuration) -> Bool {
+  every at, passage in passages {
     if passage.kind is :step | :step_list | :warning
-        and cut.has(at)
-        and cut.master.has_substance[at] {
-      says_something(cut.master.book.passages, cut.kept, at)
+        and belongs(passages, configuration, at)
+        and says_something(passages, List.filled(passages.size, true), at) {
+      says_something(passages, kept_by(passages, configuration), at)
     }
   }
 }
@@ -92,17 +92,20 @@ pub spec fn choices_leave_one(passages: [Passage], configuration: Configuration)
   }
 }
 
-pub spec fn is_fit_to_issue(cut: Cut) -> Bool {
-  cut.has(0)
-    and types_are_known(cut.master.book.passages, cut.configuration)
-    and references_resolve(cut.master.book.passages, cut.configuration)
-    and steps_keep_warnings(cut.master.book.passages, cut.configuration)
-    and nothing_is_emptied(cut)
-    and choices_leave_one(cut.master.book.passages, cut.configuration)
+// This speaks only of the markup, and not of the lists that Master has worked out from it.
+pub spec fn is_fit_to_issue(passages: [Passage], configuration: Configuration) -> Bool {
+  opaque
+
+  belongs(passages, configuration, 0)
+    and types_are_known(passages, configuration)
+    and references_resolve(passages, configuration)
+    and steps_keep_warnings(passages, configuration)
+    and nothing_is_emptied(passages, configuration)
+    and choices_leave_one(passages, configuration)
 }
 
 pub fn find_problems(cut: Cut) -> List<Problem> {
-  claim result.is_empty() == is_fit_to_issue(cut)
+  claim result.is_empty() == is_fit_to_issue(cut.master.book.passages, cut.configuration)
 
   if not cut.kept[0] { return [:nothing_kept] }
 
@@ -170,11 +173,27 @@ fn dangling_references(cut: Cut) -> List<Problem> {
 }
 
 fn emptied_passages(cut: Cut) -> List<Problem> {
-  claim result.is_empty() == nothing_is_emptied(cut)
+  claim result.is_empty() == nothing_is_emptied(cut.master.book.passages, cut.configuration)
 
   has_substance = find_substance(cut.master.book, cut.kept)
+  prove every at, has_any in has_substance {
+    has_any == says_something(
+      cut.master.book.passages,
+      kept_by(cut.master.book.passages, cut.configuration),
+      at,
+    )
+  }
+
   var problems = List<Problem>()
   for at, passage in cut.master.book.passages {
+    invariant problems.is_empty() == every done in 0..at {
+      if cut.master.book.passages[done].kind is :step | :step_list | :warning
+          and cut.kept[done]
+          and cut.master.has_substance[done] {
+        has_substance[done]
+      }
+    }
+
     is_emptied = cut.kept[at] and cut.master.has_substance[at] and not has_substance[at]
     if is_emptied and passage.kind is :step | :step_list | :warning { problems.push(:emptied(at)) }
   }

@@ -22,6 +22,10 @@ pub spec fn belongs(passages: [Passage], configuration: Configuration, at: Int) 
   }
 }
 
+pub spec fn kept_by(passages: [Passage], configuration: Configuration) -> [Bool] {
+  range_list(0, passages.size).map(at => belongs(passages, configuration, at))
+}
+
 // `kept` has an entry for each of the master's passages.
 pub type Cut {
   pub readonly master: read Master,
@@ -32,6 +36,7 @@ pub type Cut {
   claim every at, is_kept in @kept {
     is_kept == belongs(@master.book.passages, @configuration, at)
   }
+  claim @kept == kept_by(@master.book.passages, @configuration)
 
 pub fn Cut.new(master: Master, configuration: Configuration) -> Cut {
   claim identical(result.master, master) and result.configuration == configuration

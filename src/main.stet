@@ -11,6 +11,9 @@ import ./unused { describe_unused, find_unused }
 // Only save_manual writes a file, and its callers have to prove that the manual passes the checks.
 claim never uses files except [files.read, io.make_folders, io.lock, io.remove, publish.save_manual]
 
+// And only publish changes the output folder, so its claims cover every file.
+claim never uses files except [files.read, publish.publish]
+
 // Cuts a master DocBook manual down to each ordered elevator, and writes it to OUT/ORDER.xml.
 data Options {
   master: cli.File,  // the master manual

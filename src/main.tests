@@ -21,6 +21,15 @@ test "each order gets its own manual" with scenarios {
   })
 }
 
+test "orders whose numbers look alike don't share a file" with scenarios {
+  with_tool(() => {
+    write_file("o.csv", "{header}A,traction,a,a\nA.xml,hydraulic,a,a\nA.,other,a,a\n")
+    expect run_command("m.xml o.csv out").exit_code == 1
+    expect read_file("out/A.xml") == "{declaration}<book><para>Ropes</para></book>\n"
+    expect read_file("out/A.xml.xml") == "{declaration}<book><para>Oil</para></book>\n"
+  })
+}
+
 fn refusal(message: Str) -> CommandResult {
   CommandResult { exit_code: 2, stderr: "manuals: {message}\n" }
 }

@@ -3,19 +3,37 @@ import csv
 import unicode
 import ./conditions { Configuration }
 
-pub data Order { number: Text, configuration: Configuration }
+// It names a file, and starts a line of the report.
+pub type OrderNumber = Text
+  where not it.is_empty()
+    and it[0] is not '.' | ' '
+    and not it.has('/')
+    and not it.has('\n')
+    and not it.has('\0')
+
+pub data Order { number: OrderNumber, configuration: Configuration }
 
 pub data BadOrders { line: Size, message: Text }
 
 const columns: List<Text> = ["order", "drive", "door", "controller"]
 
+pub spec fn have_own_numbers(orders: [Order]) -> Bool {
+  every later in 0..orders.size {
+    every earlier in 0..later { orders[earlier].number != orders[later].number }
+  }
+}
+
 pub fn parse_orders(text: Str) -> List<Order> {
+  claim if succeeds { have_own_numbers(result) }
+
   read_rows(text) catch csv.ParseError(e) {
     fail BadOrders { line: e.line, message: "{e.kind.message()}" }
   }
 }
 
 fn read_rows(text: Str) -> List<Order> {
+  claim if succeeds { have_own_numbers(result) }
+
   var rows = csv.named_reader(text, ',')
   rows.rename_columns(name => name.trim().lower_ascii())
   for column in columns {
@@ -27,6 +45,9 @@ fn read_rows(text: Str) -> List<Order> {
   // Numbers that differ only in case would be one file on some disks.
   var orders = List<Order>(), lines_by_key = Map<Text, Size>()
   while rows.next() {
+    invariant have_own_numbers(orders)
+    invariant every order in orders { lines_by_key.has(unicode.name_key(order.number)) }
+
     if rows.row.all(cell => cell.is_blank()) { continue }
 
     order = read_order(rows)
@@ -43,10 +64,9 @@ fn read_rows(text: Str) -> List<Order> {
 }
 
 fn read_order(rows: csv.Reader) -> Order {
-  number = required_cell(rows, "order")
-  if not can_name_file(number) {
-    fail BadOrders { line: rows.line, message: "\"{number}\" can't be the name of a file" }
-  }
+  written = required_cell(rows, "order")
+  number = as_order_number(written)
+    else fail BadOrders { line: rows.line, message: "\"{written}\" can't be the name of a file" }
 
   configuration = Configuration {
     drive: required_cell(rows, "drive"),
@@ -66,7 +86,7 @@ fn required_cell(rows: csv.Reader, column: Str) -> Text {
   cell
 }
 
-fn can_name_file(number: Str) -> Bool {
-  not number.starts_with(".")
-    and number.char_list().all(c => c is not '/' | '\\' and not c.is_unsafe_to_print())
+fn as_order_number(written: Str) -> OrderNumber? {
+  if written.char_list().any(c => c == '\\' or c.is_unsafe_to_print()) { return none }
+  OrderNumber.of(written)
 }

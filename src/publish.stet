@@ -1,19 +1,59 @@
 // Keeps the output folder in step with the master and the orders.
 import io
 import ./checks { Problem, find_problems, is_fit_to_issue, spare_warnings }
-import ./cut { Cut }
-import ./manual
+import ./cut { Cut, kept_by }
+import ./manual { manual_xml }
 import ./master { Master }
 import ./orders { Order }
 import ./report { Report }
 
 pub fn manual_path(folder: Path, order: Order) -> Path { "{folder}/{order.number}.xml" }
 
+pub spec fn is_fit(master: Master, order: Order) -> Bool {
+  is_fit_to_issue(master.book.passages, order.configuration)
+}
+
+pub spec fn manual_for(master: Master, order: Order) -> [u8] {
+  manual_xml(master, kept_by(master.book.passages, order.configuration))
+}
+
+// The order's file has been saved with its own manual, or else removed.
+pub spec fn is_settled(master: Master, order: Order, folder: Path) -> Bool {
+  if is_fit(master, order) {
+    any io.save(path, contents) returned _ {
+      path == manual_path(folder, order) and contents == manual_for(master, order)
+    }
+  } else {
+    io.remove(manual_path(folder, order)) returned _
+  }
+}
+
 pub fn publish(master: Master, orders: [Order], folder: Path, edit report: Report) {
+  claim never uses files except [io.make_folders, io.lock, io.save, io.remove]
+  claim before io.save(path, contents, durable) {
+    durable and any order in orders {
+      path == manual_path(folder, order)
+        and is_fit(master, order)
+        and contents == manual_for(master, order)
+    }
+  }
+
+  claim before io.remove(path, durable) {
+    durable and any order in orders {
+      path == manual_path(folder, order) and not is_fit(master, order)
+    }
+  }
+
+  claim if succeeds {
+    every order in orders { is_settled(master, order, folder) }
+  }
+
   io.make_folders(folder)
   _lock = io.lock("{folder}/")
 
-  for order in orders {
+  for done, order in orders {
+    invariant every earlier in orders[..done] { is_settled(master, earlier, folder) }
+
     cut = Cut.new(master, order.configuration)
     problems = save_or_withhold(cut, manual_path(folder, order))
     if problems.is_empty() {
@@ -26,9 +66,10 @@ pub fn publish(master: Master, orders: [Order], folder: Path, edit report: Repor
 
 // Returns the reasons for withholding the manual, if there are any.
 fn save_or_withhold(cut: Cut, path: Path) -> List<Problem> {
-  claim if succeeds { result.is_empty() == is_fit_to_issue(cut) }
-  claim if succeeds and is_fit_to_issue(cut) { save_manual(path: path) returned _ }
-  claim if succeeds and not is_fit_to_issue(cut) { io.remove(path: path) returned _ }
+  spec can_issue = is_fit_to_issue(cut.master.book.passages, cut.configuration)
+  claim if succeeds { result.is_empty() == can_issue }
+  claim if succeeds and can_issue { save_manual(path: path) returned _ }
+  claim if succeeds and not can_issue { io.remove(path: path) returned _ }
 
   problems = find_problems(cut)
 
@@ -38,7 +79,7 @@ fn save_or_withhold(cut: Cut, path: Path) -> List<Problem> {
 }
 
 fn save_manual(cut: Cut, path: Path) {
-  proved require is_fit_to_issue(cut)
+  proved require is_fit_to_issue(cut.master.book.passages, cut.configuration)
 
   io.save(path, manual.render(cut))
 }
