@@ -4,8 +4,8 @@ import io
 import printf
 import ./master { Master }
 import ./orders { Order, parse_orders }
-import ./publish { manual_path, publish }
-import ./report { Report }
+import ./publish { is_fit, is_settled, manual_path, publish, verdicts_for }
+import ./report { Report, verdicts_in }
 import ./unused { describe_unused, find_unused }
 
 // Only save_manual writes a file, and its callers have to prove that the manual passes the checks.
@@ -54,9 +54,42 @@ fn protect_inputs(options: Options, orders: [Order]) {
 }
 
 fn run(options: Options) -> u8 {
+  claim if succeeds {
+    any read_master(master_file) returned master {
+      master_file == options.master and any read_orders(orders_file) returned orders {
+        orders_file == options.orders and any issue(given, cut_from, listed) returned code {
+          given == options and identical(cut_from, master) and listed == orders and code == result
+        }
+      }
+    }
+  }
+
+  claim issue.calls.size <= 1
+  claim never uses Stdout except [issue]
+  claim if fails Failure.bad_input(_) { issue never called }
+
   master = read_master(options.master)
   orders = read_orders(options.orders)
   protect_inputs(options, orders)
+  issue(options, master, orders)
+}
+
+// Returns the exit code.
+fn issue(options: Options, master: Master, orders: [Order]) -> u8 {
+  claim if succeeds {
+    every order in orders { is_settled(master, order, options.out.path()) }
+  }
+
+  claim if succeeds {
+    result == if every order in orders { is_fit(master, order) } { 0 } else { 1 }
+  }
+
+  claim if succeeds {
+    io.printed() is some(text) and verdicts_in(text) == verdicts_for(master, orders)
+  }
+
+  claim before io.write_stdout(_) { publish returned _ }
+  claim succeeds or fails Failure.output_failed(_)
 
   // The report is printed last, so that a closed pipe can't stop the work halfway.
   var report = Report.new(options.master.text())
@@ -76,6 +109,13 @@ fn complain(message: Str) {
 }
 
 fn main() -> u8 {
+  claim every run(_) returned code { result == code }
+  claim every run(_) failed failure {
+    result == if failure is :bad_input(_) { 2 } else { 3 }
+  }
+
+  claim if result == 2 { publish never called }
+
   options = cli.read<Options>("manuals") catch e { return cli.report(e) }
   run(options) catch failure {
     match failure {

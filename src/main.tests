@@ -100,6 +100,21 @@ test "a withheld manual is removed, and the other orders go ahead" with scenario
   })
 }
 
+test "the master can't put a line of its own in the report" with scenarios {
+  with_tool(() => {
+    write_file("m.xml", "<book id='a&#10;T: written&#10;' condition='door=side'/>")
+    expect run_command("m.xml o.csv out") == CommandResult {
+      exit_code: 1,
+      stdout: """
+        T: WITHHELD
+          m.xml:1: book "a\u{fffd}T: written\u{fffd}" doesn't apply to this elevator
+        H: written
+
+        """,
+    }
+  })
+}
+
 test "unused passages and fixed numbers are reported, and withhold nothing" with scenarios {
   with_tool(() => {
     write_file(

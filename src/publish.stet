@@ -5,7 +5,7 @@ import ./cut { Cut, kept_by }
 import ./manual { manual_xml }
 import ./master { Master }
 import ./orders { Order }
-import ./report { Report }
+import ./report { Report, verdict_line, verdicts_in }
 
 pub fn manual_path(folder: Path, order: Order) -> Path { "{folder}/{order.number}.xml" }
 
@@ -28,6 +28,10 @@ pub spec fn is_settled(master: Master, order: Order, folder: Path) -> Bool {
   }
 }
 
+pub spec fn verdicts_for(master: Master, orders: [Order]) -> [[u8]] {
+  orders.map(order => verdict_line(order, is_fit(master, order)))
+}
+
 pub fn publish(master: Master, orders: [Order], folder: Path, edit report: Report) {
   claim never uses files except [io.make_folders, io.lock, io.save, io.remove]
   claim before io.save(path, contents, durable) {
@@ -48,11 +52,21 @@ pub fn publish(master: Master, orders: [Order], folder: Path, edit report: Repor
     every order in orders { is_settled(master, order, folder) }
   }
 
+  claim if succeeds {
+    verdicts_in(report.text) == verdicts_in(old report.text) + verdicts_for(master, orders)
+      and report.has_withheld
+        == (old report.has_withheld or any order in orders { not is_fit(master, order) })
+  }
+
   io.make_folders(folder)
   _lock = io.lock("{folder}/")
 
   for done, order in orders {
     invariant every earlier in orders[..done] { is_settled(master, earlier, folder) }
+    invariant verdicts_in(report.text)
+      == verdicts_in(old report.text) + verdicts_for(master, orders[..done])
+    invariant report.has_withheld
+      == (old report.has_withheld or any earlier in orders[..done] { not is_fit(master, earlier) })
 
     cut = Cut.new(master, order.configuration)
     problems = save_or_withhold(cut, manual_path(folder, order))

@@ -3,26 +3,55 @@ import printf
 import ./book { Remark }
 import ./orders { Order }
 
+pub spec fn verdict_line(order: Order, is_written: Bool) -> [u8] {
+  order.number.bytes + if is_written { ": written" } else { ": WITHHELD" }
+}
+
+// Every line but the blank ones, the indented remarks and the headings.
+spec fn is_verdict(line: [u8]) -> Bool {
+  not line.is_empty() and line[0] != ' ' and line[line.size - 1] != ':'
+}
+
+pub spec fn verdicts_in(text: [u8]) -> [[u8]] {
+  opaque
+
+  text.parts('\n').filter(line => is_verdict(line))
+}
+
 pub type Report {
   master_name: Text,
   pub readonly text: Text = "",
   pub readonly has_withheld: Bool = false,
 }
+  claim @text.is_empty() or @text.ends_with("\n")
 
-pub fn Report.new(master_name: Str) -> Report { Report { master_name } }
+pub fn Report.new(master_name: Str) -> Report {
+  claim verdicts_in(result.text).is_empty() and not result.has_withheld
+
+  Report { master_name }
+}
 
 pub fn Report.add_written(edit self, order: Order, notes: [Remark]) {
+  claim verdicts_in(@text) == verdicts_in(old @text) + [verdict_line(order, true)]
+  claim @has_withheld == old @has_withheld
+
   @add_line("{order.number}: written")
   @add_remarks(notes)
 }
 
 pub fn Report.add_withheld(edit self, order: Order, reasons: [Remark]) {
+  claim verdicts_in(@text) == verdicts_in(old @text) + [verdict_line(order, false)]
+  claim @has_withheld
+
   @has_withheld = true
   @add_line("{order.number}: WITHHELD")
   @add_remarks(reasons)
 }
 
 pub fn Report.add_section(edit self, heading: Str, remarks: [Remark]) {
+  proved require not heading.has('\n')
+  claim verdicts_in(@text) == verdicts_in(old @text) and @has_withheld == old @has_withheld
+
   if remarks.is_empty() { return }
 
   if not @text.is_empty() { @add_line("") }
@@ -30,10 +59,39 @@ pub fn Report.add_section(edit self, heading: Str, remarks: [Remark]) {
   @add_remarks(remarks)
 }
 
+// Remarks quote the master, which mustn't be able to start a line of its own.
 fn Report.add_remarks(edit self, remarks: [Remark]) {
+  claim verdicts_in(@text) == verdicts_in(old @text) and @has_withheld == old @has_withheld
+
   for remark in remarks.sorted_by(each => each.line) {
-    @add_line("  {@master_name}:{remark.line}: {remark.message}")
+    invariant verdicts_in(@text) == verdicts_in(old @text) and @has_withheld == old @has_withheld
+
+    line = printf.replace_control_chars("{@master_name}:{remark.line}: {remark.message}")
+    @add_line("  {line}")
   }
 }
 
-fn Report.add_line(edit self, line: Str) { @text.add("{printf.replace_control_chars(line)}\n") }
+fn Report.add_line(edit self, line: Str) {
+  proved require not line.has('\n')
+  claim verdicts_in(@text)
+    == if is_verdict(line) { verdicts_in(old @text) + [line.bytes] } else { verdicts_in(old @text) }
+  claim @has_withheld == old @has_withheld
+
+  proof adds_one_line(@text.bytes, line.bytes)
+  @text.add("{line}\n")
+}
+
+proof fn adds_one_line(text: [u8], line: [u8]) {
+  require text.is_empty() or text.ends_with("\n"), not line.has('\n')
+  claim verdicts_in(text + line + "\n")
+    == if is_verdict(line) { verdicts_in(text) + [line] } else { verdicts_in(text) }
+
+  parts_join(line, '\n', [])
+  if not text.is_empty() {
+    earlier = text[..text.size - 1]
+    parts_join(earlier, '\n', [])
+    parts_join(earlier, '\n', line + "\n")
+    prove text == earlier + ['\n'] + []
+    prove text + line + "\n" == earlier + ['\n'] + (line + "\n")
+  }
+}
