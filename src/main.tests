@@ -1,6 +1,7 @@
 // These tests run the real main on a simulated machine.
 import server/scenarios {
-  CommandResult, check_all_or_nothing, check_concurrent, read_file, run_command, write_file,
+  CommandResult, check_all_or_nothing, check_concurrent, power_loss, read_file, run_command,
+  start_command, write_file,
 }
 import ./model { Dialect, Model, Move, likely_moves, orders_csv }
 
@@ -54,6 +55,14 @@ test "a manual never replaces the master" with scenarios {
   })
 }
 
+test "a withheld order never removes the list of orders" with scenarios {
+  with_tool(() => {
+    write_file("list.xml", "{header}list,misspelled,center,relay\n")
+    expect run_command("m.xml list.xml .") == refusal("the manual for list would replace an input")
+    expect read_file("list.xml") is not none
+  })
+}
+
 test "a manual that can't be saved is an error" with scenarios {
   with_tool(() => {
     write_file("out/H.xml/in-the-way", "")
@@ -97,6 +106,46 @@ test "a withheld manual is removed, and the other orders go ahead" with scenario
     expect read_file("out/T.xml") is none
     expect read_file("out/H.xml")
       == "{declaration}<book><xref linkend=\"oil\"/>\n<para id=\"oil\"/></book>\n"
+  })
+}
+
+const withheld_order = "{header}T,misspelled,center,relay\n"
+
+test "a withheld manual doesn't come back after a power loss, and other files stay" with scenarios {
+  with_tool(() => {
+    write_file("o.csv", withheld_order)
+    write_file("out/T.xml", "an earlier manual")
+    write_file("out/other.xml", "no listed order's")
+    expect run_command("m.xml o.csv out").stdout.starts_with("T: WITHHELD\n")
+    power_loss()
+    expect read_file("out/T.xml") is none
+    expect read_file("out/other.xml") == "no listed order's"
+  })
+}
+
+test "a manual that can't be removed is an error, and isn't reported as withheld" with scenarios {
+  with_tool(() => {
+    write_file("o.csv", withheld_order)
+    write_file("out/T.xml/in-the-way", "")
+    expect run_command("m.xml o.csv out")
+      == CommandResult { exit_code: 3, stderr: "manuals: out/T.xml: the folder isn't empty\n" }
+  })
+}
+
+test "a run that withholds and one that writes take turns" with scenarios {
+  with_tool(() => {
+    write_file("misspelled.csv", "{withheld_order}H,misspelled,side,relay\n")
+    (first, second) = each(("o.csv", "misspelled.csv"), ("misspelled.csv", "o.csv"))
+    check_concurrent("m.xml {first} out", "m.xml {second} out")
+  })
+}
+
+test "if the report is lost, the work is still done, and the exit code says so" with scenarios {
+  with_tool(() => {
+    process = start_command("m.xml o.csv out")
+    process.close_output()
+    expect process.wait_for_exit(10s) == 3
+    expect read_file("out/H.xml") == "{declaration}<book><para>Oil</para></book>\n"
   })
 }
 
