@@ -4,7 +4,7 @@ import ./choices { Choice, is_alternative, is_whole }
 import ./conditions { Configuration, Option }
 import ./cut { Cut, belongs, kept_by }
 import ./master { Master }
-import ./references { Reference, has_id, names_id }
+import ./references { Reference, has_id, names_id, refers }
 import ./safeguards { Safeguard, is_linked }
 import ./substance { find_substance, says_something }
 
@@ -156,20 +156,36 @@ fn lost_warnings(cut: Cut) -> List<Problem> {
 fn dangling_references(cut: Cut) -> List<Problem> {
   claim result.is_empty() == references_resolve(cut.master.book.passages, cut.configuration)
 
-  spec passages = cut.master.book.passages
+  proof listed_references_decide(cut.master, cut.configuration)
+  cut.master.references
+    .filter(reference => cut.kept[reference.source] and not cut.kept[reference.target])
+    .map(reference => Problem.dangling(reference))
+}
+
+// Each id that's named is on exactly one element, so the list of references says it all.
+pub proof fn listed_references_decide(master: Master, configuration: Configuration) {
+  spec passages = master.book.passages
+  claim references_resolve(passages, configuration) == every reference in master.references {
+    if belongs(passages, configuration, reference.source) {
+      belongs(passages, configuration, reference.target)
+    }
+  }
+
+  // A name and the element that has it are in the list.
   prove every source, referrer in passages {
     every target, named in passages {
       every id: Text {
         if names_id(referrer, id) and has_id(named, id) {
-          cut.master.references.has(Reference { source, target })
+          master.references.has(Reference { source, target })
         }
       }
     }
   }
 
-  cut.master.references
-    .filter(reference => cut.kept[reference.source] and not cut.kept[reference.target])
-    .map(reference => Problem.dangling(reference))
+  // And the list has nothing else.
+  prove every reference in master.references {
+    refers(passages, reference.source, reference.target)
+  }
 }
 
 fn emptied_passages(cut: Cut) -> List<Problem> {

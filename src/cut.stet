@@ -15,6 +15,8 @@ pub spec fn encloses(passages: [Passage], outer: Int, inner: Int) -> Bool {
 
 // Whether the passage's own condition and all the enclosing ones hold.
 pub spec fn belongs(passages: [Passage], configuration: Configuration, at: Int) -> Bool {
+  opaque
+
   every outer, passage in passages {
     if encloses(passages, outer, at) and passage.condition is some(condition) {
       meets(configuration, condition)

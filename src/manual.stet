@@ -1,8 +1,10 @@
 // Writes a cut out as a DocBook manual.
-import ./checks { references_resolve }
+import ./checks { listed_references_decide, references_resolve }
 import ./cut { Cut }
 import ./master { Master }
+import ./mentions { links_to_step }
 import ./numbering { StepNumber, label_of, number_steps }
+import ./references { Reference }
 import ./xml_reader { Attribute, Content, Element, Name }
 import ./xml_writer {
   OpenElement, XmlWriter, attribute_xml, attributes_xml, closings, end_tag, escaped, opening,
@@ -88,6 +90,16 @@ spec fn link_text(master: Master, kept: [Bool], at: Int) -> [u8] {
 pub proof fn mentioned_steps_are_kept(cut: Cut, at: Size) {
   require references_resolve(cut.master.book.passages, cut.configuration)
   claim if cut.master.mentions.get(at) is some(mention) and cut.has(at) { cut.has(mention.step) }
+
+  // A mention is its link or its link's text, and the link is one of the references.
+  listed_references_decide(cut.master, cut.configuration)
+  if cut.master.mentions.get(at) is some(mention) and cut.has(at) {
+    passages = cut.master.book.passages
+    link = if passages[at].content is :text(_) { passages[at].parent else at } else { at }
+    prove links_to_step(passages, link, mention.step)
+    prove cut.master.references.has(Reference { source: link, target: mention.step })
+    prove cut.has(link)
+  }
 }
 
 // Conditions are left out, or DocBook's own profiling might cut the manual again.

@@ -26,6 +26,8 @@ pub spec fn leads_to(element: Element, id: Str) -> Bool {
 }
 
 pub spec fn names_id(passage: Passage, id: Str) -> Bool {
+  opaque
+
   :element(element) = passage.content else return false
   is_docbook(element)
     and (leads_to(element, id)
