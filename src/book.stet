@@ -81,9 +81,6 @@ pub fn Book.from_xml(take parsed: Parsed, edit flaws: List<Remark>) -> Book {
     invariant passages.size == done and is_nested(passages)
     invariant every passage in passages { has_right_kind(passage) }
     invariant every at, passage in passages { is_copy_of(passage, (old parsed).nodes[at]) }
-    invariant every passage in passages {
-      if flaws.is_empty() { has_right_condition(passage) }
-    }
 
     Node { parent, line, content } = take node
     if parent is some(at) and not is_open(passages, at) { panic("nodes come in document order") }
@@ -117,11 +114,6 @@ fn is_open(passages: [Passage], outer: Size) -> Bool {
 
   var inner = passages.size - 1
   while inner > outer {
-    invariant inner < passages.size
-    invariant every at in inner + 1..passages.size {
-      passages[at].parent is some(parent) and parent >= inner
-    }
-
     parent = passages[inner].parent else return false
     if parent >= inner { return false }
     inner = parent
@@ -243,9 +235,7 @@ pub fn Book.named_types(self, option: Option) -> Set<Text> {
   claim every name: Text { result.has(name) == names_type(@passages, option, name) }
 
   var named = Set<Text>()
-  for at, passage in @passages {
-    invariant every name: Text { named.has(name) == names_type(@passages[..at], option, name) }
-
+  for passage in @passages {
     if passage.condition is some(condition) { named.extend(condition.types_of(option)) }
   }
 

@@ -133,7 +133,6 @@ fn unknown_type(master: Master, option: Option, ordered: Str) -> Problem? {
   claim (result is none) == is_known(master.book.passages, option, ordered)
 
   named = master.named_types[option]
-  prove if not named.is_empty() { named.has(named.keys()[0]) }
   if named.is_empty() or named.has(ordered) { return none }
   :unknown_type(option, ordered, named.keys().sorted())
 }
@@ -192,13 +191,6 @@ fn emptied_passages(cut: Cut) -> List<Problem> {
   claim result.is_empty() == nothing_is_emptied(cut.master.book.passages, cut.configuration)
 
   has_substance = find_substance(cut.master.book, cut.kept)
-  prove every at, has_any in has_substance {
-    has_any == says_something(
-      cut.master.book.passages,
-      kept_by(cut.master.book.passages, cut.configuration),
-      at,
-    )
-  }
 
   var problems = List<Problem>()
   for at, passage in cut.master.book.passages {

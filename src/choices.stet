@@ -163,7 +163,6 @@ fn group_offered_steps(book: Book) -> Map<Size, List<Size>> {
 
   var groups = Map<Size, List<Size>>()
   for at, passage in book.passages {
-    invariant every _, group in groups { is_rising(group) }
     invariant every parent: Size, done: Size {
       (groups.get(parent) is some(group) and group.has(done))
         == (done < at and is_offered_step(book.passages, parent, done))

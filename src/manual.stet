@@ -112,8 +112,7 @@ pub fn render(cut: Cut) -> Text {
   var writer = XmlWriter.new(book.doctype)
   spec whole = prolog(book.doctype) + children_xml(cut.master, cut.kept, none, 0)
   for at, passage in book.passages {
-    invariant are_open_before(writer.open, at)
-    invariant if writer.is_in_tag { not writer.open.is_empty() }
+    // What has been written and what is still to come always add up to the whole manual.
     invariant writer.out.bytes
         + still_to_come(cut.master, cut.kept, writer.open, writer.is_in_tag, at)
       == whole
@@ -128,7 +127,6 @@ pub fn render(cut: Cut) -> Text {
     proof closes_finished_elements(
       cut.master, cut.kept, before.open, before.is_in_tag, writer.open.size, at,
     )
-    prove writer.open == before.open[..writer.open.size]
     prove writer.out.bytes + still_to_come(cut.master, cut.kept, writer.open, writer.is_in_tag, at)
       == whole
     spec closed = writer

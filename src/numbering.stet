@@ -75,6 +75,7 @@ pub fn number_steps(book: Book, kept: [Bool]) -> Map<Size, StepNumber> {
   ordinals = count_steps(book.passages, kept)
   var numbers = Map<Size, StepNumber>()
   for at, passage in book.passages {
+    // A step comes after the one above it, whose number is therefore ready.
     invariant are_numbered(book.passages, kept, numbers, at)
 
     if kept[at] and passage.kind == :step {
@@ -227,8 +228,6 @@ fn roman(ordinal: Int) -> Text {
 
   var left = ordinal, text = ""
   for row, (value, digits) in roman_digits {
-    invariant text.bytes + in_roman(left, row) == in_roman(ordinal, 0)
-
     while left >= value {
       invariant text.bytes + in_roman(left, row) == in_roman(ordinal, 0)
 

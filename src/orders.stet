@@ -45,7 +45,6 @@ fn read_rows(text: Str) -> List<Order> {
   // Numbers that differ only in case would be one file on some disks.
   var orders = List<Order>(), lines_by_key = Map<Text, Size>()
   while rows.next() {
-    invariant have_own_numbers(orders)
     invariant every order in orders { lines_by_key.has(unicode.name_key(order.number)) }
 
     if rows.row.all(cell => cell.is_blank()) { continue }

@@ -93,10 +93,8 @@ pub fn find_references(book: Book, edit flaws: List<Remark>) -> List<Reference> 
   }
 
   positions = positions_by_id(book, edit flaws)
-  spec earlier_flaws = flaws.size
   var references = List<Reference>()
   for source, passage in book.passages {
-    invariant flaws.size >= earlier_flaws
     invariant every reference: Reference {
       if flaws.is_empty() {
         references.has(reference)
@@ -127,10 +125,8 @@ pub fn find_references(book: Book, edit flaws: List<Remark>) -> List<Reference> 
     }
 
     spec before = references
-    spec flaws_before = flaws.size
     ids = ids_named_by(element)
     for done, id in ids {
-      invariant flaws.size >= flaws_before
       invariant every nth in 0..done {
         if flaws.is_empty() { positions.has(ids[nth]) }
       }

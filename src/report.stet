@@ -64,8 +64,6 @@ fn Report.add_remarks(edit self, remarks: [Remark]) {
   claim verdicts_in(@text) == verdicts_in(old @text) and @has_withheld == old @has_withheld
 
   for remark in remarks.sorted_by(each => each.line) {
-    invariant verdicts_in(@text) == verdicts_in(old @text) and @has_withheld == old @has_withheld
-
     line = printf.replace_control_chars("{@master_name}:{remark.line}: {remark.message}")
     @add_line("  {line}")
   }

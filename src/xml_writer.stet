@@ -148,8 +148,6 @@ pub fn XmlWriter.close_up_to(edit self, parent: Size?) {
   claim @is_in_tag == (old @is_in_tag and @open.size == old @open.size)
 
   while @open.last()?.position != parent {
-    invariant @open.is_prefix_of(old @open)
-    invariant @is_in_tag == (old @is_in_tag and @open.size == old @open.size)
     invariant every depth in 0..=@open.size {
       @out.bytes + closings(@open, @is_in_tag, depth)
         == (old @out).bytes + closings(old @open, old @is_in_tag, depth)

@@ -90,9 +90,6 @@ proof fn closes_finished_elements(
   if depth < open.size {
     has_no_more_children(master, kept, open[open.size - 1].position, at)
     closes_finished_elements(master, kept, open[..open.size - 1], false, depth, at)
-    prove open[..open.size - 1][..depth] == open[..depth]
-  } else {
-    prove open[..depth] == open
   }
 }
 
