@@ -8,6 +8,11 @@ test "every bad condition is listed, even inside another passage" {
   ]
 }
 
+test "flaws of different kinds are listed in the order of their lines" {
+  expect flaws_in("<xref linkend='a'/>\n<para door='side'/>")
+    == [`1: nothing has the id "a"`, `2: write condition="door=side" in place of a door attribute`]
+}
+
 test "markup that would get past the cut is refused" {
   expect flaws_in("<para door='side'/>")
     == [`1: write condition="door=side" in place of a door attribute`]

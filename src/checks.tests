@@ -76,6 +76,11 @@ test "a step can't be left with nothing to do" {
   left = each(
     "",
     "<title>Drain</title>",
+    "<titleabbrev>Drain</titleabbrev>",
+    "<info>Revised</info>",
+    "<indexterm>Oil</indexterm>",
+    "<remark>Check this</remark>",
+    "<tip>Use a tray</tip>",
     "<warning>Oil</warning>",
     "<note>Slowly</note>",
     "<?page?>",
@@ -87,7 +92,14 @@ test "a step can't be left with nothing to do" {
 }
 
 test "a reference or a picture is enough for a step" {
-  left = each("<xref linkend='a'/>", "<imagedata fileref='a.png'/>", "<svg xmlns='urn:svg'/>")
+  left = each(
+    "<xref linkend='a'/>",
+    "<imagedata fileref='a.png'/>",
+    "<graphic fileref='a.png'/>",
+    "<inlinegraphic fileref='a.png'/>",
+    "<videodata fileref='a.mp4'/>",
+    "<svg xmlns='urn:svg'/>",
+  )
   body = "<para id='a'/><step>{left}<para condition='door=side'>Drain.</para></step>"
   expect problems_for(traction, body).is_empty()
 }

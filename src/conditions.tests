@@ -33,3 +33,32 @@ test "a condition that could be misread is refused" {
     reason: `"and" joins two tests of the door`,
   }
 }
+
+// The names have "and" in them, or an option's name.
+type Word = sand | android | door
+type Words = List<Word> where it.size > 0
+type Tests = List<(Option, Words)> where it.size > 0
+type Alternatives = List<Tests> where it.size > 0
+
+test "any condition reads back as it was written" (alternatives: Alternatives, is_spaced: Bool) {
+  gap = if is_spaced { " " } else { "" }
+  var clauses = List<Clause>()
+  for tests in alternatives {
+    var requirements = List<Requirement>()
+    for (option, words) in tests {
+      if requirements.any(earlier => earlier.option == option) { continue }
+      requirements.push(Requirement { option, types: words.map(word => Text(word.name)) })
+    }
+
+    clauses.push(Clause { requirements })
+  }
+
+  written = clauses
+    .map(clause => {
+      clause.requirements
+        .map(each => "{gap}{each.option.name}{gap}={gap}{each.types.join("{gap},{gap}")}{gap}")
+        .join(" and ")
+    })
+    .join(";")
+  expect Condition.parse(written) == Condition { written, clauses }
+}

@@ -36,7 +36,8 @@ test "an id has to exist, and only once" {
 test "a reference to another document is refused, but a web address isn't" {
   expect flaws_in("<olink targetdoc='parts'/>") == ["1: olink points outside the manual"]
   expect flaws_in("<link {xlink} l:href='parts.xml#a'/>") == ["1: link points outside the manual"]
-  expect flaws_in("<link {xlink} l:href='https://example.com/#a'/>").is_empty()
+  address = each("https://example.com/#a", "HTTP://example.com", "mailto:a@example.com", "tel:112")
+  expect flaws_in("<link {xlink} l:href='{address}'/>").is_empty()
 }
 
 test "a link can lead to only one place" {
