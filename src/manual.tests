@@ -53,6 +53,7 @@ test "a number that's typed in a link to a step is updated" {
     ("see Step\u{a0}7b.", "see Step\u{a0}1.a."),
     ("step 2 of the test", "step 1.a of the test"),
     ("2.a", "1.a"),
+    ("step 3.b.iv.C.XI", "step 1.a"),
   )
 
   expect reference_for_traction("<link linkend='test'>{typed}</link>")
@@ -63,6 +64,8 @@ test "other numbers and references are left alone" {
   reference = each(
     `<link linkend="test">the 24 V check</link>`,
     `<link linkend="test">40</link>`,
+    `<link linkend="test">step 2.Then stop</link>`,
+    `<link linkend="test">this step 2nd</link>`,
     `<link linkend="test">step 2 or step 3</link>`,
     `<link linkend="test">step 2 <b/>or step 3</link>`,
     `<link linkend="title">step 2</link>`,

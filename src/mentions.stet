@@ -116,8 +116,18 @@ fn step_number_in(text: Str, master_label: Str) -> Span? {
   claim if result is some(span) { is_number(text.bytes, span.start, span.end) }
 
   [number] = numbers_in(text) else return none
+  typed = text[number.start..number.end]
+  if typed != master_label and has_word(typed) { return none }
+
   is_named = last_word(text[..number.start]) == "step" and not text[number.end..].starts_with("(")
   if is_named or text.trim() == master_label { number } else { none }
+}
+
+// As in "2nd", or in "2.Then" with its space missing. Replacing those would lose the word.
+fn has_word(typed: Str) -> Bool {
+  typed.lower_ascii()
+    .split_in(digits_and_dot)
+    .any(run => run.size > 1 and not run.bytes.all(letter => letter is 'i' | 'v' | 'x'))
 }
 
 // Lists the text that seems to give a step's number, but that can't be updated.
@@ -154,6 +164,7 @@ pub fn find_fixed_numbers(
 type Span { start: Size, end: Size }
 
 const digits = ascii_set("0123456789")
+const digits_and_dot = ascii_set("0123456789.")
 const letters = ascii_set_where(c => c is 'a'..='z' | 'A'..='Z')
 const letters_and_digits = ascii_set_where(c => c is 'a'..='z' | 'A'..='Z' | '0'..='9')
 

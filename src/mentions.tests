@@ -19,6 +19,11 @@ test "so is a number in a link to a step, unless it's updated" {
   expect fixed_numbers_in("<link linkend='a'>step 1</link>").is_empty()
 }
 
+test "so is a number that runs into a word" {
+  expect fixed_numbers_in("<link linkend='a'>step 1.Then stop</link>")
+    == ["1: the number 1.Then is printed as it's typed"]
+}
+
 test "any text can be searched for numbers" (text: Text) {
   for number in numbers_in(text) { expect text[number.start].is_digit() }
   _ = step_number_in(text, "1")
