@@ -44,20 +44,40 @@ So if only some elevators have a hazard, give them a tagged step or substep with
 NOTES.md has the smaller rules.
 
 ## How it's checked
-**Proved,** for the master as it was parsed:
+**Proved,** for any master that's accepted, starting from the parsed XML, conditions and orders:
 - A passage is kept exactly when its own condition and all the enclosing ones hold.
-- A cut is saved exactly when none of the reasons above applies. Otherwise its file is removed,
-  unless the disk fails. No other code writes a file.
-- Given the references that were found, every link between a step and a warning is found.
-- The steps that are kept are counted 1, 2, 3 among their siblings, with no gaps.
+- A manual is withheld exactly when one of the reasons above applies. That's stated on the markup,
+  so no step, warning, reference, alternative or named type can be overlooked.
+- A manual is, byte for byte, the passages that are kept, in the master's order and nesting. Only
+  the conditions, the steps' labels and the links to steps are changed.
+- The steps that are kept are numbered 1, 1.a, 1.a.i and so on, with no gaps.
+- An empty link to a step prints that step's number in the same manual, unless it has an `endterm`.
+  Where a typed number is updated, it becomes that number too, and the text around it stays.
+- An order's file is only ever saved with that order's manual, and only removed if that's withheld.
+  No other file is saved or removed.
+- If a run gets as far as its report, each order's file has been saved or removed, and the report's
+  line for that order says which. The exit code is then 1 if any was withheld, and otherwise 0.
+- An exit code of 2 means that the output folder wasn't touched.
 - The passages found to be unused are exactly the tagged ones that no order keeps.
 
-**Only tested:** parsing the XML, the conditions and the orders; recognizing steps, warnings,
-references, alternatives and named types in the markup; what counts as something to say; turning
-counts into labels such as 2.a and putting them in references; writing the kept passages to the
-right order's file; and the report.
+The proofs don't rule out a panic. They take as given the lists of attributes that hold or name an
+id, the table of Roman numerals, and the table of what counts as something to say.
 
-Whole runs are compared with a plain model on generated masters. Crashes, failing disks and two runs
-at once are simulated. A 10 MB master and 108 orders take about 4 seconds and 115 MB.
+**Only tested:**
+- Reading the files, parsing the XML, the conditions and the orders, and which of them are refused.
+- Which elements have something to say, and which typed numbers are taken for a step's.
+- That an XML parser reads a manual's bytes back as the same passages.
+- That orders get different files. It's proved that their numbers differ.
+- The rest of the report: the reasons, the spare warnings, the numbers that can't be updated, and
+  printing the unused passages.
+- That no manual is half written, and that runs take turns. Crashes, power cuts, failing disks and
+  two runs at once are simulated.
+
+Whole runs, with their reports, are compared with a plain model on generated masters in DocBook 4
+and 5. A test shows that those masters reach each kind of step, list and warning, and the first four
+reasons to withhold. A 10 MB master and 108 orders take 4 to 7 seconds and 115 MB.
+
+**Checked at run time:** that the parser's nodes come in document order, and that an order's number
+can name a file and start a line of the report.
 
 **Not checked:** that the master or a manual is valid by DocBook's schema.
