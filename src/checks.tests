@@ -51,6 +51,32 @@ test "a step can't lose a warning that it refers to, even if the reference goes 
   expect problems_for(traction, body) == [lost]
 }
 
+test "a step can't lose its own part of a warning that's otherwise kept" {
+  (in_step, in_warning) = each(
+    ("", "Before <xref linkend='drain'/>"),
+    ("<xref linkend='part-of-oil' condition='drive=hydraulic'/>", ""),
+  )
+
+  body = """
+    <step id='drain'>Drain.{in_step}</step>
+    <warning id='oil'>Wear gloves.<para id='part-of-oil' condition='drive=hydraulic'>Hot oil {in_warning}</para></warning>
+    """
+  expect problems_for(hydraulic, body).is_empty()
+  expect problems_for(traction, body)
+    == [`1: step "drain" is kept, but its part of warning "oil" on line 2 is cut`]
+}
+
+test "a warning can address one step in different words for different elevators" {
+  body = """
+    <step id='stop'>Stop.</step>
+    <warning>
+      <para condition='drive=hydraulic'>The car can sink in <xref linkend='stop'/></para>
+      <para condition='drive=traction'>The car can rise in <xref linkend='stop'/></para>
+    </warning>
+    """
+  expect problems_for(each(traction, hydraulic), body).is_empty()
+}
+
 test "one of a step's warnings doesn't make up for another" {
   body = "<step id='drain'>Drain.<warning>Power</warning>\n<warning id='oil' condition='door=side'>Oil</warning></step>"
   expect problems_for(traction, body) == [lost]
