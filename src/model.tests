@@ -72,7 +72,7 @@ pub fn likely_moves(seed: u64) -> List<Move> {
         shape = [Shape.warning, :caution, :danger, :note][rng.below(4)]
         moves.push(:open(shape, draw_tag(edit rng, 2), rng.below(2) > 0))
         moves.push(:say(tag))
-        if rng.below(2) > 0 { moves.push(:refer(:xref, :untagged, u8(rng.below(256)))) }
+        if rng.below(2) > 0 { moves.push(:refer(:xref, tag, u8(rng.below(256)))) }
         moves.push(:close)
       }
       8 => moves.push(:say(tag))
@@ -258,9 +258,9 @@ pub fn Model.manual(self, order: Str) -> Text? {
   "<?xml version=\"1.0\" encoding=\"UTF-8\"?>\n{@book(order)}\n"
 }
 
-// Each is a step and a warning.
-fn Model.safeguards(self) -> Set<(Int, Int)> {
-  var links = Set<(Int, Int)>()
+// For each step and warning, lists the elements of the warning that concern the step.
+fn Model.safeguards(self) -> Map<(Int, Int), List<Int>> {
+  var links = Map<(Int, Int), List<Int>>()
   for at, item in @items {
     var ends: List<(Int, Int)> = if item.is_warning() { [(at, at)] } else { [] }
     if item.target is some(target) { ends.extend([(at, target), (target, at)]) }
@@ -268,7 +268,7 @@ fn Model.safeguards(self) -> Set<(Int, Int)> {
       step = @items[in_step].path.last_where(outer => @items[outer].name == "step") else continue
       warning =
         @items[in_warning].path.last_where(outer => @items[outer].is_warning()) else continue
-      links.add((step, warning))
+      links.get_or_insert((step, warning), []).push(in_warning)
     }
   }
 
@@ -293,9 +293,11 @@ fn Model.remark(self, at: Int, predicate: Str) -> Text { "{at + 1}: {@named(at)}
 
 pub fn Model.reasons_to_withhold(self, order: Str) -> List<Text> {
   var reasons = List<Text>()
-  for (step, warning) in @safeguards() {
-    if @has(order, @items[step].path) and not @has(order, @items[warning].path) {
-      reasons.push(@remark(step, "is kept, but {@named(warning)} on line {warning + 1} is cut"))
+  for (step, warning), parts in @safeguards() {
+    if @has(order, @items[step].path) and not parts.any(at => @has(order, @items[at].path)) {
+      share = if @has(order, @items[warning].path) { "its part of " } else { "" }
+      lost = "{share}{@named(warning)} on line {warning + 1}"
+      reasons.push(@remark(step, "is kept, but {lost} is cut"))
     }
   }
 
@@ -421,6 +423,7 @@ test "the likely moves give manuals of each kind, and each reason as the only on
     "but warning",
     "but caution",
     "but danger",
+    "but its part of",
     "points to",
     "no step left",
     "all that it says",
