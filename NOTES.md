@@ -38,6 +38,8 @@ SPEC.md doesn't say how the master is marked up, so these are decisions for the 
 - A `drive`, `door` or `controller` attribute is refused, and so is a `condition` with DocBook's
   prefix. DocBook's other profiling attributes, such as `audience`, are passed through.
 - A type's name is compared exactly, including its case, and has no spaces.
+- A warning outside its step is lost if the cut removes every part of it that refers to the step, or
+  that the step refers to, even if the rest of it stays.
 - A warning in a substep is linked to that substep, and not to the steps above it.
 - A warning that's kept though all its steps are cut is reported, and the manual is written.
 - A title, a note or a warning alone doesn't give a step something to say.

@@ -33,7 +33,7 @@ is 0 if every manual was written, 1 if any was withheld, 2 for bad input, and 3 
 | Print a step's number | `<xref linkend="ID"/>` or `<link linkend="ID">step 5</link>` |
 
 A manual is withheld, and an earlier copy of it is removed, if:
-- it keeps a step but loses a warning linked to that step;
+- it keeps a step but loses a warning linked to that step, or the part of the warning that links them;
 - a reference in it points to something that's cut;
 - a set of alternatives leaves none, or more than one;
 - the cut leaves a step or a warning with nothing to say, or a procedure with no steps;

@@ -13,6 +13,7 @@ pub type Problem =
   | unknown_type(Option, ordered: Text, named: List<Text>)
   | dangling(Reference)
   | lost_warning(Safeguard)
+  | lost_part_of_warning(Safeguard)
   | emptied(Size)
   | undecided(Choice, left: List<Size>)
 
@@ -40,10 +41,19 @@ pub spec fn references_resolve(passages: [Passage], configuration: Configuration
   }
 }
 
+// A warning can cover several hazards, so it isn't enough that some of it is kept.
+spec fn keeps_warning(passages: [Passage], configuration: Configuration, link: Safeguard) -> Bool {
+  opaque
+
+  belongs(passages, configuration, link.warning) and any part: Size {
+    is_linked(passages, link, part) and belongs(passages, configuration, part)
+  }
+}
+
 pub spec fn steps_keep_warnings(passages: [Passage], configuration: Configuration) -> Bool {
-  every link: Safeguard {
-    if is_linked(passages, link) and belongs(passages, configuration, link.step) {
-      belongs(passages, configuration, link.warning)
+  every link: Safeguard, part: Size {
+    if is_linked(passages, link, part) and belongs(passages, configuration, link.step) {
+      keeps_warning(passages, configuration, link)
     }
   }
 }
@@ -141,12 +151,24 @@ fn lost_warnings(cut: Cut) -> List<Problem> {
   claim result.is_empty() == steps_keep_warnings(cut.master.book.passages, cut.configuration)
 
   var problems = List<Problem>()
-  for link in cut.master.safeguards {
-    invariant problems.is_empty() == every done in cut.master.safeguards {
-      _rest.has(done) or not cut.has(done.step) or cut.has(done.warning)
+  for link, parts in cut.master.safeguards {
+    invariant problems.is_empty() == every done, _ in cut.master.safeguards {
+      _rest.has(done)
+        or not cut.has(done.step)
+        or keeps_warning(cut.master.book.passages, cut.configuration, done)
     }
 
-    if cut.kept[link.step] and not cut.kept[link.warning] { problems.push(:lost_warning(link)) }
+    invariant problems.is_empty()
+      or not steps_keep_warnings(cut.master.book.passages, cut.configuration)
+
+    if not cut.kept[link.step] { continue }
+
+    prove is_linked(cut.master.book.passages, link, parts[0])
+    if not cut.kept[link.warning] {
+      problems.push(:lost_warning(link))
+    } else if not parts.any(part => cut.kept[part]) {
+      problems.push(:lost_part_of_warning(link))
+    }
   }
 
   problems
@@ -253,6 +275,8 @@ pub fn Problem.explain(self, book: Book) -> Remark {
     :dangling(reference) =>
       book.remark(reference.source, "points to {book.locate(reference.target)}, which is cut")
     :lost_warning(link) => book.remark(link.step, "is kept, but {book.locate(link.warning)} is cut")
+    :lost_part_of_warning(link) =>
+      book.remark(link.step, "is kept, but its part of {book.locate(link.warning)} is cut")
     :emptied(at) if book.passages[at].kind == :step_list =>
       book.remark(at, "is kept, but has no step left to do")
     :emptied(at) => book.remark(at, "is kept, but all that it says is cut")
@@ -276,7 +300,7 @@ pub fn Problem.explain(self, book: Book) -> Remark {
 // this isn't a problem, but its writer has probably forgotten to tag it.
 pub fn spare_warnings(cut: Cut) -> List<Remark> {
   var is_needed = Map<Size, Bool>()
-  for link in cut.master.safeguards {
+  for link, _ in cut.master.safeguards {
     if not cut.kept[link.warning] { continue }
     edit has_step = is_needed.get_or_insert(link.warning, false)
     if cut.kept[link.step] { has_step = true }

@@ -7,14 +7,14 @@ import ./references {
   Reference, are_the_references, find_references, has_one_destination, ids_are_unique,
   named_ids_exist,
 }
-import ./safeguards { Safeguard, find_safeguards, is_linked }
+import ./safeguards { Safeguards, are_the_safeguards, find_safeguards }
 import ./substance { find_substance, says_something }
 import ./xml_reader { XmlReader }
 
 pub type Master {
   pub readonly book: Book,
   pub readonly references: List<Reference>,
-  pub readonly safeguards: Set<Safeguard>,
+  pub readonly safeguards: Safeguards,
   pub readonly choices: List<Choice>,
   pub readonly mentions: Map<Size, Mention>,
   pub readonly fixed_numbers: List<Remark>,
@@ -34,7 +34,7 @@ pub type Master {
       and every name: Text { named.has(name) == names_type(@book.passages, option, name) }
   }
   claim are_the_mentions(@book.passages, @mentions)
-  claim every link: Safeguard { @safeguards.has(link) == is_linked(@book.passages, link) }
+  claim are_the_safeguards(@book.passages, @safeguards)
 
 // So the step whose number a link prints is the only one that a reader could take it to mean.
 pub proof fn a_link_has_one_step(master: Master, link: Size, first: Size, second: Size) {

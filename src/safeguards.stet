@@ -21,54 +21,74 @@ pub spec fn joins(passages: [Passage], link: Safeguard, in_step: Int, in_warning
     and innermost(passages, :warning, in_warning) == link.warning
 }
 
-// The warning is in the step, or something in one of them refers to something in the other.
-pub spec fn is_linked(passages: [Passage], link: Safeguard) -> Bool {
+// Whether this part of the warning links it to the step. It's the whole warning if that's in the
+// step, or else the warning's end of a reference from one of them to the other.
+pub spec fn is_linked(passages: [Passage], link: Safeguard, part: Int) -> Bool {
   opaque
 
-  joins(passages, link, link.warning, link.warning) or any reference: Reference {
-    refers(passages, reference.source, reference.target) and spans(passages, link, reference)
+  is_inside(passages, link, part) or any reference: Reference {
+    refers(passages, reference.source, reference.target) and spans(passages, link, part, reference)
   }
 }
 
-spec fn spans(passages: [Passage], link: Safeguard, reference: Reference) -> Bool {
-  joins(passages, link, reference.source, reference.target)
-    or joins(passages, link, reference.target, reference.source)
+spec fn is_inside(passages: [Passage], link: Safeguard, part: Int) -> Bool {
+  part == link.warning and joins(passages, link, part, part)
 }
 
-pub fn find_safeguards(book: Book, references: [Reference]) -> Set<Safeguard> {
+spec fn spans(passages: [Passage], link: Safeguard, part: Int, reference: Reference) -> Bool {
+  (part == reference.target and joins(passages, link, reference.source, part))
+    or (part == reference.source and joins(passages, link, reference.target, part))
+}
+
+// Each safeguard, with the parts of its warning that link it to its step.
+pub type Safeguards = Map<Safeguard, List<Size>>
+
+spec fn lists(safeguards: Safeguards, link: Safeguard, part: Size) -> Bool {
+  safeguards.get(link) is some(parts) and parts.has(part)
+}
+
+pub spec fn are_the_safeguards(passages: [Passage], safeguards: Safeguards) -> Bool {
+  (every _, parts in safeguards { not parts.is_empty() }) and every link: Safeguard, part: Size {
+    lists(safeguards, link, part) == is_linked(passages, link, part)
+  }
+}
+
+pub fn find_safeguards(book: Book, references: [Reference]) -> Safeguards {
   proved require are_the_references(book.passages, references)
-  claim every link: Safeguard { result.has(link) == is_linked(book.passages, link) }
+  claim are_the_safeguards(book.passages, result)
 
   steps = innermost_of_each(book, :step)
   warnings = innermost_of_each(book, :warning)
-  var links = Set<Safeguard>()
+  var links = Map<Safeguard, List<Size>>()
   for at in 0..book.passages.size {
-    invariant every link: Safeguard {
-      links.has(link)
-        == (link.warning < at and joins(book.passages, link, link.warning, link.warning))
+    invariant every _, parts in links { not parts.is_empty() }
+    invariant every link: Safeguard, part: Size {
+      lists(links, link, part) == (part < at and is_inside(book.passages, link, part))
     }
 
-    if warnings[at] == at { add_link(edit links, steps[at], at) }
+    if warnings[at] == at { add_link(edit links, steps[at], at, at) }
   }
 
   for done, reference in references {
-    invariant every link: Safeguard {
-      links.has(link)
-        == (joins(book.passages, link, link.warning, link.warning)
-          or any earlier in references[..done] { spans(book.passages, link, earlier) })
+    invariant every _, parts in links { not parts.is_empty() }
+    invariant every link: Safeguard, part: Size {
+      lists(links, link, part)
+        == (is_inside(book.passages, link, part)
+          or any earlier in references[..done] { spans(book.passages, link, part, earlier) })
     }
 
-    add_link(edit links, steps[reference.source], warnings[reference.target])
-    add_link(edit links, steps[reference.target], warnings[reference.source])
+    Reference { source, target } = reference
+    add_link(edit links, steps[source], warnings[target], target)
+    add_link(edit links, steps[target], warnings[source], source)
   }
 
   links
 }
 
-fn add_link(edit links: Set<Safeguard>, in_step: Size?, in_warning: Size?) {
+fn add_link(edit links: Safeguards, in_step: Size?, in_warning: Size?, part: Size) {
   step = in_step else return
   warning = in_warning else return
-  links.add(Safeguard { step, warning })
+  links.get_or_insert(Safeguard { step, warning }, []).push(part)
 }
 
 fn innermost_of_each(book: Book, kind: Kind) -> List<Size?> {
