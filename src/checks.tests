@@ -98,6 +98,35 @@ test "a warning can't be left with only its title" {
   expect problems_for(traction, body) == [`1: warning "oil" is kept, but all that it says is cut`]
 }
 
+test "a warning can't be left without words of its own" {
+  left = each(
+    ".",
+    "<mediaobject><imagedata fileref='hazard.png'/><textobject>Hazard sign</textobject></mediaobject>",
+    "<inlinemediaobject><alt>Hazard sign</alt><imagedata fileref='hazard.png'/></inlinemediaobject>",
+    "(<xref linkend='drain'/>)",
+    "<link linkend='drain'>step 1</link>",
+  )
+
+  body = "<warning id='oil'><phrase condition='door=side'>Hot oil</phrase>{left}</warning><step id='drain'/>"
+  expect problems_for(hydraulic, body).is_empty()
+  expect problems_for(traction, body) == [`1: warning "oil" is kept, but all that it says is cut`]
+}
+
+test "a warning that never had words needs only its picture or its reference" {
+  content = each("<imagedata fileref='hazard.png'", "<xref linkend='a'")
+  expect problems_for(traction, "<para id='a'/><warning>{content}/></warning>").is_empty()
+  expect problems_for(
+    traction,
+    "<para id='a'/><warning>{content} condition='door=side'/></warning>",
+  ) == ["1: warning is kept, but all that it says is cut"]
+}
+
+test "words in any script will do" {
+  body =
+    "<warning>{each("Öl", "高温", "масло", "400")}<para condition='door=side'>Oil</para></warning>"
+  expect problems_for(traction, body).is_empty()
+}
+
 test "a step can't be left with nothing to do" {
   left = each(
     "",
@@ -109,7 +138,10 @@ test "a step can't be left with nothing to do" {
     "<tip>Use a tray</tip>",
     "<warning>Oil</warning>",
     "<note>Slowly</note>",
+    "<important>Slowly</important>",
     "<?page?>",
+    ".",
+    "( – )。",
     "\u{a0}",
   )
   body = "<step>{left}<para condition='door=side'>Drain.</para></step>"
