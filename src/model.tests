@@ -47,11 +47,21 @@ pub type Shape =
 // How a reference is written.
 pub type Link = xref | address | typed_step | bare_number | voltage
 
+// What stands beside a passage's words, and isn't a message by itself.
+pub table Trimming | element: Str | text: Str     | is_picture: Bool {
+  full_stop        | "phrase"     | "."           | false
+  brackets         | "para"       | " («–») "     | false
+  important        | "important"  | "Slowly"      | false
+  picture          | "graphic"    | ""            | true
+  described        | "textobject" | "Hazard sign" | true
+}
+
 // An element that's opened without text has only what's put in it, so a cut can empty it.
 pub type Move =
   | open(Shape, Tag, has_text: Bool)
   | close
   | say(Tag)
+  | trim(Trimming, Tag)
   | refer(Link, Tag, target: u8)
   | choose(Tag, Tag)
 
@@ -63,6 +73,7 @@ pub fn likely_moves(seed: u64) -> List<Move> {
   for _ in 0..4 + rng.below(16) {
     tag = draw_tag(edit rng, rarity)
     step = Move.open(:step, draw_tag(edit rng, rarity), rng.below(4) > 0)
+    trimming = Move.trim(Trimming.all[moves.size % Trimming.all.size], :untagged)
     match rng.below(13) {
       0 => moves.extend([:open(:procedure, tag, false), step])
       1 | 2 => moves.extend([:open(:substeps, tag, false), step])
@@ -71,11 +82,11 @@ pub fn likely_moves(seed: u64) -> List<Move> {
       6 | 7 => {
         shape = [Shape.warning, :caution, :danger, :note][rng.below(4)]
         moves.push(:open(shape, draw_tag(edit rng, 2), rng.below(2) > 0))
-        moves.push(:say(tag))
+        moves.extend([:say(tag), trimming])
         if rng.below(2) > 0 { moves.push(:refer(:xref, tag, u8(rng.below(256)))) }
         moves.push(:close)
       }
-      8 => moves.push(:say(tag))
+      8 => moves.extend([:say(tag), trimming])
       9 => moves.push(:choose(:relay, if tag == :untagged { :battery } else { tag }))
       10 => moves.extend([:close, :close])
       else => moves.push(:refer(Link.all[rng.below(Link.all.size)], tag, u8(rng.below(256))))
@@ -95,6 +106,7 @@ type Item {
   tag: Tag,
   path: List<Int>,
   has_text: Bool = true,
+  trimming: Trimming? = none,
   link: Link? = none,
   target: Int? = none,
   choice: Int? = none,
@@ -119,6 +131,8 @@ pub fn Model.new(dialect: Dialect, moves: [Move]) -> Model {
       }
       :close => _ = open.pop()
       :say(tag) => items.push(Item { name: "para", tag, path: open + [at] })
+      :trim(trimming, tag) =>
+        items.push(Item { name: trimming.element, tag, path: open + [at], trimming })
       :refer(link, tag, target) => if opened > 0 {
         name = match link {
           :xref => "xref"
@@ -201,6 +215,7 @@ fn Model.step_named_by(self, item: Item) -> Int? {
 
 fn Model.text(self, order: Str?, at: Int) -> Text {
   item = @items[at]
+  if item.trimming is some(trimming) { return trimming.text }
   link = item.link else return if item.has_text { "Text {at}" } else { "" }
   label = @step_named_by(item).map(step => @label(order, step))
   printed = if order is none { none } else { label }
@@ -275,16 +290,18 @@ fn Model.safeguards(self) -> Map<(Int, Int), List<Int>> {
   links
 }
 
-fn Model.says_something(self, order: Str?, at: Int) -> Bool {
+fn Model.says_something(self, order: Str?, at: Int, in_words: Bool = false) -> Bool {
   item = @items[at]
+  if item.trimming is some(trimming) { return trimming.is_picture and not in_words }
+  if item.link is not none { return not in_words }
   if item.is_list() {
-    return @steps_in(order, item.path).any(step => @says_something(order, step))
+    return @steps_in(order, item.path).any(step => @says_something(order, step, in_words))
   }
 
   item.has_text or @children(order, item.path).any(child => {
     not @items[child].is_warning()
       and @items[child].name != "note"
-      and @says_something(order, child)
+      and @says_something(order, child, in_words)
   })
 }
 
@@ -312,7 +329,8 @@ pub fn Model.reasons_to_withhold(self, order: Str) -> List<Text> {
       reasons.push(@remark(at, "points to {@named(target)} on line {target + 1}, which is cut"))
     }
 
-    if @says_something(none, at) and not @says_something(order, at) {
+    in_words = item.is_warning() and @says_something(none, at, in_words: true)
+    if @says_something(none, at) and not @says_something(order, at, in_words) {
       if item.is_list() {
         reasons.push(@remark(at, "is kept, but has no step left to do"))
       }
