@@ -42,7 +42,10 @@ SPEC.md doesn't say how the master is marked up, so these are decisions for the 
   that the step refers to, even if the rest of it stays.
 - A warning in a substep is linked to that substep, and not to the steps above it.
 - A warning that's kept though all its steps are cut is reported, and the manual is written.
-- A title, a note or a warning alone doesn't give a step something to say.
+- Punctuation, a title, a note, a tip, an `important` or a warning alone doesn't give a step
+  something to say, but a picture or a reference does.
+- A warning that has words of its own in the master has to keep some. Those in its title, its links
+  and its pictures' `alt` or `textobject` don't count.
 - Only `step` elements are numbered, as 1, 1.a, 1.a.i and so on. A step in a `stepalternatives` has
   the number of the step that offers it.
 - Each step's `xreflabel` is replaced by its number, as in "Step 2.a". An `xref` to a step becomes a

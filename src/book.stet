@@ -14,8 +14,9 @@ pub type Kind =
   | step
   | step_list  // a procedure, or a step's substeps
   | warning
-  | matter  // words, a picture or a reference
-  | aside   // a title or a note, which says nothing without what it accompanies
+  | words
+  | sign   // a picture or a reference, whose text only labels it
+  | aside  // a title or a note, which says nothing without what it accompanies
   | other
 
 // An element or a run of text. `parent` is the position of the element that encloses it.
@@ -125,20 +126,26 @@ fn is_open(passages: [Passage], outer: Size) -> Bool {
 fn kind_of(content: Content) -> Kind {
   match content {
     :element(element) => kind_of_element(element)
-    :text(text) => if unicode.trim(text).is_empty() { :other } else { :matter }
+    :text(text) => if has_letter_or_digit(text) { :words } else { :other }
     :instruction(_) => :other
   }
 }
 
+fn has_letter_or_digit(text: Str) -> Bool {
+  text.chars.any(c => unicode.is_letter(c) or unicode.is_digit(c))
+}
+
 fn kind_of_element(element: Element) -> Kind {
-  if not is_docbook(element) { return :matter }
+  if not is_docbook(element) { return :sign }
 
   match element.name.local {
     "step" => :step
     "warning" | "caution" | "danger" => :warning
     "procedure" | "substeps" => :step_list
-    "xref" | "link" | "ulink" | "imagedata" | "graphic" | "inlinegraphic" | "videodata" => :matter
-    "title" | "titleabbrev" | "info" | "indexterm" | "remark" | "note" | "tip" => :aside
+    "xref" | "link" | "ulink" => :sign
+    "imagedata" | "graphic" | "inlinegraphic" | "videodata" | "textobject" | "alt" => :sign
+    "title" | "titleabbrev" | "info" | "indexterm" | "remark" => :aside
+    "note" | "tip" | "important" => :aside
     else => :other
   }
 }

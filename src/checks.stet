@@ -6,7 +6,7 @@ import ./cut { Cut, belongs, kept_by }
 import ./master { Master }
 import ./references { Reference, has_id, names_id, refers }
 import ./safeguards { Safeguard, is_linked }
-import ./substance { find_substance, says_something }
+import ./substance { Medium, find_substance, says_something, says_uncut }
 
 pub type Problem =
   | nothing_kept
@@ -58,14 +58,26 @@ pub spec fn steps_keep_warnings(passages: [Passage], configuration: Configuratio
   }
 }
 
+spec fn falls_silent(
+  passages: [Passage],
+  configuration: Configuration,
+  medium: Medium,
+  at: Int,
+) -> Bool {
+  belongs(passages, configuration, at)
+    and says_uncut(passages, medium, at)
+    and not says_something(passages, kept_by(passages, configuration), medium, at)
+}
+
+spec fn is_emptied(passages: [Passage], configuration: Configuration, at: Int) -> Bool {
+  kind = passages.get(at)?.kind else return false
+  (kind is :step | :step_list | :warning
+      and falls_silent(passages, configuration, :words_or_signs, at))
+    or (kind == :warning and falls_silent(passages, configuration, :words, at))
+}
+
 pub spec fn nothing_is_emptied(passages: [Passage], configuration: Configuration) -> Bool {
-  every at, passage in passages {
-    if passage.kind is :step | :step_list | :warning
-        and belongs(passages, configuration, at)
-        and says_something(passages, List.filled(passages.size, true), at) {
-      says_something(passages, kept_by(passages, configuration), at)
-    }
-  }
+  every at in 0..passages.size { not is_emptied(passages, configuration, at) }
 }
 
 spec fn is_chosen(
@@ -212,20 +224,24 @@ pub proof fn listed_references_decide(master: Master, configuration: Configurati
 fn emptied_passages(cut: Cut) -> List<Problem> {
   claim result.is_empty() == nothing_is_emptied(cut.master.book.passages, cut.configuration)
 
-  has_substance = find_substance(cut.master.book, cut.kept)
+  has_substance = find_substance(cut.master.book, cut.kept, :words_or_signs)
+  has_words = find_substance(cut.master.book, cut.kept, :words)
 
   var problems = List<Problem>()
   for at, passage in cut.master.book.passages {
     invariant problems.is_empty() == every done in 0..at {
-      if cut.master.book.passages[done].kind is :step | :step_list | :warning
-          and cut.kept[done]
-          and cut.master.has_substance[done] {
-        has_substance[done]
-      }
+      not is_emptied(cut.master.book.passages, cut.configuration, done)
     }
 
-    is_emptied = cut.kept[at] and cut.master.has_substance[at] and not has_substance[at]
-    if is_emptied and passage.kind is :step | :step_list | :warning { problems.push(:emptied(at)) }
+    loses_all = cut.master.has_substance[at] and not has_substance[at]
+    loses_words = cut.master.has_words[at] and not has_words[at]
+    is_hollow = match passage.kind {
+      :step | :step_list => loses_all
+      :warning => loses_all or loses_words
+      else => false
+    }
+
+    if cut.kept[at] and is_hollow { problems.push(:emptied(at)) }
   }
 
   problems

@@ -8,7 +8,7 @@ import ./references {
   named_ids_exist,
 }
 import ./safeguards { Safeguards, are_the_safeguards, find_safeguards }
-import ./substance { find_substance, says_something }
+import ./substance { find_substance, says_uncut }
 import ./xml_reader { XmlReader }
 
 pub type Master {
@@ -20,11 +20,13 @@ pub type Master {
   pub readonly fixed_numbers: List<Remark>,
   pub readonly named_types: Map<Option, Set<Text>>,
   pub readonly has_substance: List<Bool>,  // for each passage, before any cut
+  pub readonly has_words: List<Bool>,
 }
-  claim @has_substance.size == @book.passages.size
+  claim @has_substance.size == @book.passages.size and @has_words.size == @book.passages.size
   claim every at, has_any in @has_substance {
-    has_any == says_something(@book.passages, List.filled(@book.passages.size, true), at)
+    has_any == says_uncut(@book.passages, :words_or_signs, at)
   }
+  claim every at, has_any in @has_words { has_any == says_uncut(@book.passages, :words, at) }
   claim are_the_references(@book.passages, @references)
   claim ids_are_unique(@book.passages) and named_ids_exist(@book.passages)
   claim every passage in @book.passages { has_one_destination(passage) }
@@ -63,7 +65,9 @@ pub fn Master.parse(source: [u8]) -> Master {
   if not flaws.is_empty() { fail BadMaster { flaws: flaws.sorted_by(flaw => flaw.line) } }
 
   safeguards = find_safeguards(book, references)
-  has_substance = find_substance(book, List.filled(book.passages.size, true))
+  uncut = List.filled(book.passages.size, true)
+  has_substance = find_substance(book, uncut, :words_or_signs)
+  has_words = find_substance(book, uncut, :words)
   mentions = find_mentions(book, references)
   fixed_numbers = find_fixed_numbers(book, references, mentions)
   var named_types = Map<Option, Set<Text>>()
@@ -77,5 +81,6 @@ pub fn Master.parse(source: [u8]) -> Master {
     fixed_numbers,
     named_types,
     has_substance,
+    has_words,
   }
 }

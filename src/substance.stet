@@ -2,29 +2,37 @@
 // as one that's cut whole, though its element and its title are still there.
 import ./book { Book, Kind, Passage }
 
-table counts_toward(child: Kind, parent: Kind) -> Bool {
-  :step              | _          => true
-  _                  | :step_list => false
-  :warning or :aside | _          => false
-  _                  | _          => true
+// A picture or a reference can tell a reader what to do, but can't stand in for a warning's words.
+pub type Medium = words | words_or_signs
+
+table counts_toward(child: Kind, parent: Kind, medium: Medium) -> Bool {
+  :step              | _          | _      => true
+  _                  | :step_list | _      => false
+  :warning or :aside | _          | _      => false
+  :sign              | _          | :words => false
+  _                  | _          | _      => true
 }
 
-pub spec fn says_something(passages: [Passage], kept: [Bool], at: Int) -> Bool {
+pub spec fn says_something(passages: [Passage], kept: [Bool], medium: Medium, at: Int) -> Bool {
   decreases max(passages.size - at, 0)
 
   passage = passages.get(at) else return false
   kept.get(at) == true
-    and (passage.kind == :matter or any child in at + 1..passages.size {
+    and (passage.kind is :words | :sign or any child in at + 1..passages.size {
       passages[child].parent == at
-        and counts_toward(passages[child].kind, passage.kind)
-        and says_something(passages, kept, child)
+        and counts_toward(passages[child].kind, passage.kind, medium)
+        and says_something(passages, kept, medium, child)
     })
 }
 
-pub fn find_substance(book: Book, kept: [Bool]) -> List<Bool> {
+pub spec fn says_uncut(passages: [Passage], medium: Medium, at: Int) -> Bool {
+  says_something(passages, List.filled(passages.size, true), medium, at)
+}
+
+pub fn find_substance(book: Book, kept: [Bool], medium: Medium) -> List<Bool> {
   require kept.size == book.passages.size
   claim result.size == kept.size
-  claim every at, has_any in result { has_any == says_something(book.passages, kept, at) }
+  claim every at, has_any in result { has_any == says_something(book.passages, kept, medium, at) }
 
   // Going backward, a passage's children are done before it is.
   passages = book.passages
@@ -33,15 +41,17 @@ pub fn find_substance(book: Book, kept: [Bool]) -> List<Bool> {
     invariant every left in 0..at {
       found[left] == any child in at..passages.size {
         passages[child].parent == left
-          and counts_toward(passages[child].kind, passages[left].kind)
-          and says_something(passages, kept, child)
+          and counts_toward(passages[child].kind, passages[left].kind, medium)
+          and says_something(passages, kept, medium, child)
       }
     }
 
     passage = passages[at]
-    found[at] = kept[at] and (found[at] or passage.kind == :matter)
+    found[at] = kept[at] and (found[at] or passage.kind is :words | :sign)
     parent = passage.parent else continue
-    if found[at] and counts_toward(passage.kind, passages[parent].kind) { found[parent] = true }
+    if found[at] and counts_toward(passage.kind, passages[parent].kind, medium) {
+      found[parent] = true
+    }
   }
 
   found
