@@ -34,6 +34,11 @@ test "a condition that could be misread is refused" {
   }
 }
 
+test "a character that can't be seen doesn't make a type into another" {
+  expect holds("drive=gearless,\u{a0}traction") and holds("drive=traction\u{a0},gearless")
+  expect holds("drive=gearless,trac\u{ad}tion") fails BadCondition { .. }
+}
+
 // The names have "and" in them, or an option's name.
 type Word = sand | android | door
 type Words = List<Word> where it.size > 0
