@@ -1,3 +1,5 @@
+import unicode
+
 fn holds(written: Str) -> Bool {
   Condition.parse(written)
     .holds(Configuration { drive: "traction", door: "center", controller: "relay" })
@@ -37,6 +39,23 @@ test "a condition that could be misread is refused" {
 test "a character that can't be seen doesn't make a type into another" {
   expect holds("drive=gearless,\u{a0}traction") and holds("drive=traction\u{a0},gearless")
   expect holds("drive=gearless,trac\u{ad}tion") fails BadCondition { .. }
+}
+
+// These are all of Unicode's spaces and invisible marks.
+test "a condition with an unseen character anywhere means what it looks like, or is refused" {
+  visible = "drive=gearless,traction and door=side,center"
+  for property in ["White_Space", "Default_Ignorable_Code_Point"] {
+    ranges = unicode.property_ranges(property) else panic("Unicode has this property")
+    for range in ranges.chunks(2) {
+      for code in range[0]..=range[1] {
+        unseen = Char.of(u32(code)) else continue
+        for at in 0..=visible.size {
+          condition = Condition.parse("{visible[..at]}{unseen}{visible[at..]}") catch _ { continue }
+          expect condition.clauses == Condition.parse(visible).clauses
+        }
+      }
+    }
+  }
 }
 
 // The names have "and" in them, or an option's name.
