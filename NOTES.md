@@ -37,7 +37,7 @@ SPEC.md doesn't say how the master is marked up, so these are decisions for the 
   names such as `&mdash;` work in the text of a master that has one.
 - A `drive`, `door` or `controller` attribute is refused, and so is a `condition` with DocBook's
   prefix. DocBook's other profiling attributes, such as `audience`, are passed through.
-- A type's name is compared exactly, including its case, and has no spaces.
+- A type's name is compared exactly, including its case, and has no spaces or invisible characters.
 - A warning outside its step is lost if the cut removes every part of it that refers to the step, or
   that the step refers to, even if the rest of it stays.
 - A warning in a substep is linked to that substep, and not to the steps above it.

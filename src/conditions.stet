@@ -1,4 +1,5 @@
 // An elevator's configuration, and the conditions on it that passages are tagged with.
+import unicode
 
 pub type Option = drive | door | controller
 
@@ -91,7 +92,7 @@ fn parse_requirement(text: Str) -> Requirement {
 
   var types = List<Text>()
   for part in listed.split(',') {
-    type_name = part.trim()
+    type_name = unicode.trim(part)
     if not is_type_name(type_name) {
       fail BadCondition { reason: "\"{type_name}\" isn't the name of a type" }
     }
@@ -102,9 +103,12 @@ fn parse_requirement(text: Str) -> Requirement {
   Requirement { option, types }
 }
 
-// These would be part of an operator that conditions don't have, as in "a or b" and "a|b".
-const not_in_type_names = ascii_set(" \t\r\n=|&!()*'\"")
+// These would be part of an operator that conditions don't have, as in "a|b".
+const not_in_type_names = ascii_set("=|&!()*'\"")
 
+// With a character that can't be seen, a name would look right but match no order.
 fn is_type_name(text: Str) -> Bool {
-  not text.is_empty() and text.find_in(not_in_type_names) is none
+  not text.is_empty()
+    and text.find_in(not_in_type_names) is none
+    and not text.chars.any(c => c.is_space() or unicode.is_default_ignorable(c))
 }
