@@ -52,6 +52,7 @@ test "a number that's typed in a link to a step is updated" {
     ("step 2.a", "step 1.a"),
     ("see Step\u{a0}7b.", "see Step\u{a0}1.a."),
     ("step 2 of the test", "step 1.a of the test"),
+    ("step 2, Fit a new O-ring", "step 1.a, Fit a new O-ring"),
     ("2.a", "1.a"),
     ("step 3.b.iv.C.XI", "step 1.a"),
   )
@@ -64,6 +65,9 @@ test "other numbers and references are left alone" {
   reference = each(
     `<link linkend="test">the 24 V check</link>`,
     `<link linkend="test">40</link>`,
+    `<link linkend="test">step 2 (a)</link>`,
+    `<link linkend="test">step 2.a–c</link>`,
+    `<link linkend="test">step 24 V</link>`,
     `<link linkend="test">step 2.Then stop</link>`,
     `<link linkend="test">this step 2nd</link>`,
     `<link linkend="test">step 2 or step 3</link>`,

@@ -19,6 +19,24 @@ test "so is a number in a link to a step, unless it's updated" {
   expect fixed_numbers_in("<link linkend='a'>step 1</link>").is_empty()
 }
 
+test "so is a substep's letter in a link, even beside a number that's updated" {
+  (text, letter) = each(
+    ("step c", "c"),
+    ("(iii)", "iii"),
+    ("c.ii", "c.ii"),
+    ("Step C.", "C"),
+    ("part c of step 1", "c"),
+  )
+
+  expect fixed_numbers_in("<link linkend='a'>{text}</link>")
+    == ["1: the number {letter} is printed as it's typed"]
+}
+
+test "a link's other words aren't taken for letters" {
+  text = each("fit a new O-ring", "the car's brake", "the car’s Tür", "phase U", "the brake step")
+  expect fixed_numbers_in("<link linkend='a'>{text}</link>").is_empty()
+}
+
 test "so is a number that runs into a word" {
   expect fixed_numbers_in("<link linkend='a'>step 1.Then stop</link>")
     == ["1: the number 1.Then is printed as it's typed"]
