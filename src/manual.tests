@@ -81,6 +81,20 @@ test "other numbers and references are left alone" {
   expect reference_for_traction(reference) == reference
 }
 
+// The step is 2.b.iii in the master, and 1.a.ii for a traction elevator.
+test "however a link spells its step's number, it's put right or it's reported" {
+  parts = each(["2", "b", "iii"][..], ["b", "iii"][..], ["iii"][..])
+  (open, close) = each((".", ""), (" ", ""), ("-", ""), (", ", ""), ("(", ")"), (" (", ")"))
+  (before, after) = each(("", ""), ("step ", ""), ("see Step\u{a0}", " above"), ("(substep ", ")"))
+  typed = parts[0] + parts[1..].map(part => "{open}{part}{close}").join("")
+
+  cut = "<step condition='door=side'/>"
+  steps = "{cut}<step><substeps>{cut}<step><substeps>{cut}<step/><step id='test'/></substeps></step></substeps></step>"
+  body = "<link linkend='test'>{before}{typed}{after}</link>{steps}"
+  is_right = body_for(traction, body).starts_with("<link linkend=\"test\">{before}1.a.ii{after}<")
+  expect is_right == master_of(body).fixed_numbers.is_empty()
+}
+
 test "a reference prints the number of the step that it leads to, and not another that it names" {
   body = `<xref linkend="a" annotations="b"/><step id="a"/><step id="b"/>`
   expect body_for(traction, body).starts_with(`<link linkend="a" annotations="b">Step 1</link>`)
