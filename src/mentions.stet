@@ -119,15 +119,20 @@ fn step_number_in(text: Str, master_label: Str) -> Span? {
   typed = text[number.start..number.end]
   if typed != master_label and has_word(typed) { return none }
 
-  is_named = last_word(text[..number.start]) == "step" and not text[number.end..].starts_with("(")
+  is_named = last_word(text[..number.start]) == "step" and not runs_on(text[number.end..])
   if is_named or text.trim() == master_label { number } else { none }
+}
+
+// Whether more of a number follows, as in "2 (b)" and "2.a–c", or its unit, as in "24 V".
+fn runs_on(after: Str) -> Bool {
+  if after.starts_with("(") { return true }
+  next = letters_in(after).first() else return false
+  after[..next.start].chars.all(c => c.is_space() or c is '(' | '[' | '/' | '-' | '‐'..='—')
 }
 
 // As in "2nd", or in "2.Then" with its space missing. Replacing those would lose the word.
 fn has_word(typed: Str) -> Bool {
-  typed.lower_ascii()
-    .split_in(digits_and_dot)
-    .any(run => run.size > 1 and not run.bytes.all(letter => letter is 'i' | 'v' | 'x'))
+  typed.split_in(digits_and_dot).any(run => not run.is_empty() and not is_letter_or_roman(run))
 }
 
 // Lists the text that seems to give a step's number, but that can't be updated.
@@ -142,23 +147,29 @@ pub fn find_fixed_numbers(
   for at, passage in book.passages {
     if passage.parent is some(parent) and in_link.has(parent) { in_link.add(at) }
     :text(text) = passage.content else continue
-    if mentions.has(at) { continue }
 
     var line = passage.line, done = 0
-    for number in numbers_in(text) {
-      before = text[done..number.start]
+    for span in (numbers_in(text) + letters_in(text)).sorted_by(each => each.start) {
+      before = text[done..span.start]
+      typed = text[span.start..span.end]
       line += before.count("\n")
-      done = number.end
-      if in_link.has(at) or last_word(before) is "step" | "steps" {
-        remarks.push(Remark {
-          line,
-          message: "the number {text[number.start..number.end]} is printed as it's typed",
-        })
+      done = span.end
+      is_updated = mentions.get(at)?.before.size == span.start
+      if not is_updated and seems_a_step(before, typed, in_link.has(at)) {
+        remarks.push(Remark { line, message: "the number {typed} is printed as it's typed" })
       }
     }
   }
 
   remarks
+}
+
+fn seems_a_step(before: Str, typed: Str, is_in_link: Bool) -> Bool {
+  // These are words too. No cut can renumber a first substep, since it's first wherever it's kept.
+  if typed is "a" | "A" | "i" | "I" { return false }
+
+  // A capital by itself is more likely to name a part or a phase.
+  last_word(before) is "step" | "steps" or (is_in_link and typed[0] is not 'A'..='Z')
 }
 
 type Span { start: Size, end: Size }
@@ -186,6 +197,31 @@ fn numbers_in(text: Str) -> List<Span> {
   }
 
   spans
+}
+
+// Finds words such as c, iii and c.ii, which is how a list of substeps is printed.
+fn letters_in(text: Str) -> List<Span> {
+  var spans = List<Span>(), rest = text
+  while not rest.is_empty() {
+    (_, from_word) = unicode.split_prefix_where(rest, c => not is_in_word(c))
+    (word, after) = unicode.split_prefix_where(from_word, c => is_in_word(c) or c == '.')
+    typed = word.trim_chars(".")
+    if typed.split('.').all(part => is_letter_or_roman(part)) {
+      start = text.size - from_word.size
+      spans.push(Span { start, end: start + typed.size })
+    }
+
+    rest = after
+  }
+
+  spans
+}
+
+fn is_in_word(c: Char) -> Bool { unicode.is_letter(c) or c.is_digit() or c is '\'' | '’' }
+
+fn is_letter_or_roman(run: Str) -> Bool {
+  if run.size == 1 { return run[0].is_letter() }
+  not run.is_empty() and run.bytes.all(letter => letter.lower_ascii() is 'i' | 'v' | 'x')
 }
 
 // In lower case. Typesetters often put a no-break space before a number.
