@@ -12,6 +12,13 @@ test "a step's number that isn't a link is pointed out" {
     .is_empty()
 }
 
+test "so is one that markup or a sign parts from the word" {
+  text =
+    each("step <emphasis>3</emphasis>", "<emphasis>Step</emphasis> 3", "step no. 3", "substep 3")
+  expect fixed_numbers_in("<para>Repeat {text}.</para>")
+    == ["1: the number 3 is printed as it's typed"]
+}
+
 test "so is a number in a link to a step, unless it's updated" {
   text = each("Schritt 1", "step <emphasis>1</emphasis>", "step 1(a)")
   expect fixed_numbers_in("<link linkend='a'>{text}</link>")
@@ -32,14 +39,26 @@ test "so is a substep's letter in a link, even beside a number that's updated" {
     == ["1: the number {letter} is printed as it's typed"]
 }
 
+test "so is a number that runs into a word" {
+  expect fixed_numbers_in("<link linkend='a'>step 1.Then stop</link>")
+    == ["1: the number 1.Then is printed as it's typed"]
+}
+
 test "a link's other words aren't taken for letters" {
   text = each("fit a new O-ring", "the car's brake", "the car’s Tür", "phase U", "the brake step")
   expect fixed_numbers_in("<link linkend='a'>{text}</link>").is_empty()
 }
 
-test "so is a number that runs into a word" {
-  expect fixed_numbers_in("<link linkend='a'>step 1.Then stop</link>")
-    == ["1: the number 1.Then is printed as it's typed"]
+test "a number isn't a step's just because the word comes somewhere before it" {
+  body = each(
+    "<title>Next steps</title>\n<para>3 bolts are needed.</para>",
+    "<row><entry>Step</entry><entry>3 mm</entry></row>",
+    "<para>Repeat step <xref linkend='a'/> 3 times.</para>",
+    "<para>Repeat step <link linkend='a'>1</link> 3 times.</para>",
+    "<para>Use key no. 3</para>",
+  )
+
+  expect fixed_numbers_in(body).is_empty()
 }
 
 test "any text can be searched for numbers" (text: Text) {
