@@ -19,6 +19,18 @@ test "so is one that markup or a sign parts from the word" {
     == ["1: the number 3 is printed as it's typed"]
 }
 
+test "however it's worded, and wherever the markup starts and ends" {
+  word = each("step", "Steps", "substep", "sub-step")
+  sign = each(" ", "\u{a0}", " #", " (", " No. ", " number ")
+  number = each("3", "3.b", "b")
+  pieces: List<Text> = ["See", " ", word, sign, number, " above"]
+  start = each(0..pieces.size)
+  end = each(start..pieces.size) + 1
+  marked = "<emphasis><phrase>{pieces[start..end].join("")}</phrase></emphasis>"
+  expect fixed_numbers_in("<para>{pieces[..start].join("")}{marked}{pieces[end..].join("")}</para>")
+    == ["1: the number {number} is printed as it's typed"]
+}
+
 test "so is a number in a link to a step, unless it's updated" {
   text = each("Schritt 1", "step <emphasis>1</emphasis>", "step 1(a)")
   expect fixed_numbers_in("<link linkend='a'>{text}</link>")
