@@ -54,6 +54,8 @@ SPEC.md doesn't say how the master is marked up, so these are decisions for the 
   follows the word "step" or is the whole text and matches the master's numbering. Any other is
   reported, and so is one that runs into a word or a lone letter, as in "2nd", "2.Then", "2 (b)" or
   "24 V". A substep's letter without its number, as in "step c", is reported and never updated.
+- In plain text, a number or a substep's letter is reported if it comes straight after "step",
+  "steps" or "substep", or after "step no.", even with markup between them.
 - Manuals are UTF-8, and have no comments or `condition` attributes. Pictures aren't copied, and
   their paths aren't changed.
 - An order whose manual is withheld still counts as using its passages. Unused passages inside

@@ -144,8 +144,10 @@ pub fn find_fixed_numbers(
   var in_link =
     Set.of(references.filter(each => is_link_to_step(book, each)).map(each => each.source))
   var remarks = List<Remark>()
+  var lead_in = ""  // the block's text since its last number, without any markup
   for at, passage in book.passages {
     if passage.parent is some(parent) and in_link.has(parent) { in_link.add(at) }
+    if passage.content is :element(element) and breaks_text(element.name.local) { lead_in = "" }
     :text(text) = passage.content else continue
 
     var line = passage.line, done = 0
@@ -153,15 +155,24 @@ pub fn find_fixed_numbers(
       before = text[done..span.start]
       typed = text[span.start..span.end]
       line += before.count("\n")
-      done = span.end
       is_updated = mentions.get(at)?.before.size == span.start
-      if not is_updated and seems_a_step(before, typed, in_link.has(at)) {
+      if not is_updated and seems_a_step("{lead_in} {before}", typed, in_link.has(at)) {
         remarks.push(Remark { line, message: "the number {typed} is printed as it's typed" })
       }
+
+      done = span.end
+      lead_in = ""
     }
+
+    lead_in.add(" {text[done..]}")
   }
 
   remarks
+}
+
+// These start a block, or print words of their own. One that's missing only adds a needless remark.
+fn breaks_text(element_name: Str) -> Bool {
+  element_name is "para" | "simpara" | "title" | "term" | "entry" | "td" | "th" | "xref"
 }
 
 fn seems_a_step(before: Str, typed: Str, is_in_link: Bool) -> Bool {
@@ -169,11 +180,18 @@ fn seems_a_step(before: Str, typed: Str, is_in_link: Bool) -> Bool {
   if typed is "a" | "A" | "i" | "I" { return false }
 
   // A capital by itself is more likely to name a part or a phase.
-  last_word(before) is "step" | "steps" or (is_in_link and typed[0] is not 'A'..='Z')
+  announces_step(before) or (is_in_link and typed[0] is not 'A'..='Z')
+}
+
+fn announces_step(before: Str) -> Bool {
+  text = unicode.trim(before).lower_ascii()
+  word = last_word(text.trim_chars(signs_before_number).trim_suffix("no.").trim_suffix("number"))
+  word is "step" | "steps" | "substep" | "substeps"
 }
 
 type Span { start: Size, end: Size }
 
+const signs_before_number = ascii_set("#(")
 const digits = ascii_set("0123456789")
 const digits_and_dot = ascii_set("0123456789.")
 const letters = ascii_set_where(c => c is 'a'..='z' | 'A'..='Z')
