@@ -69,6 +69,32 @@ test "no entity is lost silently" {
   }
 }
 
+const latin_1 = `<?xml version="1.0" encoding="ISO-8859-1"?>`
+
+test "nor is one at the end of a long tag, or in an attribute's default" {
+  source = each(
+    "{latin_1}{docbook_4}>\n<a alt='{"x".repeat(1100)}' condition='x &more;'/>",
+    "{docbook_4} [\n<!ATTLIST a condition CDATA 'x &more;'>]><a/>",
+  )
+
+  expect texts(source) fails Malformed {
+    line: 2,
+    message: "undefined entity &more; in an attribute",
+  }
+}
+
+test "nor is a declaration skipped because of a parameter entity" {
+  subset = "<!ENTITY % shared ''>\n%shared;<!ENTITY phone '555 0100'>"
+  expect texts("{docbook_4} [{subset}]><a>Call &phone;</a>") fails Malformed {
+    line: 2,
+    message: "the parameter entity %shared; isn't supported",
+  }
+}
+
+test "a long comment isn't taken for a tag" {
+  expect texts("{latin_1}{docbook_4}><a><!--{"x".repeat(1020)}<b>&mdash;</b>-->x</a>") == ["x"]
+}
+
 test "entities that expand to gigabytes are refused" {
   var source = "<!DOCTYPE a [<!ENTITY e0 '{"x".repeat(1000)}'>"
   for level in 1..9 {
