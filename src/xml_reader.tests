@@ -3,6 +3,10 @@ fn texts(source: [u8]) -> List<Text> {
     .filter_map(node => if node.content is :text(text) { text } else { none })
 }
 
+fn in_utf16(ascii: Str) -> List<u8> {
+  concat([[0xff, 0xfe], ascii.bytes.flat_map(byte => [byte, 0])])
+}
+
 const docbook_4 = `<!DOCTYPE a PUBLIC "-//OASIS//DTD DocBook XML V4.5//EN" "docbookx.dtd"`
 
 test "nodes come in document order, with their parents and lines" {
@@ -13,8 +17,7 @@ test "nodes come in document order, with their parents and lines" {
 
 test "a tag's line is the one that it starts on, in any encoding" {
   source = "<a>\r\n<!--\r\n--><b\r\nk='1'/></a>"
-  utf16 = concat([[0xff, 0xfe], source.bytes.flat_map(byte => [byte, 0])])
-  expect XmlReader.parse(each(concat([source]), utf16)).nodes.last()?.line == 3
+  expect XmlReader.parse(each(concat([source]), in_utf16(source))).nodes.last()?.line == 3
 }
 
 test "a long comment is read once, and not again for each of its lines" {
@@ -93,6 +96,33 @@ test "nor is a declaration skipped because of a parameter entity" {
 
 test "a long comment isn't taken for a tag" {
   expect texts("{latin_1}{docbook_4}><a><!--{"x".repeat(1020)}<b>&mdash;</b>-->x</a>") == ["x"]
+}
+
+// Unless it's in UTF-8, the parser hands over a token in pieces of 1,024 bytes.
+test "only an entity in an attribute is refused, in any encoding and wherever a piece ends" {
+  (start, end, is_attribute) = each(
+    ("<a k='", "&deg;'/>", true),
+    ("<a k='", "> ' j=\"&deg;\"></a>", true),
+    ("<a k='", "'>&deg;</a>", false),
+    ("<a><!--", "<b k='&deg;'>--></a>", false),
+    ("<a><?note ", "<b k='&deg;'>?></a>", false),
+    ("<a><![CDATA[", "<b k='&deg;'>]]></a>", false),
+  )
+
+  encoding = each("UTF-8", "ISO-8859-1", "UTF-16")
+  for padding in 1005..1030 {
+    source =
+      "<?xml version='1.0' encoding='{encoding}'?>{docbook_4}>{start}{"x".repeat(padding)}{end}"
+    encoded = if encoding == "UTF-16" { in_utf16(source) } else { concat([source]) }
+    if is_attribute {
+      expect texts(encoded) fails Malformed {
+        message: "undefined entity &deg; in an attribute",
+        ..,
+      }
+    } else {
+      _ = texts(encoded)
+    }
+  }
 }
 
 test "entities that expand to gigabytes are refused" {
