@@ -33,8 +33,8 @@ SPEC.md doesn't say how the master is marked up, so these are decisions for the 
 - A master is bad input if an id is repeated or doesn't exist, a reference leads to another
   document or to two places at once, or an alternative has no other beside it. Web, mail and phone
   addresses are allowed.
-- It has to be one file, with no XInclude or external entities. Its DTD isn't read, but character
-  names such as `&mdash;` work in the text of a master that has one.
+- It has to be one file, with no XInclude, external entities or uses of parameter entities. Its DTD
+  isn't read, but character names such as `&mdash;` work in the text of a master that has one.
 - A `drive`, `door` or `controller` attribute is refused, and so is a `condition` with DocBook's
   prefix. DocBook's other profiling attributes, such as `audience`, are passed through.
 - A type's name is compared exactly, including its case, and has no spaces or invisible characters.

@@ -53,6 +53,9 @@ class NodeCollector:
             self.text_line = self.line
         self.text_pieces.append(text)
 
+    def comment(self, _text):
+        """Without this, ElementTree takes a piece of a long comment for an entity, if it starts with "&"."""
+
     def pi(self, target, text):
         if self.open_positions[-1] is not None:
             self.end_text()
@@ -86,31 +89,57 @@ def declaration(prefix, namespace):
     return Attribute(Name(written, XMLNS_NAMESPACE, prefix), namespace)
 
 
-def check_entities(source):
-    """Refuses the entities that ElementTree would lose without a word.
+class EntityChecker:
+    """Finds the entities that ElementTree would lose without a word.
 
-    It doesn't read one that's in another file, and if there's a DTD, it drops an unknown one from an attribute.
+    It doesn't read one that's in another file, and it skips all the declarations after a parameter entity. If there's
+    a DTD, it drops an unknown entity from an attribute.
     """
-    parser = expat.ParserCreate()
-    values = dict.fromkeys(["amp", "lt", "gt", "quot", "apos"], "")
 
-    def declare(name, is_parameter, value, *_):
+    def __init__(self):
+        self.values = dict.fromkeys(["amp", "lt", "gt", "quot", "apos"], "")
+        self.flaws = []  # Raising one at once would crash expat, if it's partway through a token.
+        self.pieces = []
+        self.line = 1
+        self.parser = expat.ParserCreate()
+        self.parser.EntityDeclHandler = self.declare
+        self.parser.DefaultHandlerExpand = self.add_piece
+
+        # That leaves only tags and declarations for add_piece.
+        for kind in ["CharacterData", "Comment", "ProcessingInstruction", "SkippedEntity"]:
+            setattr(self.parser, f"{kind}Handler", lambda *_: None)
+
+    def check(self, source):
+        self.parser.Parse(source, True)
+        self.end_markup()
+        if self.flaws:
+            raise self.flaws[0]
+
+    def declare(self, name, is_parameter, value, *_):
+        self.end_markup()
         if value is None:
-            raise Malformed(parser.CurrentLineNumber, f"the entity {name} is in another file")
-        if not is_parameter:
-            values[name] = value
+            self.flaws.append(Malformed(self.parser.CurrentLineNumber, f"the entity {name} is in another file"))
+        elif not is_parameter:
+            self.values[name] = value
 
-    def check_start_tag(markup):
-        names = entity_names(markup) if re.match(r"<[^!?/]", markup) else []
+    def add_piece(self, piece):
+        """A declaration comes a word at a time, and a long tag that isn't in UTF-8 comes in pieces too."""
+        if piece.startswith("<"):
+            self.end_markup()
+            self.line = self.parser.CurrentLineNumber
+        elif re.fullmatch(r"%[\w.:-]+;", piece):
+            self.flaws.append(Malformed(self.parser.CurrentLineNumber, f"the parameter entity {piece} isn't supported"))
+        self.pieces.append(piece)
+
+    def end_markup(self):
+        markup = "".join(self.pieces)
+        self.pieces = []
+        names = entity_names(markup) if re.match(r"<[^!?/]|<!ATTLIST", markup) else []
         for name in names:
-            if name not in values:
-                raise Malformed(parser.CurrentLineNumber, f"undefined entity &{name}; in an attribute")
-            names.extend(inner for inner in entity_names(values[name]) if inner not in names)
-
-    parser.EntityDeclHandler = declare
-    parser.CharacterDataHandler = lambda _: None
-    parser.DefaultHandlerExpand = check_start_tag
-    parser.Parse(source, True)
+            if name not in self.values:
+                self.flaws.append(Malformed(self.line, f"undefined entity &{name}; in an attribute"))
+                return
+            names.extend(inner for inner in entity_names(self.values[name]) if inner not in names)
 
 
 def entity_names(markup):
@@ -143,7 +172,7 @@ def collect_nodes(source):
 def parse(source):
     source = bytes(source)
     try:
-        check_entities(source)
+        EntityChecker().check(source)
         return collect_nodes(source)
     except expat.ExpatError as error:
         raise Malformed(error.lineno, expat.ErrorString(error.code)) from None
