@@ -8,15 +8,40 @@ SPEC.md doesn't say how the master is marked up, so these are decisions for the 
   gets a passage that was written before it existed.
 - **What links a warning to a step?** It is inside the step, or either one refers to the other. The
   link counts even if the cut removes the reference itself, which is the safer reading. A warning
-  that only stands next to a step, or refers to a whole procedure, isn't linked.
+  that only stands before a step, refers to a whole procedure, or is in a sidebar that the step
+  refers to isn't linked, so it can be cut without a word. Nor does an `important` count as a
+  warning. Should a warning at the head of a procedure be linked to all its steps?
+- **May a cut shorten a warning or a step?** Yes, as long as something is left, since that's how
+  their wording varies. So "Before you start:" can be all that remains of a warning, and a `result`
+  all that remains of a step. Marking the wordings as alternatives guards against that. The
+  other way is to withhold whenever a linked warning loses anything that isn't an alternative.
 - **What are alternative passages?** Siblings with the same `role="choice:NAME"`, and the steps of
   a `stepalternatives` in which any step is tagged. A manual that is left with none or several is
-  withheld, and not just reported.
+  withheld, and not just reported. The one that's left still counts if all that's in it is cut.
 - **What if an order names a type that the master never does?** It is probably misspelled, and its
   manual would silently lack whole procedures, so it is withheld. A type with no passages of its
   own therefore has to be named in some condition.
+- **What if the master misspells something?** With `drive=traction,gearles`, gearless manuals lack
+  the passage and nothing is reported, as long as "gearless" is spelled right elsewhere. A list of
+  the valid types would catch that. Markup that's misspelled is just passed through, so
+  `Condition="…"` cuts nothing, `role="wide;choice:a"` offers no alternative, and a chapter in a
+  mistyped namespace has no steps or warnings. Should the master have to pass a schema first?
 - **Should a step number in plain text withhold a manual?** "Repeat step 3" has no link, so it
-  can't be checked or updated. For now the report lists it, and the manual is written.
+  can't be checked or updated. For now the report lists it, and the manual is written. Numbers in
+  words, as in "step two", aren't found, even in a link, and nor is the 4 in "steps `<xref/>` to 4".
+  In a link to a step, "step 40 Nm" is taken for step 40. Updating only the numbers that match the
+  master's would stop that, but would leave the stale ones stale.
+- **Are there other references?** Only those that a DocBook element makes by id are checked. A
+  `citation` whose bibliography entry is cut, or a link in an SVG drawing, is printed unchecked.
+- **Is "Step 2.a" always the right text for a link?** It's printed in every language, and whatever
+  the `xrefstyle`, so a reference that asks for the step's page number reads "on page Step 2.a".
+- **May a table's cells be tagged?** They're cut like anything else. Cutting one cell, or a row
+  with a `morerows` cell, moves the values after it into the wrong columns, and isn't reported.
+- **Does the master's DTD define entities of its own?** It isn't read, so most are refused, but one
+  that shares a name with an HTML character prints as that, as `&phone;` and `&part;` do.
+- **What should a failed run leave?** After exit code 2 or 3 there's no report, and the folder may
+  still have earlier manuals that this run would have withheld. The other way is to remove them all
+  first, which would lose the good ones too.
 
 ## Rules that must always hold
 1. A passage is in my manual exactly when its own condition and all the enclosing ones hold.
@@ -53,9 +78,11 @@ SPEC.md doesn't say how the master is marked up, so these are decisions for the 
 - A number that's typed in a link to a step is updated if it's the link's only number, and it either
   follows the word "step" or is the whole text and matches the master's numbering. Any other is
   reported, and so is one that runs into a word or a lone letter, as in "2nd", "2.Then", "2 (b)" or
-  "24 V". A substep's letter without its number, as in "step c", is reported and never updated.
+  "24 V". A substep's letter without its number, as in "step c", is reported and never updated,
+  except that "a" and "i" aren't reported.
 - In plain text, a number or a substep's letter is reported if it comes straight after "step",
-  "steps" or "substep", or after "step no.", even with markup between them.
+  "steps" or "substep", or after "step no.", even with markup between them. The line that's given
+  is too early if a comment of several lines comes before it in the same text.
 - Manuals are UTF-8, and have no comments or `condition` attributes. Pictures aren't copied, and
   their paths aren't changed.
 - An order whose manual is withheld still counts as using its passages. Unused passages inside

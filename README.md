@@ -33,10 +33,10 @@ is 0 if every manual was written, 1 if any was withheld, 2 for bad input, and 3 
 | Print a step's number | `<xref linkend="ID"/>` or `<link linkend="ID">step 5</link>` |
 
 A manual is withheld, and an earlier copy of it is removed, if:
-- it keeps a step but loses a warning linked to that step, or the part of the warning that links them;
+- it keeps a step but loses a warning linked to that step, or every part of it that links them;
 - a reference in it points to something that's cut;
 - a set of alternatives leaves none, or more than one;
-- the cut leaves a step or a warning with nothing to say, or a procedure with no steps;
+- the cut leaves a step with nothing to say, a warning with no words, or a procedure with no steps;
 - the order has a type that no condition names, though others for that option are named; or
 - the master's root element doesn't apply to the elevator.
 
@@ -47,7 +47,8 @@ NOTES.md has the smaller rules.
 **Proved,** for any master that's accepted, starting from the parsed XML, conditions and orders:
 - A passage is kept exactly when its own condition and all the enclosing ones hold.
 - A manual is withheld exactly when one of the reasons above applies. That's stated on the markup,
-  so no step, warning, reference, alternative or named type can be overlooked.
+  so no step, warning, alternative, named type or reference by id can be overlooked. A warning that
+  isn't linked, or that's only shortened, is no reason: see the questions in NOTES.md.
 - A manual is, byte for byte, the passages that are kept, in the master's order and nesting. Only
   the conditions, the steps' labels and the links to steps are changed.
 - The steps that are kept are numbered 1, 1.a, 1.a.i and so on, with no gaps.
@@ -61,7 +62,7 @@ NOTES.md has the smaller rules.
 - The passages found to be unused are exactly the tagged ones that no order keeps.
 
 The proofs don't rule out a panic. They take as given the lists of attributes that hold or name an
-id, the table of Roman numerals, and the table of what counts as something to say.
+id, the table of Roman numerals, and what counts as words, a picture or an aside.
 
 **Only tested:**
 - Reading the files, parsing the XML, the conditions and the orders, and which of them are refused.
@@ -75,7 +76,7 @@ id, the table of Roman numerals, and the table of what counts as something to sa
 
 Whole runs, with their reports, are compared with a plain model on generated masters in DocBook 4
 and 5. A test shows that those masters reach each kind of step, list and warning, and the first four
-reasons to withhold. A 10 MB master and 108 orders take 4 to 7 seconds and 115 MB.
+reasons to withhold. A 10 MB master and 108 orders take 5 to 10 seconds and 115 MB.
 
 **Checked at run time:** that the parser's nodes come in document order, and that an order's number
 can name a file and start a line of the report.
