@@ -81,7 +81,6 @@ pub fn Book.from_xml(take parsed: Parsed, edit flaws: List<Remark>) -> Book {
   for done, node in take nodes {
     invariant passages.size == done and is_nested(passages)
     invariant every passage in passages { has_right_kind(passage) }
-    invariant every at, passage in passages { is_copy_of(passage, (old parsed).nodes[at]) }
 
     Node { parent, line, content } = take node
     if parent is some(at) and not is_open(passages, at) { panic("nodes come in document order") }

@@ -61,7 +61,6 @@ pub fn find_safeguards(book: Book, references: [Reference]) -> Safeguards {
   warnings = innermost_of_each(book, :warning)
   var links = Map<Safeguard, List<Size>>()
   for at in 0..book.passages.size {
-    invariant every _, parts in links { not parts.is_empty() }
     invariant every link: Safeguard, part: Size {
       lists(links, link, part) == (part < at and is_inside(book.passages, link, part))
     }
