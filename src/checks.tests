@@ -85,7 +85,7 @@ test "one of a step's warnings doesn't make up for another" {
 test "a warning may be cut with its step, or if it has none" {
   body = each(
     "<step>Isolate.<substeps><step>Lock.</step><step condition='door=side'>Drain.<warning>Oil</warning></step></substeps></step>",
-    "<procedure><warning condition='door=side'>Oil</warning><step>Isolate.</step></procedure>",
+    "<section><warning condition='door=side'>Oil</warning><step>Isolate.</step></section>",
     "<step>Isolate.<note condition='door=side'>Oil</note></step>",
   )
 

@@ -186,6 +186,73 @@ test "unused passages and fixed numbers are reported, and withhold nothing" with
   })
 }
 
+// The body starts on the master's second line.
+fn run_for_each_drive(body: Str) -> CommandResult {
+  write_file("m.xml", "<book condition=\"drive=traction,gearless,hydraulic\">\n{body}\n</book>\n")
+  write_file(
+    "o.csv",
+    "{header}T,traction,center,relay\nG,gearless,center,relay\nH,hydraulic,center,relay\n",
+  )
+  run_command("m.xml o.csv out")
+}
+
+test "a procedure can't lose a warning that heads it" with scenarios {
+  body = """
+    <section><title>Machine</title>
+    <danger id="d" condition="drive=traction,hydraulic"><para>The car can move.</para></danger>
+    <caution role="unlinked" condition="drive=hydraulic"><para>The oil is hot.</para></caution>
+    <procedure id="p">
+    <warning id="w" condition="drive=traction,gearless"><para>Live parts.</para></warning>
+    <warning id="x" condition="drive=traction"><para>Keep clear of the gear in <xref linkend="g"/>.</para></warning>
+    <step><para>Open the cabinet.</para></step>
+    <step id="g" condition="drive=traction"><para>Oil the gear.</para></step>
+    </procedure>
+    </section>
+    """
+  with_tool(() => {
+    expect run_for_each_drive(body) == CommandResult {
+      exit_code: 1,
+      stdout: """
+        T: written
+        G: WITHHELD
+          m.xml:5: procedure "p" is kept, but danger "d" on line 3 is cut
+        H: WITHHELD
+          m.xml:5: procedure "p" is kept, but warning "w" on line 6 is cut
+
+        """,
+    }
+  })
+}
+
+test "nor one that refers to it and has no other link" with scenarios {
+  body = """
+    <warning id="w" condition="drive=traction,gearless"><para>Wear gloves for <xref linkend="p"/>.</para></warning>
+    <para>Lock out before any work.</para>
+    <procedure id="lock"><step><para>Lock the main switch.</para></step></procedure>
+    <procedure id="p"><step><para>Clean the pit.</para></step></procedure>
+    <caution id="c"><para>First do <xref linkend="lock"/>.</para></caution>
+    <procedure id="gear" condition="drive=traction"><step><para>Oil the gear.</para></step></procedure>
+    <procedure id="brake" condition="drive=traction"><warning><para>First do <xref linkend="lock"/>.</para></warning><step><para>Set the brake.</para></step></procedure>
+    <procedure><step id="s">
+    <warning id="u" role="unlinked" condition="drive=traction,gearless"><para>The ropes move.</para></warning>
+    <para>Ride the car top.</para></step></procedure>
+    """
+  with_tool(() => {
+    expect run_for_each_drive(body) == CommandResult {
+      exit_code: 1,
+      stdout: """
+        T: written
+        G: written
+          m.xml:6: caution "c" is kept, but all its steps are cut
+        H: WITHHELD
+          m.xml:5: procedure "p" is kept, but warning "w" on line 2 is cut
+          m.xml:9: step "s" is kept, but warning "u" on line 10 is cut
+
+        """,
+    }
+  })
+}
+
 // Gives each heading with its remarks, which are sorted as text.
 fn sections_of(report: Str) -> List<(Text, List<Text>)> {
   var sections = List<(Text, List<Text>)>()

@@ -1,0 +1,94 @@
+import ./checks { spare_warnings }
+import ./cut { Cut }
+import ./samples { hydraulic, lines_of, master_of, problems_for, traction }
+
+const oil = "<warning id='oil' condition='drive=hydraulic'>Hot oil</warning>"
+const lost = `1: procedure "p" is kept, but warning "oil" on line 1 is cut`
+
+fn procedure(inside: Str = "") -> Text {
+  "<procedure id='p'>{inside}<step>Lock.</step><step>Drain.</step></procedure>"
+}
+
+fn oil_about(id: Str) -> Text { oil.replace("Hot oil", "Hot oil in <xref linkend='{id}'/>") }
+
+test "a procedure can't lose a warning that's in it, or straight before it" {
+  body = each(
+    procedure(oil),
+    procedure("<title>Pit</title><para>First: {oil}</para>"),
+    "<procedure id='p'><step>Drain.</step><result>{oil}</result></procedure>",
+    oil + procedure(),
+    "{oil} <!-- checked --><?page?>\u{a0}\n{procedure()}",
+    "{oil}<danger>Power</danger> <caution role='unlinked'>Ropes</caution>{procedure()}",
+    "<step>Drain.{oil}{procedure()}</step>",
+  )
+
+  expect problems_for(hydraulic, body).is_empty()
+  expect problems_for(traction, body).filter(line => line.contains("procedure"))
+    == ["{body.count("\n") + 1}{lost[1..]}"]
+}
+
+test "a warning that's only near a procedure isn't linked to it" {
+  body = each(
+    "{oil}<para>Then:</para>{procedure()}",
+    "{oil}<note condition='drive=hydraulic'>Slowly</note>{procedure()}",
+    "{oil}Then:{procedure()}",
+    "{oil}<section>{procedure()}</section>",
+    "<section>{oil}</section>{procedure()}",
+    "{oil}<procedure condition='drive=hydraulic'/>{procedure()}",
+    procedure() + oil,
+    procedure("<procedure condition='drive=hydraulic'>{oil}</procedure>"),
+  )
+
+  expect problems_for(traction, body).is_empty()
+}
+
+test "a warning about one of a procedure's steps isn't about all of them" {
+  tagged =
+    "<step id='s' condition='drive=hydraulic'>Drain. <xref linkend='{each("p", "oil")}'/></step>"
+  steps = each(tagged, "<step><substeps><step>Lock.</step>{tagged}</substeps></step>")
+  warning = if tagged.contains("oil") { oil } else { oil_about("s") }
+  body = each(procedure(warning + steps), warning + procedure(steps))
+  expect problems_for(traction, body).is_empty()
+}
+
+test "but a link to another procedure's step doesn't count" {
+  other = "<procedure condition='drive=hydraulic'><step id='s'>Drain.</step></procedure>"
+  body = each(oil_about("s") + procedure() + other, procedure(oil_about("s") + "<para/>" + other))
+  expect problems_for(traction, body) == [lost]
+}
+
+test "a warning with no other link is linked to each procedure that it refers to" {
+  warning = oil_about(each("p", "title")).replace("Hot", "<xref linkend='q'/> Hot")
+  body = "{procedure("<title id='title'/>")}<procedure id='q'/>{warning}"
+  expect problems_for(hydraulic, body).is_empty()
+  expect problems_for(traction, body).sorted() == [lost, lost.replace(`"p"`, `"q"`)]
+}
+
+test "a warning that has a link only mentions the procedures that it refers to" {
+  name = each("procedure", "step")
+  body = "{procedure()}<{name} condition='drive=hydraulic'>{oil_about("p")}</{name}>"
+  expect problems_for(traction, body).is_empty()
+}
+
+test "a procedure can't lose its own part of a warning that refers to it" {
+  part = "<para condition='drive=hydraulic'>Hot oil in <xref linkend='p'/></para>"
+  warning = "<warning id='oil'>Wear gloves.{part}</warning>"
+  expect problems_for(traction, procedure() + warning) == [lost.replace("but", "but its part of")]
+  expect problems_for(traction, warning + procedure()).is_empty()
+}
+
+test "the role unlinked undoes links to procedures, and never a link to a step" {
+  warning = oil_about("p").replace("id=", "role='{each("unlinked", "wide unlinked")}' id=")
+  body = each(procedure(warning), warning + procedure(), procedure() + warning)
+  expect problems_for(traction, body).is_empty()
+  expect problems_for(traction, "{procedure()}<step>Drain.{warning}</step>")
+    == [`1: step is kept, but warning "oil" on line 1 is cut`]
+  expect problems_for(traction, procedure(oil.replace("id=", "role='not-unlinked' id="))) == [lost]
+}
+
+test "a warning that outlives its procedure is pointed out" {
+  master = master_of("<warning>Hot oil</warning><procedure condition='drive=hydraulic'/>")
+  expect spare_warnings(Cut.new(master, hydraulic)).is_empty()
+  expect lines_of(spare_warnings(Cut.new(master, traction)))
+    == ["1: warning is kept, but all its steps are cut"]
+}
