@@ -12,7 +12,8 @@ pub data Remark { line: Size, message: Text }
 
 pub type Kind =
   | step
-  | step_list  // a procedure, or a step's substeps
+  | procedure
+  | substeps
   | warning
   | words
   | sign   // a picture or a reference, whose text only labels it
@@ -45,8 +46,8 @@ pub spec fn is_nested(passages: [Passage]) -> Bool {
 spec fn has_right_kind(passage: Passage) -> Bool {
   content = passage.content
   (passage.kind == :step) == is_element(content, "step")
-    and (passage.kind == :step_list)
-      == (is_element(content, "procedure") or is_element(content, "substeps"))
+    and (passage.kind == :procedure) == is_element(content, "procedure")
+    and (passage.kind == :substeps) == is_element(content, "substeps")
     and (passage.kind == :warning)
       == (is_element(content, "warning")
         or is_element(content, "caution")
@@ -140,7 +141,8 @@ fn kind_of_element(element: Element) -> Kind {
   match element.name.local {
     "step" => :step
     "warning" | "caution" | "danger" => :warning
-    "procedure" | "substeps" => :step_list
+    "procedure" => :procedure
+    "substeps" => :substeps
     "xref" | "link" | "ulink" => :sign
     "imagedata" | "graphic" | "inlinegraphic" | "videodata" | "textobject" | "alt" => :sign
     "title" | "titleabbrev" | "info" | "indexterm" | "remark" => :aside

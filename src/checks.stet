@@ -52,7 +52,7 @@ spec fn keeps_warning(passages: [Passage], configuration: Configuration, link: S
 
 pub spec fn steps_keep_warnings(passages: [Passage], configuration: Configuration) -> Bool {
   every link: Safeguard, part: Size {
-    if is_linked(passages, link, part) and belongs(passages, configuration, link.step) {
+    if is_linked(passages, link, part) and belongs(passages, configuration, link.work) {
       keeps_warning(passages, configuration, link)
     }
   }
@@ -71,7 +71,7 @@ spec fn falls_silent(
 
 spec fn is_emptied(passages: [Passage], configuration: Configuration, at: Int) -> Bool {
   kind = passages.get(at)?.kind else return false
-  (kind is :step | :step_list | :warning
+  (kind is :step | :procedure | :substeps | :warning
       and falls_silent(passages, configuration, :words_or_signs, at))
     or (kind == :warning and falls_silent(passages, configuration, :words, at))
 }
@@ -166,14 +166,14 @@ fn lost_warnings(cut: Cut) -> List<Problem> {
   for link, parts in cut.master.safeguards {
     invariant problems.is_empty() == every done, _ in cut.master.safeguards {
       _rest.has(done)
-        or not cut.has(done.step)
+        or not cut.has(done.work)
         or keeps_warning(cut.master.book.passages, cut.configuration, done)
     }
 
     invariant problems.is_empty()
       or not steps_keep_warnings(cut.master.book.passages, cut.configuration)
 
-    if not cut.kept[link.step] { continue }
+    if not cut.kept[link.work] { continue }
 
     prove is_linked(cut.master.book.passages, link, parts[0])
     if not cut.kept[link.warning] {
@@ -236,7 +236,7 @@ fn emptied_passages(cut: Cut) -> List<Problem> {
     loses_all = cut.master.has_substance[at] and not has_substance[at]
     loses_words = cut.master.has_words[at] and not has_words[at]
     is_hollow = match passage.kind {
-      :step | :step_list => loses_all
+      :step | :procedure | :substeps => loses_all
       :warning => loses_all or loses_words
       else => false
     }
@@ -290,10 +290,10 @@ pub fn Problem.explain(self, book: Book) -> Remark {
     }
     :dangling(reference) =>
       book.remark(reference.source, "points to {book.locate(reference.target)}, which is cut")
-    :lost_warning(link) => book.remark(link.step, "is kept, but {book.locate(link.warning)} is cut")
+    :lost_warning(link) => book.remark(link.work, "is kept, but {book.locate(link.warning)} is cut")
     :lost_part_of_warning(link) =>
-      book.remark(link.step, "is kept, but its part of {book.locate(link.warning)} is cut")
-    :emptied(at) if book.passages[at].kind == :step_list =>
+      book.remark(link.work, "is kept, but its part of {book.locate(link.warning)} is cut")
+    :emptied(at) if book.passages[at].kind is :procedure | :substeps =>
       book.remark(at, "is kept, but has no step left to do")
     :emptied(at) => book.remark(at, "is kept, but all that it says is cut")
     :undecided(choice, left) => {
@@ -319,7 +319,7 @@ pub fn spare_warnings(cut: Cut) -> List<Remark> {
   for link, _ in cut.master.safeguards {
     if not cut.kept[link.warning] { continue }
     edit has_step = is_needed.get_or_insert(link.warning, false)
-    if cut.kept[link.step] { has_step = true }
+    if cut.kept[link.work] { has_step = true }
   }
 
   is_needed.filter_map((warning, has_step) => {

@@ -3,7 +3,7 @@ import ./book { Book, Kind, Passage }
 import ./references { Reference, are_the_references, refers }
 
 // A step, and a warning that it mustn't be printed without. Both are positions of passages.
-pub data Safeguard { step: Size, warning: Size }
+pub data Safeguard { work: Size, warning: Size }
 
 // The passage itself if it's of this kind, or else the closest such element around it.
 pub spec fn innermost(passages: [Passage], kind: Kind, at: Int) -> Int? {
@@ -17,7 +17,7 @@ pub spec fn innermost(passages: [Passage], kind: Kind, at: Int) -> Int? {
 
 // Whether the first position is in the step, and the second is in the warning.
 pub spec fn joins(passages: [Passage], link: Safeguard, in_step: Int, in_warning: Int) -> Bool {
-  innermost(passages, :step, in_step) == link.step
+  innermost(passages, :step, in_step) == link.work
     and innermost(passages, :warning, in_warning) == link.warning
 }
 
@@ -84,10 +84,10 @@ pub fn find_safeguards(book: Book, references: [Reference]) -> Safeguards {
   links
 }
 
-fn add_link(edit links: Safeguards, in_step: Size?, in_warning: Size?, part: Size) {
-  step = in_step else return
+fn add_link(edit links: Safeguards, in_work: Size?, in_warning: Size?, part: Size) {
+  work = in_work else return
   warning = in_warning else return
-  links.get_or_insert(Safeguard { step, warning }, []).push(part)
+  links.get_or_insert(Safeguard { work, warning }, []).push(part)
 }
 
 fn innermost_of_each(book: Book, kind: Kind) -> List<Size?> {

@@ -6,11 +6,11 @@ import ./book { Book, Kind, Passage }
 pub type Medium = words | words_or_signs
 
 table counts_toward(child: Kind, parent: Kind, medium: Medium) -> Bool {
-  :step              | _          | _      => true
-  _                  | :step_list | _      => false
-  :warning or :aside | _          | _      => false
-  :sign              | _          | :words => false
-  _                  | _          | _      => true
+  :step              | _                       | _      => true
+  _                  | :procedure or :substeps | _      => false
+  :warning or :aside | _                       | _      => false
+  :sign              | _                       | :words => false
+  _                  | _                       | _      => true
 }
 
 pub spec fn says_something(passages: [Passage], kept: [Bool], medium: Medium, at: Int) -> Bool {
