@@ -199,6 +199,12 @@ pub fn attribute(element: Element, local: Str, namespace: Str = "") -> Str? {
   found.value
 }
 
+pub spec fn has_role(passage: Passage, name: Str) -> Bool {
+  :element(element) = passage.content else return false
+  roles = attribute(element, "role") else return false
+  any role in roles.words() { role == name }
+}
+
 pub fn id_of(element: Element) -> Str? {
   id = attribute(element, "id", xml_namespace)
   if id is none and is_docbook(element) { attribute(element, "id") } else { id }

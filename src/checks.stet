@@ -50,7 +50,7 @@ spec fn keeps_warning(passages: [Passage], configuration: Configuration, link: S
   }
 }
 
-pub spec fn steps_keep_warnings(passages: [Passage], configuration: Configuration) -> Bool {
+pub spec fn work_keeps_warnings(passages: [Passage], configuration: Configuration) -> Bool {
   every link: Safeguard, part: Size {
     if is_linked(passages, link, part) and belongs(passages, configuration, link.work) {
       keeps_warning(passages, configuration, link)
@@ -121,7 +121,7 @@ pub spec fn is_fit_to_issue(passages: [Passage], configuration: Configuration) -
   belongs(passages, configuration, 0)
     and types_are_known(passages, configuration)
     and references_resolve(passages, configuration)
-    and steps_keep_warnings(passages, configuration)
+    and work_keeps_warnings(passages, configuration)
     and nothing_is_emptied(passages, configuration)
     and choices_leave_one(passages, configuration)
 }
@@ -160,7 +160,7 @@ fn unknown_type(master: Master, option: Option, ordered: Str) -> Problem? {
 }
 
 fn lost_warnings(cut: Cut) -> List<Problem> {
-  claim result.is_empty() == steps_keep_warnings(cut.master.book.passages, cut.configuration)
+  claim result.is_empty() == work_keeps_warnings(cut.master.book.passages, cut.configuration)
 
   var problems = List<Problem>()
   for link, parts in cut.master.safeguards {
@@ -171,7 +171,7 @@ fn lost_warnings(cut: Cut) -> List<Problem> {
     }
 
     invariant problems.is_empty()
-      or not steps_keep_warnings(cut.master.book.passages, cut.configuration)
+      or not work_keeps_warnings(cut.master.book.passages, cut.configuration)
 
     if not cut.kept[link.work] { continue }
 

@@ -1,13 +1,11 @@
 // Finds the groups of alternative passages, of which a manual needs exactly one.
-import ./book { Book, Passage, Remark, attribute, is_element }
+import ./book { Book, Passage, Remark, attribute, has_role, is_element }
 
 // The alternatives are children of `parent`, so no choice has to be made if that's cut.
 pub data Choice { name: Text, parent: Size, alternatives: List<Size> }
 
 spec fn has_choice_role(passage: Passage, name: Str) -> Bool {
-  :element(element) = passage.content else return false
-  roles = attribute(element, "role") else return false
-  name.starts_with("choice:") and any role in roles.words() { role == name }
+  name.starts_with("choice:") and has_role(passage, name)
 }
 
 spec fn is_offered_step(passages: [Passage], parent: Int, at: Int) -> Bool {

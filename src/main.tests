@@ -298,7 +298,7 @@ test "the manuals and the report match a plain model's" (dialect: Dialect, moves
 
 // These are the seeds that model.tests shows to reach every kind of markup.
 test "they match on longer masters, with steps in their lists" with scenarios {
-  seed = each(0..200)
+  seed = each(0..500)
   compare_with(Model.new(Dialect.all[seed % 3], likely_moves(u64(seed))))
 }
 

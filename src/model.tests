@@ -60,6 +60,7 @@ pub table Trimming | element: Str | text: Str     | is_picture: Bool {
 pub type Move =
   | open(Shape, Tag, has_text: Bool)
   | close
+  | unlink
   | say(Tag)
   | trim(Trimming, Tag)
   | refer(Link, Tag, target: u8)
@@ -75,7 +76,14 @@ pub fn likely_moves(seed: u64) -> List<Move> {
     step = Move.open(:step, draw_tag(edit rng, rarity), rng.below(4) > 0)
     trimming = Move.trim(Trimming.all[moves.size % Trimming.all.size], :untagged)
     match rng.below(13) {
-      0 => moves.extend([:open(:procedure, tag, false), step])
+      0 => {
+        moves.push(:open(:procedure, tag, false))
+        if rng.below(2) > 0 {
+          moves.extend([:open(:warning, draw_tag(edit rng, 2), true), :close])
+        }
+
+        moves.push(step)
+      }
       1 | 2 => moves.extend([:open(:substeps, tag, false), step])
       3 => moves.extend([:open(:stepalternatives, tag, false), step])
       4 | 5 => moves.extend([:close, step])
@@ -84,7 +92,9 @@ pub fn likely_moves(seed: u64) -> List<Move> {
         moves.push(:open(shape, draw_tag(edit rng, 2), rng.below(2) > 0))
         moves.extend([:say(tag), trimming])
         if rng.below(2) > 0 { moves.push(:refer(:xref, tag, u8(rng.below(256)))) }
+        if rng.below(5) == 0 { moves.push(:unlink) }
         moves.push(:close)
+        if rng.below(4) == 0 { moves.extend([:open(:procedure, tag, false), step]) }
       }
       8 => moves.extend([:say(tag), trimming])
       9 => moves.push(:choose(:relay, if tag == :untagged { :battery } else { tag }))
@@ -110,6 +120,7 @@ type Item {
   link: Link? = none,
   target: Int? = none,
   choice: Int? = none,
+  is_unlinked: Bool = false,
 }
 
 fn Item.is_warning(self) -> Bool { @name is "warning" | "caution" | "danger" }
@@ -130,6 +141,7 @@ pub fn Model.new(dialect: Dialect, moves: [Move]) -> Model {
         items.push(Item { name: shape.name, tag, path: open, has_text })
       }
       :close => _ = open.pop()
+      :unlink => if open.last() is some(inner) { items[inner].is_unlinked = true }
       :say(tag) => items.push(Item { name: "para", tag, path: open + [at] })
       :trim(trimming, tag) =>
         items.push(Item { name: trimming.element, tag, path: open + [at], trimming })
@@ -233,6 +245,7 @@ fn Model.write(self, order: Str?, path: [Int]) -> Text {
     item = @items[at]
     var name = copy item.name, attributes = " {@dialect.id}=\"e{at}\""
     if item.choice is some(choice) { attributes.add(" role=\"choice:{choice}\"") }
+    if item.is_unlinked { attributes.add(" role=\"unlinked\"") }
     if item.target is some(target) {
       attributes.add(match item.link {
         some(:address) if name == "ulink" => " url=\"#e{target}\""
@@ -274,7 +287,7 @@ pub fn Model.manual(self, order: Str) -> Text? {
 }
 
 // For each step and warning, lists the elements of the warning that concern the step.
-fn Model.safeguards(self) -> Map<(Int, Int), List<Int>> {
+fn Model.step_safeguards(self) -> Map<(Int, Int), List<Int>> {
   var links = Map<(Int, Int), List<Int>>()
   for at, item in @items {
     var ends: List<(Int, Int)> = if item.is_warning() { [(at, at)] } else { [] }
@@ -284,6 +297,46 @@ fn Model.safeguards(self) -> Map<(Int, Int), List<Int>> {
       warning =
         @items[in_warning].path.last_where(outer => @items[outer].is_warning()) else continue
       links.get_or_insert((step, warning), []).push(in_warning)
+    }
+  }
+
+  links
+}
+
+fn Model.procedure_around(self, at: Int) -> Int? {
+  @items[at].path.last_where(outer => @items[outer].name == "procedure")
+}
+
+// The procedure that the warning stands in, outside its steps, and the one that it stands before.
+fn Model.procedures_headed_by(self, warning: Int) -> List<Int> {
+  item = @items[warning]
+  inside = item.path.last_where(outer => @items[outer].name is "procedure" | "step")
+  next =
+    @children(none, item.around()).first_where(at => at > warning and not @items[at].is_warning())
+  [inside, next].filter_map(at => at).filter(at => @items[at].name == "procedure")
+}
+
+// The same, for the procedures as well as the steps.
+fn Model.safeguards(self) -> Map<(Int, Int), List<Int>> {
+  var links = @step_safeguards()
+  for warning, item in @items {
+    if not item.is_warning() or item.is_unlinked { continue }
+
+    steps = links.keys().filter(link => link.1 == warning).map(link => link.0)
+    for procedure in @procedures_headed_by(warning) {
+      if not steps.any(step => @procedure_around(step) == procedure) {
+        links[(procedure, warning)] = [warning]
+      }
+    }
+
+    if links.keys().any(link => link.1 == warning) { continue }
+
+    for at, part in @items {
+      if part.path.last_where(outer => @items[outer].is_warning()) == warning
+          and part.target is some(target)
+          and @procedure_around(target) is some(procedure) {
+        links.get_or_insert((procedure, warning), []).push(at)
+      }
     }
   }
 
@@ -310,11 +363,11 @@ fn Model.remark(self, at: Int, predicate: Str) -> Text { "{at + 1}: {@named(at)}
 
 pub fn Model.reasons_to_withhold(self, order: Str) -> List<Text> {
   var reasons = List<Text>()
-  for (step, warning), parts in @safeguards() {
-    if @has(order, @items[step].path) and not parts.any(at => @has(order, @items[at].path)) {
+  for (work, warning), parts in @safeguards() {
+    if @has(order, @items[work].path) and not parts.any(at => @has(order, @items[at].path)) {
       share = if @has(order, @items[warning].path) { "its part of " } else { "" }
       lost = "{share}{@named(warning)} on line {warning + 1}"
-      reasons.push(@remark(step, "is kept, but {lost} is cut"))
+      reasons.push(@remark(work, "is kept, but {lost} is cut"))
     }
   }
 
@@ -414,7 +467,7 @@ pub fn Model.report(self) -> List<(Text, List<Text>)> {
 // Without this, a change to the moves could leave the comparisons with nothing to compare.
 test "the likely moves give manuals of each kind, and each reason as the only one" {
   var manuals = "", only_reasons = "", has_controller_mattered = false
-  for seed in 0..200 {
+  for seed in 0..500 {
     model = Model.new(:docbook_4, likely_moves(u64(seed)))
     for order in orders {
       manuals.add(model.manual(order) else "")
@@ -451,4 +504,6 @@ test "the likely moves give manuals of each kind, and each reason as the only on
   ] {
     expect only_reasons.contains(text)
   }
+
+  expect only_reasons.lines().any(line => line.contains(": procedure") and line.ends_with("is cut"))
 }

@@ -1,8 +1,8 @@
-// Finds which warnings are linked to which steps.
-import ./book { Book, Kind, Passage }
+// Finds which warnings are linked to which steps and procedures.
+import ./book { Book, Kind, Passage, has_role }
 import ./references { Reference, are_the_references, refers }
 
-// A step, and a warning that it mustn't be printed without. Both are positions of passages.
+// A step or a procedure, and a warning that it mustn't be printed without. Both are positions.
 pub data Safeguard { work: Size, warning: Size }
 
 // The passage itself if it's of this kind, or else the closest such element around it.
@@ -23,7 +23,7 @@ pub spec fn joins(passages: [Passage], link: Safeguard, in_step: Int, in_warning
 
 // Whether this part of the warning links it to the step. It's the whole warning if that's in the
 // step, or else the warning's end of a reference from one of them to the other.
-pub spec fn is_linked(passages: [Passage], link: Safeguard, part: Int) -> Bool {
+spec fn guards_step(passages: [Passage], link: Safeguard, part: Int) -> Bool {
   opaque
 
   is_inside(passages, link, part) or any reference: Reference {
@@ -40,7 +40,88 @@ spec fn spans(passages: [Passage], link: Safeguard, part: Int, reference: Refere
     or (part == reference.source and joins(passages, link, reference.target, part))
 }
 
-// Each safeguard, with the parts of its warning that link it to its step.
+spec fn is_warning_or_blank(passage: Passage) -> Bool {
+  match passage.content {
+    :element(_) => passage.kind == :warning
+    :text(text) => text.is_blank()
+    :instruction(_) => true
+  }
+}
+
+// The procedure that's the parent's next child from `at` on, if only warnings come first.
+spec fn procedure_ahead(passages: [Passage], parent: Size?, at: Int) -> Int? {
+  decreases max(passages.size - at, 0)
+
+  passage = try passages.get(at)
+  if passage.parent != parent or is_warning_or_blank(passage) {
+    return procedure_ahead(passages, parent, at + 1)
+  }
+
+  if passage.kind == :procedure { at } else { none }
+}
+
+spec fn guards_step_of(passages: [Passage], procedure: Int, warning: Size) -> Bool {
+  opaque
+
+  any link: Safeguard, part: Size {
+    link.warning == warning
+      and guards_step(passages, link, part)
+      and innermost(passages, :procedure, link.work) == procedure
+  }
+}
+
+// The role says that only some of the elevators that have the procedure have the hazard.
+spec fn may_guard_procedure(passages: [Passage], warning: Int) -> Bool {
+  passages.get(warning) is some(passage)
+    and passage.kind == :warning
+    and not has_role(passage, "unlinked")
+}
+
+// Whether the warning is in the procedure or straight before it, and isn't about particular steps.
+spec fn heads(passages: [Passage], link: Safeguard) -> Bool {
+  opaque
+
+  may_guard_procedure(passages, link.warning)
+    and (innermost(passages, :procedure, link.warning) == link.work
+      or procedure_ahead(passages, passages.get(link.warning)?.parent, link.warning) == link.work)
+    and not guards_step_of(passages, link.work, link.warning)
+}
+
+spec fn is_placed(passages: [Passage], link: Safeguard, part: Int) -> Bool {
+  guards_step(passages, link, part) or (part == link.warning and heads(passages, link))
+}
+
+spec fn has_place(passages: [Passage], warning: Size) -> Bool {
+  opaque
+
+  any link: Safeguard, part: Size { link.warning == warning and is_placed(passages, link, part) }
+}
+
+// Whether a warning that has no other link refers to the procedure, from this part of it.
+spec fn names_procedure(
+  passages: [Passage],
+  link: Safeguard,
+  part: Int,
+  reference: Reference,
+) -> Bool {
+  part == reference.source
+    and innermost(passages, :warning, part) == link.warning
+    and innermost(passages, :procedure, reference.target) == link.work
+    and may_guard_procedure(passages, link.warning)
+    and not has_place(passages, link.warning)
+}
+
+// Whether this part of the warning links it to the step or the procedure.
+pub spec fn is_linked(passages: [Passage], link: Safeguard, part: Int) -> Bool {
+  opaque
+
+  is_placed(passages, link, part) or any reference: Reference {
+    refers(passages, reference.source, reference.target)
+      and names_procedure(passages, link, part, reference)
+  }
+}
+
+// Each safeguard, with the parts of its warning that link it to its work.
 pub type Safeguards = Map<Safeguard, List<Size>>
 
 spec fn lists(safeguards: Safeguards, link: Safeguard, part: Size) -> Bool {
