@@ -8,9 +8,8 @@ SPEC.md doesn't say how the master is marked up, so these are decisions for the 
   gets a passage that was written before it existed.
 - **What links a warning to a step?** It is inside the step, or either one refers to the other. The
   link counts even if the cut removes the reference itself, which is the safer reading. A warning
-  that only stands before a step, refers to a whole procedure, or is in a sidebar that the step
-  refers to isn't linked, so it can be cut without a word. Nor does an `important` count as a
-  warning. Should a warning at the head of a procedure be linked to all its steps?
+  that only stands before a step, or is in a sidebar that the step refers to, isn't linked to it.
+  Nor does an `important` count as a warning.
 - **May a cut shorten a warning or a step?** Yes, as long as something is left, since that's how
   their wording varies. So "Before you start:" can be all that remains of a warning, and a `result`
   all that remains of a step. Marking the wordings as alternatives guards against that. The
@@ -45,7 +44,7 @@ SPEC.md doesn't say how the master is marked up, so these are decisions for the 
 
 ## Rules that must always hold
 1. A passage is in my manual exactly when its own condition and all the enclosing ones hold.
-2. I never get a manual that has a step but lacks a warning linked to that step.
+2. I never get a manual that has a step or a procedure but lacks a warning linked to it.
 3. Every linked reference in my manual points to something in that same manual.
 4. Where the master offers alternatives, my manual has exactly one of them.
 5. My steps are numbered without gaps, and a reference to a step gives that step's number.
@@ -66,7 +65,14 @@ SPEC.md doesn't say how the master is marked up, so these are decisions for the 
 - A warning outside its step is lost if the cut removes every part of it that refers to the step, or
   that the step refers to, even if the rest of it stays.
 - A warning in a substep is linked to that substep, and not to the steps above it.
-- A warning that's kept though all its steps are cut is reported, and the manual is written.
+- A warning is linked to the closest procedure around it, and to one that's its next sibling in the
+  master with only warnings, spaces, comments and processing instructions between. It isn't if it's
+  linked to one of that procedure's steps or substeps. A nested procedure's steps are its own.
+- A warning that still has no link is linked to each procedure that it refers to, or refers into.
+  It's lost if the cut removes every part of it that does so.
+- The role `unlinked` undoes a warning's links to procedures, and never a link to a step.
+- A warning that's kept though all its steps and procedures are cut is reported, and the manual is
+  written.
 - Punctuation, a title, a note, a tip, an `important` or a warning alone doesn't give a step
   something to say, but a picture or a reference does.
 - A warning that has words of its own in the master has to keep some. Those in its title, its links

@@ -30,17 +30,19 @@ is 0 if every manual was written, 1 if any was withheld, 2 for bad input, and 3 
 | Accept either of two conditions | `condition="drive=hydraulic and door=side; controller=relay"` |
 | Offer alternatives | The same `role="choice:NAME"` on siblings, or tagged steps in a `stepalternatives` |
 | Link a `warning`, `caution` or `danger` to a `step` | Put it in the step, or refer from either one to the other |
+| Link one to a `procedure` | Put it in the procedure or straight before it, and link it to none of its steps. A warning with no other link can also refer to it |
+| Say that only some elevators have a procedure's hazard | `role="unlinked"` on the warning |
 | Print a step's number | `<xref linkend="ID"/>` or `<link linkend="ID">step 5</link>` |
 
 A manual is withheld, and an earlier copy of it is removed, if:
-- it keeps a step but loses a warning linked to that step, or every part of it that links them;
+- it keeps a step or a procedure but loses a warning linked to it, or every part that links them;
 - a reference in it points to something that's cut;
 - a set of alternatives leaves none, or more than one;
 - the cut leaves a step with nothing to say, a warning with no words, or a procedure with no steps;
 - the order has a type that no condition names, though others for that option are named; or
 - the master's root element doesn't apply to the elevator.
 
-So if only some elevators have a hazard, give them a tagged step or substep with that warning.
+So if only some elevators have a step's hazard, give them a tagged step or substep with that warning.
 NOTES.md has the smaller rules.
 
 ## How it's checked

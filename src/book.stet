@@ -205,6 +205,16 @@ pub spec fn has_role(passage: Passage, name: Str) -> Bool {
   any role in roles.words() { role == name }
 }
 
+pub fn roles_of(passage: Passage) -> List<Text> {
+  claim every name: Text { result.has(name) == has_role(passage, name) }
+
+  :element(element) = passage.content else return []
+  roles = attribute(element, "role") else return []
+  var names = List<Text>()
+  for role in roles.words() { names.push(role) }
+  names
+}
+
 pub fn id_of(element: Element) -> Str? {
   id = attribute(element, "id", xml_namespace)
   if id is none and is_docbook(element) { attribute(element, "id") } else { id }

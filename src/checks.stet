@@ -312,18 +312,18 @@ pub fn Problem.explain(self, book: Book) -> Remark {
   }
 }
 
-// Finds the warnings that are kept though all their steps are cut. A spare warning hurts nobody, so
+// Finds the warnings that are kept though all their work is cut. A spare warning hurts nobody, so
 // this isn't a problem, but its writer has probably forgotten to tag it.
 pub fn spare_warnings(cut: Cut) -> List<Remark> {
   var is_needed = Map<Size, Bool>()
   for link, _ in cut.master.safeguards {
     if not cut.kept[link.warning] { continue }
-    edit has_step = is_needed.get_or_insert(link.warning, false)
-    if cut.kept[link.work] { has_step = true }
+    edit has_work = is_needed.get_or_insert(link.warning, false)
+    if cut.kept[link.work] { has_work = true }
   }
 
-  is_needed.filter_map((warning, has_step) => {
-    if has_step {
+  is_needed.filter_map((warning, has_work) => {
+    if has_work {
       none
     } else {
       cut.master.book.remark(warning, "is kept, but all its steps are cut")

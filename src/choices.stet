@@ -1,5 +1,5 @@
 // Finds the groups of alternative passages, of which a manual needs exactly one.
-import ./book { Book, Passage, Remark, attribute, has_role, is_element }
+import ./book { Book, Passage, Remark, has_role, is_element, roles_of }
 
 // The alternatives are children of `parent`, so no choice has to be made if that's cut.
 pub data Choice { name: Text, parent: Size, alternatives: List<Size> }
@@ -121,14 +121,7 @@ fn group_by_role(book: Book) -> Map<(Size, Text), List<Size>> {
 fn choice_roles(passage: Passage) -> List<Text> {
   claim every name: Text { result.has(name) == has_choice_role(passage, name) }
 
-  :element(element) = passage.content else return []
-  roles = attribute(element, "role") else return []
-  var names = List<Text>()
-  for role in roles.words() {
-    if role.starts_with("choice:") { names.push(role) }
-  }
-
-  names
+  roles_of(passage).filter(role => role.starts_with("choice:"))
 }
 
 // With no conditions on its steps, a `stepalternatives` is a choice for the reader to make.

@@ -1,12 +1,14 @@
 // Finds which warnings are linked to which steps and procedures.
-import ./book { Book, Kind, Passage, has_role }
+import ./book { Book, Kind, Passage, has_role, roles_of }
 import ./references { Reference, are_the_references, refers }
+import ./xml_reader { Content }
 
 // A step or a procedure, and a warning that it mustn't be printed without. Both are positions.
 pub data Safeguard { work: Size, warning: Size }
 
 // The passage itself if it's of this kind, or else the closest such element around it.
 pub spec fn innermost(passages: [Passage], kind: Kind, at: Int) -> Int? {
+  claim if result is some(found) { passages.get(found)?.kind == kind }
   decreases max(at, 0)
 
   passage = try passages.get(at)
@@ -138,6 +140,19 @@ pub fn find_safeguards(book: Book, references: [Reference]) -> Safeguards {
   proved require are_the_references(book.passages, references)
   claim are_the_safeguards(book.passages, result)
 
+  var links = link_to_steps(book, references)
+  link_to_headed_procedures(edit links, book)
+  link_to_named_procedures(edit links, book, references)
+  links
+}
+
+fn link_to_steps(book: Book, references: [Reference]) -> Safeguards {
+  proved require are_the_references(book.passages, references)
+  claim every _, parts in result { not parts.is_empty() }
+  claim every link: Safeguard, part: Size {
+    lists(result, link, part) == guards_step(book.passages, link, part)
+  }
+
   steps = innermost_of_each(book, :step)
   warnings = innermost_of_each(book, :warning)
   var links = Map<Safeguard, List<Size>>()
@@ -165,7 +180,87 @@ pub fn find_safeguards(book: Book, references: [Reference]) -> Safeguards {
   links
 }
 
+fn link_to_headed_procedures(edit links: Safeguards, book: Book) {
+  proved require every _, parts in links { not parts.is_empty() }
+  proved require every link: Safeguard, part: Size {
+    lists(links, link, part) == guards_step(book.passages, link, part)
+  }
+
+  claim every _, parts in links { not parts.is_empty() }
+  claim every link: Safeguard, part: Size {
+    lists(links, link, part) == is_placed(book.passages, link, part)
+  }
+
+  around = innermost_of_each(book, :procedure)
+  ahead = procedures_ahead(book)
+  about_steps = Set.of(links.keys().map(link => (around[link.work], link.warning)))
+  prove every link, parts in links { guards_step(book.passages, link, parts[0]) }
+  prove every procedure: Size, warning: Size {
+    about_steps.has((procedure, warning)) == guards_step_of(book.passages, procedure, warning)
+  }
+
+  for warning, passage in book.passages {
+    invariant every _, parts in links { not parts.is_empty() }
+    invariant every link: Safeguard, part: Size {
+      lists(links, link, part)
+        == (guards_step(book.passages, link, part)
+          or (part < warning and part == link.warning and heads(book.passages, link)))
+    }
+
+    if passage.kind != :warning or is_unlinked(passage) { continue }
+
+    for procedure in [around[warning], ahead[warning]] {
+      if not about_steps.has((procedure, warning)) {
+        add_link(edit links, procedure, warning, warning)
+      }
+    }
+  }
+}
+
+fn link_to_named_procedures(edit links: Safeguards, book: Book, references: [Reference]) {
+  proved require are_the_references(book.passages, references)
+  proved require every _, parts in links { not parts.is_empty() }
+  proved require every link: Safeguard, part: Size {
+    lists(links, link, part) == is_placed(book.passages, link, part)
+  }
+
+  claim are_the_safeguards(book.passages, links)
+
+  procedures = innermost_of_each(book, :procedure)
+  warnings = innermost_of_each(book, :warning)
+  placed = Set.of(links.keys().map(link => link.warning))
+  prove every link, parts in links { is_placed(book.passages, link, parts[0]) }
+  prove every warning: Size { placed.has(warning) == has_place(book.passages, warning) }
+
+  for done, reference in references {
+    invariant every _, parts in links { not parts.is_empty() }
+    invariant every link: Safeguard, part: Size {
+      lists(links, link, part)
+        == (is_placed(book.passages, link, part) or any earlier in references[..done] {
+          names_procedure(book.passages, link, part, earlier)
+        })
+    }
+
+    warning = warnings[reference.source] else continue
+    if not placed.has(warning) and not is_unlinked(book.passages[warning]) {
+      add_link(edit links, procedures[reference.target], warning, reference.source)
+    }
+  }
+}
+
+fn is_unlinked(warning: Passage) -> Bool { roles_of(warning).has("unlinked") }
+
 fn add_link(edit links: Safeguards, in_work: Size?, in_warning: Size?, part: Size) {
+  claim if every _, parts in old links { not parts.is_empty() } {
+    every _, parts in links { not parts.is_empty() }
+  }
+
+  claim every link: Safeguard, each: Size {
+    lists(links, link, each)
+      == (lists(old links, link, each)
+        or (in_work == link.work and in_warning == link.warning and each == part))
+  }
+
   work = in_work else return
   warning = in_warning else return
   links.get_or_insert(Safeguard { work, warning }, []).push(part)
@@ -182,4 +277,34 @@ fn innermost_of_each(book: Book, kind: Kind) -> List<Size?> {
   }
 
   all
+}
+
+// For each passage, the procedure that it stands before with only warnings between.
+fn procedures_ahead(book: Book) -> List<Size?> {
+  claim result.size == book.passages.size
+  claim every at, found in result {
+    found == procedure_ahead(book.passages, book.passages[at].parent, at)
+  }
+
+  var all: List<Size?> = List.filled(book.passages.size, none)
+  var by_parent = Map<Size?, Size>()
+  for at, passage in reverse book.passages {
+    invariant every parent: Size? {
+      by_parent.get(parent) == procedure_ahead(book.passages, parent, at)
+    }
+
+    if passage.kind == :procedure {
+      by_parent[passage.parent] = at
+    } else if passage.kind != :warning and is_printed(passage.content) {
+      _ = by_parent.swap_remove(passage.parent)
+    }
+
+    all[at] = by_parent.get(passage.parent)
+  }
+
+  all
+}
+
+fn is_printed(content: Content) -> Bool {
+  content is :element(_) or (content is :text(text) and not text.is_blank())
 }
