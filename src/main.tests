@@ -253,6 +253,39 @@ test "nor one that refers to it and has no other link" with scenarios {
   })
 }
 
+test "a table's values stay under their headings" with scenarios {
+  body = """
+    <table><title>Torques</title><tgroup cols="3"><tbody>
+    <row><entry>M12</entry>
+    <entry condition="drive=traction,gearless">80 Nm</entry><entry>40 Nm</entry></row>
+    <row><entry>M10</entry><entry role="choice:t" condition="drive=traction">50 Nm</entry><entry role="choice:t" condition="drive=gearless,hydraulic">45 Nm</entry><entry><phrase condition="drive=traction">25 Nm</phrase></entry></row>
+    <row><entry morerows="1">M8</entry><entry>25 Nm</entry><entry>12 Nm</entry></row>
+    <row condition="drive=traction,hydraulic"><entry>20 Nm</entry><entry>10 Nm</entry></row>
+    <row condition="drive=traction"><entry morerows="1">M6</entry><entry>10 Nm</entry><entry>5 Nm</entry></row>
+    <row condition="drive=traction"><entry>8 Nm</entry><entry>4 Nm</entry></row>
+    </tbody></tgroup></table>
+    <informaltable>
+    <tr condition="drive=traction,gearless"><td rowspan="2">Rails</td><td>Monthly</td></tr>
+    <tr><td>Yearly</td></tr>
+    <tr condition="drive=traction"><td>Gear</td><td>Yearly</td></tr>
+    </informaltable>
+    """
+  with_tool(() => {
+    expect run_for_each_drive(body) == CommandResult {
+      exit_code: 1,
+      stdout: """
+        T: written
+        G: WITHHELD
+          m.xml:6: entry spans rows of which only some are kept
+        H: WITHHELD
+          m.xml:3: row is kept, but entry on line 4 is cut
+          m.xml:12: td spans rows of which only some are kept
+
+        """,
+    }
+  })
+}
+
 // Gives each heading with its remarks, which are sorted as text.
 fn sections_of(report: Str) -> List<(Text, List<Text>)> {
   var sections = List<(Text, List<Text>)>()

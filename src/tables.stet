@@ -1,0 +1,1 @@
+// Finds what holds a table's values under their headings.
