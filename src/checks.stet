@@ -1,12 +1,13 @@
 // Finds what a cut leaves stranded. Any problem withholds the manual.
 import ./book { Book, Passage, Remark, names_type }
-import ./choices { Choice, is_alternative, is_whole }
+import ./choices { Choice, is_alternative, is_named_alternative, is_whole }
 import ./conditions { Configuration, Option }
 import ./cut { Cut, belongs, kept_by }
 import ./master { Master }
 import ./references { Reference, has_id, names_id, refers }
 import ./safeguards { Safeguard, is_linked }
 import ./substance { Medium, find_substance, says_something, says_uncut }
+import ./tables { is_cell_of, rows_below }
 
 pub type Problem =
   | nothing_kept
@@ -114,6 +115,24 @@ pub spec fn choices_leave_one(passages: [Passage], configuration: Configuration)
   }
 }
 
+pub spec fn rows_keep_cells(passages: [Passage], configuration: Configuration) -> Bool {
+  every row: Size, cell: Size {
+    if is_cell_of(passages, row, cell) and belongs(passages, configuration, row) {
+      belongs(passages, configuration, cell) or is_named_alternative(passages[cell])
+    }
+  }
+}
+
+pub spec fn spans_are_whole(passages: [Passage], configuration: Configuration) -> Bool {
+  every row: Size, cell: Size {
+    if is_cell_of(passages, row, cell) {
+      every below in rows_below(passages, row, cell) {
+        belongs(passages, configuration, below) == belongs(passages, configuration, row)
+      }
+    }
+  }
+}
+
 // This speaks only of the markup, and not of the lists that Master has worked out from it.
 pub spec fn is_fit_to_issue(passages: [Passage], configuration: Configuration) -> Bool {
   opaque
@@ -124,6 +143,8 @@ pub spec fn is_fit_to_issue(passages: [Passage], configuration: Configuration) -
     and work_keeps_warnings(passages, configuration)
     and nothing_is_emptied(passages, configuration)
     and choices_leave_one(passages, configuration)
+    and rows_keep_cells(passages, configuration)
+    and spans_are_whole(passages, configuration)
 }
 
 pub fn find_problems(cut: Cut) -> List<Problem> {

@@ -8,6 +8,12 @@ spec fn has_choice_role(passage: Passage, name: Str) -> Bool {
   name.starts_with("choice:") and has_role(passage, name)
 }
 
+pub spec fn is_named_alternative(passage: Passage) -> Bool {
+  opaque
+
+  passage.parent is not none and any name: Text { has_choice_role(passage, name) }
+}
+
 spec fn is_offered_step(passages: [Passage], parent: Int, at: Int) -> Bool {
   passages.get(at) is some(passage)
     and passage.kind == :step

@@ -43,6 +43,11 @@ pub type Shape =
   | procedure
   | substeps
   | stepalternatives
+  | row
+  | tr
+
+pub type Cell = entry | entrytbl | td | th
+pub type MoreRows = Int where 0 <= it <= 3
 
 // How a reference is written.
 pub type Link = xref | address | typed_step | bare_number | voltage
@@ -65,6 +70,7 @@ pub type Move =
   | trim(Trimming, Tag)
   | refer(Link, Tag, target: u8)
   | choose(Tag, Tag)
+  | cell(Cell, Tag, MoreRows)
 
 // Generated lists are short and seldom nest, so this makes longer ones, with steps in their lists.
 // Tags are rare in some, or nearly every manual would be withheld.
@@ -75,7 +81,7 @@ pub fn likely_moves(seed: u64) -> List<Move> {
     tag = draw_tag(edit rng, rarity)
     step = Move.open(:step, draw_tag(edit rng, rarity), rng.below(4) > 0)
     trimming = Move.trim(Trimming.all[moves.size % Trimming.all.size], :untagged)
-    match rng.below(13) {
+    match rng.below(14) {
       0 => {
         moves.push(:open(:procedure, tag, false))
         if rng.below(2) > 0 {
@@ -99,8 +105,21 @@ pub fn likely_moves(seed: u64) -> List<Move> {
       8 => moves.extend([:say(tag), trimming])
       9 => moves.push(:choose(:relay, if tag == :untagged { :battery } else { tag }))
       10 => moves.extend([:close, :close])
+      11 => moves.extend(draw_rows(edit rng, rarity))
       else => moves.push(:refer(Link.all[rng.below(Link.all.size)], tag, u8(rng.below(256))))
     }
+  }
+
+  moves
+}
+
+fn draw_rows(edit rng: random.Rng, rarity: Int) -> List<Move> {
+  var moves = List<Move>()
+  for _ in 0..1 + rng.below(3) {
+    moves.push(:open([Shape.row, :tr][rng.below(2)], draw_tag(edit rng, rarity), false))
+    moves.push(:cell(Cell.all[rng.below(4)], draw_tag(edit rng, rarity), rng.below(3)))
+    if rng.below(4) == 0 { moves.push(:choose(:relay, :battery)) }
+    moves.push(:close)
   }
 
   moves
@@ -121,10 +140,12 @@ type Item {
   target: Int? = none,
   choice: Int? = none,
   is_unlinked: Bool = false,
+  more_rows: Int = 0,
 }
 
 fn Item.is_warning(self) -> Bool { @name is "warning" | "caution" | "danger" }
 fn Item.is_list(self) -> Bool { @name is "procedure" | "substeps" }
+fn Item.is_row(self) -> Bool { @name is "row" | "tr" }
 fn Item.around(self) -> List<Int> { copy @path[..@path.size - 1] }
 
 pub type Model { dialect: Dialect, items: List<Item> }
@@ -155,9 +176,12 @@ pub fn Model.new(dialect: Dialect, moves: [Move]) -> Model {
         items.push(Item { name, tag, path: open + [at], link, target: Int(target) % opened })
       }
       :choose(first, second) => {
-        items.push(Item { name: "para", tag: first, path: open + [at], choice: at })
-        items.push(Item { name: "para", tag: second, path: open + [at + 1], choice: at })
+        name = if open.last() is some(inner) and items[inner].is_row() { "entry" } else { "para" }
+        items.push(Item { name, tag: first, path: open + [at], choice: at })
+        items.push(Item { name, tag: second, path: open + [at + 1], choice: at })
       }
+      :cell(cell, tag, more_rows) =>
+        items.push(Item { name: cell.name, tag, path: open + [at], more_rows })
     }
   }
 
@@ -245,6 +269,13 @@ fn Model.write(self, order: Str?, path: [Int]) -> Text {
     item = @items[at]
     var name = copy item.name, attributes = " {@dialect.id}=\"e{at}\""
     if item.choice is some(choice) { attributes.add(" role=\"choice:{choice}\"") }
+    if item.more_rows > 0 {
+      attributes.add(match name {
+        "td" | "th" => " rowspan=\"{item.more_rows + 1}\""
+        else => " morerows=\"{item.more_rows}\""
+      })
+    }
+
     if item.is_unlinked { attributes.add(" role=\"unlinked\"") }
     if item.target is some(target) {
       attributes.add(match item.link {
@@ -376,6 +407,7 @@ pub fn Model.reasons_to_withhold(self, order: Str) -> List<Text> {
       reasons.extend(@undecided(order, "choice:{at}", [at, at + 1]))
     }
 
+    if item.is_row() { reasons.extend(@moved_values(order, at)) }
     if not @has(order, item.path) { continue }
 
     if item.target is some(target) and not @has(order, @items[target].path) {
@@ -396,6 +428,26 @@ pub fn Model.reasons_to_withhold(self, order: Str) -> List<Text> {
     steps = @steps_in(none, item.path)
     if item.name == "stepalternatives" and steps.any(step => @items[step].tag != :untagged) {
       reasons.extend(@undecided(order, item.name, steps))
+    }
+  }
+
+  reasons
+}
+
+fn Model.moved_values(self, order: Str, row: Int) -> List<Text> {
+  rows = @children(none, @items[row].around()).filter(at => at >= row and @items[at].is_row())
+  var reasons = List<Text>()
+  for at in @children(none, @items[row].path) {
+    cell = @items[at]
+    if Cell.from_name(cell.name) is none { continue }
+
+    if @has(order, @items[row].path) and not @has(order, cell.path) and cell.choice is none {
+      reasons.push(@remark(row, "is kept, but {@named(at)} on line {at + 1} is cut"))
+    }
+
+    spanned = rows.first_items(cell.more_rows + 1)
+    if 0 < spanned.count(each => @has(order, @items[each].path)) < spanned.size {
+      reasons.push(@remark(at, "spans rows of which only some are kept"))
     }
   }
 
@@ -486,7 +538,10 @@ test "the likely moves give manuals of each kind, and each reason as the only on
     expect manuals.contains("<{shape.name} ")
   }
 
-  for text in ["Step 1.b\"", "Step 1.a.ii\"", "Step 2</link>", "see step 1.a,", ">1.a</link>"] {
+  for text in [
+    "Step 1.b\"", "Step 1.a.ii\"", "Step 2</link>", "see step 1.a,", ">1.a</link>", "morerows",
+    "rowspan",
+  ] {
     expect manuals.contains(text)
   }
 
@@ -501,6 +556,9 @@ test "the likely moves give manuals of each kind, and each reason as the only on
     "no alternative",
     "2 alternatives",
     "stepalternatives leaves",
+    "but entry",
+    "but td",
+    "spans rows",
   ] {
     expect only_reasons.contains(text)
   }

@@ -34,6 +34,7 @@ test "a cell's rows are kept or cut together" {
     ("row", "entry", "morerows='1'", 2),
     ("row", "entry", "morerows=' 2 '", 3),
     ("row", "entry", "morerows='99999999999999999999'", 3),
+    ("row", "entry", "morerows='1' rowspan='1'", 2),
     ("tr", "td", "rowspan='2'", 2),
     ("tr", "th", "rowspan='+3'", 3),
     ("tr", "td", "rowspan='0'", 3),
