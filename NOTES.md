@@ -34,8 +34,6 @@ SPEC.md doesn't say how the master is marked up, so these are decisions for the 
   `citation` whose bibliography entry is cut, or a link in an SVG drawing, is printed unchecked.
 - **Is "Step 2.a" always the right text for a link?** It's printed in every language, and whatever
   the `xrefstyle`, so a reference that asks for the step's page number reads "on page Step 2.a".
-- **May a table's cells be tagged?** They're cut like anything else. Cutting one cell, or a row
-  with a `morerows` cell, moves the values after it into the wrong columns, and isn't reported.
 - **Does the master's DTD define entities of its own?** It isn't read, so most are refused, but one
   that shares a name with an HTML character prints as that, as `&phone;` and `&part;` do.
 - **What should a failed run leave?** After exit code 2 or 3 there's no report, and the folder may
@@ -51,6 +49,8 @@ SPEC.md doesn't say how the master is marked up, so these are decisions for the 
 6. A passage is reported as unused exactly when no order uses it.
 7. A manual that's reported as withheld isn't in the output folder, even from an earlier run, and no
    manual there is half written.
+8. A row in my manual has all its cells, alternatives aside, and a cell has all the rows that it
+   spans.
 
 ## Other rules
 - Bad input stops the run before the output folder is touched.
@@ -77,6 +77,9 @@ SPEC.md doesn't say how the master is marked up, so these are decisions for the 
   something to say, but a picture or a reference does.
 - A warning that has words of its own in the master has to keep some. Those in its title, its links
   and its pictures' `alt` or `textobject` don't count.
+- The rows that a cell spans in the master are kept or cut together, even if the cell is an
+  alternative that isn't chosen. A span ends with its `tbody` or other parent, and `rowspan="0"`
+  reaches that far. A `morerows` or `rowspan` that isn't a count spans nothing.
 - Only `step` elements are numbered, as 1, 1.a, 1.a.i and so on. A step in a `stepalternatives` has
   the number of the step that offers it.
 - Each step's `xreflabel` is replaced by its number, as in "Step 2.a". An `xref` to a step becomes a

@@ -1,6 +1,6 @@
 // Finds what a cut leaves stranded. Any problem withholds the manual.
 import ./book { Book, Passage, Remark, names_type }
-import ./choices { Choice, is_alternative, is_named_alternative, is_whole }
+import ./choices { Choice, is_alternative, is_named_alternative, is_offered_by_role, is_whole }
 import ./conditions { Configuration, Option }
 import ./cut { Cut, belongs, kept_by }
 import ./master { Master }
@@ -17,6 +17,8 @@ pub type Problem =
   | lost_part_of_warning(Safeguard)
   | emptied(Size)
   | undecided(Choice, left: List<Size>)
+  | lost_cell(Size, row: Size)
+  | split_span(cell: Size)
 
 // Any type will do for an option that no condition asks about.
 spec fn is_known(passages: [Passage], option: Option, ordered: Str) -> Bool {
@@ -156,7 +158,12 @@ pub fn find_problems(cut: Cut) -> List<Problem> {
   unknown = unknown_types(cut)
   if not unknown.is_empty() { return unknown }
 
-  lost_warnings(cut) + dangling_references(cut) + emptied_passages(cut) + undecided_choices(cut)
+  lost_warnings(cut)
+    + dangling_references(cut)
+    + emptied_passages(cut)
+    + undecided_choices(cut)
+    + lost_cells(cut)
+    + split_spans(cut)
 }
 
 fn unknown_types(cut: Cut) -> List<Problem> {
@@ -302,6 +309,26 @@ fn alternatives_left(cut: Cut, choice: Choice) -> List<Size> {
   left
 }
 
+fn lost_cells(cut: Cut) -> List<Problem> {
+  claim result.is_empty() == rows_keep_cells(cut.master.book.passages, cut.configuration)
+
+  cut.master.cells
+    .filter(cell => {
+      cut.kept[cell.row]
+        and not cut.kept[cell.at]
+        and not is_offered_by_role(cut.master.book.passages[cell.at])
+    })
+    .map(cell => Problem.lost_cell(cell.at, cell.row))
+}
+
+fn split_spans(cut: Cut) -> List<Problem> {
+  claim result.is_empty() == spans_are_whole(cut.master.book.passages, cut.configuration)
+
+  cut.master.cells
+    .filter(cell => cell.rows_below.any(below => cut.kept[below] != cut.kept[cell.row]))
+    .map(cell => Problem.split_span(cell.at))
+}
+
 pub fn Problem.explain(self, book: Book) -> Remark {
   match self {
     :nothing_kept => book.remark(0, "doesn't apply to this elevator")
@@ -317,6 +344,8 @@ pub fn Problem.explain(self, book: Book) -> Remark {
     :emptied(at) if book.passages[at].kind is :procedure | :substeps =>
       book.remark(at, "is kept, but has no step left to do")
     :emptied(at) => book.remark(at, "is kept, but all that it says is cut")
+    :lost_cell(cell, row) => book.remark(row, "is kept, but {book.locate(cell)} is cut")
+    :split_span(cell) => book.remark(cell, "spans rows of which only some are kept")
     :undecided(choice, left) => {
       lines = left.map(at => "{book.passages[at].line}").join(", ")
       outcome = if left.is_empty() {

@@ -124,6 +124,12 @@ fn group_by_role(book: Book) -> Map<(Size, Text), List<Size>> {
   groups
 }
 
+pub fn is_offered_by_role(passage: Passage) -> Bool {
+  claim result == is_named_alternative(passage)
+
+  passage.parent is not none and not choice_roles(passage).is_empty()
+}
+
 fn choice_roles(passage: Passage) -> List<Text> {
   claim every name: Text { result.has(name) == has_choice_role(passage, name) }
 

@@ -9,6 +9,7 @@ import ./references {
 }
 import ./safeguards { Safeguards, are_the_safeguards, find_safeguards }
 import ./substance { find_substance, says_uncut }
+import ./tables { Cell, are_the_cells, find_cells }
 import ./xml_reader { XmlReader }
 
 pub type Master {
@@ -16,6 +17,7 @@ pub type Master {
   pub readonly references: List<Reference>,
   pub readonly safeguards: Safeguards,
   pub readonly choices: List<Choice>,
+  pub readonly cells: List<Cell>,
   pub readonly mentions: Map<Size, Mention>,
   pub readonly fixed_numbers: List<Remark>,
   pub readonly named_types: Map<Option, Set<Text>>,
@@ -31,6 +33,7 @@ pub type Master {
   claim ids_are_unique(@book.passages) and named_ids_exist(@book.passages)
   claim every passage in @book.passages { has_one_destination(passage) }
   claim are_the_choices(@book.passages, @choices)
+  claim are_the_cells(@book.passages, @cells)
   claim every option: Option {
     @named_types.get(option) is some(named)
       and every name: Text { named.has(name) == names_type(@book.passages, option, name) }
@@ -65,6 +68,7 @@ pub fn Master.parse(source: [u8]) -> Master {
   if not flaws.is_empty() { fail BadMaster { flaws: flaws.sorted_by(flaw => flaw.line) } }
 
   safeguards = find_safeguards(book, references)
+  cells = find_cells(book)
   uncut = List.filled(book.passages.size, true)
   has_substance = find_substance(book, uncut, :words_or_signs)
   has_words = find_substance(book, uncut, :words)
@@ -77,6 +81,7 @@ pub fn Master.parse(source: [u8]) -> Master {
     references,
     safeguards,
     choices,
+    cells,
     mentions,
     fixed_numbers,
     named_types,
