@@ -286,6 +286,31 @@ test "a table's values stay under their headings" with scenarios {
   })
 }
 
+test "a citation can't lose its bibliography entry" with scenarios {
+  body = """
+    <para>Test as in <citation> EN  81-1 </citation>.</para>
+    <para>See <citation>Parts</citation> and <citation>ISO 4190</citation>.</para>
+    <bibliography>
+    <bibliomixed condition="drive=traction,gearless"><abbrev>EN 81-1</abbrev> Electric lifts.</bibliomixed>
+    <biblioentry condition="drive=traction"><abbrev>Parts</abbrev><title>Geared parts</title></biblioentry>
+    <biblioentry condition="drive=gearless"><abbrev>Parts</abbrev><title>Gearless parts</title></biblioentry>
+    </bibliography>
+    """
+  with_tool(() => {
+    expect run_for_each_drive(body) == CommandResult {
+      exit_code: 1,
+      stdout: """
+        T: written
+        G: written
+        H: WITHHELD
+          m.xml:2: citation points to bibliomixed on line 5, which is cut
+          m.xml:3: citation points to biblioentry on line 6, which is cut
+
+        """,
+    }
+  })
+}
+
 // Gives each heading with its remarks, which are sorted as text.
 fn sections_of(report: Str) -> List<(Text, List<Text>)> {
   var sections = List<(Text, List<Text>)>()

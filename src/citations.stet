@@ -1,0 +1,1 @@
+// Finds the citations that refer to a bibliography entry, by giving its abbreviation.
