@@ -1,6 +1,7 @@
 // Finds what a cut leaves stranded. Any problem withholds the manual.
 import ./book { Book, Passage, Remark, names_type }
 import ./choices { Choice, is_alternative, is_named_alternative, is_offered_by_role, is_whole }
+import ./citations { cites }
 import ./conditions { Configuration, Option }
 import ./cut { Cut, belongs, kept_by }
 import ./master { Master }
@@ -40,6 +41,22 @@ pub spec fn references_resolve(passages: [Passage], configuration: Configuration
           has_id(named, id) and belongs(passages, configuration, target)
         }
       }
+    }
+  }
+}
+
+spec fn keeps_entry(passages: [Passage], configuration: Configuration, source: Size) -> Bool {
+  opaque
+
+  any entry: Size {
+    cites(passages, source, entry) and belongs(passages, configuration, entry)
+  }
+}
+
+pub spec fn citations_resolve(passages: [Passage], configuration: Configuration) -> Bool {
+  every source: Size, entry: Size {
+    if cites(passages, source, entry) and belongs(passages, configuration, source) {
+      keeps_entry(passages, configuration, source)
     }
   }
 }
@@ -142,6 +159,7 @@ pub spec fn is_fit_to_issue(passages: [Passage], configuration: Configuration) -
   belongs(passages, configuration, 0)
     and types_are_known(passages, configuration)
     and references_resolve(passages, configuration)
+    and citations_resolve(passages, configuration)
     and work_keeps_warnings(passages, configuration)
     and nothing_is_emptied(passages, configuration)
     and choices_leave_one(passages, configuration)

@@ -47,6 +47,7 @@ pub type Shape =
   | tr
 
 pub type Cell = entry | entrytbl | td | th
+pub type Standard = en_81 | iso_4190
 pub type MoreRows = Int where 0 <= it <= 3
 
 // How a reference is written.
@@ -71,6 +72,8 @@ pub type Move =
   | refer(Link, Tag, target: u8)
   | choose(Tag, Tag)
   | cell(Cell, Tag, MoreRows)
+  | cite(Standard, Tag)
+  | list(Standard, Tag, is_mixed: Bool)
 
 // Generated lists are short and seldom nest, so this makes longer ones, with steps in their lists.
 // Tags are rare in some, or nearly every manual would be withheld.
@@ -81,7 +84,7 @@ pub fn likely_moves(seed: u64) -> List<Move> {
     tag = draw_tag(edit rng, rarity)
     step = Move.open(:step, draw_tag(edit rng, rarity), rng.below(4) > 0)
     trimming = Move.trim(Trimming.all[moves.size % Trimming.all.size], :untagged)
-    match rng.below(14) {
+    match rng.below(15) {
       0 => {
         moves.push(:open(:procedure, tag, false))
         if rng.below(2) > 0 {
@@ -106,6 +109,10 @@ pub fn likely_moves(seed: u64) -> List<Move> {
       9 => moves.push(:choose(:relay, if tag == :untagged { :battery } else { tag }))
       10 => moves.extend([:close, :close])
       11 => moves.extend(draw_rows(edit rng, rarity))
+      12 => {
+        moves.push(:cite(Standard.all[rng.below(2)], tag))
+        moves.push(:list(Standard.all[rng.below(2)], draw_tag(edit rng, 2), rng.below(2) > 0))
+      }
       else => moves.push(:refer(Link.all[rng.below(Link.all.size)], tag, u8(rng.below(256))))
     }
   }
@@ -141,6 +148,7 @@ type Item {
   choice: Int? = none,
   is_unlinked: Bool = false,
   more_rows: Int = 0,
+  standard: Standard? = none,
 }
 
 fn Item.is_warning(self) -> Bool { @name is "warning" | "caution" | "danger" }
@@ -182,6 +190,13 @@ pub fn Model.new(dialect: Dialect, moves: [Move]) -> Model {
       }
       :cell(cell, tag, more_rows) =>
         items.push(Item { name: cell.name, tag, path: open + [at], more_rows })
+      :cite(standard, tag) =>
+        items.push(Item { name: "citation", tag, path: open + [at], standard })
+      :list(standard, tag, is_mixed) => {
+        name = if is_mixed { "bibliomixed" } else { "biblioentry" }
+        items.push(Item { name, tag, path: open + [at], has_text: false })
+        items.push(Item { name: "abbrev", tag: :untagged, path: open + [at, at + 1], standard })
+      }
     }
   }
 
@@ -252,6 +267,10 @@ fn Model.step_named_by(self, item: Item) -> Int? {
 fn Model.text(self, order: Str?, at: Int) -> Text {
   item = @items[at]
   if item.trimming is some(trimming) { return trimming.text }
+  if item.standard is some(standard) {
+    return standard.name.replace("_", " ".repeat(1 + at % 2)) + " ".repeat(at % 3)
+  }
+
   link = item.link else return if item.has_text { "Text {at}" } else { "" }
   label = @step_named_by(item).map(step => @label(order, step))
   printed = if order is none { none } else { label }
@@ -317,12 +336,21 @@ pub fn Model.manual(self, order: Str) -> Text? {
   "<?xml version=\"1.0\" encoding=\"UTF-8\"?>\n{@book(order)}\n"
 }
 
+fn Model.entries_cited_by(self, item: Item) -> List<Int> {
+  if item.name != "citation" { return [] }
+  @items
+    .filter(other => other.name == "abbrev" and other.standard == item.standard)
+    .map(abbrev => abbrev.path[abbrev.path.size - 2])
+}
+
+fn Model.target_of(self, item: Item) -> Int? { item.target else @entries_cited_by(item).first() }
+
 // For each step and warning, lists the elements of the warning that concern the step.
 fn Model.step_safeguards(self) -> Map<(Int, Int), List<Int>> {
   var links = Map<(Int, Int), List<Int>>()
   for at, item in @items {
     var ends: List<(Int, Int)> = if item.is_warning() { [(at, at)] } else { [] }
-    if item.target is some(target) { ends.extend([(at, target), (target, at)]) }
+    if @target_of(item) is some(target) { ends.extend([(at, target), (target, at)]) }
     for (in_step, in_warning) in ends {
       step = @items[in_step].path.last_where(outer => @items[outer].name == "step") else continue
       warning =
@@ -364,7 +392,7 @@ fn Model.safeguards(self) -> Map<(Int, Int), List<Int>> {
 
     for at, part in @items {
       if part.path.last_where(outer => @items[outer].is_warning()) == warning
-          and part.target is some(target)
+          and @target_of(part) is some(target)
           and @procedure_around(target) is some(procedure) {
         links.get_or_insert((procedure, warning), []).push(at)
       }
@@ -410,7 +438,9 @@ pub fn Model.reasons_to_withhold(self, order: Str) -> List<Text> {
     if item.is_row() { reasons.extend(@moved_values(order, at)) }
     if not @has(order, item.path) { continue }
 
-    if item.target is some(target) and not @has(order, @items[target].path) {
+    if @target_of(item) is some(target)
+        and not @has(order, @items[target].path)
+        and not @entries_cited_by(item).any(entry => @has(order, @items[entry].path)) {
       reasons.push(@remark(at, "points to {@named(target)} on line {target + 1}, which is cut"))
     }
 
@@ -540,7 +570,7 @@ test "the likely moves give manuals of each kind, and each reason as the only on
 
   for text in [
     "Step 1.b\"", "Step 1.a.ii\"", "Step 2</link>", "see step 1.a,", ">1.a</link>", "morerows",
-    "rowspan",
+    "rowspan", "<citation",
   ] {
     expect manuals.contains(text)
   }
@@ -551,6 +581,8 @@ test "the likely moves give manuals of each kind, and each reason as the only on
     "but danger",
     "but its part of",
     "points to",
+    "points to biblioentry",
+    "points to bibliomixed",
     "no step left",
     "all that it says",
     "no alternative",
