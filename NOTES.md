@@ -30,8 +30,7 @@ SPEC.md doesn't say how the master is marked up, so these are decisions for the 
   words, as in "step two", aren't found, even in a link, and nor is the 4 in "steps `<xref/>` to 4".
   In a link to a step, "step 40 Nm" is taken for step 40. Updating only the numbers that match the
   master's would stop that, but would leave the stale ones stale.
-- **Are there other references?** Only those that a DocBook element makes by id are checked. A
-  `citation` whose bibliography entry is cut, or a link in an SVG drawing, is printed unchecked.
+- **Are there other references?** A link in an SVG drawing is printed unchecked.
 - **Is "Step 2.a" always the right text for a link?** It's printed in every language, and whatever
   the `xrefstyle`, so a reference that asks for the step's page number reads "on page Step 2.a".
 - **Does the master's DTD define entities of its own?** It isn't read, so most are refused, but one
@@ -51,6 +50,7 @@ SPEC.md doesn't say how the master is marked up, so these are decisions for the 
    manual there is half written.
 8. A row in my manual has all its cells, alternatives aside, and a cell has all the rows that it
    spans.
+9. A printed citation that has an entry in the master has one in my manual.
 
 ## Other rules
 - Bad input stops the run before the output folder is touched.
@@ -61,6 +61,9 @@ SPEC.md doesn't say how the master is marked up, so these are decisions for the 
   isn't read, but character names such as `&mdash;` work in the text of a master that has one.
 - A `drive`, `door` or `controller` attribute is refused, and so is a `condition` with DocBook's
   prefix. DocBook's other profiling attributes, such as `audience`, are passed through.
+- A `citation` refers to each `biblioentry` or `bibliomixed` that has its text in an `abbrev` child.
+  Both texts are the master's, without markup and with any spaces collapsed, and case matters. One
+  kept entry is enough. The first is the one that a message names, and that can link a warning.
 - A type's name is compared exactly, including its case, and has no spaces or invisible characters.
 - A warning outside its step is lost if the cut removes every part of it that refers to the step, or
   that the step refers to, even if the rest of it stays.

@@ -37,6 +37,7 @@ is 0 if every manual was written, 1 if any was withheld, 2 for bad input, and 3 
 A manual is withheld, and an earlier copy of it is removed, if:
 - it keeps a step or a procedure but loses a warning linked to it, or every part that links them;
 - a reference in it points to something that's cut;
+- a `citation` in it gives the `abbrev` of one or more bibliography entries, and all of them are cut;
 - a set of alternatives leaves none, or more than one;
 - the cut leaves a step with nothing to say, a warning with no words, or a procedure with no steps;
 - it keeps a table's row but loses a cell of it that isn't an alternative;

@@ -1,7 +1,7 @@
 // Finds what a cut leaves stranded. Any problem withholds the manual.
 import ./book { Book, Passage, Remark, names_type }
 import ./choices { Choice, is_alternative, is_named_alternative, is_offered_by_role, is_whole }
-import ./citations { cites }
+import ./citations { Citation, cites, is_right }
 import ./conditions { Configuration, Option }
 import ./cut { Cut, belongs, kept_by }
 import ./master { Master }
@@ -178,6 +178,7 @@ pub fn find_problems(cut: Cut) -> List<Problem> {
 
   lost_warnings(cut)
     + dangling_references(cut)
+    + dangling_citations(cut)
     + emptied_passages(cut)
     + undecided_choices(cut)
     + lost_cells(cut)
@@ -265,6 +266,38 @@ pub proof fn listed_references_decide(master: Master, configuration: Configurati
   prove every reference in master.references {
     refers(passages, reference.source, reference.target)
   }
+}
+
+fn dangling_citations(cut: Cut) -> List<Problem> {
+  claim result.is_empty() == citations_resolve(cut.master.book.passages, cut.configuration)
+
+  var problems = List<Problem>()
+  for done, citation in cut.master.citations {
+    invariant problems.is_empty() == every earlier in cut.master.citations[..done] {
+      if cut.has(earlier.reference.source) {
+        keeps_entry(cut.master.book.passages, cut.configuration, earlier.reference.source)
+      }
+    }
+
+    if cut.kept[citation.reference.source] and not has_entry(cut, citation) {
+      problems.push(:dangling(citation.reference))
+    }
+  }
+
+  problems
+}
+
+fn has_entry(cut: Cut, citation: Citation) -> Bool {
+  proved require is_right(cut.master.book.passages, citation)
+  claim result
+    == keeps_entry(cut.master.book.passages, cut.configuration, citation.reference.source)
+
+  entries = cut.master.entries[citation.abbrev]
+  prove every entry: Size {
+    entries.has(entry) == cites(cut.master.book.passages, citation.reference.source, entry)
+  }
+
+  entries.any(entry => cut.kept[entry])
 }
 
 fn emptied_passages(cut: Cut) -> List<Problem> {

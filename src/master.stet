@@ -1,6 +1,9 @@
 // The master manual, read once and then cut for each order.
 import ./book { Book, Remark, is_read_from, names_type }
 import ./choices { Choice, are_the_choices, find_choices }
+import ./citations {
+  Citation, Entries, are_the_citations, are_the_entries, find_citations, find_entries,
+}
 import ./conditions { Option }
 import ./mentions { Mention, are_the_mentions, find_fixed_numbers, find_mentions, links_to_step }
 import ./references {
@@ -15,6 +18,8 @@ import ./xml_reader { XmlReader }
 pub type Master {
   pub readonly book: Book,
   pub readonly references: List<Reference>,
+  pub readonly entries: Entries,
+  pub readonly citations: List<Citation>,
   pub readonly safeguards: Safeguards,
   pub readonly choices: List<Choice>,
   pub readonly cells: List<Cell>,
@@ -32,6 +37,7 @@ pub type Master {
   claim are_the_references(@book.passages, @references)
   claim ids_are_unique(@book.passages) and named_ids_exist(@book.passages)
   claim every passage in @book.passages { has_one_destination(passage) }
+  claim are_the_entries(@book.passages, @entries) and are_the_citations(@book.passages, @citations)
   claim are_the_choices(@book.passages, @choices)
   claim are_the_cells(@book.passages, @cells)
   claim every option: Option {
@@ -67,7 +73,9 @@ pub fn Master.parse(source: [u8]) -> Master {
   choices = find_choices(book, edit flaws)
   if not flaws.is_empty() { fail BadMaster { flaws: flaws.sorted_by(flaw => flaw.line) } }
 
-  safeguards = find_safeguards(book, references)
+  entries = find_entries(book)
+  citations = find_citations(book, entries)
+  safeguards = find_safeguards(book, references, citations)
   cells = find_cells(book)
   uncut = List.filled(book.passages.size, true)
   has_substance = find_substance(book, uncut, :words_or_signs)
@@ -79,6 +87,8 @@ pub fn Master.parse(source: [u8]) -> Master {
   Master {
     book,
     references,
+    entries,
+    citations,
     safeguards,
     choices,
     cells,

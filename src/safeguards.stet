@@ -1,5 +1,6 @@
 // Finds which warnings are linked to which steps and procedures.
 import ./book { Book, Kind, Passage, has_role, roles_of }
+import ./citations { Citation, are_the_citations, cites_first }
 import ./references { Reference, are_the_references, refers }
 import ./xml_reader { Content }
 
@@ -17,6 +18,17 @@ pub spec fn innermost(passages: [Passage], kind: Kind, at: Int) -> Int? {
   if parent < at { innermost(passages, kind, parent) } else { none }
 }
 
+spec fn points(passages: [Passage], reference: Reference) -> Bool {
+  opaque
+
+  refers(passages, reference.source, reference.target)
+    or cites_first(passages, reference.source, reference.target)
+}
+
+spec fn lists_all(passages: [Passage], references: [Reference]) -> Bool {
+  every reference: Reference { references.has(reference) == points(passages, reference) }
+}
+
 // Whether the first position is in the step, and the second is in the warning.
 pub spec fn joins(passages: [Passage], link: Safeguard, in_step: Int, in_warning: Int) -> Bool {
   innermost(passages, :step, in_step) == link.work
@@ -29,7 +41,7 @@ spec fn guards_step(passages: [Passage], link: Safeguard, part: Int) -> Bool {
   opaque
 
   is_inside(passages, link, part) or any reference: Reference {
-    refers(passages, reference.source, reference.target) and spans(passages, link, part, reference)
+    points(passages, reference) and spans(passages, link, part, reference)
   }
 }
 
@@ -118,8 +130,7 @@ pub spec fn is_linked(passages: [Passage], link: Safeguard, part: Int) -> Bool {
   opaque
 
   is_placed(passages, link, part) or any reference: Reference {
-    refers(passages, reference.source, reference.target)
-      and names_procedure(passages, link, part, reference)
+    points(passages, reference) and names_procedure(passages, link, part, reference)
   }
 }
 
@@ -136,10 +147,12 @@ pub spec fn are_the_safeguards(passages: [Passage], safeguards: Safeguards) -> B
   }
 }
 
-pub fn find_safeguards(book: Book, references: [Reference]) -> Safeguards {
-  proved require are_the_references(book.passages, references)
+pub fn find_safeguards(book: Book, by_id: [Reference], citations: [Citation]) -> Safeguards {
+  proved require are_the_references(book.passages, by_id)
+  proved require are_the_citations(book.passages, citations)
   claim are_the_safeguards(book.passages, result)
 
+  references = by_id + citations.map(citation => citation.reference)
   var links = link_to_steps(book, references)
   link_to_headed_procedures(edit links, book)
   link_to_named_procedures(edit links, book, references)
@@ -147,7 +160,7 @@ pub fn find_safeguards(book: Book, references: [Reference]) -> Safeguards {
 }
 
 fn link_to_steps(book: Book, references: [Reference]) -> Safeguards {
-  proved require are_the_references(book.passages, references)
+  proved require lists_all(book.passages, references)
   claim every _, parts in result { not parts.is_empty() }
   claim every link: Safeguard, part: Size {
     lists(result, link, part) == guards_step(book.passages, link, part)
@@ -218,7 +231,7 @@ fn link_to_headed_procedures(edit links: Safeguards, book: Book) {
 }
 
 fn link_to_named_procedures(edit links: Safeguards, book: Book, references: [Reference]) {
-  proved require are_the_references(book.passages, references)
+  proved require lists_all(book.passages, references)
   proved require every _, parts in links { not parts.is_empty() }
   proved require every link: Safeguard, part: Size {
     lists(links, link, part) == is_placed(book.passages, link, part)
