@@ -311,6 +311,27 @@ test "a citation can't lose its bibliography entry" with scenarios {
   })
 }
 
+test "a sentence can't end where its chosen alternative should be" with scenarios {
+  body = """
+    <para>Unlock the door, and
+    <phrase role="choice:then" condition="drive=traction,hydraulic"><phrase condition="drive=traction">block the counterweight.</phrase></phrase>
+    <phrase role="choice:then" condition="drive=gearless">check the encoder.</phrase></para>
+    <para>Close the door<phrase role="choice:also" condition="drive=traction"> and the gear cover</phrase><phrase role="choice:also" condition="drive=gearless,hydraulic"/>.</para>
+    """
+  with_tool(() => {
+    expect run_for_each_drive(body) == CommandResult {
+      exit_code: 1,
+      stdout: """
+        T: written
+        G: written
+        H: WITHHELD
+          m.xml:3: phrase is kept, but all that it says is cut
+
+        """,
+    }
+  })
+}
+
 // Gives each heading with its remarks, which are sorted as text.
 fn sections_of(report: Str) -> List<(Text, List<Text>)> {
   var sections = List<(Text, List<Text>)>()
