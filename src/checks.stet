@@ -90,10 +90,10 @@ spec fn falls_silent(
 }
 
 spec fn is_emptied(passages: [Passage], configuration: Configuration, at: Int) -> Bool {
-  kind = passages.get(at)?.kind else return false
-  (kind is :step | :procedure | :substeps | :warning
+  passage = passages.get(at) else return false
+  ((passage.kind is :step | :procedure | :substeps | :warning or is_named_alternative(passage))
       and falls_silent(passages, configuration, :words_or_signs, at))
-    or (kind == :warning and falls_silent(passages, configuration, :words, at))
+    or (passage.kind == :warning and falls_silent(passages, configuration, :words, at))
 }
 
 pub spec fn nothing_is_emptied(passages: [Passage], configuration: Configuration) -> Bool {

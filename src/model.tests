@@ -62,7 +62,8 @@ pub table Trimming | element: Str | text: Str     | is_picture: Bool {
   described        | "textobject" | "Hazard sign" | true
 }
 
-// An element that's opened without text has only what's put in it, so a cut can empty it.
+// An element that's opened without text has only what's put in it, so a cut can empty it. So has
+// the second of two alternatives, if it's left open.
 pub type Move =
   | open(Shape, Tag, has_text: Bool)
   | close
@@ -70,7 +71,7 @@ pub type Move =
   | say(Tag)
   | trim(Trimming, Tag)
   | refer(Link, Tag, target: u8)
-  | choose(Tag, Tag)
+  | choose(Tag, Tag, is_open: Bool)
   | cell(Cell, Tag, MoreRows)
   | cite(Standard, Tag)
   | list(Standard, Tag, is_mixed: Bool)
@@ -106,7 +107,13 @@ pub fn likely_moves(seed: u64) -> List<Move> {
         if rng.below(4) == 0 { moves.extend([:open(:procedure, tag, false), step]) }
       }
       8 => moves.extend([:say(tag), trimming])
-      9 => moves.push(:choose(:relay, if tag == :untagged { :battery } else { tag }))
+      9 => {
+        is_open = rng.below(2) > 0
+        moves.push(:choose(:relay, if tag == :untagged { :battery } else { tag }, is_open))
+        if is_open {
+          moves.extend([:say(draw_tag(edit rng, 2)), trimming, :close])
+        }
+      }
       10 => moves.extend([:close, :close])
       11 => moves.extend(draw_rows(edit rng, rarity))
       12 => {
@@ -125,7 +132,7 @@ fn draw_rows(edit rng: random.Rng, rarity: Int) -> List<Move> {
   for _ in 0..1 + rng.below(3) {
     moves.push(:open([Shape.row, :tr][rng.below(2)], draw_tag(edit rng, rarity), false))
     moves.push(:cell(Cell.all[rng.below(4)], draw_tag(edit rng, rarity), rng.below(3)))
-    if rng.below(4) == 0 { moves.push(:choose(:relay, :battery)) }
+    if rng.below(4) == 0 { moves.push(:choose(:relay, :battery, false)) }
     moves.push(:close)
   }
 
@@ -170,7 +177,9 @@ pub fn Model.new(dialect: Dialect, moves: [Move]) -> Model {
         items.push(Item { name: shape.name, tag, path: open, has_text })
       }
       :close => _ = open.pop()
-      :unlink => if open.last() is some(inner) { items[inner].is_unlinked = true }
+      :unlink => if open.last() is some(inner) and items[inner].choice is none {
+        items[inner].is_unlinked = true
+      }
       :say(tag) => items.push(Item { name: "para", tag, path: open + [at] })
       :trim(trimming, tag) =>
         items.push(Item { name: trimming.element, tag, path: open + [at], trimming })
@@ -183,10 +192,18 @@ pub fn Model.new(dialect: Dialect, moves: [Move]) -> Model {
 
         items.push(Item { name, tag, path: open + [at], link, target: Int(target) % opened })
       }
-      :choose(first, second) => {
+      :choose(first, second, is_open) => {
         name = if open.last() is some(inner) and items[inner].is_row() { "entry" } else { "para" }
         items.push(Item { name, tag: first, path: open + [at], choice: at })
-        items.push(Item { name, tag: second, path: open + [at + 1], choice: at })
+        items.push(Item {
+          name,
+          tag: second,
+          path: open + [at + 1],
+          has_text: not is_open,
+          choice: at,
+        })
+
+        if is_open { open.push(at + 1) }
       }
       :cell(cell, tag, more_rows) =>
         items.push(Item { name: cell.name, tag, path: open + [at], more_rows })
@@ -450,7 +467,7 @@ pub fn Model.reasons_to_withhold(self, order: Str) -> List<Text> {
         reasons.push(@remark(at, "is kept, but has no step left to do"))
       }
 
-      if item.name == "step" or item.is_warning() {
+      if item.name == "step" or item.is_warning() or item.choice is not none {
         reasons.push(@remark(at, "is kept, but all that it says is cut"))
       }
     }
@@ -596,4 +613,5 @@ test "the likely moves give manuals of each kind, and each reason as the only on
   }
 
   expect only_reasons.lines().any(line => line.contains(": procedure") and line.ends_with("is cut"))
+  expect only_reasons.lines().any(line => line.contains(": para") and line.contains("all that"))
 }
