@@ -16,7 +16,7 @@ SPEC.md doesn't say how the master is marked up, so these are decisions for the 
   other way is to withhold whenever a linked warning loses anything that isn't an alternative.
 - **What are alternative passages?** Siblings with the same `role="choice:NAME"`, and the steps of
   a `stepalternatives` in which any step is tagged. A manual that is left with none or several is
-  withheld, and not just reported. The one that's left still counts if all that's in it is cut.
+  withheld, and not just reported.
 - **What if an order names a type that the master never does?** It is probably misspelled, and its
   manual would silently lack whole procedures, so it is withheld. A type with no passages of its
   own therefore has to be named in some condition.
@@ -77,7 +77,8 @@ SPEC.md doesn't say how the master is marked up, so these are decisions for the 
 - A warning that's kept though all its steps and procedures are cut is reported, and the manual is
   written.
 - Punctuation, a title, a note, a tip, an `important` or a warning alone doesn't give a step
-  something to say, but a picture or a reference does.
+  something to say, but a picture or a reference does. The same goes for a chosen alternative. One
+  that says nothing in the master is deliberate, and passes.
 - A warning that has words of its own in the master has to keep some. Those in its title, its links
   and its pictures' `alt` or `textobject` don't count.
 - The rows that a cell spans in the master are kept or cut together, even if the cell is an

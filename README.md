@@ -39,7 +39,8 @@ A manual is withheld, and an earlier copy of it is removed, if:
 - a reference in it points to something that's cut;
 - a `citation` in it gives the `abbrev` of one or more bibliography entries, and all of them are cut;
 - a set of alternatives leaves none, or more than one;
-- the cut leaves a step with nothing to say, a warning with no words, or a procedure with no steps;
+- the cut leaves a step or the chosen alternative with nothing to say, a warning with no words, or a
+  procedure with no steps;
 - it keeps a table's row but loses a cell of it that isn't an alternative;
 - it keeps only some of the rows that a cell spans in the master, by `morerows` or `rowspan`;
 - the order has a type that no condition names, though others for that option are named; or

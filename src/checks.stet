@@ -317,7 +317,7 @@ fn emptied_passages(cut: Cut) -> List<Problem> {
     is_hollow = match passage.kind {
       :step | :procedure | :substeps => loses_all
       :warning => loses_all or loses_words
-      else => false
+      else => loses_all and is_offered_by_role(passage)
     }
 
     if cut.kept[at] and is_hollow { problems.push(:emptied(at)) }
