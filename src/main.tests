@@ -332,6 +332,20 @@ test "a sentence can't end where its chosen alternative should be" with scenario
   })
 }
 
+test "misspelled markup is refused, and its attribute is named" with scenarios {
+  with_tool(() => {
+    expect run_for_each_drive(`<para Condition="drive=traction">Oil the gear.</para>`)
+      == refusal("m.xml:2: write the Condition attribute in lower case")
+
+    body = """
+      <para role="wide;choice:a" condition="drive=traction">Oil the gear.</para>
+      <para role="wide;choice:a" condition="drive=hydraulic">Top up the tank.</para>
+      """
+    message = "a role attribute with a choice can't have a semicolon, so use a space"
+    expect run_for_each_drive(body) == refusal("m.xml:2: {message}\nmanuals: m.xml:3: {message}")
+  })
+}
+
 // Gives each heading with its remarks, which are sorted as text.
 fn sections_of(report: Str) -> List<(Text, List<Text>)> {
   var sections = List<(Text, List<Text>)>()
