@@ -22,9 +22,8 @@ SPEC.md doesn't say how the master is marked up, so these are decisions for the 
   own therefore has to be named in some condition.
 - **What if the master misspells something?** With `drive=traction,gearles`, gearless manuals lack
   the passage and nothing is reported, as long as "gearless" is spelled right elsewhere. A list of
-  the valid types would catch that. Markup that's misspelled is just passed through, so
-  `Condition="…"` cuts nothing, `role="wide;choice:a"` offers no alternative, and a chapter in a
-  mistyped namespace has no steps or warnings. Should the master have to pass a schema first?
+  the valid types would catch that. Most markup that's misspelled is just passed through, so a
+  chapter in a mistyped namespace has no steps or warnings. Should the master have to pass a schema first?
 - **Should a step number in plain text withhold a manual?** "Repeat step 3" has no link, so it
   can't be checked or updated. For now the report lists it, and the manual is written. Numbers in
   words, as in "step two", aren't found, even in a link, and nor is the 4 in "steps `<xref/>` to 4".
@@ -60,7 +59,8 @@ SPEC.md doesn't say how the master is marked up, so these are decisions for the 
 - It has to be one file, with no XInclude, external entities or uses of parameter entities. Its DTD
   isn't read, but character names such as `&mdash;` work in the text of a master that has one.
 - A `drive`, `door` or `controller` attribute is refused, and so is a `condition` with DocBook's
-  prefix. DocBook's other profiling attributes, such as `audience`, are passed through.
+  prefix or a capital in its name, and a `role` that has both `choice:` and a semicolon. DocBook's
+  other profiling attributes, such as `audience`, are passed through.
 - A `citation` refers to each `biblioentry` or `bibliomixed` that has its text in an `abbrev` child.
   Both texts are the master's, without markup and with any spaces collapsed, and case matters. One
   kept entry is enough. The first is the one that a message names, and that can link a warning.

@@ -1,7 +1,7 @@
 // A DocBook document as a flat list of passages, each with its condition.
 import unicode
 import ./conditions { Condition, Option }
-import ./xml_reader { Content, Doctype, Element, Node, Parsed }
+import ./xml_reader { Content, Doctype, Element, Name, Node, Parsed }
 
 const docbook_namespace = "http://docbook.org/ns/docbook"
 const xml_namespace = "http://www.w3.org/XML/1998/namespace"
@@ -155,7 +155,8 @@ fn condition_of(element: Element) -> Condition? {
   Condition.parse(try attribute(element, "condition"))
 }
 
-// Ignoring any of these would let passages into a manual without their conditions being checked.
+// Ignoring any of these would let passages into a manual with their conditions or choices
+// unchecked.
 fn unsupported(element: Element, is_root: Bool) -> Text? {
   if is_root and not is_docbook(element) { return "this isn't DocBook's namespace" }
   if element.name.namespace == xinclude_namespace and element.name.local == "include" {
@@ -166,6 +167,14 @@ fn unsupported(element: Element, is_root: Bool) -> Text? {
     return "write the condition attribute without a prefix"
   }
 
+  if element.attributes.first_where(each => is_capitalized_condition(each.name)) is some(found) {
+    return "write the {found.name.written} attribute in lower case"
+  }
+
+  if attribute(element, "role") is some(role) and role.contains("choice:") and role.has(';') {
+    return "a role attribute with a choice can't have a semicolon, so use a space"
+  }
+
   for option in Option.all {
     if attribute(element, option.name) is some(value) {
       return "write condition=\"{option.name}={value}\" in place of a {option.name} attribute"
@@ -173,6 +182,12 @@ fn unsupported(element: Element, is_root: Bool) -> Text? {
   }
 
   none
+}
+
+fn is_capitalized_condition(name: Name) -> Bool {
+  name.local != "condition"
+    and name.local.equals_no_case_ascii("condition")
+    and (name.namespace.is_empty() or name.namespace == docbook_namespace)
 }
 
 // DocBook 4 has no namespace.
