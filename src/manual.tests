@@ -95,6 +95,12 @@ test "however a link spells its step's number, it's put right or it's reported" 
   expect is_right == master_of(body).fixed_numbers.is_empty()
 }
 
+test "a lone letter doesn't stop the number of a step without substeps from being updated" {
+  steps = "<step condition='door=side'/><step id='a'/>"
+  expect body_for(traction, "<link linkend='a'>step 2 a second time</link>{steps}")
+    .starts_with(`<link linkend="a">step 1 a second time</link>`)
+}
+
 test "a reference prints the number of the step that it leads to, and not another that it names" {
   body = `<xref linkend="a" annotations="b"/><step id="a"/><step id="b"/>`
   expect body_for(traction, body).starts_with(`<link linkend="a" annotations="b">Step 1</link>`)
