@@ -65,6 +65,7 @@ test "other numbers and references are left alone" {
   reference = each(
     `<link linkend="test">the 24 V check</link>`,
     `<link linkend="test">40</link>`,
+    `<link linkend="test">the 2.a V check</link>`,
     `<link linkend="test">step 2 (a)</link>`,
     `<link linkend="test">step 2.a–c</link>`,
     `<link linkend="test">step 24 V</link>`,
@@ -99,6 +100,32 @@ test "a lone letter doesn't stop the number of a step without substeps from bein
   steps = "<step condition='door=side'/><step id='a'/>"
   expect body_for(traction, "<link linkend='a'>step 2 a second time</link>{steps}")
     .starts_with(`<link linkend="a">step 1 a second time</link>`)
+}
+
+// The step is 2 in the master, and 1 for a traction elevator. Its neighbors have substeps.
+test "before a letter, a number is updated just when that can't be a substep's, or else reported" {
+  substeps = "<substeps><step/></substeps>"
+  (inside, has_substeps) = each(
+    ("", false),
+    ("<stepalternatives><step/></stepalternatives>", false),
+    ("<procedure><step>{substeps}</step></procedure>", false),
+    ("<para/>{substeps}", true),
+    ("<substeps condition='door=side'><step/></substeps>", true),
+    ("<stepalternatives><step/><step>{substeps}</step></stepalternatives>", true),
+  )
+
+  number = each("2", "3", "24")
+  (gap, is_space) = each((" ", true), ("\u{a0}", true), ("\n ", true), (" (", false), ("-", false))
+  (rest, is_lone) =
+    each(("a second time", true), ("b", true), ("V.", true), ("ii", false), ("b.i", false))
+
+  steps = "<step condition='door=side'>{substeps}</step><step id='a'>{inside}</step><step>{substeps}</step>"
+  body = "<link linkend='a'>step {number}{gap}{rest}</link>{steps}"
+  is_updated = number == "2" and is_space and is_lone and not has_substeps
+  printed = if is_updated { "1" } else { number }
+  expect body_for(traction, body).starts_with("<link linkend=\"a\">step {printed}{gap}{rest}<")
+  expect master_of(body).fixed_numbers.any(remark => remark.message.contains(number))
+    == not is_updated
 }
 
 test "a reference prints the number of the step that it leads to, and not another that it names" {
