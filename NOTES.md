@@ -93,6 +93,8 @@ SPEC.md doesn't say how the master is marked up, so these are decisions for the 
   reported, and so is one that runs into a word or a lone letter, as in "2nd", "2.Then", "2 (b)" or
   "24 V". A substep's letter without its number, as in "step c", is reported and never updated,
   except that "a" and "i" aren't reported.
+- But in "step 2 a second time", with a space and a lone letter after it, the number is updated if
+  it's the linked step's in the master, and neither that step nor its alternatives have substeps.
 - In plain text, a number or a substep's letter is reported if it comes straight after "step",
   "steps" or "substep", or after "step no.", even with markup between them. The line that's given
   is too early if a comment of several lines comes before it in the same text.

@@ -64,6 +64,7 @@ pub fn find_mentions(book: Book, references: [Reference]) -> Map<Size, Mention> 
   claim are_the_mentions(book.passages, result)
 
   master_numbers = number_steps(book, List.filled(book.passages.size, true))
+  divided = steps_with_substeps(book)
   var mentions = Map<Size, Mention>()
   for done, reference in references {
     invariant every at, mention in mentions { is_right(book.passages, at, mention) }
@@ -82,7 +83,7 @@ pub fn find_mentions(book: Book, references: [Reference]) -> Map<Size, Mention> 
       mentions[link] = Mention { step, before: "Step ", after: "" }
     } else if book.passages[link + 1].content is :text(text)
         and book.passages.get(link + 2)?.parent != link
-        and step_number_in(text, master_numbers[step].label) is some(number) {
+        and step_number_in(text, master_numbers[step].label, divided.has(step)) is some(number) {
       mentions[link + 1] = Mention { step, before: text[..number.start], after: text[number.end..] }
     }
   }
@@ -110,16 +111,36 @@ fn is_link_to_step(book: Book, reference: Reference) -> Bool {
     and destinations_of(element).has(id)
 }
 
+// The substeps of a step's alternatives count too, since they're numbered as its own would be.
+fn steps_with_substeps(book: Book) -> Set<Size> {
+  var owners = Set<Size>()
+  for passage in book.passages {
+    if passage.kind != :substeps { continue }
+
+    var owner = passage.parent
+    while owner is some(step) and owners.add(step) {
+      list = book.passages[step].parent else break
+      if not book.is_named(list, "stepalternatives") { break }
+      owner = book.passages[list].parent
+    }
+  }
+
+  owners
+}
+
 // Replacing a torque or a voltage would be far worse than leaving a stale number, so this only
 // accepts a number that can't be anything but the step's.
-fn step_number_in(text: Str, master_label: Str) -> Span? {
+fn step_number_in(text: Str, master_label: Str, has_substeps: Bool) -> Span? {
   claim if result is some(span) { is_number(text.bytes, span.start, span.end) }
 
   [number] = numbers_in(text) else return none
   typed = text[number.start..number.end]
   if typed != master_label and has_word(typed) { return none }
 
-  is_named = last_word(text[..number.start]) == "step" and not runs_on(text[number.end..])
+  after = text[number.end..]
+  is_whole = not runs_on(after)
+    or (typed == master_label and not has_substeps and starts_with_lone_letter(after))
+  is_named = last_word(text[..number.start]) == "step" and is_whole
   if is_named or text.trim() == master_label { number } else { none }
 }
 
@@ -128,6 +149,12 @@ fn runs_on(after: Str) -> Bool {
   if after.starts_with("(") { return true }
   next = letters_in(after).first() else return false
   after[..next.start].chars.all(c => c.is_space() or c is '(' | '[' | '/' | '-' | '‐'..='—')
+}
+
+// After a space, as in "step 2 a second time".
+fn starts_with_lone_letter(after: Str) -> Bool {
+  next = letters_in(after).first() else return false
+  next.end == next.start + 1 and after[..next.start].chars.all(c => c.is_space())
 }
 
 // As in "2nd", or in "2.Then" with its space missing. Replacing those would lose the word.

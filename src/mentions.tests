@@ -79,5 +79,5 @@ test "any text can be searched for numbers" (text: Text) {
     expect text[span.start].is_letter() and text[span.end - 1].is_letter()
   }
 
-  _ = step_number_in(text, "1")
+  _ = step_number_in(text, "1", each(false, true))
 }
