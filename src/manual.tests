@@ -47,6 +47,12 @@ test "a reference to a step prints the step's new number" {
     == `<link linkend="test">Step 1.a</link>`
 }
 
+test "an xref with a style of its own is left to the stylesheet, but a link isn't" {
+  page = `linkend="test" xrefstyle="select: page"`
+  expect reference_for_traction("<xref {page}/>") == "<xref {page}/>"
+  expect reference_for_traction("<link {page}>step 2.a</link>") == "<link {page}>step 1.a</link>"
+}
+
 test "a number that's typed in a link to a step is updated" {
   (typed, printed) = each(
     ("step 2.a", "step 1.a"),
