@@ -13,6 +13,7 @@ pub spec fn links_to_step(passages: [Passage], link: Int, step: Int) -> Bool {
   (is_element(content, "xref") or is_element(content, "link") or is_element(content, "ulink"))
     and content is :element(element)
     and attribute(element, "endterm") is none
+    and not (is_element(content, "xref") and attribute(element, "xrefstyle") is not none)
     and target.kind == :step
     and target.content is :element(step_element)
     and id_of(step_element) is some(id)

@@ -51,7 +51,7 @@ pub type Standard = en_81 | iso_4190
 pub type MoreRows = Int where 0 <= it <= 3
 
 // How a reference is written.
-pub type Link = xref | address | typed_step | bare_number | voltage
+pub type Link = xref | page | address | typed_step | bare_number | voltage
 
 // What stands beside a passage's words, and isn't a message by itself.
 pub table Trimming | element: Str | text: Str     | is_picture: Bool {
@@ -185,7 +185,7 @@ pub fn Model.new(dialect: Dialect, moves: [Move]) -> Model {
         items.push(Item { name: trimming.element, tag, path: open + [at], trimming })
       :refer(link, tag, target) => if opened > 0 {
         name = match link {
-          :xref => "xref"
+          :xref | :page => "xref"
           :address if dialect == :docbook_4 => "ulink"
           else => "link"
         }
@@ -293,6 +293,7 @@ fn Model.text(self, order: Str?, at: Int) -> Text {
   printed = if order is none { none } else { label }
   match link {
     :xref | :address => printed.map(number => "Step {number}") else ""
+    :page => ""
     :typed_step => "see step {printed else "99"}, first"
     :bare_number => label else "7"
     :voltage => "the 24 V check"
@@ -316,6 +317,7 @@ fn Model.write(self, order: Str?, path: [Int]) -> Text {
     if item.target is some(target) {
       attributes.add(match item.link {
         some(:address) if name == "ulink" => " url=\"#e{target}\""
+        some(:page) => " linkend=\"e{target}\" xrefstyle=\"select: page\""
         some(:address) => " l:href=\"#e{target}\""
         else => " linkend=\"e{target}\""
       })
@@ -326,7 +328,7 @@ fn Model.write(self, order: Str?, path: [Int]) -> Text {
       attributes.add("{item.tag.attribute}\n")
     } else if name == "step" {
       attributes.add(" xreflabel=\"Step {@label(order, at)}\"")
-    } else if name == "xref" and @step_named_by(item) is not none {
+    } else if item.link == :xref and @step_named_by(item) is not none {
       name = "link"
     }
 
@@ -587,7 +589,7 @@ test "the likely moves give manuals of each kind, and each reason as the only on
 
   for text in [
     "Step 1.b\"", "Step 1.a.ii\"", "Step 2</link>", "see step 1.a,", ">1.a</link>", "morerows",
-    "rowspan", "<citation",
+    "rowspan", "<citation", "xrefstyle",
   ] {
     expect manuals.contains(text)
   }
