@@ -30,8 +30,7 @@ SPEC.md doesn't say how the master is marked up, so these are decisions for the 
   In a link to a step, "step 40 Nm" is taken for step 40. Updating only the numbers that match the
   master's would stop that, but would leave the stale ones stale.
 - **Are there other references?** A link in an SVG drawing is printed unchecked.
-- **Is "Step 2.a" always the right text for a link?** It's printed in every language, and whatever
-  the `xrefstyle`, so a reference that asks for the step's page number reads "on page Step 2.a".
+- **Is "Step 2.a" always the right text for a link?** It's printed in every language.
 - **Does the master's DTD define entities of its own?** It isn't read, so most are refused, but one
   that shares a name with an HTML character prints as that, as `&phone;` and `&part;` do.
 - **What should a failed run leave?** After exit code 2 or 3 there's no report, and the folder may
@@ -87,7 +86,7 @@ SPEC.md doesn't say how the master is marked up, so these are decisions for the 
 - Only `step` elements are numbered, as 1, 1.a, 1.a.i and so on. A step in a `stepalternatives` has
   the number of the step that offers it.
 - Each step's `xreflabel` is replaced by its number, as in "Step 2.a". An `xref` to a step becomes a
-  `link` with that text, unless it has an `endterm`.
+  `link` with that text, unless it has an `endterm` or an `xrefstyle`. A `link`'s style is ignored.
 - A number that's typed in a link to a step is updated if it's the link's only number, and it either
   follows the word "step" or is the whole text and matches the master's numbering. Any other is
   reported, and so is one that runs into a word or a lone letter, as in "2nd", "2.Then", "2 (b)" or

@@ -58,8 +58,9 @@ NOTES.md has the smaller rules.
 - A manual is, byte for byte, the passages that are kept, in the master's order and nesting. Only
   the conditions, the steps' labels and the links to steps are changed.
 - The steps that are kept are numbered 1, 1.a, 1.a.i and so on, with no gaps.
-- An empty link to a step prints that step's number in the same manual, unless it has an `endterm`.
-  Where a typed number is updated, it becomes that number too, and the text around it stays.
+- An empty link to a step prints that step's number in the same manual, unless it has an `endterm`
+  or is an `xref` with an `xrefstyle`. Where a typed number is updated, it becomes that number too,
+  and the text around it stays.
 - An order's file is only ever saved with that order's manual, and only removed if that's withheld.
   No other file is saved or removed.
 - If a run gets as far as its report, each order's file has been saved or removed, and the report's

@@ -98,8 +98,8 @@ pub fn find_mentions(book: Book, references: [Reference]) -> Map<Size, Mention> 
   mentions
 }
 
-// A link with an `endterm` takes its text from there. One that names a step in another attribute,
-// such as `annotations`, doesn't lead to it.
+// A link with an `endterm` takes its text from there, and an xref's style may ask for a page. One
+// that names a step in another attribute, such as `annotations`, doesn't lead to it.
 fn is_link_to_step(book: Book, reference: Reference) -> Bool {
   claim result == links_to_step(book.passages, reference.source, reference.target)
 
@@ -107,6 +107,7 @@ fn is_link_to_step(book: Book, reference: Reference) -> Bool {
     and ["xref", "link", "ulink"].any(name => book.is_named(reference.source, name))
     and book.passages[reference.source].content is :element(element)
     and attribute(element, "endterm") is none
+    and (attribute(element, "xrefstyle") is none or not book.is_named(reference.source, "xref"))
     and book.passages[reference.target].content is :element(step)
     and id_of(step) is some(id)
     and destinations_of(element).has(id)
