@@ -346,6 +346,37 @@ test "misspelled markup is refused, and its attribute is named" with scenarios {
   })
 }
 
+test "step numbers are updated, left to the stylesheet or reported at their own line"
+    with scenarios {
+  body = """
+    <procedure>
+    <step condition="drive=traction"><para>Oil the gear.</para></step>
+    <step id="a"><para>Run the car.</para></step>
+    <step><para>Do <link linkend="a">step 2 a second time</link>, on page <xref linkend="a" xrefstyle="select: page"/>.</para></step>
+    </procedure>
+    <para>If it fails,<!-- checked
+    against the
+    drawing -->
+    repeat step 3.</para>
+    """
+  with_tool(() => {
+    expect run_for_each_drive(body) == CommandResult {
+      stdout: """
+        T: written
+        G: written
+        H: written
+
+        Step numbers that can't be updated:
+          m.xml:10: the number 3 is printed as it's typed
+
+        """,
+    }
+
+    expect read_file("out/H.xml") is some(manual)
+      and manual.contains(`step 1 a second time</link>, on page <xref linkend="a" xrefstyle=`)
+  })
+}
+
 // Gives each heading with its remarks, which are sorted as text.
 fn sections_of(report: Str) -> List<(Text, List<Text>)> {
   var sections = List<(Text, List<Text>)>()
