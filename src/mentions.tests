@@ -1,3 +1,4 @@
+import ./master { Master }
 import ./samples { lines_of, master_of }
 
 fn fixed_numbers_in(body: Str) -> List<Text> {
@@ -71,6 +72,32 @@ test "a number isn't a step's just because the word comes somewhere before it" {
   )
 
   expect fixed_numbers_in(body).is_empty()
+}
+
+// Each has a line break in the master, in the parsed text, in both or in neither.
+table Filler    | written: Str            | line_breaks: Int {
+  words         | "Öl 高温 "              | 0
+  line_feed     | "\n"                    | 1
+  windows_break | "\r\n"                  | 1
+  old_mac_break | " \r "                  | 1
+  comment       | "<!-- a\nb\n-->"        | 2
+  coded_break   | "&#10;"                 | 0
+  entity        | "&two_lines;"           | 0
+  cdata         | "<![CDATA[a\nb ]]>"     | 1
+  instruction   | "<?page\n?>"            | 1
+  tags          | "<phrase\n></phrase\n>" | 2
+}
+
+test "a number is reported at its own line, whatever comes before it" (gaps: List<List<Filler>>) {
+  var source = "<!DOCTYPE book [<!ENTITY two_lines 'a\nb '>]><book>", line = 2
+  var expected = List<Text>()
+  for number, fillers in gaps {
+    source.add("{fillers.map(filler => filler.written).join("")}step {number}, ")
+    line += fillers.sum(filler => filler.line_breaks)
+    expected.push("{line}: the number {number} is printed as it's typed")
+  }
+
+  expect lines_of(Master.parse("{source}</book>").fixed_numbers) == expected
 }
 
 test "any text can be searched for numbers" (text: Text) {
