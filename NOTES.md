@@ -96,7 +96,7 @@ SPEC.md doesn't say how the master is marked up, so these are decisions for the 
   it's the linked step's in the master, and neither that step nor its alternatives have substeps.
 - In plain text, a number or a substep's letter is reported if it comes straight after "step",
   "steps" or "substep", or after "step no.", even with markup between them. The line that's given
-  is too early if a comment of several lines comes before it in the same text.
+  is the number's own.
 - Manuals are UTF-8, and have no comments or `condition` attributes. Pictures aren't copied, and
   their paths aren't changed.
 - An order whose manual is withheld still counts as using its passages. Unused passages inside

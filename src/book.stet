@@ -1,7 +1,7 @@
 // A DocBook document as a flat list of passages, each with its condition.
 import unicode
 import ./conditions { Condition, Option }
-import ./xml_reader { Content, Doctype, Element, Name, Node, Parsed }
+import ./xml_reader { Content, Doctype, Element, LineStart, Name, Node, Parsed }
 
 const docbook_namespace = "http://docbook.org/ns/docbook"
 const xml_namespace = "http://www.w3.org/XML/1998/namespace"
@@ -21,7 +21,20 @@ pub type Kind =
   | other
 
 // An element or a run of text. `parent` is the position of the element that encloses it.
-pub data Passage { parent: Size?, line: Size, content: Content, kind: Kind, condition: Condition? }
+pub data Passage {
+  parent: Size?,
+  line: Size,
+  later_lines: List<LineStart>,
+  content: Content,
+  kind: Kind,
+  condition: Condition?,
+}
+
+// The line of the master that has this byte of the passage's text.
+pub fn Passage.line_at(self, offset: Size) -> Size {
+  begun = @later_lines.partition_point(start => start.offset <= offset)
+  @later_lines[..begun].last()?.line else @line
+}
 
 // The passages are in document order, so the root comes first.
 pub type Book { pub readonly doctype: Doctype?, pub readonly passages: List<Passage> }
@@ -83,7 +96,7 @@ pub fn Book.from_xml(take parsed: Parsed, edit flaws: List<Remark>) -> Book {
     invariant passages.size == done and is_nested(passages)
     invariant every passage in passages { has_right_kind(passage) }
 
-    Node { parent, line, content } = take node
+    Node { parent, line, later_lines, content } = take node
     if parent is some(at) and not is_open(passages, at) { panic("nodes come in document order") }
 
     var condition: Condition? = none
@@ -98,7 +111,7 @@ pub fn Book.from_xml(take parsed: Parsed, edit flaws: List<Remark>) -> Book {
       }
     }
 
-    passages.push(Passage { parent, line, content, kind: kind_of(content), condition })
+    passages.push(Passage { parent, line, later_lines, content, kind: kind_of(content), condition })
   }
 
   Book { doctype, passages }

@@ -179,13 +179,13 @@ pub fn find_fixed_numbers(
     if passage.content is :element(element) and breaks_text(element.name.local) { lead_in = "" }
     :text(text) = passage.content else continue
 
-    var line = passage.line, done = 0
+    var done = 0
     for span in (numbers_in(text) + letters_in(text)).sorted_by(each => each.start) {
       before = text[done..span.start]
       typed = text[span.start..span.end]
-      line += before.count("\n")
       is_updated = mentions.get(at)?.before.size == span.start
       if not is_updated and seems_a_step("{lead_in} {before}", typed, in_link.has(at)) {
+        line = passage.line_at(span.start)
         remarks.push(Remark { line, message: "the number {typed} is printed as it's typed" })
       }
 

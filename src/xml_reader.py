@@ -5,7 +5,7 @@ from html.entities import html5
 from xml.etree import ElementTree
 from xml.parsers import expat
 
-from stet import Attribute, Content, Doctype, Element, Malformed, Name, Node, Parsed
+from stet import Attribute, Content, Doctype, Element, LineStart, Malformed, Name, Node, Parsed
 
 XML_NAMESPACE = "http://www.w3.org/XML/1998/namespace"
 XMLNS_NAMESPACE = "http://www.w3.org/2000/xmlns/"
@@ -25,7 +25,9 @@ class NodeCollector:
         self.scopes = [{"xml": XML_NAMESPACE}]
         self.new_prefixes = {}
         self.text_pieces = []
+        self.text_size = 0
         self.text_line = 1
+        self.later_lines = []
 
     def doctype(self, name, public_id, system_id):
         if system_id is not None:
@@ -51,7 +53,10 @@ class NodeCollector:
     def data(self, text):
         if not self.text_pieces:
             self.text_line = self.line
+        elif self.line != (self.later_lines[-1].line if self.later_lines else self.text_line):
+            self.later_lines.append(LineStart(self.text_size, self.line))
         self.text_pieces.append(text)
+        self.text_size += len(text.encode())
 
     def comment(self, _text):
         """Without this, ElementTree takes a piece of a long comment for an entity, if it starts with "&"."""
@@ -64,13 +69,15 @@ class NodeCollector:
     def close(self):
         return Parsed(self.declared_doctype, self.nodes)
 
-    def add(self, line, content):
-        self.nodes.append(Node(self.open_positions[-1], line, content))
+    def add(self, line, content, later_lines=()):
+        self.nodes.append(Node(self.open_positions[-1], line, later_lines, content))
 
     def end_text(self):
         if self.text_pieces:
-            self.add(self.text_line, Content.text("".join(self.text_pieces)))
+            self.add(self.text_line, Content.text("".join(self.text_pieces)), tuple(self.later_lines))
             self.text_pieces = []
+            self.text_size = 0
+            self.later_lines = []
 
     def name_of(self, expanded, needs_prefix):
         """Turns ElementTree's "{namespace}local" back into a name with a prefix that's in scope."""

@@ -10,8 +10,12 @@ pub data Element { name: Name, attributes: List<Attribute> }
 
 pub type Content = element(Element) | text(Text) | instruction(Text)
 
+// From this byte on, a text comes from this line. Its own line breaks can't tell that, since
+// comments hide some, and entities add others.
+pub data LineStart { offset: Size, line: Size }
+
 // `parent` is the position of the enclosing element in the list of nodes.
-pub data Node { parent: Size?, line: Size, content: Content }
+pub data Node { parent: Size?, line: Size, later_lines: List<LineStart>, content: Content }
 
 pub data Doctype { name: Text, public_id: Text?, system_id: Text }
 
