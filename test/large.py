@@ -23,7 +23,10 @@ def section(number):
     )
     return f"""<section condition="drive={DRIVES[number % 3]}"><title>Job {number}</title>
 <warning><para>Isolate the drive before <xref linkend="last{number}"/>.</para></warning>
-<procedure>{steps}<step xml:id="last{number}"><para>Test.</para></step></procedure></section>"""
+<caution><para>Work as in <citation>Parts</citation>.</para></caution>
+<procedure>{steps}<step xml:id="last{number}"><para>Test.</para></step></procedure>
+<informaltable><tr><td rowspan="2">M8</td><td>25 Nm</td></tr><tr><td>12 Nm</td></tr></informaltable>
+<bibliolist><biblioentry><abbrev>Parts</abbrev></biblioentry></bibliolist></section>"""
 
 
 def check_manual(path, controller):
