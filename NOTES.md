@@ -1,41 +1,11 @@
 # Notes
 
 ## Open questions
-SPEC.md doesn't say how the master is marked up, so these are decisions for the owner to confirm.
+Both wait for later tickets.
 
-- **How is a passage tagged?** By DocBook's own `condition` attribute, as in
-  `condition="drive=traction,gearless and door=center"`. There is no "not", so a new type never
-  gets a passage that was written before it existed.
-- **What links a warning to a step?** It is inside the step, or either one refers to the other. The
-  link counts even if the cut removes the reference itself, which is the safer reading. A warning
-  that only stands before a step, or is in a sidebar that the step refers to, isn't linked to it.
-  Nor does an `important` count as a warning.
-- **May a cut shorten a warning or a step?** Yes, as long as something is left, since that's how
-  their wording varies. So "Before you start:" can be all that remains of a warning, and a `result`
-  all that remains of a step. Marking the wordings as alternatives guards against that. The
-  other way is to withhold whenever a linked warning loses anything that isn't an alternative.
-- **What are alternative passages?** Siblings with the same `role="choice:NAME"`, and the steps of
-  a `stepalternatives` in which any step is tagged. A manual that is left with none or several is
-  withheld, and not just reported.
-- **What if an order names a type that the master never does?** It is probably misspelled, and its
-  manual would silently lack whole procedures, so it is withheld. A type with no passages of its
-  own therefore has to be named in some condition.
-- **What if the master misspells something?** With `drive=traction,gearles`, gearless manuals lack
-  the passage and nothing is reported, as long as "gearless" is spelled right elsewhere. A list of
-  the valid types would catch that. Most markup that's misspelled is just passed through, so a
-  chapter in a mistyped namespace has no steps or warnings. Should the master have to pass a schema first?
-- **Should a step number in plain text withhold a manual?** "Repeat step 3" has no link, so it
-  can't be checked or updated. For now the report lists it, and the manual is written. Numbers in
-  words, as in "step two", aren't found, even in a link, and nor is the 4 in "steps `<xref/>` to 4".
-  In a link to a step, "step 40 Nm" is taken for step 40. Updating only the numbers that match the
-  master's would stop that, but would leave the stale ones stale.
-- **Are there other references?** A link in an SVG drawing is printed unchecked.
-- **Is "Step 2.a" always the right text for a link?** It's printed in every language.
-- **Does the master's DTD define entities of its own?** It isn't read, so most are refused, but one
-  that shares a name with an HTML character prints as that, as `&phone;` and `&part;` do.
-- **What should a failed run leave?** After exit code 2 or 3 there's no report, and the folder may
-  still have earlier manuals that this run would have withheld. The other way is to remove them all
-  first, which would lose the good ones too.
+- **Should there be a list of the valid types?** With `drive=traction,gearles`, gearless manuals lack
+  the passage and nothing is reported, as long as "gearless" is spelled right elsewhere.
+- **Should links in SVG drawings be checked?** For now they're printed unchecked.
 
 ## Rules that must always hold
 1. A passage is in my manual exactly when its own condition and all the enclosing ones hold.
@@ -51,42 +21,63 @@ SPEC.md doesn't say how the master is marked up, so these are decisions for the 
 9. A printed citation that has an entry in the master has one in my manual.
 
 ## Other rules
+### Input
 - Bad input stops the run before the output folder is touched.
+- A passage is tagged by DocBook's own `condition` attribute. There is no "not", so a new type never
+  gets a passage that was written before it existed.
+- A type's name is compared exactly, including its case, and has no spaces or invisible characters.
+- An order is withheld if no condition names its type, though others for that option are named. So a
+  type with no passages of its own has to be named in some condition.
 - A master is bad input if an id is repeated or doesn't exist, a reference leads to another
   document or to two places at once, or an alternative has no other beside it. Web, mail and phone
   addresses are allowed.
 - It has to be one file, with no XInclude, external entities or uses of parameter entities. Its DTD
-  isn't read, but character names such as `&mdash;` work in the text of a master that has one.
+  isn't read, but HTML's character names, such as `&mdash;`, work in the text of a master that has
+  one. They mean what they do in HTML, whatever that DTD says.
 - A `drive`, `door` or `controller` attribute is refused, and so is a `condition` with DocBook's
-  prefix or a capital in its name, and a `role` that has both `choice:` and a semicolon. DocBook's
-  other profiling attributes, such as `audience`, are passed through.
-- A `citation` refers to each `biblioentry` or `bibliomixed` that has its text in an `abbrev` child.
-  Both texts are the master's, without markup and with any spaces collapsed, and case matters. One
-  kept entry is enough. The first is the one that a message names, and that can link a warning.
-- A type's name is compared exactly, including its case, and has no spaces or invisible characters.
-- A warning outside its step is lost if the cut removes every part of it that refers to the step, or
-  that the step refers to, even if the rest of it stays.
+  prefix or a capital in its name, and a `role` that has both `choice:` and a semicolon. Other
+  misspelled markup is passed through, as are profiling attributes such as `audience`.
+- An order's number names its file, so it can't start with a dot, have a slash, or differ from
+  another only in case. Other columns of the orders are ignored.
+
+### Warnings
+- A `warning`, a `caution` and a `danger` are warnings, and an `important` isn't.
+- A warning is linked to a step if it's inside it, or either one refers to the other. The link counts
+  even if the cut removes the reference. Standing before the step, or in a sidebar that the step
+  refers to, isn't enough.
 - A warning in a substep is linked to that substep, and not to the steps above it.
 - A warning is linked to the closest procedure around it, and to one that's its next sibling in the
   master with only warnings, spaces, comments and processing instructions between. It isn't if it's
   linked to one of that procedure's steps or substeps. A nested procedure's steps are its own.
 - A warning that still has no link is linked to each procedure that it refers to, or refers into.
-  It's lost if the cut removes every part of it that does so.
 - The role `unlinked` undoes a warning's links to procedures, and never a link to a step.
+- A warning that's linked only by references is lost if the cut removes every part of it that makes
+  or receives them, even if the rest of it stays.
 - A warning that's kept though all its steps and procedures are cut is reported, and the manual is
   written.
+
+### What a cut may leave
+- A cut may shorten a warning, a step or an alternative, as long as it still says something.
 - Punctuation, a title, a note, a tip, an `important` or a warning alone doesn't give a step
   something to say, but a picture or a reference does. The same goes for a chosen alternative. One
   that says nothing in the master is deliberate, and passes.
 - A warning that has words of its own in the master has to keep some. Those in its title, its links
   and its pictures' `alt` or `textobject` don't count.
+- Alternatives are siblings with the same `role="choice:NAME"`, and the steps of a
+  `stepalternatives` in which any step is tagged.
 - The rows that a cell spans in the master are kept or cut together, even if the cell is an
   alternative that isn't chosen. A span ends with its `tbody` or other parent, and `rowspan="0"`
   reaches that far. A `morerows` or `rowspan` that isn't a count spans nothing.
+- A `citation` refers to each `biblioentry` or `bibliomixed` that has its text in an `abbrev` child.
+  Both texts are the master's, without markup and with any spaces collapsed, and case matters. One
+  kept entry is enough. The first is the one that a message names, and that can link a warning.
+
+### Step numbers
 - Only `step` elements are numbered, as 1, 1.a, 1.a.i and so on. A step in a `stepalternatives` has
   the number of the step that offers it.
-- Each step's `xreflabel` is replaced by its number, as in "Step 2.a". An `xref` to a step becomes a
-  `link` with that text, unless it has an `endterm` or an `xrefstyle`. A `link`'s style is ignored.
+- Each step's `xreflabel` is replaced by its number, as in "Step 2.a", in every language. An `xref`
+  to a step becomes a `link` with that text, unless it has an `endterm` or an `xrefstyle`. A `link`'s
+  style is ignored.
 - A number that's typed in a link to a step is updated if it's the link's only number, and it either
   follows the word "step" or is the whole text and matches the master's numbering. Any other is
   reported, and so is one that runs into a word or a lone letter, as in "2nd", "2.Then", "2 (b)" or
@@ -95,13 +86,14 @@ SPEC.md doesn't say how the master is marked up, so these are decisions for the 
 - But in "step 2 a second time", with a space and a lone letter after it, the number is updated if
   it's the linked step's in the master, and neither that step nor its alternatives have substeps.
 - In plain text, a number or a substep's letter is reported if it comes straight after "step",
-  "steps" or "substep", or after "step no.", even with markup between them. The line that's given
-  is the number's own.
+  "steps" or "substep", or after "step no.", even with markup between them. The report gives the
+  number's own line, and no manual is withheld for it. Numbers in words aren't looked for.
+
+### Output
 - Manuals are UTF-8, and have no comments or `condition` attributes. Pictures aren't copied, and
   their paths aren't changed.
 - An order whose manual is withheld still counts as using its passages. Unused passages inside
   other unused ones are listed too.
-- An order's number names its file, so it can't start with a dot, have a slash, or differ from
-  another only in case. Other columns of the orders are ignored.
 - Files in the output folder that belong to no listed order are left alone. Runs on one folder take
   turns.
+- After exit code 2 or 3 there's no report, and earlier manuals aren't cleared out.

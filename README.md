@@ -49,12 +49,33 @@ A manual is withheld, and an earlier copy of it is removed, if:
 So if only some elevators have a step's hazard, give them a tagged step or substep with that warning.
 NOTES.md has the smaller rules.
 
+## Limits
+None of these withholds a manual, and only "Repeat step 3" is reported.
+- **Warnings that aren't linked** can be cut: one that only stands before a step or in a sidebar, one
+  with a paragraph or any other element between it and its procedure, and any `important`.
+- **A shortened warning or step** passes, even if "Before you start:" or a `result` is all that's
+  left. Mark the wordings as alternatives to guard against that.
+- **A misspelled type** in `drive=traction,gearles` drops the passage from gearless manuals. A type
+  with no passages of its own still has to be named somewhere, and conditions have no "not".
+- **Most misspelled markup** is passed through, so `role="Choice:a"` offers no alternative, and a
+  chapter in a mistyped namespace has no steps or warnings.
+- **Alternative cells** aren't checked to span the same rows and columns as each other.
+- **A link in an SVG drawing** isn't checked, nor is a citation that matches no entry. An entry
+  that's kept counts even if its `abbrev` is tagged out.
+- **"Repeat step 3" in plain text** is printed as it's typed. "Step two" isn't found, even in a link,
+  and nor is the 4 in "steps `<xref/>` to 4". In a link to a step, "step 40 Nm" is taken for step 40.
+- **"Step 2.a"** is printed in English, whatever the manual's language.
+- **A DTD's own entities** aren't read. Most are refused, but one that shares a name with an HTML
+  character prints as that, as `&phone;` and `&part;` do.
+- **After exit code 2 or 3,** the folder may still have earlier manuals that the run would have
+  withheld.
+
 ## How it's checked
 **Proved,** for any master that's accepted, starting from the parsed XML, conditions and orders:
 - A passage is kept exactly when its own condition and all the enclosing ones hold.
 - A manual is withheld exactly when one of the reasons above applies. That's stated on the markup,
-  so no step, warning, alternative, named type or reference by id can be overlooked. A warning that
-  isn't linked, or that's only shortened, is no reason: see the questions in NOTES.md.
+  so no step, procedure, warning, alternative, cell, citation, named type or reference by id can be
+  overlooked. What's under Limits is no reason.
 - A manual is, byte for byte, the passages that are kept, in the master's order and nesting. Only
   the conditions, the steps' labels and the links to steps are changed.
 - The steps that are kept are numbered 1, 1.a, 1.a.i and so on, with no gaps.
@@ -69,10 +90,12 @@ NOTES.md has the smaller rules.
 - The passages found to be unused are exactly the tagged ones that no order keeps.
 
 The proofs don't rule out a panic. They take as given the lists of attributes that hold or name an
-id, the table of Roman numerals, and what counts as words, a picture or an aside.
+id, the table of Roman numerals, what counts as words, a picture or an aside, the text of a citation
+or an `abbrev`, and the count in a `morerows` or a `rowspan`.
 
 **Only tested:**
 - Reading the files, parsing the XML, the conditions and the orders, and which of them are refused.
+- Reading the text of a citation or an `abbrev`, and the number of rows that a cell asks to span.
 - Which elements have something to say, and which typed numbers are taken for a step's.
 - That an XML parser reads a manual's bytes back as the same passages.
 - That orders get different files. It's proved that their numbers differ.
@@ -82,8 +105,8 @@ id, the table of Roman numerals, and what counts as words, a picture or an aside
   two runs at once are simulated.
 
 Whole runs, with their reports, are compared with a plain model on generated masters in DocBook 4
-and 5. A test shows that those masters reach each kind of step, list and warning, and the first four
-reasons to withhold. A 10 MB master and 108 orders take 5 to 10 seconds and 115 MB.
+and 5. A test shows that those masters reach each kind of step, list and warning, and all but the last
+two reasons to withhold. An 11 MB master and 108 orders take 5 to 10 seconds and 140 MB.
 
 **Checked at run time:** that the parser's nodes come in document order, and that an order's number
 can name a file and start a line of the report.

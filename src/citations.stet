@@ -20,6 +20,7 @@ fn wording(passages: [Passage], element: Size) -> Text {
   unicode.words(text).join(" ")
 }
 
+// Any real book meets the limit on its size, which `wording` needs as ordinary code.
 spec fn reads(passages: [Passage], at: Size, local: Str, text: Str) -> Bool {
   opaque
 
