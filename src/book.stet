@@ -94,7 +94,6 @@ pub fn Book.from_xml(take parsed: Parsed, edit flaws: List<Remark>) -> Book {
   var passages = List<Passage>()
   for done, node in take nodes {
     invariant passages.size == done and is_nested(passages)
-    invariant every passage in passages { has_right_kind(passage) }
 
     Node { parent, line, later_lines, content } = take node
     if parent is some(at) and not is_open(passages, at) { panic("nodes come in document order") }

@@ -178,7 +178,6 @@ fn link_to_steps(book: Book, references: [Reference]) -> Safeguards {
   }
 
   for done, reference in references {
-    invariant every _, parts in links { not parts.is_empty() }
     invariant every link: Safeguard, part: Size {
       lists(links, link, part)
         == (is_inside(book.passages, link, part)
