@@ -1,11 +1,8 @@
 # Notes
 
 ## Open questions
-Both wait for later tickets.
-
-- **Should there be a list of the valid types?** With `drive=traction,gearles`, gearless manuals lack
-  the passage and nothing is reported, as long as "gearless" is spelled right elsewhere.
-- **Should links in SVG drawings be checked?** For now they're printed unchecked.
+- **Should links in SVG drawings be checked?** For now they're printed unchecked. This waits for a
+  later ticket.
 
 ## Rules that must always hold
 1. A passage is in my manual exactly when its own condition and all the enclosing ones hold.
@@ -19,6 +16,11 @@ Both wait for later tickets.
 8. A row in my manual has all its cells, alternatives aside, and a cell has all the rows that it
    spans.
 9. A printed citation that has an entry in the master has one in my manual.
+10. The check passes exactly when every elevator in the catalog would get its manual if ordered.
+11. The condition under a reason holds for exactly those of the catalog's elevators that a run would
+    give that reason.
+12. With a catalog, I never get a manual for an elevator outside it, or from a master that names a
+    type outside it. A manual that I do get is the same as without the catalog.
 
 ## Other rules
 ### Input
@@ -27,7 +29,7 @@ Both wait for later tickets.
   gets a passage that was written before it existed.
 - A type's name is compared exactly, including its case, and has no spaces or invisible characters.
 - An order is withheld if no condition names its type, though others for that option are named. So a
-  type with no passages of its own has to be named in some condition.
+  type with no passages of its own has to be named in some condition, even if the catalog lists it.
 - A master is bad input if an id is repeated or doesn't exist, a reference leads to another
   document or to two places at once, or an alternative has no other beside it. Web, mail and phone
   addresses are allowed.
@@ -39,6 +41,27 @@ Both wait for later tickets.
   misspelled markup is passed through, as are profiling attributes such as `audience`.
 - An order's number names its file, so it can't start with a dot, have a slash, or differ from
   another only in case. Other columns of the orders are ignored.
+
+### The catalog
+- It's read like the orders: columns are found by name, and other columns and blank rows are
+  ignored. No manual replaces or removes it.
+- It's bad input if a column is missing, a cell is blank, a name couldn't stand in a condition, or
+  it has no elevators or over 10,000 different ones. Only its first fault is reported.
+- A name in it can't have a semicolon, or a control character, which a report couldn't print.
+- A type that it lacks is reported once for each line of the master that names it, even in a passage
+  that nobody uses. The line is where the tagged element starts. A master that's bad input for
+  another reason is refused for that first.
+- An order outside it is withheld for that reason alone, and still counts as using its passages.
+
+### The check
+- Reasons with the same line and the same printed words are one, and so are spare warnings. They're
+  sorted by line, then by their words. All sorting of text is by bytes.
+- A spare warning counts only for the elevators whose manuals would be written.
+- The condition under each uses the fewest options that tell its elevators from the catalog's others.
+  A tie goes to drive, then door. It may also hold for elevators that aren't in the catalog.
+- It has a clause for each combination of those options' types, and clauses that differ only in the
+  last option's type are merged. The types are sorted, and then the clauses.
+- The unused passages and the numbers that can't be updated are listed as in a run, without merging.
 
 ### Warnings
 - A `warning`, a `caution` and a `danger` are warnings, and an `important` isn't.
