@@ -2,6 +2,7 @@
 import csv
 import unicode
 import ./conditions { Configuration }
+import ./sheet { BadSheet, next_row, open_sheet, required_cell }
 
 // It names a file, and starts a line of the report.
 pub type OrderNumber = Text
@@ -12,8 +13,6 @@ pub type OrderNumber = Text
     and not it.has('\0')
 
 pub data Order { number: OrderNumber, configuration: Configuration }
-
-pub data BadOrders { line: Size, message: Text }
 
 const columns: List<Text> = ["order", "drive", "door", "controller"]
 
@@ -26,33 +25,17 @@ pub spec fn have_own_numbers(orders: [Order]) -> Bool {
 pub fn parse_orders(text: Str) -> List<Order> {
   claim if succeeds { have_own_numbers(result) }
 
-  read_rows(text) catch csv.ParseError(e) {
-    fail BadOrders { line: e.line, message: "{e.kind.message()}" }
-  }
-}
-
-fn read_rows(text: Str) -> List<Order> {
-  claim if succeeds { have_own_numbers(result) }
-
-  var rows = csv.named_reader(text, ',')
-  rows.rename_columns(name => name.trim().lower_ascii())
-  for column in columns {
-    if not rows.names.has(column) {
-      fail BadOrders { line: 1, message: "there's no column named {column}" }
-    }
-  }
+  var rows = open_sheet(text, columns)
 
   // Numbers that differ only in case would be one file on some disks.
   var orders = List<Order>(), lines_by_key = Map<Text, Size>()
-  while rows.next() {
+  while next_row(edit rows) {
     invariant every order in orders { lines_by_key.has(unicode.name_key(order.number)) }
-
-    if rows.row.all(cell => cell.is_blank()) { continue }
 
     order = read_order(rows)
     key = unicode.name_key(order.number)
     if lines_by_key.get(key) is some(earlier) {
-      fail BadOrders { line: rows.line, message: "order {order.number} is also on line {earlier}" }
+      fail BadSheet { line: rows.line, message: "order {order.number} is also on line {earlier}" }
     }
 
     lines_by_key[key] = rows.line
@@ -65,7 +48,7 @@ fn read_rows(text: Str) -> List<Order> {
 fn read_order(rows: csv.Reader) -> Order {
   written = required_cell(rows, "order")
   number = as_order_number(written)
-    else fail BadOrders { line: rows.line, message: "\"{written}\" can't be the name of a file" }
+    else fail BadSheet { line: rows.line, message: "\"{written}\" can't be the name of a file" }
 
   configuration = Configuration {
     drive: required_cell(rows, "drive"),
@@ -74,15 +57,6 @@ fn read_order(rows: csv.Reader) -> Order {
   }
 
   Order { number, configuration }
-}
-
-fn required_cell(rows: csv.Reader, column: Str) -> Text {
-  cell = unicode.trim(rows.get(column) else panic("the header was checked"))
-  if cell.is_empty() {
-    fail BadOrders { line: rows.line, message: "the {column} is blank" }
-  }
-
-  cell
 }
 
 fn as_order_number(written: Str) -> OrderNumber? {
