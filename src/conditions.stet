@@ -90,6 +90,10 @@ fn parse_requirement(text: Str) -> Requirement {
   option = Option.from_name(name.trim())
     else fail BadCondition { reason: "\"{name.trim()}\" isn't drive, door or controller" }
 
+  Requirement { option, types: parse_types(listed) }
+}
+
+pub fn parse_types(listed: Str) -> List<Text> {
   var types = List<Text>()
   for part in listed.split(',') {
     type_name = unicode.trim(part)
@@ -100,11 +104,11 @@ fn parse_requirement(text: Str) -> Requirement {
     types.push(type_name)
   }
 
-  Requirement { option, types }
+  types
 }
 
-// These would be part of an operator that conditions don't have, as in "a|b".
-const not_in_type_names = ascii_set("=|&!()*'\"")
+// These would end a clause, or be part of an operator that conditions don't have, as in "a|b".
+const not_in_type_names = ascii_set(";=|&!()*'\"")
 
 // With a character that can't be seen, a name would look right but match no order.
 fn is_type_name(text: Str) -> Bool {
