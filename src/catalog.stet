@@ -1,5 +1,6 @@
 // The elevators that the maker builds, which are listed in a CSV file.
 import csv
+import ./book { Book, Passage, Remark, names_type }
 import ./conditions { Configuration, Option, parse_types }
 import ./sheet { BadSheet, next_row, open_sheet, required_cell }
 
@@ -52,4 +53,36 @@ fn types_in_cell(rows: csv.Reader, option: Option) -> Set<Text> {
 // them.
 fn can_be_pasted(name: Str) -> Bool {
   not name.chars.any(c => c.is_unsafe_to_print() or c is '\u{fffe}' | '\u{ffff}')
+}
+
+spec fn Catalog.has_type(self, option: Option, name: Str) -> Bool {
+  any elevator in @elevators { elevator.type_of(option) == name }
+}
+
+// Whether it has every type that any condition names, even in a passage that nobody uses.
+pub spec fn Catalog.covers(self, passages: [Passage]) -> Bool {
+  opaque
+
+  every option: Option, name: Text {
+    if names_type(passages, option, name) { @has_type(option, name) }
+  }
+}
+
+pub fn Catalog.missing_types(self, book: Book) -> List<Remark> {
+  claim result.is_empty() == @covers(book.passages)
+
+  var missing = Set<Remark>()
+  for option in Option.all {
+    known = Set.of(@elevators.map(elevator => Text(elevator.type_of(option))))
+    for passage in book.passages {
+      condition = passage.condition else continue
+      for name in condition.types_of(option) {
+        if known.has(name) { continue }
+        message = "the catalog has no {option.name} type \"{name}\""
+        missing.put(Remark { line: passage.line, message })
+      }
+    }
+  }
+
+  missing.keys().sorted_by(remark => remark.line)
 }

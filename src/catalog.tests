@@ -1,3 +1,5 @@
+import ./samples { lines_of, master_of }
+
 const header = "drive,door,controller\n"
 
 fn elevators_in(text: Str) -> List<Text> {
@@ -61,4 +63,20 @@ test "a row for billions of combinations isn't worked through" {
 
   same = "\"{"a,".repeat(2000)}a\""
   expect elevators_in("{header}{same},{same},{same}\n") == ["a a a"]
+}
+
+test "each type that the catalog lacks for its option is reported, once for each line" {
+  catalog = Catalog.parse("{header}traction,center,relay\nhydraulic,side,can\n")
+  master = master_of("""
+    <section condition='drive=hydraulic and door=center'>
+      <para condition='door=swing; door=swing,relay'/><para condition='door=swing'/>
+      <para condition='door=swing and drive=traction,Traction'/>
+    </section>
+    """)
+  expect lines_of(catalog.missing_types(master.book)) == [
+    `2: the catalog has no door type "swing"`,
+    `2: the catalog has no door type "relay"`,
+    `3: the catalog has no drive type "Traction"`,
+    `3: the catalog has no door type "swing"`,
+  ]
 }

@@ -1,7 +1,9 @@
-// manuals MASTER ORDERS OUT
+// manuals [--catalog CATALOG] MASTER ORDERS OUT
 import cli
 import io
 import printf
+import ./book { Remark }
+import ./catalog { Catalog }
 import ./master { Master }
 import ./orders { Order, parse_orders }
 import ./publish { is_fit, is_settled, manual_path, publish, verdicts_for }
@@ -16,20 +18,39 @@ claim never uses files except [files.read, publish.publish]
 
 // Cuts a master DocBook manual down to each ordered elevator, and writes it to OUT/ORDER.xml.
 data Options {
-  master: cli.File,  // the master manual
-  orders: cli.File,  // a CSV file with the columns order, drive, door and controller
-  out: cli.File,     // the folder for the manuals
+  master: cli.File,    // the master manual
+  orders: cli.File,    // a CSV file with the columns order, drive, door and controller
+  out: cli.File,       // the folder for the manuals
+  catalog: cli.File?,  // a CSV file of the elevators that are built, by drive, door and controller
 }
 
-Options is cli.Cli { master as "MASTER", orders as "ORDERS", out as "OUT" }
+Options is cli.Cli {
+  master as "MASTER", orders as "ORDERS", out as "OUT", catalog as "--catalog CATALOG"
+}
 
 type Failure = bad_input(List<Text>) | output_failed(Text)
 
 fn read_master(file: cli.File) -> Master {
   source = io.read(file.path()) catch e { fail Failure.bad_input([e.unquoted()]) }
-  Master.parse(source) catch e {
-    fail Failure.bad_input(e.flaws.map(flaw => "{file.setting()}:{flaw.line}: {flaw.message}"))
+  Master.parse(source) catch e { fail bad_master(file, e.flaws) }
+}
+
+fn bad_master(file: cli.File, flaws: [Remark]) -> Failure {
+  :bad_input(flaws.map(flaw => "{file.setting()}:{flaw.line}: {flaw.message}"))
+}
+
+fn read_catalog(file: cli.File) -> Catalog {
+  text = io.read_text(file.path()) catch e { fail Failure.bad_input([e.unquoted()]) }
+  Catalog.parse(text) catch e {
+    fail Failure.bad_input(["{file.setting()}:{e.line}: {e.message}"])
   }
+}
+
+fn refuse_missing_types(file: cli.File, master: Master, catalog: Catalog) {
+  claim succeeds == catalog.covers(master.book.passages)
+
+  missing = catalog.missing_types(master.book)
+  if not missing.is_empty() { fail bad_master(file, missing) }
 }
 
 fn read_orders(file: cli.File) -> List<Order> {
@@ -43,7 +64,8 @@ fn protect_inputs(options: Options, orders: [Order]) {
   for order in orders {
     path = manual_path(options.out.path(), order)
     is_input = (io.is_same_file(path, options.master.path())
-        or io.is_same_file(path, options.orders.path())) catch e {
+        or io.is_same_file(path, options.orders.path())
+        or (options.catalog is some(catalog) and io.is_same_file(path, catalog.path()))) catch e {
       fail Failure.output_failed(e.unquoted())
     }
 
@@ -69,6 +91,8 @@ fn run(options: Options) -> u8 {
   claim if fails Failure.bad_input(_) { issue never called }
 
   master = read_master(options.master)
+  catalog = options.catalog.map(file => read_catalog(file))
+  if catalog is some(built) { refuse_missing_types(options.master, master, built) }
   orders = read_orders(options.orders)
   protect_inputs(options, orders)
   issue(options, master, orders)

@@ -377,6 +377,57 @@ test "step numbers are updated, left to the stylesheet or reported at their own 
   })
 }
 
+const catalog_csv = """
+  drive,door,controller,family
+  "traction, gearless","center,side","relay,can",Tower
+  hydraulic,"side,swing",relay,Low rise
+  traction,side,can,Listed again
+
+  """
+
+// The body starts on the master's second line.
+fn with_catalog(body: Str, scene: fn()) {
+  all_types = "drive=traction,gearless,hydraulic; door=center,side,swing; controller=relay,can"
+  with_tool(() => {
+    write_file("c.csv", catalog_csv)
+    write_file("m.xml", "<book condition=\"{all_types}\">\n{body}\n</book>\n")
+    scene()
+  })
+}
+
+test "a type that the catalog lacks is bad input" with scenarios {
+  with_catalog(`<para condition="drive=traction,hydralic">Lock the main switch.</para>`, () => {
+    expect run_command("--catalog c.csv m.xml o.csv out")
+      == refusal(`m.xml:2: the catalog has no drive type "hydralic"`)
+    expect read_file("out/H.xml") is none
+    expect run_command("m.xml o.csv out").exit_code == 0
+  })
+}
+
+test "so is a catalog that's bad or missing" with scenarios {
+  with_catalog("", () => {
+    write_file(
+      "c.csv",
+      "drive,door,controller\ntraction,center,relay\ntraction gearless,side,can\n",
+    )
+    expect run_command("--catalog c.csv m.xml o.csv out")
+      == refusal(`c.csv:3: "traction gearless" isn't the name of a type`)
+    expect run_command("--catalog none.csv m.xml o.csv out")
+      == refusal("none.csv: no such file or folder")
+    expect read_file("out/H.xml") is none
+  })
+}
+
+test "a manual never replaces or removes the catalog" with scenarios {
+  with_catalog("", () => {
+    write_file("out/T.xml", catalog_csv)
+    write_file("o.csv", "{header}T,{each("traction", "misspelled")},center,relay\n")
+    expect run_command("--catalog out/T.xml m.xml o.csv out")
+      == refusal("the manual for T would replace an input")
+    expect read_file("out/T.xml") == catalog_csv
+  })
+}
+
 // Gives each heading with its remarks, which are sorted as text.
 fn sections_of(report: Str) -> List<(Text, List<Text>)> {
   var sections = List<(Text, List<Text>)>()
