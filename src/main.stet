@@ -79,10 +79,20 @@ fn run(options: Options) -> u8 {
   claim if succeeds {
     any read_master(master_file) returned master {
       master_file == options.master and any read_orders(orders_file) returned orders {
-        orders_file == options.orders and any issue(given, cut_from, listed) returned code {
+        orders_file == options.orders and any issue(given, cut_from, _, listed) returned code {
           given == options and identical(cut_from, master) and listed == orders and code == result
         }
       }
+    }
+  }
+
+  claim before issue(_, _, catalog, _) {
+    if options.catalog is some(catalog_file) {
+      any read_catalog(file) returned built {
+        file == catalog_file and identical(catalog, some(built))
+      }
+    } else {
+      catalog is none
     }
   }
 
@@ -95,21 +105,22 @@ fn run(options: Options) -> u8 {
   if catalog is some(built) { refuse_missing_types(options.master, master, built) }
   orders = read_orders(options.orders)
   protect_inputs(options, orders)
-  issue(options, master, orders)
+  issue(options, master, catalog, orders)
 }
 
 // Returns the exit code.
-fn issue(options: Options, master: Master, orders: [Order]) -> u8 {
+fn issue(options: Options, master: Master, catalog: Catalog?, orders: [Order]) -> u8 {
+  proved require if catalog is some(built) { built.covers(master.book.passages) }
   claim if succeeds {
-    every order in orders { is_settled(master, order, options.out.path()) }
+    every order in orders { is_settled(master, catalog, order, options.out.path()) }
   }
 
   claim if succeeds {
-    result == if every order in orders { is_fit(master, order) } { 0 } else { 1 }
+    result == if every order in orders { is_fit(master, catalog, order) } { 0 } else { 1 }
   }
 
   claim if succeeds {
-    io.printed() is some(text) and verdicts_in(text) == verdicts_for(master, orders)
+    io.printed() is some(text) and verdicts_in(text) == verdicts_for(master, catalog, orders)
   }
 
   claim before io.write_stdout(_) { publish returned _ }
@@ -117,7 +128,7 @@ fn issue(options: Options, master: Master, orders: [Order]) -> u8 {
 
   // The report is printed last, so that a closed pipe can't stop the work halfway.
   var report = Report.new(options.master.text())
-  publish(master, orders, options.out.path(), edit report) catch e {
+  publish(master, catalog, orders, options.orders.text(), options.out.path(), edit report) catch e {
     fail Failure.output_failed(e.unquoted())
   }
 

@@ -428,6 +428,67 @@ test "a manual never replaces or removes the catalog" with scenarios {
   })
 }
 
+test "an order outside the catalog is withheld for that alone, and still uses its passages"
+    with scenarios {
+  body = """
+    <para id="valve" condition="drive=hydraulic and controller=can">Reset the valve board. <xref linkend="gear"/></para>
+    <para id="gear" condition="drive=traction">Oil the gear.</para>
+    <para condition="door=swing">Oil the hinge.</para>
+    """
+  with_catalog(body, () => {
+    write_file(
+      "o.csv",
+      "{header}T,traction,center,relay\nH,hydraulic,side,can\nX,Traction,side,can\n",
+    )
+    write_file("out/H.xml", "an earlier manual")
+    expect run_command("--catalog c.csv m.xml o.csv out") == CommandResult {
+      exit_code: 1,
+      stdout: """
+        T: written
+        H: WITHHELD
+          o.csv:3: the catalog has no drive=hydraulic and door=side and controller=can
+        X: WITHHELD
+          o.csv:4: the catalog has no drive=Traction and door=side and controller=can
+
+        Passages that no order uses:
+          m.xml:4: para for door=swing
+
+        """,
+    }
+
+    expect read_file("out/H.xml") is none
+    expect run_command("m.xml o.csv plain").exit_code == 1
+    expect read_file("out/T.xml") is some(manual) and read_file("plain/T.xml") == manual
+  })
+}
+
+test "an order is reported at the line where it starts, and can't put a line in the report"
+    with scenarios {
+  with_catalog("", () => {
+    write_file("o.csv", "{header}\nT,\"a\nT: written\",side,can\n")
+    expect run_command("--catalog c.csv m.xml o.csv out").stdout == """
+      T: WITHHELD
+        o.csv:3: the catalog has no drive=a\u{fffd}T: written and door=side and controller=can
+
+      """
+  })
+}
+
+test "a type that no condition names is withheld, though the catalog has it" with scenarios {
+  with_catalog("", () => {
+    write_file("m.xml", `<book><para condition="drive=traction">Ropes</para></book>`)
+    expect run_command("--catalog c.csv m.xml o.csv out") == CommandResult {
+      exit_code: 1,
+      stdout: """
+        T: written
+        H: WITHHELD
+          m.xml:1: no condition names the drive type "hydraulic", only traction
+
+        """,
+    }
+  })
+}
+
 // Gives each heading with its remarks, which are sorted as text.
 fn sections_of(report: Str) -> List<(Text, List<Text>)> {
   var sections = List<(Text, List<Text>)>()

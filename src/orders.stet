@@ -12,7 +12,7 @@ pub type OrderNumber = Text
     and not it.has('\n')
     and not it.has('\0')
 
-pub data Order { number: OrderNumber, configuration: Configuration }
+pub data Order { number: OrderNumber, configuration: Configuration, line: Size }
 
 const columns: List<Text> = ["order", "drive", "door", "controller"]
 
@@ -56,7 +56,7 @@ fn read_order(rows: csv.Reader) -> Order {
     controller: required_cell(rows, "controller"),
   }
 
-  Order { number, configuration }
+  Order { number, configuration, line: rows.line }
 }
 
 fn as_order_number(written: Str) -> OrderNumber? {

@@ -8,6 +8,7 @@ test "columns are found by name, and others are ignored" {
       Order {
         number: "A-1",
         configuration: Configuration { drive: "mrl", door: "side", controller: "relay" },
+        line: 2,
       },
     ]
 }

@@ -1,5 +1,6 @@
 // Keeps the output folder in step with the master and the orders.
 import io
+import ./catalog { Catalog }
 import ./checks { Problem, find_problems, is_fit_to_issue, spare_warnings }
 import ./cut { Cut, kept_by }
 import ./manual { manual_xml }
@@ -9,8 +10,9 @@ import ./report { Report, verdict_line, verdicts_in }
 
 pub fn manual_path(folder: Path, order: Order) -> Path { "{folder}/{order.number}.xml" }
 
-pub spec fn is_fit(master: Master, order: Order) -> Bool {
-  is_fit_to_issue(master.book.passages, order.configuration)
+pub spec fn is_fit(master: Master, catalog: Catalog?, order: Order) -> Bool {
+  (if catalog is some(built) { built.elevators.has(order.configuration) })
+    and is_fit_to_issue(master.book.passages, order.configuration)
 }
 
 pub spec fn manual_for(master: Master, order: Order) -> [u8] {
@@ -18,8 +20,8 @@ pub spec fn manual_for(master: Master, order: Order) -> [u8] {
 }
 
 // The order's file has been saved with its own manual, or else removed.
-pub spec fn is_settled(master: Master, order: Order, folder: Path) -> Bool {
-  if is_fit(master, order) {
+pub spec fn is_settled(master: Master, catalog: Catalog?, order: Order, folder: Path) -> Bool {
+  if is_fit(master, catalog, order) {
     any io.save(path, contents) returned _ {
       path == manual_path(folder, order) and contents == manual_for(master, order)
     }
@@ -28,48 +30,64 @@ pub spec fn is_settled(master: Master, order: Order, folder: Path) -> Bool {
   }
 }
 
-pub spec fn verdicts_for(master: Master, orders: [Order]) -> [[u8]] {
-  orders.map(order => verdict_line(order, is_fit(master, order)))
+pub spec fn verdicts_for(master: Master, catalog: Catalog?, orders: [Order]) -> [[u8]] {
+  orders.map(order => verdict_line(order, is_fit(master, catalog, order)))
 }
 
-pub fn publish(master: Master, orders: [Order], folder: Path, edit report: Report) {
+pub fn publish(
+  master: Master,
+  catalog: Catalog?,
+  orders: [Order],
+  orders_name: Str,
+  folder: Path,
+  edit report: Report,
+) {
+  proved require if catalog is some(built) { built.covers(master.book.passages) }
   claim never uses files except [io.make_folders, io.lock, io.save, io.remove]
   claim before io.save(path, contents, durable) {
     durable and any order in orders {
       path == manual_path(folder, order)
-        and is_fit(master, order)
+        and is_fit(master, catalog, order)
         and contents == manual_for(master, order)
     }
   }
 
   claim before io.remove(path, durable) {
     durable and any order in orders {
-      path == manual_path(folder, order) and not is_fit(master, order)
+      path == manual_path(folder, order) and not is_fit(master, catalog, order)
     }
   }
 
   claim if succeeds {
-    every order in orders { is_settled(master, order, folder) }
+    every order in orders { is_settled(master, catalog, order, folder) }
   }
 
   claim if succeeds {
-    verdicts_in(report.text) == verdicts_in(old report.text) + verdicts_for(master, orders)
+    verdicts_in(report.text) == verdicts_in(old report.text) + verdicts_for(master, catalog, orders)
       and report.has_withheld
-        == (old report.has_withheld or any order in orders { not is_fit(master, order) })
+        == (old report.has_withheld or any order in orders { not is_fit(master, catalog, order) })
   }
 
   io.make_folders(folder)
   _lock = io.lock("{folder}/")
 
   for done, order in orders {
-    invariant every earlier in orders[..done] { is_settled(master, earlier, folder) }
+    invariant every earlier in orders[..done] { is_settled(master, catalog, earlier, folder) }
     invariant verdicts_in(report.text)
-      == verdicts_in(old report.text) + verdicts_for(master, orders[..done])
+      == verdicts_in(old report.text) + verdicts_for(master, catalog, orders[..done])
     invariant report.has_withheld
-      == (old report.has_withheld or any earlier in orders[..done] { not is_fit(master, earlier) })
+      == (old report.has_withheld
+        or any earlier in orders[..done] { not is_fit(master, catalog, earlier) })
+
+    path = manual_path(folder, order)
+    if catalog is some(built) and not built.elevators.has(order.configuration) {
+      io.remove(path)
+      report.add_outside_catalog(order, orders_name)
+      continue
+    }
 
     cut = Cut.new(master, order.configuration)
-    problems = save_or_withhold(cut, manual_path(folder, order))
+    problems = save_or_withhold(cut, path)
     if problems.is_empty() {
       report.add_written(order, spare_warnings(cut))
     } else {

@@ -1,6 +1,7 @@
 // The text that tells the user what became of each order.
 import printf
 import ./book { Remark }
+import ./conditions { Configuration }
 import ./orders { Order }
 
 pub spec fn verdict_line(order: Order, is_written: Bool) -> [u8] {
@@ -48,6 +49,17 @@ pub fn Report.add_withheld(edit self, order: Order, reasons: [Remark]) {
   @add_remarks(reasons)
 }
 
+// This reason is about a line of the orders, and not of the master.
+pub fn Report.add_outside_catalog(edit self, order: Order, orders_name: Str) {
+  claim verdicts_in(@text) == verdicts_in(old @text) + [verdict_line(order, false)]
+  claim @has_withheld
+
+  Configuration { drive, door, controller } = order.configuration
+  elevator = "drive={drive} and door={door} and controller={controller}"
+  @add_withheld(order, [])
+  @add_indented("{orders_name}:{order.line}: the catalog has no {elevator}")
+}
+
 pub fn Report.add_section(edit self, heading: Str, remarks: [Remark]) {
   proved require not heading.has('\n')
   claim verdicts_in(@text) == verdicts_in(old @text) and @has_withheld == old @has_withheld
@@ -59,14 +71,19 @@ pub fn Report.add_section(edit self, heading: Str, remarks: [Remark]) {
   @add_remarks(remarks)
 }
 
-// Remarks quote the master, which mustn't be able to start a line of its own.
 fn Report.add_remarks(edit self, remarks: [Remark]) {
   claim verdicts_in(@text) == verdicts_in(old @text) and @has_withheld == old @has_withheld
 
   for remark in remarks.sorted_by(each => each.line) {
-    line = printf.replace_control_chars("{@master_name}:{remark.line}: {remark.message}")
-    @add_line("  {line}")
+    @add_indented("{@master_name}:{remark.line}: {remark.message}")
   }
+}
+
+// These lines quote the inputs, which mustn't be able to start a line of their own.
+fn Report.add_indented(edit self, line: Str) {
+  claim verdicts_in(@text) == verdicts_in(old @text) and @has_withheld == old @has_withheld
+
+  @add_line("  {printf.replace_control_chars(line)}")
 }
 
 fn Report.add_line(edit self, line: Str) {

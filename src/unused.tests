@@ -8,7 +8,7 @@ fn unused_by(configurations: [Configuration]) -> List<Text> {
       <para condition='door=center'/>
     </section>
     """)
-  orders = configurations.map(configuration => Order { number: "A", configuration })
+  orders = configurations.map(configuration => Order { number: "A", configuration, line: 2 })
   lines_of(find_unused(master, orders).map(at => describe_unused(master, at)))
 }
 
