@@ -65,6 +65,16 @@ pub fn Condition.types_of(self, option: Option) -> List<Text> {
   types
 }
 
+// Writes the clauses out, sorted by their text.
+pub fn Condition.of(unsorted: [Clause]) -> Condition {
+  clauses = unsorted.sorted_by(clause => clause.written())
+  Condition { written: clauses.map(clause => clause.written()).join("; "), clauses }
+}
+
+fn Clause.written(self) -> Text {
+  @requirements.map(each => "{each.option.name}={each.types.join(",")}").join(" and ")
+}
+
 pub fn Condition.parse(written: Str) -> Condition {
   var clauses = List<Clause>()
   for clause in written.split(';') {
