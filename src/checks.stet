@@ -380,6 +380,13 @@ fn split_spans(cut: Cut) -> List<Problem> {
     .map(cell => Problem.split_span(cell.at))
 }
 
+// A run and the check both go by this.
+pub fn reasons_to_withhold(cut: Cut) -> List<Remark> {
+  claim result.is_empty() == is_fit_to_issue(cut.master.book.passages, cut.configuration)
+
+  find_problems(cut).map(problem => problem.explain(cut.master.book))
+}
+
 pub fn Problem.explain(self, book: Book) -> Remark {
   match self {
     :nothing_kept => book.remark(0, "doesn't apply to this elevator")

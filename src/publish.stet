@@ -1,7 +1,8 @@
 // Keeps the output folder in step with the master and the orders.
 import io
+import ./book { Remark }
 import ./catalog { Catalog }
-import ./checks { Problem, find_problems, is_fit_to_issue, spare_warnings }
+import ./checks { is_fit_to_issue, reasons_to_withhold, spare_warnings }
 import ./cut { Cut, kept_by }
 import ./manual { manual_xml }
 import ./master { Master }
@@ -87,27 +88,27 @@ pub fn publish(
     }
 
     cut = Cut.new(master, order.configuration)
-    problems = save_or_withhold(cut, path)
-    if problems.is_empty() {
+    reasons = save_or_withhold(cut, path)
+    if reasons.is_empty() {
       report.add_written(order, spare_warnings(cut))
     } else {
-      report.add_withheld(order, problems.map(problem => problem.explain(master.book)))
+      report.add_withheld(order, reasons)
     }
   }
 }
 
 // Returns the reasons for withholding the manual, if there are any.
-fn save_or_withhold(cut: Cut, path: Path) -> List<Problem> {
+fn save_or_withhold(cut: Cut, path: Path) -> List<Remark> {
   spec can_issue = is_fit_to_issue(cut.master.book.passages, cut.configuration)
   claim if succeeds { result.is_empty() == can_issue }
   claim if succeeds and can_issue { save_manual(path: path) returned _ }
   claim if succeeds and not can_issue { io.remove(path: path) returned _ }
 
-  problems = find_problems(cut)
+  reasons = reasons_to_withhold(cut)
 
   // A manual from an earlier run would otherwise be shipped as if it had passed.
-  if problems.is_empty() { save_manual(cut, path) } else { io.remove(path) }
-  problems
+  if reasons.is_empty() { save_manual(cut, path) } else { io.remove(path) }
+  reasons
 }
 
 fn save_manual(cut: Cut, path: Path) {

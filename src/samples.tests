@@ -1,6 +1,6 @@
 // What the tests of several modules share.
 import ./book { Remark }
-import ./checks { find_problems }
+import ./checks { reasons_to_withhold }
 import ./conditions { Configuration }
 import ./cut { Cut }
 import ./master { Master }
@@ -24,7 +24,5 @@ const all_types = "<para condition='drive=traction,hydraulic; door=center,side'/
 
 pub fn problems_for(configuration: Configuration, body: Str) -> List<Text> {
   master = master_of(body + all_types)
-  lines_of(
-    find_problems(Cut.new(master, configuration)).map(problem => problem.explain(master.book))
-  )
+  lines_of(reasons_to_withhold(Cut.new(master, configuration)))
 }
