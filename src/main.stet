@@ -1,4 +1,5 @@
 // manuals [--catalog CATALOG] MASTER ORDERS OUT
+// manuals --check --catalog CATALOG MASTER
 import cli
 import io
 import printf
@@ -6,8 +7,9 @@ import ./book { Remark }
 import ./catalog { Catalog }
 import ./master { Master }
 import ./orders { Order, parse_orders }
-import ./publish { is_fit, is_settled, manual_path, publish, verdicts_for }
+import ./publish { fills_any_order, is_fit, is_settled, manual_path, publish, verdicts_for }
 import ./report { Report, verdicts_in }
+import ./survey { Survey }
 import ./unused { describe_unused, find_unused }
 
 // Only save_manual writes a file, and its callers have to prove that the manual passes the checks.
@@ -18,15 +20,19 @@ claim never uses files except [files.read, publish.publish]
 
 // Cuts a master DocBook manual down to each ordered elevator, and writes it to OUT/ORDER.xml.
 data Options {
-  master: cli.File,    // the master manual
-  orders: cli.File,    // a CSV file with the columns order, drive, door and controller
-  out: cli.File,       // the folder for the manuals
+  master: cli.File,  // the master manual
+  orders: cli.File?,  // a CSV file with the columns order, drive, door and controller
+  out: cli.File?,  // the folder for the manuals
   catalog: cli.File?,  // a CSV file of the elevators that are built, by drive, door and controller
+  check: Bool,  // judge each elevator in the catalog, without ORDERS or OUT, and write no file
 }
 
 Options is cli.Cli {
   master as "MASTER", orders as "ORDERS", out as "OUT", catalog as "--catalog CATALOG"
 }
+
+// The files of a run that writes manuals.
+data Job { master: cli.File, orders: cli.File, out: cli.File, catalog: cli.File? }
 
 type Failure = bad_input(List<Text>) | output_failed(Text)
 
@@ -60,12 +66,12 @@ fn read_orders(file: cli.File) -> List<Order> {
   }
 }
 
-fn protect_inputs(options: Options, orders: [Order]) {
+fn protect_inputs(job: Job, orders: [Order]) {
   for order in orders {
-    path = manual_path(options.out.path(), order)
-    is_input = (io.is_same_file(path, options.master.path())
-        or io.is_same_file(path, options.orders.path())
-        or (options.catalog is some(catalog) and io.is_same_file(path, catalog.path()))) catch e {
+    path = manual_path(job.out.path(), order)
+    is_input = (io.is_same_file(path, job.master.path())
+        or io.is_same_file(path, job.orders.path())
+        or (job.catalog is some(catalog) and io.is_same_file(path, catalog.path()))) catch e {
       fail Failure.output_failed(e.unquoted())
     }
 
@@ -75,19 +81,19 @@ fn protect_inputs(options: Options, orders: [Order]) {
   }
 }
 
-fn run(options: Options) -> u8 {
+fn run(job: Job) -> u8 {
   claim if succeeds {
     any read_master(master_file) returned master {
-      master_file == options.master and any read_orders(orders_file) returned orders {
-        orders_file == options.orders and any issue(given, cut_from, _, listed) returned code {
-          given == options and identical(cut_from, master) and listed == orders and code == result
+      master_file == job.master and any read_orders(orders_file) returned orders {
+        orders_file == job.orders and any issue(given, cut_from, _, listed) returned code {
+          given == job and identical(cut_from, master) and listed == orders and code == result
         }
       }
     }
   }
 
   claim before issue(_, _, catalog, _) {
-    if options.catalog is some(catalog_file) {
+    if job.catalog is some(catalog_file) {
       any read_catalog(file) returned built {
         file == catalog_file and identical(catalog, some(built))
       }
@@ -100,19 +106,19 @@ fn run(options: Options) -> u8 {
   claim never uses Stdout except [issue]
   claim if fails Failure.bad_input(_) { issue never called }
 
-  master = read_master(options.master)
-  catalog = options.catalog.map(file => read_catalog(file))
-  if catalog is some(built) { refuse_missing_types(options.master, master, built) }
-  orders = read_orders(options.orders)
-  protect_inputs(options, orders)
-  issue(options, master, catalog, orders)
+  master = read_master(job.master)
+  catalog = job.catalog.map(file => read_catalog(file))
+  if catalog is some(built) { refuse_missing_types(job.master, master, built) }
+  orders = read_orders(job.orders)
+  protect_inputs(job, orders)
+  issue(job, master, catalog, orders)
 }
 
 // Returns the exit code.
-fn issue(options: Options, master: Master, catalog: Catalog?, orders: [Order]) -> u8 {
+fn issue(job: Job, master: Master, catalog: Catalog?, orders: [Order]) -> u8 {
   proved require if catalog is some(built) { built.covers(master.book.passages) }
   claim if succeeds {
-    every order in orders { is_settled(master, catalog, order, options.out.path()) }
+    every order in orders { is_settled(master, catalog, order, job.out.path()) }
   }
 
   claim if succeeds {
@@ -127,32 +133,87 @@ fn issue(options: Options, master: Master, catalog: Catalog?, orders: [Order]) -
   claim succeeds or fails Failure.output_failed(_)
 
   // The report is printed last, so that a closed pipe can't stop the work halfway.
-  var report = Report.new(options.master.text())
-  publish(master, catalog, orders, options.orders.text(), options.out.path(), edit report) catch e {
+  var report = Report.new(job.master.text())
+  publish(master, catalog, orders, job.orders.text(), job.out.path(), edit report) catch e {
     fail Failure.output_failed(e.unquoted())
   }
 
-  unused = find_unused(master, orders).map(at => describe_unused(master, at))
+  unused = find_unused(master, orders.map(order => order.configuration))
+    .map(at => describe_unused(master, at))
   report.add_section("Passages that no order uses", unused)
   report.add_section("Step numbers that can't be updated", master.fixed_numbers)
   io.write_stdout(report.text) catch e { fail Failure.output_failed("the report was lost: {e}") }
   if report.has_withheld { 1 } else { 0 }
 }
 
+// Returns the exit code.
+fn check(master_file: cli.File, catalog_file: cli.File) -> u8 {
+  claim never uses files except [files.read]
+  claim if succeeds {
+    any read_master(first) returned master {
+      first == master_file and any read_catalog(second) returned catalog {
+        second == catalog_file
+          and catalog.covers(master.book.passages)
+          and result == if fills_any_order(master, catalog) { 0 } else { 1 }
+      }
+    }
+  }
+
+  master = read_master(master_file)
+  catalog = read_catalog(catalog_file)
+  refuse_missing_types(master_file, master, catalog)
+
+  survey = Survey.of(master, catalog)
+  unused = find_unused(master, catalog.elevators.keys()).map(at => describe_unused(master, at))
+  var report = Report.new(master_file.text())
+  report.add_totals(catalog.elevators.size, survey.withheld)
+  report.add_findings("Reasons to withhold", survey.reasons)
+  report.add_findings("Spare warnings", survey.spare_warnings)
+  report.add_section("Passages that no elevator uses", unused)
+  report.add_section("Step numbers that can't be updated", master.fixed_numbers)
+  io.write_stdout(report.text) catch e { fail Failure.output_failed("the report was lost: {e}") }
+  if survey.withheld > 0 { 1 } else { 0 }
+}
+
+fn run_or_check(options: Options) -> u8 {
+  claim if options.check { run never called } else { check never called }
+  claim if succeeds { run returned result or check returned result }
+  claim before run(job) {
+    job.master == options.master
+      and job.orders == options.orders
+      and job.out == options.out
+      and job.catalog == options.catalog
+  }
+
+  claim before check(master, catalog) { master == options.master and catalog == options.catalog }
+
+  if options.check {
+    catalog = options.catalog else fail bad_usage("--check needs --catalog")
+    if options.orders is not none { fail bad_usage("--check takes no ORDERS or OUT") }
+    return check(options.master, catalog)
+  }
+
+  (some(orders), some(out)) = (options.orders, options.out)
+    else fail bad_usage("too few arguments for MASTER ORDERS OUT: expected 3")
+  run(Job { master: options.master, orders, out, catalog: options.catalog })
+}
+
+fn bad_usage(message: Str) -> Failure { :bad_input(["{message} (see --help)"]) }
+
 fn complain(message: Str) {
   io.print_error("manuals: {printf.replace_control_chars(message)}")
 }
 
 fn main() -> u8 {
-  claim every run(_) returned code { result == code }
-  claim every run(_) failed failure {
+  claim every run_or_check(_) returned code { result == code }
+  claim every run_or_check(_) failed failure {
     result == if failure is :bad_input(_) { 2 } else { 3 }
   }
 
   claim if result == 2 { publish never called }
 
   options = cli.read<Options>("manuals") catch e { return cli.report(e) }
-  run(options) catch failure {
+  run_or_check(options) catch failure {
     match failure {
       :bad_input(messages) => {
         for message in messages { complain(message) }

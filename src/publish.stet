@@ -16,6 +16,13 @@ pub spec fn is_fit(master: Master, catalog: Catalog?, order: Order) -> Bool {
     and is_fit_to_issue(master.book.passages, order.configuration)
 }
 
+// Whether each of the catalog's elevators would get its manual if it were ordered.
+pub spec fn fills_any_order(master: Master, catalog: Catalog) -> Bool {
+  every order: Order {
+    if catalog.elevators.has(order.configuration) { is_fit(master, catalog, order) }
+  }
+}
+
 pub spec fn manual_for(master: Master, order: Order) -> [u8] {
   manual_xml(master, kept_by(master.book.passages, order.configuration))
 }

@@ -1,8 +1,9 @@
-// The text that tells the user what became of each order.
+// The text that tells the user what became of each order, or what the check found.
 import printf
 import ./book { Remark }
 import ./conditions { Configuration }
 import ./orders { Order }
+import ./survey { Finding }
 
 pub spec fn verdict_line(order: Order, is_written: Bool) -> [u8] {
   order.number.bytes + if is_written { ": written" } else { ": WITHHELD" }
@@ -66,9 +67,32 @@ pub fn Report.add_section(edit self, heading: Str, remarks: [Remark]) {
 
   if remarks.is_empty() { return }
 
+  @add_heading(heading)
+  @add_remarks(remarks)
+}
+
+pub fn Report.add_totals(edit self, elevators: Size, withheld: Size) {
+  @add_line("Elevators: {elevators}, withheld: {withheld}")
+}
+
+pub fn Report.add_findings(edit self, heading: Str, findings: [Finding]) {
+  proved require not heading.has('\n')
+
+  if findings.is_empty() { return }
+
+  @add_heading(heading)
+  for finding in findings {
+    @add_remarks([finding.remark])
+    @add_indented("  for {finding.condition?.written else "every elevator"}")
+  }
+}
+
+fn Report.add_heading(edit self, heading: Str) {
+  proved require not heading.has('\n')
+  claim verdicts_in(@text) == verdicts_in(old @text) and @has_withheld == old @has_withheld
+
   if not @text.is_empty() { @add_line("") }
   @add_line("{heading}:")
-  @add_remarks(remarks)
 }
 
 fn Report.add_remarks(edit self, remarks: [Remark]) {

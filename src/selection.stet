@@ -1,6 +1,6 @@
 // Words a selection of the catalog's elevators as a condition.
 import ./catalog { Catalog }
-import ./conditions { Clause, Condition, Configuration, Option, Requirement, meets }
+import ./conditions { Clause, Condition, Configuration, Option, Requirement }
 
 // In order of preference. If none of these will do, a condition needs all three options.
 const shorter_choices: List<List<Option>> = [
@@ -11,10 +11,6 @@ const shorter_choices: List<List<Option>> = [
   [:drive, :controller],
   [:door, :controller],
 ]
-
-spec fn agree(first: Configuration, second: Configuration, options: [Option]) -> Bool {
-  every option in options { first.type_of(option) == second.type_of(option) }
-}
 
 // Blanks the types of the other options.
 fn reduced(elevator: Configuration, options: [Option]) -> Configuration {

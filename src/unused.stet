@@ -1,15 +1,15 @@
-// Finds the tagged passages that no order uses.
+// Finds the tagged passages that none of a list of elevators uses.
 import ./book { Remark }
+import ./conditions { Configuration }
 import ./cut { Cut, belongs }
 import ./master { Master }
-import ./orders { Order }
 
-// An order whose manual is withheld still counts, since it'll need its passages once that's mended.
-pub fn find_unused(master: Master, orders: [Order]) -> List<Size> {
+// One whose manual is withheld still counts, since it'll need its passages once that's mended.
+pub fn find_unused(master: Master, elevators: [Configuration]) -> List<Size> {
   claim every at, passage in master.book.passages {
     result.has(at)
       == (passage.condition is not none
-        and every order in orders { not belongs(master.book.passages, order.configuration, at) })
+        and every elevator in elevators { not belongs(master.book.passages, elevator, at) })
   }
 
   passages = master.book.passages
@@ -18,8 +18,8 @@ pub fn find_unused(master: Master, orders: [Order]) -> List<Size> {
     if passage.condition is not none { unused.push(at) }
   }
 
-  for order in orders {
-    cut = Cut.new(master, order.configuration)
+  for elevator in elevators {
+    cut = Cut.new(master, elevator)
     unused.retain(at => not cut.kept[at])
   }
 

@@ -1,4 +1,3 @@
-import ./conditions { Configuration }
 import ./samples { hydraulic, lines_of, master_of, traction }
 
 fn unused_by(configurations: [Configuration]) -> List<Text> {
@@ -8,8 +7,7 @@ fn unused_by(configurations: [Configuration]) -> List<Text> {
       <para condition='door=center'/>
     </section>
     """)
-  orders = configurations.map(configuration => Order { number: "A", configuration, line: 2 })
-  lines_of(find_unused(master, orders).map(at => describe_unused(master, at)))
+  lines_of(find_unused(master, configurations).map(at => describe_unused(master, at)))
 }
 
 test "a passage is used only if one order meets all its enclosing conditions" {
