@@ -1,9 +1,11 @@
 // These tests run the real main on a simulated machine.
+import random
 import server/scenarios {
   CommandResult, check_all_or_nothing, check_concurrent, power_loss, read_file, run_command,
   start_command, write_file,
 }
-import ./model { Dialect, Model, Move, likely_moves, orders_csv }
+import ./conditions { Condition, Configuration }
+import ./model { Dialect, Model, Move, catalog_for, likely_moves, orders_csv }
 
 const declaration = "<?xml version=\"1.0\" encoding=\"UTF-8\"?>\n"
 const header = "order,drive,door,controller\n"
@@ -706,4 +708,90 @@ test "they match on longer masters, with steps in their lists" with scenarios {
 
 test "they match on any such master" (dialect: Dialect, seed: u64) with scenarios {
   compare_with(Model.new(dialect, likely_moves(seed)))
+}
+
+test "with a catalog, the check and the manuals match the model's too" with scenarios {
+  seed = each(0..200)
+  plain = Model.new(Dialect.all[seed % 3], likely_moves(u64(seed)))
+
+  // Without A or D, the catalog would lack a type that the master names.
+  catalogs: List<List<Text>> = [["A", "B", "C", "D"], ["A", "B", "D"], ["A", "C", "D"], ["A", "D"]]
+  built = catalogs[seed % 4]
+  with_tool(() => {
+    write_file("m.xml", plain.master())
+    write_file("c.csv", catalog_for(built))
+    expect run_command(check_command) == CommandResult { exit_code: 1, stdout: plain.check(built) }
+
+    write_file("o.csv", orders_csv)
+    for order in model.orders { write_file("out/{order}.xml", "an earlier manual") }
+    expect run_command("--catalog c.csv m.xml o.csv out").stderr == ""
+    for order in model.orders {
+      expect read_file("out/{order}.xml")
+        == if built.has(order) { plain.manual(order) } else { none }
+    }
+  })
+}
+
+// The first three have every type that the model's masters name.
+fn draw_elevators(seed: u64) -> List<Configuration> {
+  var rng = random.new(seed)
+  drives = ["traction", "hydraulic"]
+  doors = ["center", "side", "manual"]
+  controllers = ["relay", "battery", "can"]
+  var elevators = List<Configuration>()
+  for at in 0..3 + rng.below(16) {
+    (drive, door, controller) = if at < 3 {
+      (at % 2, at, at)
+    } else {
+      (rng.below(2), rng.below(3), rng.below(3))
+    }
+
+    elevators.push_unique(Configuration {
+      drive: drives[drive],
+      door: doors[door],
+      controller: controllers[controller],
+    })
+  }
+
+  elevators
+}
+
+// The reasons in a check's report whose conditions, as they're printed, hold for the elevator.
+fn reasons_for(elevator: Configuration, report: Str) -> List<Text> {
+  section =
+    report.split_text("\n\n").first_where(each => each.starts_with("Reasons")) else return []
+  var reasons = List<Text>()
+  for pair in section.lines()[1..].chunks(2) {
+    written = pair[1].trim_prefix("    for ")
+    if written == "every elevator" or Condition.parse(written).holds(elevator) {
+      reasons.push(pair[0].trim_prefix("  m.xml:"))
+    }
+  }
+
+  reasons.sorted()
+}
+
+test "the check says what a run does, if every elevator is ordered" (seed: u64) with scenarios {
+  elevators = draw_elevators(seed)
+  var orders: Text = header
+  for at, each in elevators {
+    orders.add("{at},{each.drive},{each.door},{each.controller}\n")
+  }
+
+  with_tool(() => {
+    write_file("m.xml", Model.new(:docbook_5, likely_moves(seed)).master())
+    write_file("c.csv", orders)
+    write_file("o.csv", orders)
+    ran = run_command("--catalog c.csv m.xml o.csv out")
+    checked = run_command(check_command)
+    expect checked.exit_code == ran.exit_code and checked.stderr == ""
+    expect checked.stdout.lines()[0]
+      == "Elevators: {elevators.size}, withheld: {ran.stdout.count(": WITHHELD")}"
+
+    for at, elevator in elevators {
+      (verdict, remarks) = sections_of(ran.stdout)[at]
+      reasons = if verdict == "{at}: WITHHELD" { remarks } else { [] }
+      expect reasons_for(elevator, checked.stdout) == Set.of(reasons).keys()
+    }
+  })
 }

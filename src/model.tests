@@ -1,6 +1,7 @@
 // A slow, plain model of the spec, which shares no code with the program. It builds a master from
 // generated moves, and works out each order's manual and the report.
 import random
+import ./selection_model { plain_condition }
 
 pub table Tag | attribute: Str                           | orders: Str {
   untagged    | ""                                       | "ABCD"
@@ -538,12 +539,31 @@ pub fn Model.report(self) -> List<(Text, List<Text>)> {
     }
   })
 
-  var unused = List<Text>(), fixed = List<Text>()
+  if not @unused_by(orders).is_empty() {
+    report.push(("Passages that no order uses:", @unused_by(orders).sorted()))
+  }
+
+  if not @fixed_numbers().is_empty() {
+    report.push(("Step numbers that can't be updated:", @fixed_numbers().sorted()))
+  }
+
+  report
+}
+
+fn Model.unused_by(self, users: [Text]) -> List<Text> {
+  var unused = List<Text>()
   for at, item in @items {
-    if item.tag != :untagged and not orders.any(order => @has(order, item.path)) {
+    if item.tag != :untagged and not users.any(order => @has(order, item.path)) {
       unused.push(@remark(at, "for {item.tag.attribute.split('"').get(1) else ""}"))
     }
+  }
 
+  unused
+}
+
+fn Model.fixed_numbers(self) -> List<Text> {
+  var fixed = List<Text>()
+  for at, item in @items {
     is_to_step = @step_named_by(item) is not none
     number = match item.link {
       some(:voltage) if is_to_step => 24
@@ -554,15 +574,55 @@ pub fn Model.report(self) -> List<(Text, List<Text>)> {
     fixed.push("{at + 2}: the number {number} is printed as it's typed")
   }
 
-  if not unused.is_empty() {
-    report.push(("Passages that no order uses:", unused.sorted()))
+  fixed
+}
+
+// A catalog has the elevators of some of the orders, and then E, which has the other types that
+// tags name. The book doesn't apply to E.
+fn catalog_of(built: [Text]) -> List<(Text, List<Text>)> {
+  "{orders_csv}\nE,winch,manual,can".lines()
+    .map(line => line.split(',').map(cell => Text(cell)))
+    .filter(cells => built.has(cells[0]) or cells[0] == "E")
+    .map(cells => (cells[0], copy cells[1..]))
+}
+
+pub fn catalog_for(built: [Text]) -> Text {
+  "drive,door,controller\n" + catalog_of(built).map(row => row.1.join(",")).join("\n")
+}
+
+// `remarks` has a list for each of the catalog's elevators.
+fn findings(catalog: [List<Text>], remarks: [List<Text>]) -> List<Text> {
+  Set.of(remarks.flat_map(own => own))
+    .keys()
+    .sorted_by(
+      remark => (remark.cut(':').0.to_int() else panic("it starts with a line"), remark[..])
+    )
+    .map(remark => {
+      having = List.filled_by(catalog.size, at => at).filter(at => remarks[at].has(remark))
+      "{remark}\n    for {plain_condition(catalog, having.map(at => catalog[at]))}"
+    })
+}
+
+// What the check prints.
+pub fn Model.check(self, built: [Text]) -> Text {
+  catalog = catalog_of(built).map(row => row.1)
+  var reasons = built.map(order => @reasons_to_withhold(order))
+  var spare = built.map(order => if @manual(order) is none { [] } else { @spare_warnings(order) })
+  reasons.push(["1: book doesn't apply to this elevator"])
+  spare.push([])
+
+  var text = "Elevators: {catalog.size}, withheld: {reasons.count(own => not own.is_empty())}\n"
+  for (heading, remarks) in [
+    ("Reasons to withhold", findings(catalog, reasons)),
+    ("Spare warnings", findings(catalog, spare)),
+    ("Passages that no elevator uses", @unused_by(built)),
+    ("Step numbers that can't be updated", @fixed_numbers()),
+  ] {
+    if not remarks.is_empty() { text.add("\n{heading}:\n") }
+    for remark in remarks { text.add("  m.xml:{remark}\n") }
   }
 
-  if not fixed.is_empty() {
-    report.push(("Step numbers that can't be updated:", fixed.sorted()))
-  }
-
-  report
+  text
 }
 
 // Without this, a change to the moves could leave the comparisons with nothing to compare.
@@ -616,4 +676,13 @@ test "the likely moves give manuals of each kind, and each reason as the only on
 
   expect only_reasons.lines().any(line => line.contains(": procedure") and line.ends_with("is cut"))
   expect only_reasons.lines().any(line => line.contains(": para") and line.contains("all that"))
+}
+
+test "they also give each of the check's sections, and conditions with several parts" {
+  checks = List.filled_by(200, seed => Model.new(:docbook_4, likely_moves(u64(seed))).check(orders))
+  for text in [
+    "Spare warnings", "no elevator uses", "Step numbers", " and controller=", "; drive=",
+  ] {
+    expect checks.any(check => check.contains(text))
+  }
 }
