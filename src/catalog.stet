@@ -71,18 +71,38 @@ pub spec fn Catalog.covers(self, passages: [Passage]) -> Bool {
 pub fn Catalog.missing_types(self, book: Book) -> List<Remark> {
   claim result.is_empty() == @covers(book.passages)
 
-  var missing = Set<Remark>()
-  for option in Option.all {
-    known = Set.of(@elevators.map(elevator => Text(elevator.type_of(option))))
-    for passage in book.passages {
-      condition = passage.condition else continue
-      for name in condition.types_of(option) {
-        if known.has(name) { continue }
-        message = "the catalog has no {option.name} type \"{name}\""
-        missing.put(Remark { line: passage.line, message })
-      }
-    }
+  missing = Option.all.flat_map(option => lacking(book, option, @types_of(option)))
+  Set.of(missing).keys().sorted_by(remark => remark.line)
+}
+
+fn Catalog.types_of(self, option: Option) -> Set<Text> {
+  claim every name: Text { result.has(name) == @has_type(option, name) }
+
+  var types = Set<Text>()
+  for elevator in @elevators { types.add(elevator.type_of(option)) }
+  types
+}
+
+fn lacking(book: Book, option: Option, known: Set<Text>) -> List<Remark> {
+  claim result.is_empty() == every name: Text {
+    if names_type(book.passages, option, name) { known.has(name) }
   }
 
-  missing.keys().sorted_by(remark => remark.line)
+  var missing = List<Remark>()
+  for done, passage in book.passages {
+    invariant missing.is_empty() == every earlier in book.passages[..done] {
+      every name: Text {
+        if earlier.condition is some(condition) and condition.names(option, name) {
+          known.has(name)
+        }
+      }
+    }
+
+    condition = passage.condition else continue
+    missing.extend(condition.types_of(option).filter(name => not known.has(name)).map(name => {
+      Remark { line: passage.line, message: "the catalog has no {option.name} type \"{name}\"" }
+    }))
+  }
+
+  missing
 }

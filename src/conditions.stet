@@ -67,6 +67,8 @@ pub fn Condition.types_of(self, option: Option) -> List<Text> {
 
 // Writes the clauses out, sorted by their text.
 pub fn Condition.of(unsorted: [Clause]) -> Condition {
+  claim every clause: Clause { result.clauses.has(clause) == unsorted.has(clause) }
+
   clauses = unsorted.sorted_by(clause => clause.written())
   Condition { written: clauses.map(clause => clause.written()).join("; "), clauses }
 }

@@ -7,7 +7,7 @@ import ./book { Remark }
 import ./catalog { Catalog }
 import ./master { Master }
 import ./orders { Order, parse_orders }
-import ./publish { fills_any_order, is_fit, is_settled, manual_path, publish, verdicts_for }
+import ./publish { gets_manual, is_fit, is_settled, manual_path, publish, verdicts_for }
 import ./report { Report, verdicts_in }
 import ./survey { Survey }
 import ./unused { describe_unused, find_unused }
@@ -154,7 +154,12 @@ fn check(master_file: cli.File, catalog_file: cli.File) -> u8 {
       first == master_file and any read_catalog(second) returned catalog {
         second == catalog_file
           and catalog.covers(master.book.passages)
-          and result == if fills_any_order(master, catalog) { 0 } else { 1 }
+          and result
+            == if every elevator in catalog.elevators { gets_manual(master, catalog, elevator) } {
+              0
+            } else {
+              1
+            }
       }
     }
   }

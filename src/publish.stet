@@ -3,6 +3,7 @@ import io
 import ./book { Remark }
 import ./catalog { Catalog }
 import ./checks { is_fit_to_issue, reasons_to_withhold, spare_warnings }
+import ./conditions { Configuration }
 import ./cut { Cut, kept_by }
 import ./manual { manual_xml }
 import ./master { Master }
@@ -11,16 +12,13 @@ import ./report { Report, verdict_line, verdicts_in }
 
 pub fn manual_path(folder: Path, order: Order) -> Path { "{folder}/{order.number}.xml" }
 
-pub spec fn is_fit(master: Master, catalog: Catalog?, order: Order) -> Bool {
-  (if catalog is some(built) { built.elevators.has(order.configuration) })
-    and is_fit_to_issue(master.book.passages, order.configuration)
+pub spec fn gets_manual(master: Master, catalog: Catalog?, elevator: Configuration) -> Bool {
+  (if catalog is some(built) { built.elevators.has(elevator) })
+    and is_fit_to_issue(master.book.passages, elevator)
 }
 
-// Whether each of the catalog's elevators would get its manual if it were ordered.
-pub spec fn fills_any_order(master: Master, catalog: Catalog) -> Bool {
-  every order: Order {
-    if catalog.elevators.has(order.configuration) { is_fit(master, catalog, order) }
-  }
+pub spec fn is_fit(master: Master, catalog: Catalog?, order: Order) -> Bool {
+  gets_manual(master, catalog, order.configuration)
 }
 
 pub spec fn manual_for(master: Master, order: Order) -> [u8] {
