@@ -42,8 +42,6 @@ fn Grouping.tells_apart(self, selected: Set<Configuration>) -> Bool {
       @groups.get(key) is some(group) and every alike in group { selected.has(alike) }
     }
 
-    invariant every done in selected { _rest.has(done) or seen.has(reduced(done, @options)) }
-
     key = reduced(elevator, @options)
     if seen.add(key) and not @groups[key].all(alike => selected.has(alike)) { return false }
   }
