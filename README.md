@@ -22,6 +22,35 @@ That writes tmp/manuals/E-1001.xml and E-1002.xml, and prints:
 The orders are a CSV file with the columns `order`, `drive`, `door` and `controller`. The exit code
 is 0 if every manual was written, 1 if any was withheld, 2 for bad input, and 3 if output failed.
 
+## Checking against the catalog
+The catalog is a CSV file of the elevators that are built, up to 10,000. A row stands for every
+combination of its types, so example/catalog.csv has ten:
+
+    family,drive,door,controller
+    Tower,"traction,gearless","center,side","relay,battery"
+    Low rise,hydraulic,"side,swing",relay
+
+The check judges each of them as a run would, and writes no file:
+
+    out/manuals --check --catalog example/catalog.csv example/master.xml
+
+It gives each fault once, with a condition for the elevators that have it:
+
+    Elevators: 10, withheld: 4
+
+    Reasons to withhold:
+      example/master.xml:12: step "brake" is kept, but warning "drift" on line 6 is cut
+        for drive=gearless
+
+Then it lists any spare warnings, passages that no elevator uses and step numbers that can't be
+updated. The exit code is 1 if any elevator would be withheld, and otherwise as for a run.
+
+A run can have the catalog too, and then it withholds any order that isn't one of its elevators:
+
+    out/manuals --catalog example/catalog.csv example/master.xml example/orders.csv tmp/manuals
+
+For both, a condition that names a type that the catalog lacks is bad input.
+
 ## Marking up the master
 | To | Write |
 |-|-|
@@ -43,6 +72,7 @@ A manual is withheld, and an earlier copy of it is removed, if:
   procedure with no steps;
 - it keeps a table's row but loses a cell of it that isn't an alternative;
 - it keeps only some of the rows that a cell spans in the master, by `morerows` or `rowspan`;
+- there's a catalog, and the order isn't one of its elevators;
 - the order has a type that no condition names, though others for that option are named; or
 - the master's root element doesn't apply to the elevator.
 
@@ -55,8 +85,11 @@ None of these withholds a manual, and only "Repeat step 3" is reported.
   with a paragraph or any other element between it and its procedure, and any `important`.
 - **A shortened warning or step** passes, even if "Before you start:" or a `result` is all that's
   left. Mark the wordings as alternatives to guard against that.
-- **A misspelled type** in `drive=traction,gearles` drops the passage from gearless manuals. A type
-  with no passages of its own still has to be named somewhere, and conditions have no "not".
+- **A misspelled type** in `drive=traction,gearles` drops the passage from gearless manuals, unless
+  there's a catalog. A type with no passages of its own still has to be named somewhere, and
+  conditions have no "not".
+- **A condition that the check prints** is only exact within the catalog, and may hold for an
+  elevator that's added later. A `<` in a type's name has to be pasted as `&lt;`.
 - **Most misspelled markup** is passed through, so `role="Choice:a"` offers no alternative, and a
   chapter in a mistyped namespace has no steps or warnings.
 - **Alternative cells** aren't checked to span the same rows and columns as each other.
@@ -71,7 +104,7 @@ None of these withholds a manual, and only "Repeat step 3" is reported.
   withheld.
 
 ## How it's checked
-**Proved,** for any master that's accepted, starting from the parsed XML, conditions and orders:
+**Proved,** for any master that's accepted, starting from the parsed XML, conditions, orders and catalog:
 - A passage is kept exactly when its own condition and all the enclosing ones hold.
 - A manual is withheld exactly when one of the reasons above applies. That's stated on the markup,
   so no step, procedure, warning, alternative, cell, citation, named type or reference by id can be
@@ -87,26 +120,42 @@ None of these withholds a manual, and only "Repeat step 3" is reported.
 - If a run gets as far as its report, each order's file has been saved or removed, and the report's
   line for that order says which. The exit code is then 1 if any was withheld, and otherwise 0.
 - An exit code of 2 means that the output folder wasn't touched.
-- The passages found to be unused are exactly the tagged ones that no order keeps.
+- The passages found to be unused are exactly the tagged ones that no order keeps, or in the check,
+  no elevator.
+- With a catalog, no manual is saved for an elevator outside it, or from a master that names a type
+  outside it. One that's saved has the same bytes as without the catalog.
+- If the check gets as far as its report, it exits with 0 exactly when every elevator in the catalog
+  would get its manual if ordered. It changes no file.
+- The check gathers every reason that any of the catalog's elevators has, and the condition that it
+  works out for a reason holds for exactly those of them that have it. That a run prints the same
+  reasons, and writing the condition as text, are only tested.
 
 The proofs don't rule out a panic. They take as given the lists of attributes that hold or name an
 id, the table of Roman numerals, what counts as words, a picture or an aside, the text of a citation
 or an `abbrev`, and the count in a `morerows` or a `rowspan`.
 
 **Only tested:**
-- Reading the files, parsing the XML, the conditions and the orders, and which of them are refused.
+- Reading the files, parsing the XML, the conditions, the orders and the catalog, and which of them
+  are refused.
 - Reading the text of a citation or an `abbrev`, and the number of rows that a cell asks to span.
 - Which elements have something to say, and which typed numbers are taken for a step's.
 - That an XML parser reads a manual's bytes back as the same passages.
 - That orders get different files. It's proved that their numbers differ.
 - The rest of the report: the reasons, the spare warnings, the numbers that can't be updated, and
   printing the unused passages.
+- The text of the check's report: its order, that each reason comes once, its spare warnings, and
+  that each condition has the fewest options and reads back as it was meant.
 - That no manual is half written, and that runs take turns. Crashes, power cuts, failing disks and
   two runs at once are simulated.
 
 Whole runs, with their reports, are compared with a plain model on generated masters in DocBook 4
 and 5. A test shows that those masters reach each kind of step, list and warning, and all but the last
-two reasons to withhold. An 11 MB master and 108 orders take 5 to 10 seconds and 140 MB.
+three reasons to withhold. The check is compared with that model too, and with runs that order every
+elevator of a generated catalog.
+
+An 11 MB master and 108 orders take 5 to 10 seconds and 140 MB. The check's time grows with the
+master's size times the number of elevators: about a minute for that master and 1,000 elevators, in
+the same memory, and a second or two for a short master and 10,000.
 
 **Checked at run time:** that the parser's nodes come in document order, and that an order's number
 can name a file and start a line of the report.

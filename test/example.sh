@@ -20,3 +20,21 @@ test "$(ls -A manuals | tr '\n' ' ')" = "E-1001.xml E-1002.xml "
 grep -qF 'during <link linkend="brake">Step 3</link>' manuals/E-1001.xml
 grep -qF '<link linkend="open">step 4</link>' manuals/E-1001.xml
 grep -qF '<link linkend="open">step 3</link>' manuals/E-1002.xml
+
+# With the catalog, the same orders get the same report and manuals.
+code=0
+"$PROGRAM" --catalog example/catalog.csv example/master.xml example/orders.csv cataloged > second || code=$?
+test "$code" = 1
+diff report second
+diff -r manuals cataloged
+
+code=0
+"$PROGRAM" --check --catalog example/catalog.csv example/master.xml > check || code=$?
+test "$code" = 1
+diff - check <<'END'
+Elevators: 10, withheld: 4
+
+Reasons to withhold:
+  example/master.xml:12: step "brake" is kept, but warning "drift" on line 6 is cut
+    for drive=gearless
+END

@@ -1,5 +1,5 @@
 #!/usr/bin/env python3
-"""Cuts a master of about 3,000 pages for 108 orders with the built program, and reads the manuals back."""
+"""Cuts a master of about 3,000 pages for 108 orders with the built program, reads the manuals back, and checks it."""
 import itertools
 import os
 import subprocess
@@ -55,3 +55,10 @@ assert report.splitlines() == [f"E{number}: written" for number in range(len(ord
 assert len(os.listdir("out")) == len(orders)
 for number, (_, _, controller) in enumerate(configurations):
     check_manual(f"out/E{number}.xml", controller)
+
+with open("catalog.csv", "w") as catalog:
+    catalog.write("drive,door,controller\n")
+    catalog.writelines(f"{','.join(types)}\n" for types in configurations)
+
+report = subprocess.check_output([os.environ["PROGRAM"], "--check", "--catalog", "catalog.csv", "master.xml"], text=True)
+assert report == "Elevators: 18, withheld: 0\n", report

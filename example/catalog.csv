@@ -1,0 +1,3 @@
+family,drive,door,controller
+Tower,"traction,gearless","center,side","relay,battery"
+Low rise,hydraulic,"side,swing",relay
