@@ -1,11 +1,15 @@
 # Notes
 
 ## Open questions
+- **Should a reference to an emptied list or section withhold the manual?** For now it does, like a
+  reference to anything else that's cut, since rule 3 forbids printing it. So some manuals that used
+  to be written are withheld. The other way is to keep the bare heading or the empty list.
 - **Should links in SVG drawings be checked?** For now they're printed unchecked. This waits for a
   later ticket.
 
 ## Rules that must always hold
-1. A passage is in my manual exactly when its own condition and all the enclosing ones hold.
+1. Apart from emptied lists and sections, a passage is in my manual exactly when its own condition
+   and all the enclosing ones hold.
 2. I never get a manual that has a step or a procedure but lacks a warning linked to it.
 3. Every linked reference in my manual points to something in that same manual.
 4. Where the master offers alternatives, my manual has exactly one of them.
@@ -21,6 +25,7 @@
     give that reason.
 12. With a catalog, I never get a manual for an elevator outside it, or from a master that names a
     type outside it. A manual that I do get is the same as without the catalog.
+13. Each list or section that's left out for being emptied is reported, or is inside one that is.
 
 ## Other rules
 ### Input
@@ -94,6 +99,25 @@
 - A `citation` refers to each `biblioentry` or `bibliomixed` that has its text in an `abbrev` child.
   Both texts are the master's, without markup and with any spaces collapsed, and case matters. One
   kept entry is enough. The first is the one that a message names, and that can link a warning.
+
+### Emptied lists and sections
+- The lists are `itemizedlist`, `orderedlist` and `variablelist`. The sections are `chapter`,
+  `appendix`, `section`, and `sect1` to `sect5`. The root is never left out.
+- A child belongs to the heading if it's DocBook's `title`, `subtitle`, `titleabbrev` or `indexterm`,
+  or a DocBook element whose name ends in `info`. Any other element is content, even an empty one or
+  one in another namespace.
+- Text of its own is content unless it's only spaces, tabs and line breaks, so a no-break space
+  counts. Comments and processing instructions don't.
+- One is emptied if it has content in the master and none in this manual, where what's left out no
+  longer counts. It goes with its heading, and the text around it stays.
+- Only the outermost is reported, and only under a written manual. They're sorted by line among the
+  spare warnings, which come first on a tie.
+- What's left out counts as cut for references, citations, warnings, spare warnings and what a step,
+  a warning or an alternative has to say. It still counts as used.
+- Leaving them out never saves a manual from being withheld. A reference in the heading of one still
+  needs its target, and its alternatives still have to leave exactly one.
+- A manual is withheld if its chosen alternative is an emptied list or section, even one that says
+  nothing in the master.
 
 ### Step numbers
 - Only `step` elements are numbered, as 1, 1.a, 1.a.i and so on. A step in a `stepalternatives` has
