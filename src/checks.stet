@@ -3,7 +3,7 @@ import ./book { Book, Passage, Remark, names_type }
 import ./choices { Choice, is_alternative, is_named_alternative, is_offered_by_role, is_whole }
 import ./citations { Citation, cites, is_right }
 import ./conditions { Configuration, Option }
-import ./cut { Cut, belongs, kept_by }
+import ./cut { Cut, belongs, keeps, kept_by }
 import ./master { Master }
 import ./references { Reference, has_id, names_id, refers }
 import ./safeguards { Safeguard, is_linked }
@@ -33,123 +33,109 @@ pub spec fn types_are_known(passages: [Passage], configuration: Configuration) -
     and is_known(passages, :controller, configuration.controller)
 }
 
-pub spec fn references_resolve(passages: [Passage], configuration: Configuration) -> Bool {
+pub spec fn references_resolve(passages: [Passage], kept: [Bool]) -> Bool {
   every source, referrer in passages {
     every id: Text {
-      if belongs(passages, configuration, source) and names_id(referrer, id) {
-        any target, named in passages {
-          has_id(named, id) and belongs(passages, configuration, target)
-        }
+      if keeps(kept, source) and names_id(referrer, id) {
+        any target, named in passages { has_id(named, id) and keeps(kept, target) }
       }
     }
   }
 }
 
-spec fn keeps_entry(passages: [Passage], configuration: Configuration, source: Size) -> Bool {
+spec fn keeps_entry(passages: [Passage], kept: [Bool], source: Size) -> Bool {
   opaque
 
-  any entry: Size {
-    cites(passages, source, entry) and belongs(passages, configuration, entry)
-  }
+  any entry: Size { cites(passages, source, entry) and keeps(kept, entry) }
 }
 
-pub spec fn citations_resolve(passages: [Passage], configuration: Configuration) -> Bool {
+pub spec fn citations_resolve(passages: [Passage], kept: [Bool]) -> Bool {
   every source: Size, entry: Size {
-    if cites(passages, source, entry) and belongs(passages, configuration, source) {
-      keeps_entry(passages, configuration, source)
+    if cites(passages, source, entry) and keeps(kept, source) {
+      keeps_entry(passages, kept, source)
     }
   }
 }
 
 // A warning can cover several hazards, so it isn't enough that some of it is kept.
-spec fn keeps_warning(passages: [Passage], configuration: Configuration, link: Safeguard) -> Bool {
+spec fn keeps_warning(passages: [Passage], kept: [Bool], link: Safeguard) -> Bool {
   opaque
 
-  belongs(passages, configuration, link.warning) and any part: Size {
-    is_linked(passages, link, part) and belongs(passages, configuration, part)
-  }
+  keeps(kept, link.warning)
+    and any part: Size { is_linked(passages, link, part) and keeps(kept, part) }
 }
 
-pub spec fn work_keeps_warnings(passages: [Passage], configuration: Configuration) -> Bool {
+pub spec fn work_keeps_warnings(passages: [Passage], kept: [Bool]) -> Bool {
   every link: Safeguard, part: Size {
-    if is_linked(passages, link, part) and belongs(passages, configuration, link.work) {
-      keeps_warning(passages, configuration, link)
+    if is_linked(passages, link, part) and keeps(kept, link.work) {
+      keeps_warning(passages, kept, link)
     }
   }
 }
 
-spec fn falls_silent(
-  passages: [Passage],
-  configuration: Configuration,
-  medium: Medium,
-  at: Int,
-) -> Bool {
-  belongs(passages, configuration, at)
+spec fn falls_silent(passages: [Passage], kept: [Bool], medium: Medium, at: Int) -> Bool {
+  keeps(kept, at)
     and says_uncut(passages, medium, at)
-    and not says_something(passages, kept_by(passages, configuration), medium, at)
+    and not says_something(passages, kept, medium, at)
 }
 
-spec fn is_emptied(passages: [Passage], configuration: Configuration, at: Int) -> Bool {
+spec fn is_emptied(passages: [Passage], kept: [Bool], at: Int) -> Bool {
   passage = passages.get(at) else return false
   ((passage.kind is :step | :procedure | :substeps | :warning or is_named_alternative(passage))
-      and falls_silent(passages, configuration, :words_or_signs, at))
-    or (passage.kind == :warning and falls_silent(passages, configuration, :words, at))
+      and falls_silent(passages, kept, :words_or_signs, at))
+    or (passage.kind == :warning and falls_silent(passages, kept, :words, at))
 }
 
-pub spec fn nothing_is_emptied(passages: [Passage], configuration: Configuration) -> Bool {
-  every at in 0..passages.size { not is_emptied(passages, configuration, at) }
+pub spec fn nothing_is_emptied(passages: [Passage], kept: [Bool]) -> Bool {
+  every at in 0..passages.size { not is_emptied(passages, kept, at) }
 }
 
-spec fn is_chosen(
-  passages: [Passage],
-  configuration: Configuration,
-  parent: Int,
-  name: Str,
-  at: Int,
-) -> Bool {
-  is_alternative(passages, parent, name, at) and belongs(passages, configuration, at)
+spec fn is_chosen(passages: [Passage], kept: [Bool], parent: Int, name: Str, at: Int) -> Bool {
+  is_alternative(passages, parent, name, at) and keeps(kept, at)
 }
 
-spec fn has_one_chosen(
-  passages: [Passage],
-  configuration: Configuration,
-  parent: Int,
-  name: Str,
-) -> Bool {
+spec fn has_one_chosen(passages: [Passage], kept: [Bool], parent: Int, name: Str) -> Bool {
   opaque
 
   any chosen: Size {
-    is_chosen(passages, configuration, parent, name, chosen) and every other: Size {
-      if is_chosen(passages, configuration, parent, name, other) { other == chosen }
+    is_chosen(passages, kept, parent, name, chosen) and every other: Size {
+      if is_chosen(passages, kept, parent, name, other) { other == chosen }
     }
   }
 }
 
-pub spec fn choices_leave_one(passages: [Passage], configuration: Configuration) -> Bool {
+pub spec fn choices_leave_one(passages: [Passage], kept: [Bool]) -> Bool {
   every parent: Size, name: Text, offered: Size {
-    if is_alternative(passages, parent, name, offered)
-        and belongs(passages, configuration, parent) {
-      has_one_chosen(passages, configuration, parent, name)
+    if is_alternative(passages, parent, name, offered) and keeps(kept, parent) {
+      has_one_chosen(passages, kept, parent, name)
     }
   }
 }
 
-pub spec fn rows_keep_cells(passages: [Passage], configuration: Configuration) -> Bool {
+pub spec fn rows_keep_cells(passages: [Passage], kept: [Bool]) -> Bool {
   every row: Size, cell: Size {
-    if is_cell_of(passages, row, cell) and belongs(passages, configuration, row) {
-      belongs(passages, configuration, cell) or is_named_alternative(passages[cell])
+    if is_cell_of(passages, row, cell) and keeps(kept, row) {
+      keeps(kept, cell) or is_named_alternative(passages[cell])
     }
   }
 }
 
-pub spec fn spans_are_whole(passages: [Passage], configuration: Configuration) -> Bool {
+pub spec fn spans_are_whole(passages: [Passage], kept: [Bool]) -> Bool {
   every row: Size, cell: Size {
     if is_cell_of(passages, row, cell) {
-      every below in rows_below(passages, row, cell) {
-        belongs(passages, configuration, below) == belongs(passages, configuration, row)
-      }
+      every below in rows_below(passages, row, cell) { keeps(kept, below) == keeps(kept, row) }
     }
   }
+}
+
+pub spec fn strands_nothing(passages: [Passage], kept: [Bool]) -> Bool {
+  references_resolve(passages, kept)
+    and citations_resolve(passages, kept)
+    and work_keeps_warnings(passages, kept)
+    and nothing_is_emptied(passages, kept)
+    and choices_leave_one(passages, kept)
+    and rows_keep_cells(passages, kept)
+    and spans_are_whole(passages, kept)
 }
 
 // This speaks only of the markup, and not of the lists that Master has worked out from it.
@@ -158,13 +144,7 @@ pub spec fn is_fit_to_issue(passages: [Passage], configuration: Configuration) -
 
   belongs(passages, configuration, 0)
     and types_are_known(passages, configuration)
-    and references_resolve(passages, configuration)
-    and citations_resolve(passages, configuration)
-    and work_keeps_warnings(passages, configuration)
-    and nothing_is_emptied(passages, configuration)
-    and choices_leave_one(passages, configuration)
-    and rows_keep_cells(passages, configuration)
-    and spans_are_whole(passages, configuration)
+    and strands_nothing(passages, kept_by(passages, configuration))
 }
 
 pub fn find_problems(cut: Cut) -> List<Problem> {
@@ -176,13 +156,13 @@ pub fn find_problems(cut: Cut) -> List<Problem> {
   unknown = unknown_types(cut)
   if not unknown.is_empty() { return unknown }
 
-  lost_warnings(cut)
-    + dangling_references(cut)
-    + dangling_citations(cut)
-    + emptied_passages(cut)
-    + undecided_choices(cut)
-    + lost_cells(cut)
-    + split_spans(cut)
+  lost_warnings(cut.master, cut.kept)
+    + dangling_references(cut.master, cut.kept)
+    + dangling_citations(cut.master, cut.kept)
+    + emptied_passages(cut.master, cut.kept)
+    + undecided_choices(cut.master, cut.kept)
+    + lost_cells(cut.master, cut.kept)
+    + split_spans(cut.master, cut.kept)
 }
 
 fn unknown_types(cut: Cut) -> List<Problem> {
@@ -206,26 +186,26 @@ fn unknown_type(master: Master, option: Option, ordered: Str) -> Problem? {
   :unknown_type(option, ordered, named.keys().sorted())
 }
 
-fn lost_warnings(cut: Cut) -> List<Problem> {
-  claim result.is_empty() == work_keeps_warnings(cut.master.book.passages, cut.configuration)
+fn lost_warnings(master: Master, kept: [Bool]) -> List<Problem> {
+  proved require kept.size == master.book.passages.size
+  claim result.is_empty() == work_keeps_warnings(master.book.passages, kept)
 
   var problems = List<Problem>()
-  for link, parts in cut.master.safeguards {
-    invariant problems.is_empty() == every done, _ in cut.master.safeguards {
+  for link, parts in master.safeguards {
+    invariant problems.is_empty() == every done, _ in master.safeguards {
       _rest.has(done)
-        or not cut.has(done.work)
-        or keeps_warning(cut.master.book.passages, cut.configuration, done)
+        or not keeps(kept, done.work)
+        or keeps_warning(master.book.passages, kept, done)
     }
 
-    invariant problems.is_empty()
-      or not work_keeps_warnings(cut.master.book.passages, cut.configuration)
+    invariant problems.is_empty() or not work_keeps_warnings(master.book.passages, kept)
 
-    if not cut.kept[link.work] { continue }
+    if not kept[link.work] { continue }
 
-    prove is_linked(cut.master.book.passages, link, parts[0])
-    if not cut.kept[link.warning] {
+    prove is_linked(master.book.passages, link, parts[0])
+    if not kept[link.warning] {
       problems.push(:lost_warning(link))
-    } else if not parts.any(part => cut.kept[part]) {
+    } else if not parts.any(part => kept[part]) {
       problems.push(:lost_part_of_warning(link))
     }
   }
@@ -233,22 +213,21 @@ fn lost_warnings(cut: Cut) -> List<Problem> {
   problems
 }
 
-fn dangling_references(cut: Cut) -> List<Problem> {
-  claim result.is_empty() == references_resolve(cut.master.book.passages, cut.configuration)
+fn dangling_references(master: Master, kept: [Bool]) -> List<Problem> {
+  proved require kept.size == master.book.passages.size
+  claim result.is_empty() == references_resolve(master.book.passages, kept)
 
-  proof listed_references_decide(cut.master, cut.configuration)
-  cut.master.references
-    .filter(reference => cut.kept[reference.source] and not cut.kept[reference.target])
+  proof listed_references_decide(master, kept)
+  master.references
+    .filter(reference => kept[reference.source] and not kept[reference.target])
     .map(reference => Problem.dangling(reference))
 }
 
 // Each id that's named is on exactly one element, so the list of references says it all.
-pub proof fn listed_references_decide(master: Master, configuration: Configuration) {
+pub proof fn listed_references_decide(master: Master, kept: [Bool]) {
   spec passages = master.book.passages
-  claim references_resolve(passages, configuration) == every reference in master.references {
-    if belongs(passages, configuration, reference.source) {
-      belongs(passages, configuration, reference.target)
-    }
+  claim references_resolve(passages, kept) == every reference in master.references {
+    if keeps(kept, reference.source) { keeps(kept, reference.target) }
   }
 
   // A name and the element that has it are in the list.
@@ -268,18 +247,19 @@ pub proof fn listed_references_decide(master: Master, configuration: Configurati
   }
 }
 
-fn dangling_citations(cut: Cut) -> List<Problem> {
-  claim result.is_empty() == citations_resolve(cut.master.book.passages, cut.configuration)
+fn dangling_citations(master: Master, kept: [Bool]) -> List<Problem> {
+  proved require kept.size == master.book.passages.size
+  claim result.is_empty() == citations_resolve(master.book.passages, kept)
 
   var problems = List<Problem>()
-  for done, citation in cut.master.citations {
-    invariant problems.is_empty() == every earlier in cut.master.citations[..done] {
-      if cut.has(earlier.reference.source) {
-        keeps_entry(cut.master.book.passages, cut.configuration, earlier.reference.source)
+  for done, citation in master.citations {
+    invariant problems.is_empty() == every earlier in master.citations[..done] {
+      if keeps(kept, earlier.reference.source) {
+        keeps_entry(master.book.passages, kept, earlier.reference.source)
       }
     }
 
-    if cut.kept[citation.reference.source] and not has_entry(cut, citation) {
+    if kept[citation.reference.source] and not has_entry(master, kept, citation) {
       problems.push(:dangling(citation.reference))
     }
   }
@@ -287,72 +267,72 @@ fn dangling_citations(cut: Cut) -> List<Problem> {
   problems
 }
 
-fn has_entry(cut: Cut, citation: Citation) -> Bool {
-  proved require is_right(cut.master.book.passages, citation)
-  claim result
-    == keeps_entry(cut.master.book.passages, cut.configuration, citation.reference.source)
+fn has_entry(master: Master, kept: [Bool], citation: Citation) -> Bool {
+  proved require kept.size == master.book.passages.size
+  proved require is_right(master.book.passages, citation)
+  claim result == keeps_entry(master.book.passages, kept, citation.reference.source)
 
-  entries = cut.master.entries[citation.abbrev]
+  entries = master.entries[citation.abbrev]
   prove every entry: Size {
-    entries.has(entry) == cites(cut.master.book.passages, citation.reference.source, entry)
+    entries.has(entry) == cites(master.book.passages, citation.reference.source, entry)
   }
 
-  entries.any(entry => cut.kept[entry])
+  entries.any(entry => kept[entry])
 }
 
-fn emptied_passages(cut: Cut) -> List<Problem> {
-  claim result.is_empty() == nothing_is_emptied(cut.master.book.passages, cut.configuration)
+fn emptied_passages(master: Master, kept: [Bool]) -> List<Problem> {
+  proved require kept.size == master.book.passages.size
+  claim result.is_empty() == nothing_is_emptied(master.book.passages, kept)
 
-  has_substance = find_substance(cut.master.book, cut.kept, :words_or_signs)
-  has_words = find_substance(cut.master.book, cut.kept, :words)
+  has_substance = find_substance(master.book, kept, :words_or_signs)
+  has_words = find_substance(master.book, kept, :words)
 
   var problems = List<Problem>()
-  for at, passage in cut.master.book.passages {
-    invariant problems.is_empty() == every done in 0..at {
-      not is_emptied(cut.master.book.passages, cut.configuration, done)
-    }
+  for at, passage in master.book.passages {
+    invariant problems.is_empty()
+      == every done in 0..at { not is_emptied(master.book.passages, kept, done) }
 
-    loses_all = cut.master.has_substance[at] and not has_substance[at]
-    loses_words = cut.master.has_words[at] and not has_words[at]
+    loses_all = master.has_substance[at] and not has_substance[at]
+    loses_words = master.has_words[at] and not has_words[at]
     is_hollow = match passage.kind {
       :step | :procedure | :substeps => loses_all
       :warning => loses_all or loses_words
       else => loses_all and is_offered_by_role(passage)
     }
 
-    if cut.kept[at] and is_hollow { problems.push(:emptied(at)) }
+    if kept[at] and is_hollow { problems.push(:emptied(at)) }
   }
 
   problems
 }
 
-fn undecided_choices(cut: Cut) -> List<Problem> {
-  claim result.is_empty() == choices_leave_one(cut.master.book.passages, cut.configuration)
+fn undecided_choices(master: Master, kept: [Bool]) -> List<Problem> {
+  proved require kept.size == master.book.passages.size
+  claim result.is_empty() == choices_leave_one(master.book.passages, kept)
 
   var problems = List<Problem>()
-  for done, choice in cut.master.choices {
-    invariant problems.is_empty() == every earlier in cut.master.choices[..done] {
-      if belongs(cut.master.book.passages, cut.configuration, earlier.parent) {
-        has_one_chosen(cut.master.book.passages, cut.configuration, earlier.parent, earlier.name)
+  for done, choice in master.choices {
+    invariant problems.is_empty() == every earlier in master.choices[..done] {
+      if keeps(kept, earlier.parent) {
+        has_one_chosen(master.book.passages, kept, earlier.parent, earlier.name)
       }
     }
 
-    left = alternatives_left(cut, choice)
-    if cut.kept[choice.parent] and left.size != 1 { problems.push(:undecided(choice, left)) }
+    left = alternatives_left(master, kept, choice)
+    if kept[choice.parent] and left.size != 1 { problems.push(:undecided(choice, left)) }
   }
 
   problems
 }
 
-fn alternatives_left(cut: Cut, choice: Choice) -> List<Size> {
-  proved require is_whole(cut.master.book.passages, choice)
-  claim (result.size == 1)
-    == has_one_chosen(cut.master.book.passages, cut.configuration, choice.parent, choice.name)
+fn alternatives_left(master: Master, kept: [Bool], choice: Choice) -> List<Size> {
+  proved require kept.size == master.book.passages.size
+  proved require is_whole(master.book.passages, choice)
+  claim (result.size == 1) == has_one_chosen(master.book.passages, kept, choice.parent, choice.name)
 
-  left = choice.alternatives.filter(at => cut.kept[at])
+  left = choice.alternatives.filter(at => kept[at])
   prove every at: Size {
-    left.has(at)
-      == is_chosen(cut.master.book.passages, cut.configuration, choice.parent, choice.name, at)
+    left.has(at) == is_chosen(master.book.passages, kept, choice.parent, choice.name, at)
   }
 
   prove if left.size > 0 { left.has(left[0]) }
@@ -360,23 +340,23 @@ fn alternatives_left(cut: Cut, choice: Choice) -> List<Size> {
   left
 }
 
-fn lost_cells(cut: Cut) -> List<Problem> {
-  claim result.is_empty() == rows_keep_cells(cut.master.book.passages, cut.configuration)
+fn lost_cells(master: Master, kept: [Bool]) -> List<Problem> {
+  proved require kept.size == master.book.passages.size
+  claim result.is_empty() == rows_keep_cells(master.book.passages, kept)
 
-  cut.master.cells
+  master.cells
     .filter(cell => {
-      cut.kept[cell.row]
-        and not cut.kept[cell.at]
-        and not is_offered_by_role(cut.master.book.passages[cell.at])
+      kept[cell.row] and not kept[cell.at] and not is_offered_by_role(master.book.passages[cell.at])
     })
     .map(cell => Problem.lost_cell(cell.at, cell.row))
 }
 
-fn split_spans(cut: Cut) -> List<Problem> {
-  claim result.is_empty() == spans_are_whole(cut.master.book.passages, cut.configuration)
+fn split_spans(master: Master, kept: [Bool]) -> List<Problem> {
+  proved require kept.size == master.book.passages.size
+  claim result.is_empty() == spans_are_whole(master.book.passages, kept)
 
-  cut.master.cells
-    .filter(cell => cell.rows_below.any(below => cut.kept[below] != cut.kept[cell.row]))
+  master.cells
+    .filter(cell => cell.rows_below.any(below => kept[below] != kept[cell.row]))
     .map(cell => Problem.split_span(cell.at))
 }
 

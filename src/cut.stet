@@ -61,4 +61,6 @@ pub fn Cut.new(master: Master, configuration: Configuration) -> Cut {
   Cut { master, configuration, kept }
 }
 
-pub spec fn Cut.has(self, at: Int) -> Bool { belongs(@master.book.passages, @configuration, at) }
+pub spec fn keeps(kept: [Bool], at: Int) -> Bool { kept.get(at) == true }
+
+pub spec fn Cut.has(self, at: Int) -> Bool { keeps(@kept, at) }

@@ -88,11 +88,11 @@ spec fn link_text(master: Master, kept: [Bool], at: Int) -> [u8] {
 
 // No reference prints the number of a step that the reader doesn't have.
 pub proof fn mentioned_steps_are_kept(cut: Cut, at: Size) {
-  require references_resolve(cut.master.book.passages, cut.configuration)
+  require references_resolve(cut.master.book.passages, cut.kept)
   claim if cut.master.mentions.get(at) is some(mention) and cut.has(at) { cut.has(mention.step) }
 
   // A mention is its link or its link's text, and the link is one of the references.
-  listed_references_decide(cut.master, cut.configuration)
+  listed_references_decide(cut.master, cut.kept)
   if cut.master.mentions.get(at) is some(mention) and cut.has(at) {
     passages = cut.master.book.passages
     link = if passages[at].content is :text(_) { passages[at].parent else at } else { at }
@@ -104,7 +104,7 @@ pub proof fn mentioned_steps_are_kept(cut: Cut, at: Size) {
 
 // Conditions are left out, or DocBook's own profiling might cut the manual again.
 pub fn render(cut: Cut) -> Text {
-  proved require references_resolve(cut.master.book.passages, cut.configuration)
+  proved require references_resolve(cut.master.book.passages, cut.kept)
   claim result == manual_xml(cut.master, cut.kept)
 
   book = cut.master.book
