@@ -106,8 +106,8 @@
 - A child belongs to the heading if it's DocBook's `title`, `subtitle`, `titleabbrev` or `indexterm`,
   or a DocBook element whose name ends in `info`. Any other element is content, even an empty one or
   one in another namespace.
-- Text of its own is content unless it's only spaces, tabs and line breaks, so a no-break space
-  counts. Comments and processing instructions don't.
+- Text of its own is content unless it's only white space, which includes a no-break space. Comments
+  and processing instructions aren't content.
 - One is emptied if it has content in the master and none in this manual, where what's left out no
   longer counts. It goes with its heading, and the text around it stays.
 - Only the outermost is reported, and only under a written manual. They're sorted by line among the

@@ -5,6 +5,7 @@ import ./citations {
   Citation, Entries, are_the_citations, are_the_entries, find_citations, find_entries,
 }
 import ./conditions { Option }
+import ./containers { Contents, are_the_contents, find_contents }
 import ./mentions { Mention, are_the_mentions, find_fixed_numbers, find_mentions, links_to_step }
 import ./references {
   Reference, are_the_references, find_references, has_one_destination, ids_are_unique,
@@ -23,6 +24,7 @@ pub type Master {
   pub readonly safeguards: Safeguards,
   pub readonly choices: List<Choice>,
   pub readonly cells: List<Cell>,
+  pub readonly contents: Contents,
   pub readonly mentions: Map<Size, Mention>,
   pub readonly fixed_numbers: List<Remark>,
   pub readonly named_types: Map<Option, Set<Text>>,
@@ -40,6 +42,7 @@ pub type Master {
   claim are_the_entries(@book.passages, @entries) and are_the_citations(@book.passages, @citations)
   claim are_the_choices(@book.passages, @choices)
   claim are_the_cells(@book.passages, @cells)
+  claim are_the_contents(@book.passages, @contents)
   claim every option: Option {
     @named_types.get(option) is some(named)
       and every name: Text { named.has(name) == names_type(@book.passages, option, name) }
@@ -77,6 +80,7 @@ pub fn Master.parse(source: [u8]) -> Master {
   citations = find_citations(book, entries)
   safeguards = find_safeguards(book, references, citations)
   cells = find_cells(book)
+  contents = find_contents(book)
   uncut = List.filled(book.passages.size, true)
   has_substance = find_substance(book, uncut, :words_or_signs)
   has_words = find_substance(book, uncut, :words)
@@ -92,6 +96,7 @@ pub fn Master.parse(source: [u8]) -> Master {
     safeguards,
     choices,
     cells,
+    contents,
     mentions,
     fixed_numbers,
     named_types,

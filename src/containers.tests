@@ -1,0 +1,89 @@
+import ./cut { Cut }
+import ./master { Master }
+import ./samples { master_of, traction }
+
+const oil = "<para condition='drive=hydraulic'>Oil</para>"
+
+fn emptied_in(master: Master) -> List<Text> {
+  emptied = find_emptied(master.book, master.contents, Cut.new(master, traction).kept)
+  var names = List<Text>()
+  for at, is_emptied in emptied {
+    if is_emptied { names.push(master.book.describe(at)) }
+  }
+
+  names
+}
+
+fn emptied(body: Str) -> List<Text> { emptied_in(master_of(body)) }
+
+test "each kind of list and section can be emptied" {
+  name = each(
+    "itemizedlist",
+    "orderedlist",
+    "variablelist",
+    "chapter",
+    "appendix",
+    "section",
+    "sect1",
+    "sect2",
+    "sect3",
+    "sect4",
+    "sect5",
+  )
+
+  namespace = each("", " xmlns='http://docbook.org/ns/docbook'")
+  expect emptied("<{name}{namespace}>{oil}</{name}>") == [name]
+}
+
+test "no other element can, and nor can the root" {
+  name = each("simplelist", "listitem", "sidebar", "part", "preface", "simplesect", "sect6")
+  expect emptied("<{name}>{oil}</{name}>").is_empty()
+  expect emptied("<x:section xmlns:x='urn:x'>{oil}</x:section>").is_empty()
+  expect emptied_in(Master.parse("<chapter>{oil}</chapter>")).is_empty()
+}
+
+test "a heading, white space, a comment or an instruction isn't content" {
+  left = each(
+    "<title>Oil</title>",
+    "<subtitle>Oil</subtitle>",
+    "<titleabbrev>Oil</titleabbrev>",
+    "<indexterm><primary>oil</primary></indexterm>",
+    "<info><abstract><para>Oil</para></abstract></info>",
+    "<sect1info/>",
+    "<blockinfo/>",
+    " \t\n\u{a0}",
+    "<!-- Oil -->",
+    "<?dbfo keep-together='always'?>",
+  )
+
+  expect emptied("<section>{left}{oil}{left}</section>") == ["section"]
+  expect emptied("<section>{left}</section>").is_empty()
+}
+
+test "any other child or text is, even if it says nothing" {
+  left = each(
+    "<para/>",
+    "<anchor/>",
+    "<remark/>",
+    "<informaltable/>",
+    "<x:title xmlns:x='urn:x'/>",
+    "<para><phrase condition='drive=hydraulic'>Oil</phrase></para>",
+    "<itemizedlist><title>Your tools</title></itemizedlist>",
+    ".",
+  )
+
+  expect emptied("<section>{left}{oil}</section>").is_empty()
+  expect emptied("<section>{oil}{left}</section>").is_empty()
+}
+
+test "one that loses only its heading, or is cut itself, isn't emptied" {
+  expect emptied("<section><title condition='drive=hydraulic'>Oil</title></section>").is_empty()
+  expect emptied("<section condition='drive=hydraulic'><para>Oil</para></section>").is_empty()
+}
+
+test "what's emptied no longer counts as content" {
+  list = "<itemizedlist>{oil}</itemizedlist>"
+  expect emptied("<chapter>{oil}<section>{list}</section></chapter>")
+    == ["chapter", "section", "itemizedlist"]
+  expect emptied("<section><para>{list}</para></section>") == ["itemizedlist"]
+}
