@@ -3,7 +3,7 @@ import ./book { Book, Passage, Remark, names_type }
 import ./choices { Choice, is_alternative, is_named_alternative, is_offered_by_role, is_whole }
 import ./citations { Citation, cites, is_right }
 import ./conditions { Configuration, Option }
-import ./cut { Cut, belongs, keeps, kept_by }
+import ./cut { Cut, applying_to, belongs, is_emptied_for, keeps, kept_by }
 import ./master { Master }
 import ./references { Reference, has_id, names_id, refers }
 import ./safeguards { Safeguard, is_linked }
@@ -138,31 +138,64 @@ pub spec fn strands_nothing(passages: [Passage], kept: [Bool]) -> Bool {
     and spans_are_whole(passages, kept)
 }
 
+pub spec fn no_alternative_is_left_out(passages: [Passage], configuration: Configuration) -> Bool {
+  every at, passage in passages {
+    if is_emptied_for(passages, configuration, at) { not is_named_alternative(passage) }
+  }
+}
+
 // This speaks only of the markup, and not of the lists that Master has worked out from it.
 pub spec fn is_fit_to_issue(passages: [Passage], configuration: Configuration) -> Bool {
   opaque
 
   belongs(passages, configuration, 0)
     and types_are_known(passages, configuration)
+    and strands_nothing(passages, applying_to(passages, configuration))
+    and no_alternative_is_left_out(passages, configuration)
     and strands_nothing(passages, kept_by(passages, configuration))
 }
 
 pub fn find_problems(cut: Cut) -> List<Problem> {
   claim result.is_empty() == is_fit_to_issue(cut.master.book.passages, cut.configuration)
 
-  if not cut.kept[0] { return [:nothing_kept] }
+  if not cut.applies[0] { return [:nothing_kept] }
 
   // Other problems would only be the results of a misspelled type.
   unknown = unknown_types(cut)
   if not unknown.is_empty() { return unknown }
 
+  // The conditions are judged by themselves, or leaving out a section could hide its faults.
+  problems = lost_warnings(cut.master, cut.applies)
+    + dangling_references(cut.master, cut.applies)
+    + dangling_citations(cut.master, cut.applies)
+    + emptied_passages(cut.master, cut.applies)
+    + undecided_choices(cut.master, cut.applies)
+    + lost_cells(cut.master, cut.applies)
+    + split_spans(cut.master, cut.applies)
+  if not cut.emptied.has(true) { return problems }
+
+  known = Set.of(problems)
+  problems + stranded_by_leaving_out(cut).filter(problem => not known.has(problem))
+}
+
+// An emptied list or section takes its heading with it, and the rest may need either of them.
+fn stranded_by_leaving_out(cut: Cut) -> List<Problem> {
   lost_warnings(cut.master, cut.kept)
     + dangling_references(cut.master, cut.kept)
     + dangling_citations(cut.master, cut.kept)
     + emptied_passages(cut.master, cut.kept)
-    + undecided_choices(cut.master, cut.kept)
-    + lost_cells(cut.master, cut.kept)
-    + split_spans(cut.master, cut.kept)
+    + left_out_alternatives(cut)
+}
+
+fn left_out_alternatives(cut: Cut) -> List<Problem> {
+  claim result.is_empty() == no_alternative_is_left_out(cut.master.book.passages, cut.configuration)
+
+  var problems = List<Problem>()
+  for at, passage in cut.master.book.passages {
+    if cut.emptied[at] and is_offered_by_role(passage) { problems.push(:emptied(at)) }
+  }
+
+  problems
 }
 
 fn unknown_types(cut: Cut) -> List<Problem> {

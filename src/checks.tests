@@ -193,3 +193,85 @@ test "a warning that outlives all its steps is pointed out, but isn't a problem"
   shared = master_of("<step><xref linkend='oil'/></step>{body}<warning>Unlinked</warning>")
   expect spare_warnings(Cut.new(shared, traction)).is_empty()
 }
+
+// It's emptied for a traction elevator.
+fn oil_section(heading: Str, attributes: Str = "") -> Text {
+  "<section id='oil' {attributes}>{heading}<para condition='drive=hydraulic'>Oil</para></section>"
+}
+
+test "a reference to an emptied section, or into its heading, is a problem" {
+  (id, name) = each(("oil", "section"), ("name", "title"))
+  body = "<xref linkend='{id}'/>\n{oil_section("<title id='name'>Oil</title>")}"
+  expect problems_for(hydraulic, body).is_empty()
+  expect problems_for(traction, body)
+    == ["1: xref points to {name} \"{id}\" on line 2, which is cut"]
+}
+
+test "such a reference may be cut, or be left out with its own heading" {
+  section = oil_section("<indexterm zone='oil'><primary>oil</primary></indexterm>")
+  expect problems_for(traction, "<xref linkend='oil' condition='door=side'/>{section}").is_empty()
+}
+
+test "a citation can't lose its entry with a heading" {
+  entry = "<biblioentry><abbrev>EN 81</abbrev></biblioentry>"
+  body = "<citation>EN 81</citation>\n{oil_section("<info>{entry}</info>")}"
+  expect problems_for(traction, body)
+    == ["1: citation points to biblioentry on line 2, which is cut"]
+  expect problems_for(traction, body + entry).is_empty()
+}
+
+test "nor can a step lose its warning, or its part of one" {
+  step = "<step id='drain'>Drain.</step>\n"
+  link = "<xref linkend='drain'/>"
+  expect problems_for(traction, step + oil_section("<info><warning>Hot {link}</warning></info>"))
+    == [`1: step "drain" is kept, but warning on line 2 is cut`]
+  expect problems_for(
+    traction,
+    "{step}<warning>Hot {oil_section("<title>{link}</title>")}</warning>",
+  ) == [`1: step "drain" is kept, but its part of warning on line 2 is cut`]
+}
+
+test "nor can a step or a warning lose its last words" {
+  name = each("step", "warning")
+  heading = each("", "<subtitle>Oil</subtitle>")
+  expect problems_for(traction, "<{name}>{oil_section(heading)}</{name}>")
+    == ["1: {name} is kept, but all that it says is cut"]
+}
+
+test "a chosen alternative can't be left out, even with the section around it" {
+  content = each(
+    "<para condition='door=side'>Ropes</para>",
+    "<subtitle>Ropes</subtitle><para condition='door=side'>Ropes</para>",
+    "<note condition='door=side'>Ropes</note>",
+  )
+
+  chosen = "<section role='choice:a' condition='drive=traction'>{content}</section>"
+  other = "<section role='choice:a' condition='drive=hydraulic'>Oil</section>"
+  expect problems_for(traction, "<chapter>{each("", "Machine")}\n{chosen}{other}</chapter>")
+    == ["2: section is kept, but all that it says is cut"]
+}
+
+test "an emptied section may have alternative titles" {
+  titles = "<title role='choice:a' condition='door=side'>A</title><title role='choice:a' condition='door=center'>B</title>"
+  expect problems_for(traction, oil_section(titles)).is_empty()
+}
+
+test "leaving out a section hides none of its faults" {
+  wording = "<para role='choice:a' condition='door=side'>Oil</para>"
+  expect problems_for(traction, "<section>{wording}{wording}</section>")
+    == ["1: choice:a leaves no alternative"]
+  expect problems_for(traction, "<para role='choice:a'/>{oil_section("", "role='choice:a'")}")
+    .has("1: choice:a leaves 2 alternatives, on lines 1, 1")
+  expect problems_for(
+    traction,
+    "<para id='a' condition='door=side'/>{oil_section("<indexterm zone='a'/>")}",
+  ) == [`1: indexterm points to para "a" on line 1, which is cut`]
+}
+
+test "what leaving out strands is given beside the other problems, each once" {
+  body = "<xref linkend='a'/><para id='a' condition='door=side'/>\n<xref linkend='oil'/>"
+  expect problems_for(traction, body + oil_section("")) == [
+    `1: xref points to para "a" on line 1, which is cut`,
+    `2: xref points to section "oil" on line 2, which is cut`,
+  ]
+}

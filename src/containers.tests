@@ -1,11 +1,11 @@
-import ./cut { Cut }
+import ./cut { find_applying }
 import ./master { Master }
 import ./samples { master_of, traction }
 
 const oil = "<para condition='drive=hydraulic'>Oil</para>"
 
 fn emptied_in(master: Master) -> List<Text> {
-  emptied = find_emptied(master.book, master.contents, Cut.new(master, traction).kept)
+  emptied = find_emptied(master.book, master.contents, find_applying(master.book, traction))
   var names = List<Text>()
   for at, is_emptied in emptied {
     if is_emptied { names.push(master.book.describe(at)) }

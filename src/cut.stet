@@ -1,6 +1,7 @@
 // Decides which of the master's passages belong in one elevator's manual.
-import ./book { Passage }
+import ./book { Book, Passage }
 import ./conditions { Configuration, meets }
+import ./containers { find_emptied, is_emptied_container }
 import ./master { Master }
 
 // A passage counts as enclosing itself.
@@ -24,41 +25,80 @@ pub spec fn belongs(passages: [Passage], configuration: Configuration, at: Int) 
   }
 }
 
-pub spec fn kept_by(passages: [Passage], configuration: Configuration) -> [Bool] {
+pub spec fn applying_to(passages: [Passage], configuration: Configuration) -> [Bool] {
   range_list(0, passages.size).map(at => belongs(passages, configuration, at))
 }
 
-// `kept` has an entry for each of the master's passages.
+pub spec fn is_emptied_for(passages: [Passage], configuration: Configuration, at: Int) -> Bool {
+  is_emptied_container(passages, applying_to(passages, configuration), at)
+}
+
+// Whether the passage belongs, and isn't an emptied list or section or inside one.
+pub spec fn is_in_manual(passages: [Passage], configuration: Configuration, at: Int) -> Bool {
+  opaque
+
+  belongs(passages, configuration, at) and every outer in 0..passages.size {
+    if encloses(passages, outer, at) { not is_emptied_for(passages, configuration, outer) }
+  }
+}
+
+pub spec fn kept_by(passages: [Passage], configuration: Configuration) -> [Bool] {
+  range_list(0, passages.size).map(at => is_in_manual(passages, configuration, at))
+}
+
+// Each list has an entry for each of the master's passages. `applies` goes by the conditions alone,
+// and `kept` is what's in the manual.
 pub type Cut {
   pub readonly master: read Master,
   pub readonly configuration: Configuration,
+  pub readonly applies: List<Bool>,
+  pub readonly emptied: List<Bool>,
   pub readonly kept: List<Bool>,
 }
-  claim @kept.size == @master.book.passages.size
+  claim @applies.size == @master.book.passages.size
+  claim @emptied.size == @applies.size and @kept.size == @applies.size
+  claim @applies == applying_to(@master.book.passages, @configuration)
+  claim every at, is_emptied in @emptied {
+    is_emptied == is_emptied_for(@master.book.passages, @configuration, at)
+  }
   claim every at, is_kept in @kept {
-    is_kept == belongs(@master.book.passages, @configuration, at)
+    is_kept == is_in_manual(@master.book.passages, @configuration, at)
   }
   claim @kept == kept_by(@master.book.passages, @configuration)
 
 pub fn Cut.new(master: Master, configuration: Configuration) -> Cut {
   claim identical(result.master, master) and result.configuration == configuration
 
-  passages = master.book.passages
+  applies = find_applying(master.book, configuration)
+  emptied = find_emptied(master.book, master.contents, applies)
   var kept = List<Bool>()
-  for at, passage in passages {
+  for at, passage in master.book.passages {
     invariant kept.size == at
 
-    is_reached = if passage.parent is some(parent) { kept[parent] } else { true }
-    applies = if passage.condition is some(condition) {
-      condition.holds(configuration)
-    } else {
-      true
-    }
-
-    kept.push(is_reached and applies)
+    kept.push(applies[at] and not emptied[at] and is_reached(passage, kept))
   }
 
-  Cut { master, configuration, kept }
+  Cut { master, configuration, applies, emptied, kept }
+}
+
+pub fn find_applying(book: Book, configuration: Configuration) -> List<Bool> {
+  claim result.size == book.passages.size
+  claim every at, applies in result { applies == belongs(book.passages, configuration, at) }
+  claim result == applying_to(book.passages, configuration)
+
+  var applies = List<Bool>()
+  for at, passage in book.passages {
+    invariant applies.size == at
+
+    holds = if passage.condition is some(condition) { condition.holds(configuration) } else { true }
+    applies.push(is_reached(passage, applies) and holds)
+  }
+
+  applies
+}
+
+fn is_reached(passage: Passage, kept: [Bool]) -> Bool {
+  if passage.parent is some(parent) { kept[parent] } else { true }
 }
 
 pub spec fn keeps(kept: [Bool], at: Int) -> Bool { kept.get(at) == true }

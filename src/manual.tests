@@ -144,3 +144,16 @@ test "a reference keeps its namespace's prefix" {
   expect reference_for_traction("<d:xref {namespace} linkend='test'/>")
     == "<d:link {namespace} linkend=\"test\">Step 1.a</d:link>"
 }
+
+test "an emptied list or section goes with its heading, and the text around it stays" {
+  name = each("itemizedlist", "section")
+  inside = "<title>Oils</title> <?page?><para condition='drive=hydraulic'>ISO 46</para>"
+  body = "<para>Bring <{name}>{inside}</{name}> your tools.</para>"
+  expect body_for(traction, body) == "<para>Bring  your tools.</para>"
+  expect body_for(hydraulic, body).contains("<title>Oils</title> <?page?><para>ISO 46</para>")
+}
+
+test "sections that are emptied in turn all go, however deep" {
+  body = "{"<section>".repeat(20_000)}<para condition='door=side'/>{"</section>".repeat(20_000)}"
+  expect body_for(traction, "a{body}b") == "ab"
+}

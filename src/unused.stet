@@ -1,10 +1,11 @@
 // Finds the tagged passages that none of a list of elevators uses.
 import ./book { Remark }
 import ./conditions { Configuration }
-import ./cut { Cut, belongs }
+import ./cut { belongs, find_applying }
 import ./master { Master }
 
 // One whose manual is withheld still counts, since it'll need its passages once that's mended.
+// A list or section that's left out for being emptied counts as used too.
 pub fn find_unused(master: Master, elevators: [Configuration]) -> List<Size> {
   claim every at, passage in master.book.passages {
     result.has(at)
@@ -19,8 +20,8 @@ pub fn find_unused(master: Master, elevators: [Configuration]) -> List<Size> {
   }
 
   for elevator in elevators {
-    cut = Cut.new(master, elevator)
-    unused.retain(at => not cut.kept[at])
+    applies = find_applying(master.book, elevator)
+    unused.retain(at => not applies[at])
   }
 
   unused
