@@ -101,6 +101,31 @@ fn is_reached(passage: Passage, kept: [Bool]) -> Bool {
   if passage.parent is some(parent) { kept[parent] } else { true }
 }
 
+// The outermost of the emptied lists and sections, in the master's order.
+pub fn Cut.left_out(self) -> List<Size> {
+  spec passages = @master.book.passages
+  claim every at: Size {
+    result.has(at)
+      == (is_emptied_for(passages, @configuration, at)
+        and passages.get(at)?.parent is some(parent)
+        and @has(parent))
+  }
+
+  // No passage goes missing without a word.
+  claim every at in 0..passages.size {
+    if belongs(passages, @configuration, at) {
+      @has(at) != any outer in result { encloses(passages, outer, at) }
+    }
+  }
+
+  var outermost = List<Size>()
+  for at, passage in @master.book.passages {
+    if @emptied[at] and is_reached(passage, @kept) { outermost.push(at) }
+  }
+
+  outermost
+}
+
 pub spec fn keeps(kept: [Bool], at: Int) -> Bool { kept.get(at) == true }
 
 pub spec fn Cut.has(self, at: Int) -> Bool { keeps(@kept, at) }

@@ -95,11 +95,17 @@ pub fn publish(
     cut = Cut.new(master, order.configuration)
     reasons = save_or_withhold(cut, path)
     if reasons.is_empty() {
-      report.add_written(order, spare_warnings(cut))
+      report.add_written(order, notes_on(cut))
     } else {
       report.add_withheld(order, reasons)
     }
   }
+}
+
+// The report sorts these by line, and keeps their order on a tie.
+fn notes_on(cut: Cut) -> List<Remark> {
+  spare_warnings(cut) + cut.left_out()
+    .map(at => cut.master.book.remark(at, "is left out, since the cut has emptied it"))
 }
 
 // Returns the reasons for withholding the manual, if there are any.
