@@ -36,6 +36,13 @@ pub table Dialect | prefix: Str | id: Str  | namespace: Str {
 
 pub type Shape =
   | section
+  | chapter
+  | sect1
+  | itemizedlist
+  | variablelist
+  | title
+  | subtitle
+  | sectioninfo
   | step
   | warning
   | caution
@@ -86,7 +93,7 @@ pub fn likely_moves(seed: u64) -> List<Move> {
     tag = draw_tag(edit rng, rarity)
     step = Move.open(:step, draw_tag(edit rng, rarity), rng.below(4) > 0)
     trimming = Move.trim(Trimming.all[moves.size % Trimming.all.size], :untagged)
-    match rng.below(15) {
+    match rng.below(17) {
       0 => {
         moves.push(:open(:procedure, tag, false))
         if rng.below(2) > 0 {
@@ -121,6 +128,7 @@ pub fn likely_moves(seed: u64) -> List<Move> {
         moves.push(:cite(Standard.all[rng.below(2)], tag))
         moves.push(:list(Standard.all[rng.below(2)], draw_tag(edit rng, 2), rng.below(2) > 0))
       }
+      13 | 14 => moves.extend(draw_sections(edit rng, rarity))
       else => moves.push(:refer(Link.all[rng.below(Link.all.size)], tag, u8(rng.below(256))))
     }
   }
@@ -134,6 +142,32 @@ fn draw_rows(edit rng: random.Rng, rarity: Int) -> List<Move> {
     moves.push(:open([Shape.row, :tr][rng.below(2)], draw_tag(edit rng, rarity), false))
     moves.push(:cell(Cell.all[rng.below(4)], draw_tag(edit rng, rarity), rng.below(3)))
     if rng.below(4) == 0 { moves.push(:choose(:relay, :battery, false)) }
+    moves.push(:close)
+  }
+
+  moves
+}
+
+// A list or section, or one inside another, whose content may all be cut.
+fn draw_sections(edit rng: random.Rng, rarity: Int) -> List<Move> {
+  var moves = List<Move>()
+  depth = 1 + rng.below(2)
+  for _ in 0..depth {
+    shape = [Shape.section, :chapter, :sect1, :itemizedlist, :variablelist][rng.below(5)]
+    moves.push(:open(shape, draw_tag(edit rng, rarity), rng.below(8) == 0))
+    moves.push(:open([Shape.title, :subtitle, :sectioninfo][rng.below(3)], :untagged, true))
+    match rng.below(8) {
+      0 => moves.push(:refer(:xref, :untagged, u8(rng.below(256))))
+      1 => moves.extend([:open(:warning, :untagged, true), :close])
+      2 => moves.push(:list(Standard.all[rng.below(2)], :untagged, false))
+      else => {}
+    }
+
+    moves.push(:close)
+  }
+
+  for _ in 0..depth {
+    if rng.below(3) > 0 { moves.push(:say(draw_tag(edit rng, 1))) }
     moves.push(:close)
   }
 
@@ -162,9 +196,11 @@ type Item {
 fn Item.is_warning(self) -> Bool { @name is "warning" | "caution" | "danger" }
 fn Item.is_list(self) -> Bool { @name is "procedure" | "substeps" }
 fn Item.is_row(self) -> Bool { @name is "row" | "tr" }
+fn Item.is_heading(self) -> Bool { @name is "title" | "subtitle" | "sectioninfo" }
 fn Item.around(self) -> List<Int> { copy @path[..@path.size - 1] }
 
-pub type Model { dialect: Dialect, items: List<Item> }
+// While `keeps_emptied`, it goes by the conditions alone.
+pub type Model { dialect: Dialect, items: List<Item>, keeps_emptied: Bool = false }
 
 pub fn Model.new(dialect: Dialect, moves: [Move]) -> Model {
   opened = moves.count(move => move is :open(_, _, _))
@@ -194,7 +230,12 @@ pub fn Model.new(dialect: Dialect, moves: [Move]) -> Model {
         items.push(Item { name, tag, path: open + [at], link, target: Int(target) % opened })
       }
       :choose(first, second, is_open) => {
-        name = if open.last() is some(inner) and items[inner].is_row() { "entry" } else { "para" }
+        name = if open.last() is some(inner) and items[inner].is_row() {
+          "entry"
+        } else {
+          ["para", "section"][at % 2]
+        }
+
         items.push(Item { name, tag: first, path: open + [at], choice: at })
         items.push(Item {
           name,
@@ -225,7 +266,26 @@ pub fn Model.new(dialect: Dialect, moves: [Move]) -> Model {
 // No order stands for the master, which has everything.
 fn Model.has(self, order: Str?, path: [Int]) -> Bool {
   number = order else return true
-  path.all(at => @items[at].tag.orders.contains(number))
+  @applies(number, path) and (@keeps_emptied or not path.any(at => @is_emptied(number, at)))
+}
+
+fn Model.applies(self, order: Str, path: [Int]) -> Bool {
+  path.all(at => @items[at].tag.orders.contains(order))
+}
+
+fn Model.is_emptied(self, order: Str, at: Int) -> Bool {
+  item = @items[at]
+  if item.name is not "section" | "chapter" | "sect1" | "itemizedlist" | "variablelist" {
+    return false
+  }
+
+  content = @children(none, item.path).filter(child => not @items[child].is_heading())
+  @applies(order, item.path)
+    and not item.has_text
+    and not content.is_empty()
+    and not content.any(
+      child => @applies(order, @items[child].path) and not @is_emptied(order, child)
+    )
 }
 
 fn Model.children(self, order: Str?, path: [Int]) -> List<Int> {
@@ -432,7 +492,7 @@ fn Model.says_something(self, order: Str?, at: Int, in_words: Bool = false) -> B
 
   item.has_text or @children(order, item.path).any(child => {
     not @items[child].is_warning()
-      and @items[child].name != "note"
+      and @items[child].name is not "note" | "title"
       and @says_something(order, child, in_words)
   })
 }
@@ -440,7 +500,24 @@ fn Model.says_something(self, order: Str?, at: Int, in_words: Bool = false) -> B
 fn Model.named(self, at: Int) -> Text { "{@items[at].name} \"e{at}\"" }
 fn Model.remark(self, at: Int, predicate: Str) -> Text { "{at + 1}: {@named(at)} {predicate}" }
 
+// A manual has to pass both before and after its emptied lists and sections are left out.
 pub fn Model.reasons_to_withhold(self, order: Str) -> List<Text> {
+  var reasons = Model { ..self, keeps_emptied: true }.stranded(order)
+  for reason in @stranded(order) {
+    if not reason.contains(" leaves ") { reasons.push_unique(reason) }
+  }
+
+  // That's how a choice that loses its alternative in this way is worded.
+  for at, item in @items {
+    if item.choice is not none and @is_emptied(order, at) {
+      reasons.push_unique(@remark(at, "is kept, but all that it says is cut"))
+    }
+  }
+
+  reasons
+}
+
+fn Model.stranded(self, order: Str) -> List<Text> {
   var reasons = List<Text>()
   for (work, warning), parts in @safeguards() {
     if @has(order, @items[work].path) and not parts.any(at => @has(order, @items[at].path)) {
@@ -528,12 +605,23 @@ fn Model.spare_warnings(self, order: Str) -> List<Text> {
   notes
 }
 
+fn Model.left_out(self, order: Str) -> List<Text> {
+  var notes = List<Text>()
+  for at, item in @items {
+    if item.path.first_where(outer => @is_emptied(order, outer)) == at {
+      notes.push(@remark(at, "is left out, since the cut has emptied it"))
+    }
+  }
+
+  notes
+}
+
 // Gives each heading with its remarks, which are sorted as text.
 pub fn Model.report(self) -> List<(Text, List<Text>)> {
   var report = orders.map(order => {
     reasons = @reasons_to_withhold(order)
     if reasons.is_empty() {
-      ("{order}: written", @spare_warnings(order).sorted())
+      ("{order}: written", (@spare_warnings(order) + @left_out(order)).sorted())
     } else {
       ("{order}: WITHHELD", reasons.sorted())
     }
@@ -553,7 +641,7 @@ pub fn Model.report(self) -> List<(Text, List<Text>)> {
 fn Model.unused_by(self, users: [Text]) -> List<Text> {
   var unused = List<Text>()
   for at, item in @items {
-    if item.tag != :untagged and not users.any(order => @has(order, item.path)) {
+    if item.tag != :untagged and not users.any(order => @applies(order, item.path)) {
       unused.push(@remark(at, "for {item.tag.attribute.split('"').get(1) else ""}"))
     }
   }
@@ -643,9 +731,7 @@ test "the likely moves give manuals of each kind, and each reason as the only on
   }
 
   expect has_controller_mattered
-  for shape in Shape.all.filter(shape => shape != :section) {
-    expect manuals.contains("<{shape.name} ")
-  }
+  for shape in Shape.all { expect manuals.contains("<{shape.name} ") }
 
   for text in [
     "Step 1.b\"", "Step 1.a.ii\"", "Step 2</link>", "see step 1.a,", ">1.a</link>", "morerows",
@@ -676,6 +762,33 @@ test "the likely moves give manuals of each kind, and each reason as the only on
 
   expect only_reasons.lines().any(line => line.contains(": procedure") and line.ends_with("is cut"))
   expect only_reasons.lines().any(line => line.contains(": para") and line.contains("all that"))
+}
+
+test "they leave out each kind of list and section, and withhold manuals for that alone" {
+  var notes = "", new_reasons = "", has_nested = false
+  for seed in 0..500 {
+    model = Model.new(:docbook_4, likely_moves(u64(seed)))
+    for order in orders {
+      reasons = model.reasons_to_withhold(order)
+      if reasons.is_empty() {
+        left_out = model.left_out(order)
+        notes.add(left_out.join("\n"))
+        emptied = model.items.count(item => model.is_emptied(order, item.path[item.path.size - 1]))
+        if emptied > left_out.size { has_nested = true }
+      } else if (Model { ..model, keeps_emptied: true }).stranded(order).is_empty() {
+        new_reasons.add(reasons.join("\n"))
+      }
+    }
+  }
+
+  expect has_nested
+  for name in ["section", "chapter", "sect1", "itemizedlist", "variablelist"] {
+    expect notes.contains(": {name} ")
+  }
+
+  for text in ["points to section", "points to title", "but warning", "all that it says"] {
+    expect new_reasons.contains(text)
+  }
 }
 
 test "they also give each of the check's sections, and conditions with several parts" {
