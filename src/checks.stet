@@ -325,6 +325,8 @@ fn emptied_passages(master: Master, kept: [Bool]) -> List<Problem> {
     invariant problems.is_empty()
       == every done in 0..at { not is_emptied(master.book.passages, kept, done) }
 
+    if not kept[at] { continue }
+
     loses_all = master.has_substance[at] and not has_substance[at]
     loses_words = master.has_words[at] and not has_words[at]
     is_hollow = match passage.kind {
@@ -333,7 +335,7 @@ fn emptied_passages(master: Master, kept: [Bool]) -> List<Problem> {
       else => loses_all and is_offered_by_role(passage)
     }
 
-    if kept[at] and is_hollow { problems.push(:emptied(at)) }
+    if is_hollow { problems.push(:emptied(at)) }
   }
 
   problems
