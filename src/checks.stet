@@ -3,7 +3,7 @@ import ./book { Book, Passage, Remark, names_type }
 import ./choices { Choice, is_alternative, is_named_alternative, is_offered_by_role, is_whole }
 import ./citations { Citation, cites, is_right }
 import ./conditions { Configuration, Option }
-import ./cut { Cut, applying_to, belongs, is_emptied_for, keeps, kept_by }
+import ./cut { Cut, applying_to, belongs, is_emptied_for, keeps, kept_by, passages_follow_parents }
 import ./master { Master }
 import ./references { Reference, has_id, names_id, refers }
 import ./safeguards { Safeguard, is_linked }
@@ -180,11 +180,45 @@ pub fn find_problems(cut: Cut) -> List<Problem> {
 
 // An emptied list or section takes its heading with it, and the rest may need either of them.
 fn stranded_by_leaving_out(cut: Cut) -> List<Problem> {
+  spec passages = cut.master.book.passages
+  claim if strands_nothing(passages, cut.applies) {
+    result.is_empty()
+      == (strands_nothing(passages, cut.kept)
+        and no_alternative_is_left_out(passages, cut.configuration))
+  }
+
+  proof choices_stay_decided(cut)
+  proof tables_stay_whole(cut)
   lost_warnings(cut.master, cut.kept)
     + dangling_references(cut.master, cut.kept)
     + dangling_citations(cut.master, cut.kept)
     + emptied_passages(cut.master, cut.kept)
     + left_out_alternatives(cut)
+}
+
+proof fn choices_stay_decided(cut: Cut) {
+  spec passages = cut.master.book.passages
+  claim if choices_leave_one(passages, cut.applies)
+      and no_alternative_is_left_out(passages, cut.configuration) {
+    choices_leave_one(passages, cut.kept)
+  }
+
+  passages_follow_parents(cut)
+  prove every parent: Size, name: Text, at: Size {
+    if no_alternative_is_left_out(passages, cut.configuration) and cut.has(parent) {
+      is_chosen(passages, cut.kept, parent, name, at)
+        == is_chosen(passages, cut.applies, parent, name, at)
+    }
+  }
+}
+
+// A row or a cell is only left out with all its siblings.
+proof fn tables_stay_whole(cut: Cut) {
+  spec passages = cut.master.book.passages
+  claim if rows_keep_cells(passages, cut.applies) { rows_keep_cells(passages, cut.kept) }
+  claim if spans_are_whole(passages, cut.applies) { spans_are_whole(passages, cut.kept) }
+
+  passages_follow_parents(cut)
 }
 
 fn left_out_alternatives(cut: Cut) -> List<Problem> {

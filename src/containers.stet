@@ -4,15 +4,13 @@ import ./xml_reader { Content }
 
 // The root doesn't count, since it's never left out.
 pub spec fn is_container(passage: Passage) -> Bool {
-  opaque
-
-  passage.parent is not none and any name in container_names { is_element(passage.content, name) }
+  passage.parent is not none
+    and passage.content is :element(element)
+    and is_element(passage.content, element.name.local)
+    and (element.name.local is "itemizedlist" | "orderedlist" | "variablelist"
+      or element.name.local is "chapter" | "appendix" | "section"
+      or element.name.local is "sect1" | "sect2" | "sect3" | "sect4" | "sect5")
 }
-
-const container_names: List<Text> = [
-  "itemizedlist", "orderedlist", "variablelist", "chapter", "appendix", "section", "sect1", "sect2",
-  "sect3", "sect4", "sect5",
-]
 
 pub spec fn is_heading(content: Content) -> Bool {
   content is :element(element)
@@ -36,6 +34,7 @@ pub spec fn is_content_of(passages: [Passage], container: Int, child: Int) -> Bo
 
 // Whether the container applies and has content in the master, but all of that is cut or emptied.
 pub spec fn is_emptied_container(passages: [Passage], applies: [Bool], at: Int) -> Bool {
+  claim if result { passages.get(at) is some(passage) and is_container(passage) }
   decreases max(passages.size - at, 0)
 
   applies.get(at) == true
@@ -70,6 +69,11 @@ pub fn find_contents(book: Book) -> Contents {
 
   contents
 }
+
+const container_names: List<Text> = [
+  "itemizedlist", "orderedlist", "variablelist", "chapter", "appendix", "section", "sect1", "sect2",
+  "sect3", "sect4", "sect5",
+]
 
 fn can_be_left_out(passage: Passage) -> Bool {
   claim result == is_container(passage)

@@ -1,7 +1,7 @@
 // Decides which of the master's passages belong in one elevator's manual.
 import ./book { Book, Passage }
 import ./conditions { Configuration, meets }
-import ./containers { find_emptied, is_emptied_container }
+import ./containers { find_emptied, is_content, is_content_of, is_emptied_container }
 import ./master { Master }
 
 // A passage counts as enclosing itself.
@@ -118,8 +118,23 @@ pub fn Cut.left_out(self) -> List<Size> {
     }
   }
 
+  proof passages_follow_parents(self)
   var outermost = List<Size>()
   for at, passage in @master.book.passages {
+    invariant every done: Size {
+      outermost.has(done)
+        == (done < at
+          and @emptied[done]
+          and passages[done].parent is some(parent)
+          and @kept[parent])
+    }
+
+    invariant every done in 0..at {
+      if @applies[done] {
+        @kept[done] != any outer in outermost { encloses(passages, outer, done) }
+      }
+    }
+
     if @emptied[at] and is_reached(passage, @kept) { outermost.push(at) }
   }
 
@@ -129,3 +144,44 @@ pub fn Cut.left_out(self) -> List<Size> {
 pub spec fn keeps(kept: [Bool], at: Int) -> Bool { kept.get(at) == true }
 
 pub spec fn Cut.has(self, at: Int) -> Bool { keeps(@kept, at) }
+
+pub proof fn passages_follow_parents(cut: Cut) {
+  claim every at, passage in cut.master.book.passages {
+    if passage.parent is some(parent) {
+      cut.kept[at] == (cut.applies[at] and not cut.emptied[at] and cut.kept[parent])
+        and (cut.applies[parent] or not cut.applies[at])
+    } else {
+      cut.kept[at] == cut.applies[at]
+    }
+  }
+}
+
+// A mechanic never finds a list or a section whose content has all been cut.
+pub proof fn nothing_is_left_bare(cut: Cut, container: Size, child: Size) {
+  spec passages = cut.master.book.passages
+
+  require cut.has(container), is_content_of(passages, container, child)
+
+  claim any left in 0..passages.size { is_content_of(passages, container, left) and cut.has(left) }
+
+  passages_follow_parents(cut)
+}
+
+// And never misses a paragraph, a step or anything else for their elevator, unless it's in a
+// heading.
+pub proof fn only_headings_are_lost(cut: Cut, at: Size) {
+  spec passages = cut.master.book.passages
+
+  require at < passages.size, belongs(passages, cut.configuration, at), not cut.has(at)
+
+  claim is_emptied_for(passages, cut.configuration, at) or any outer, passage in passages {
+    encloses(passages, outer, at) and not is_content(passage.content)
+  }
+
+  decreases at
+
+  passages_follow_parents(cut)
+  if passages[at].parent is some(parent) and not cut.emptied[at] {
+    only_headings_are_lost(cut, parent)
+  }
+}

@@ -23,6 +23,10 @@ pub spec fn is_cell_of(passages: [Passage], row: Int, cell: Int) -> Bool {
 
 // The parent's first `count` rows from position `at` on, or all of them if it has fewer.
 spec fn first_rows(passages: [Passage], parent: Size?, at: Int, count: Int) -> [Int] {
+  claim every row in result {
+    passages.get(row) is some(passage) and is_row(passage) and passage.parent == parent
+  }
+
   decreases max(passages.size - at, 0)
 
   passage = passages.get(at) else return []
