@@ -87,9 +87,7 @@ pub fn find_applying(book: Book, configuration: Configuration) -> List<Bool> {
   claim result == applying_to(book.passages, configuration)
 
   var applies = List<Bool>()
-  for at, passage in book.passages {
-    invariant applies.size == at
-
+  for passage in book.passages {
     holds = if passage.condition is some(condition) { condition.holds(configuration) } else { true }
     applies.push(is_reached(passage, applies) and holds)
   }
