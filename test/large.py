@@ -26,7 +26,8 @@ def section(number):
 <caution><para>Work as in <citation>Parts</citation>.</para></caution>
 <procedure>{steps}<step xml:id="last{number}"><para>Test.</para></step></procedure>
 <informaltable><tr><td rowspan="2">M8</td><td>25 Nm</td></tr><tr><td>12 Nm</td></tr></informaltable>
-<bibliolist><biblioentry><abbrev>Parts</abbrev></biblioentry></bibliolist></section>"""
+<bibliolist><biblioentry><abbrev>Parts</abbrev></biblioentry></bibliolist>
+<itemizedlist><title>Spares</title><listitem condition="controller=can"><para>Cable</para></listitem></itemizedlist></section>"""
 
 
 def check_manual(path, controller):
@@ -35,6 +36,8 @@ def check_manual(path, controller):
     links = list(root.iter(f"{DOCBOOK}link"))
     per_section = (STEPS if controller == "can" else STEPS // 3) + 1
     assert len(links) == SECTIONS // 3 and len(steps) == len(links) * per_section, path
+    lists = list(root.iter(f"{DOCBOOK}itemizedlist"))
+    assert len(lists) == (len(links) if controller == "can" else 0), path
     for link in links:
         assert link.text == steps[link.get("linkend")].get("xreflabel") == f"Step {per_section}", path
 
@@ -51,7 +54,16 @@ with open("orders.csv", "w") as listed:
     listed.writelines(f"E{number},{','.join(types)}\n" for number, types in enumerate(orders))
 
 report = subprocess.check_output([os.environ["PROGRAM"], "master.xml", "orders.csv", "out"], text=True)
-assert report.splitlines() == [f"E{number}: written" for number in range(len(orders))], report
+with open("master.xml") as master:
+    list_lines = [line for line, text in enumerate(master, 1) if text.startswith("<itemizedlist>")]
+
+expected = []
+for number, (drive, _, controller) in enumerate(orders):
+    emptied = list_lines[DRIVES.index(drive) :: 3] if controller == "relay" else []
+    expected.append(f"E{number}: written")
+    expected += [f"  master.xml:{line}: itemizedlist is left out, since the cut has emptied it" for line in emptied]
+
+assert report.splitlines() == expected, report[:1000]
 assert len(os.listdir("out")) == len(orders)
 for number, (_, _, controller) in enumerate(configurations):
     check_manual(f"out/E{number}.xml", controller)
