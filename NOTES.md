@@ -88,7 +88,7 @@
 - A cut may shorten a warning, a step or an alternative, as long as it still says something.
 - Punctuation, a title, a note, a tip, an `important` or a warning alone doesn't give a step
   something to say, but a picture or a reference does. The same goes for a chosen alternative. One
-  that says nothing in the master is deliberate, and passes.
+  that says nothing in the master is deliberate, and passes, unless it's an emptied list or section.
 - A warning that has words of its own in the master has to keep some. Those in its title, its links
   and its pictures' `alt` or `textobject` don't count.
 - Alternatives are siblings with the same `role="choice:NAME"`, and the steps of a

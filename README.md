@@ -1,7 +1,8 @@
 # Manuals for Each Elevator
 Cuts a master DocBook manual (version 4 or 5) down to each ordered elevator. It renumbers the steps,
-updates the references to them, withholds any manual that the cut would make unsafe, and reports
-the passages that no order uses. Python's xml.etree.ElementTree reads the master, in a sandbox.
+updates the references to them, leaves out the lists and sections that the cut has emptied, withholds
+any manual that the cut would make unsafe, and reports the passages that no order uses. Python's
+xml.etree.ElementTree reads the master, in a sandbox.
 
 ## Running it
 Building needs Python 3.11 or later and a C compiler. Ship the whole of out/.
@@ -79,12 +80,26 @@ A manual is withheld, and an earlier copy of it is removed, if:
 So if only some elevators have a step's hazard, give them a tagged step or substep with that warning.
 NOTES.md has the smaller rules.
 
+## Emptied lists and sections
+A list, chapter, appendix or section that has content in the master and none in a manual is left out
+with its heading, and so is one that this empties in turn. The outermost is reported:
+
+    G: written
+      m.xml:3: section "oil" is left out, since the cut has emptied it
+
+That doesn't change the exit code, and the check doesn't list it. But the reasons to withhold apply
+both before and after these are left out. So a reference to one, or into its heading, points to
+something that's cut, and a chosen alternative can't be one. Tag the reference for the elevators that
+have the content.
+
 ## Limits
 None of these withholds a manual, and only "Repeat step 3" is reported.
 - **Warnings that aren't linked** can be cut: one that only stands before a step or in a sidebar, one
   with a paragraph or any other element between it and its procedure, and any `important`.
 - **A shortened warning or step** passes, even if "Before you start:" or a `result` is all that's
   left. Mark the wordings as alternatives to guard against that.
+- **A list or section with any content left** stays, even if that's an empty `para`, or a list's
+  introduction without its items. So does a `listitem` or a `part` whose only content is left out.
 - **A misspelled type** in `drive=traction,gearles` drops the passage from gearless manuals, unless
   there's a catalog. A type with no passages of its own still has to be named somewhere, and
   conditions have no "not".
@@ -105,10 +120,18 @@ None of these withholds a manual, and only "Repeat step 3" is reported.
 
 ## How it's checked
 **Proved,** for any master that's accepted, starting from the parsed XML, conditions, orders and catalog:
-- A passage is kept exactly when its own condition and all the enclosing ones hold.
-- A manual is withheld exactly when one of the reasons above applies. That's stated on the markup,
-  so no step, procedure, warning, alternative, cell, citation, named type or reference by id can be
-  overlooked. What's under Limits is no reason.
+- A passage is kept exactly when its own condition and all the enclosing ones hold, and it isn't an
+  emptied list or section, or inside one.
+- A list or section that's kept, other than the root, has some content if it has any in the master.
+  All that goes with an emptied one is headings, white space, processing instructions and other
+  emptied ones.
+- The lists and sections found to be left out are exactly the outermost emptied ones. Each passage
+  that's missing though its conditions hold is one of them, or inside one. Printing them is only
+  tested.
+- A manual is withheld exactly when one of the reasons above applies, before or after the emptied
+  lists and sections are left out. That's stated on the markup, so no step, procedure, warning,
+  alternative, cell, citation, named type or reference by id can be overlooked. What's under Limits
+  is no reason.
 - A manual is, byte for byte, the passages that are kept, in the master's order and nesting. Only
   the conditions, the steps' labels and the links to steps are changed.
 - The steps that are kept are numbered 1, 1.a, 1.a.i and so on, with no gaps.
@@ -120,8 +143,8 @@ None of these withholds a manual, and only "Repeat step 3" is reported.
 - If a run gets as far as its report, each order's file has been saved or removed, and the report's
   line for that order says which. The exit code is then 1 if any was withheld, and otherwise 0.
 - An exit code of 2 means that the output folder wasn't touched.
-- The passages found to be unused are exactly the tagged ones that no order keeps, or in the check,
-  no elevator.
+- The passages found to be unused are exactly the tagged ones whose own and enclosing conditions
+  hold for no order, or in the check, no elevator.
 - With a catalog, no manual is saved for an elevator outside it, or from a master that names a type
   outside it. One that's saved has the same bytes as without the catalog.
 - If the check gets as far as its report, it exits with 0 exactly when every elevator in the catalog
@@ -142,16 +165,16 @@ or an `abbrev`, and the count in a `morerows` or a `rowspan`.
 - That an XML parser reads a manual's bytes back as the same passages.
 - That orders get different files. It's proved that their numbers differ.
 - The rest of the report: the reasons, the spare warnings, the numbers that can't be updated, and
-  printing the unused passages.
+  printing the unused passages and what's left out.
 - The text of the check's report: its order, that each reason comes once, its spare warnings, and
   that each condition has the fewest options and reads back as it was meant.
 - That no manual is half written, and that runs take turns. Crashes, power cuts, failing disks and
   two runs at once are simulated.
 
 Whole runs, with their reports, are compared with a plain model on generated masters in DocBook 4
-and 5. A test shows that those masters reach each kind of step, list and warning, and all but the last
-three reasons to withhold. The check is compared with that model too, and with runs that order every
-elevator of a generated catalog.
+and 5. A test shows that those masters reach each kind of step, list of steps and warning, emptied
+lists and sections, and all but the last three reasons to withhold. The check is compared with that
+model too, and with runs that order every elevator of a generated catalog.
 
 An 11 MB master and 108 orders take 5 to 10 seconds and 140 MB. The check's time grows with the
 master's size times the number of elevators: about a minute for that master and 1,000 elevators, in
