@@ -70,7 +70,7 @@ A manual is withheld, and an earlier copy of it is removed, if:
 - a `citation` in it gives the `abbrev` of one or more bibliography entries, and all of them are cut;
 - a set of alternatives leaves none, or more than one;
 - the cut leaves a step or the chosen alternative with nothing to say, a warning with no words, or a
-  procedure with no steps;
+  procedure or a `substeps` with no steps;
 - it keeps a table's row but loses a cell of it that isn't an alternative;
 - it keeps only some of the rows that a cell spans in the master, by `morerows` or `rowspan`;
 - there's a catalog, and the order isn't one of its elevators;
@@ -123,39 +123,45 @@ None of these withholds a manual, and only "Repeat step 3" is reported.
 - A passage is kept exactly when its own condition and all the enclosing ones hold, and it isn't an
   emptied list or section, or inside one.
 - A list or section that's kept, other than the root, has some content if it has any in the master.
-  All that goes with an emptied one is headings, white space, processing instructions and other
-  emptied ones.
-- The lists and sections found to be left out are exactly the outermost emptied ones. Each passage
-  that's missing though its conditions hold is one of them, or inside one. Printing them is only
-  tested.
-- A manual is withheld exactly when one of the reasons above applies, before or after the emptied
-  lists and sections are left out. That's stated on the markup, so no step, procedure, warning,
-  alternative, cell, citation, named type or reference by id can be overlooked. What's under Limits
-  is no reason.
-- A manual is, byte for byte, the passages that are kept, in the master's order and nesting. Only
-  the conditions, the steps' labels and the links to steps are changed.
+- Leaving out an emptied one loses only headings with all that they hold, white space, processing
+  instructions and other emptied ones.
+- The lists and sections picked for the report are exactly the outermost emptied ones. Each passage
+  that's missing though its conditions hold is one of them, or inside one.
+- A manual is withheld exactly when one of the reasons under "Marking up the master" applies, before
+  or after the emptied lists and sections are left out. What's under Limits is no reason. Three of
+  the reasons are only proved in part:
+  - A warning has to keep some words, and a step or an alternative something to say, but what counts
+    is only tested. DocBook 4's unprinted metadata, such as a picture's `objectinfo`, counts as words.
+  - A procedure or a `substeps` has to keep a step only if one of its steps says something in the
+    master. If they hold only notes or warnings, it can lose them all.
+  - A citation is matched by all its text in the master. One with tagged wordings inside it isn't
+    checked as it's printed.
+- A manual has exactly the passages that are kept, in the master's order and nesting. Only the
+  conditions, the steps' labels and the links to steps are changed. Comments, the DOCTYPE's own
+  declarations and instructions outside the root, such as `<?xml-stylesheet?>`, aren't copied.
 - The steps that are kept are numbered 1, 1.a, 1.a.i and so on, with no gaps.
-- An empty link to a step prints that step's number in the same manual, unless it has an `endterm`
-  or is an `xref` with an `xrefstyle`. Where a typed number is updated, it becomes that number too,
-  and the text around it stays.
+- If a link is empty in the master and leads to a step, it prints that step's number in this manual,
+  unless it has an `endterm` or is an `xref` with an `xrefstyle`.
+- Where a number that's typed in a link is updated, it becomes the linked step's number, and the text
+  around it stays. Finding typed numbers is only tested, and a stale one can go unreported.
 - An order's file is only ever saved with that order's manual, and only removed if that's withheld.
   No other file is saved or removed.
-- If a run gets as far as its report, each order's file has been saved or removed, and the report's
-  line for that order says which. The exit code is then 1 if any was withheld, and otherwise 0.
+- If a run prints its report, each order's file has been saved or removed, and the report's line for
+  that order says which. The exit code is then 1 if any was withheld, and otherwise 0.
 - An exit code of 2 means that the output folder wasn't touched.
-- The passages found to be unused are exactly the tagged ones whose own and enclosing conditions
-  hold for no order, or in the check, no elevator.
+- A tagged passage is found to be unused exactly when no order meets its own condition and all the
+  enclosing ones. The check goes by the catalog's elevators in place of the orders.
 - With a catalog, no manual is saved for an elevator outside it, or from a master that names a type
   outside it. One that's saved has the same bytes as without the catalog.
-- If the check gets as far as its report, it exits with 0 exactly when every elevator in the catalog
-  would get its manual if ordered. It changes no file.
-- The check gathers every reason that any of the catalog's elevators has, and the condition that it
-  works out for a reason holds for exactly those of them that have it. That a run prints the same
-  reasons, and writing the condition as text, are only tested.
+- If the check prints its report, it exits with 0 exactly when every elevator in the catalog would
+  get its manual if ordered. It changes no file.
+- The check finds every reason to withhold any of the catalog's elevators. Each reason's condition
+  holds for exactly those of them that have it. That the check and a run print the same reasons is
+  only tested.
 
 The proofs don't rule out a panic. They take as given the lists of attributes that hold or name an
-id, the table of Roman numerals, what counts as words, a picture or an aside, the text of a citation
-or an `abbrev`, and the count in a `morerows` or a `rowspan`.
+id, the table of Roman numerals, what counts as words, a picture, a title or a note, the text of a
+citation or an `abbrev`, and the count in a `morerows` or a `rowspan`. REVIEWS.md has the known bugs.
 
 **Only tested:**
 - Reading the files, parsing the XML, the conditions, the orders and the catalog, and which of them
