@@ -105,3 +105,121 @@ Already in README's Limits or NOTES.md:
 - **After exit code 2 or 3,** an earlier manual stays though this run would have withheld it.
 - **A reference to an emptied section withholds the manual,** which is NOTES.md's first question. So
   does the end of an index range that starts in its heading, though no mechanic would miss that.
+
+## 2027-01-07, at b339482
+Six more bugs were seen. The code hasn't changed since the review above, so its four still stand.
+
+### What was tried
+All of it was run through the built program, and chosen to be where the review above didn't look.
+- 4,000 randomly damaged masters in four encodings. None caused a panic, and each that ElementTree
+  can't read was refused. The manuals of the 564 that were accepted read back as a separate model's.
+- Long tags, comments and entities in encodings other than UTF-8.
+- About 40 ways to type a step's number, and about 50 pieces of less common DocBook, such as tasks,
+  callouts, index entries and inline SVG.
+- Orders with odd quotes, names and line endings, the options in any order, inputs through pipes, and
+  one order's file as a link to another's. None gave an order the wrong manual.
+- A table of 50,000 rows, 80,000 steps with one warning, 50,000 entities, 135 MB of pictures, and a
+  check of 10,000 irregular elevators. The slowest took 12 seconds. A 61 MB master of short sections
+  took 49 seconds and 1.6 GB, which is about in proportion to a tenth of it.
+
+### Bugs, worst first
+They're run with the same command and o.csv as above. The markup of the first four goes inside the
+same `book`, and each of those gives `H: written`, exit code 0 and no remark.
+
+**1. A voltage or a count in a link is overwritten with a step's number.**
+
+    <procedure><step condition="drive=traction"><para>Oil it.</para></step>
+    <step id="s"><para>Test it.</para></step>
+    <step><para>Do <link linkend="s">the two-step 24V test</link>.</para></step></procedure>
+
+- Right: the text stays and the number is reported, as happens with "24 V". NOTES.md says so of a
+  number that "runs into a word or a lone letter".
+- Seen: T reads "the two-step 2 test", though nothing is cut from it, and H "the two-step 1 test".
+- Likewise, a link that reads "Repeat this step 3x" becomes "Repeat this step 1".
+
+**2. A warning or a step can be left blank, if the cut empties its only picture.**
+
+    <procedure><step><para>Open the valve.</para><warning><mediaobject><imageobject><imagedata>
+    <svg xmlns="http://www.w3.org/2000/svg" condition="drive=traction"><text>Lock out</text></svg>
+    </imagedata></imageobject></mediaobject></warning></step></procedure>
+
+- Right: H is withheld, as it is if the condition is on the `imagedata`. README lets any element be
+  tagged, and NOTES.md lets a cut shorten a warning only "as long as it still says something".
+- Seen: H has the step, and a warning with no words and no picture.
+- Likewise, a step that has only that picture is written blank. So is one that has only a
+  `textobject` whose paragraph is cut.
+
+**3. A citation with an index term in it can point to an entry that's cut.**
+
+    <para>See <citation>EN 81<indexterm><primary>codes</primary></indexterm></citation>.</para>
+    <bibliography><biblioentry condition="drive=traction"><abbrev>EN 81</abbrev></biblioentry></bibliography>
+
+- Right: H is withheld, as it is without the `indexterm`. The citation prints as "EN 81" in every
+  manual, so NOTES.md's rule 9 applies.
+- Seen: H cites EN 81, and its bibliography is empty.
+- Likewise if the `indexterm` is in the `abbrev`, or the citation holds a `remark`.
+
+**4. A step can be left blank, if all that it had was a `biblioref`.**
+
+    <procedure><step><para><biblioref condition="drive=traction" linkend="b"/></para></step></procedure>
+    <bibliography><bibliomixed id="b">EN 81</bibliomixed></bibliography>
+
+- Right: H is withheld, as it is with an `xref` there. NOTES.md says that a reference gives a step
+  something to say.
+- Seen: H has a step with an empty `para`.
+- Conversely, a step that keeps its `biblioref` and loses only the word "See" is withheld, though
+  it's written with an `xref`.
+
+**5. An embedded picture takes minutes, if the master isn't in UTF-8.** This Python writes m.xml:
+
+    import base64
+    data = base64.encodebytes(bytes(10**7)).decode()  # in lines of 76 characters
+    open("m.xml", "w").write('<?xml version="1.0" encoding="ISO-8859-1"?>\n'
+        '<book condition="drive=traction,hydraulic"><svg xmlns="http://www.w3.org/2000/svg">'
+        f'<image href="data:image/png;base64,{data}"/></svg></book>')
+
+- Right: about a second. It takes 0.8 s if the first line says UTF-8.
+- Seen: 141 s. Pictures of 1.5, 3 and 6 MB take 3, 13 and 52 s, and UTF-16 is slow too.
+- Likewise, a comment of 100,000 lines takes 7 s, and 0.1 s in UTF-8.
+
+**6. A long entity or tag is misread, if the master isn't in UTF-8.** Write 1,023 x's for the dots:
+
+    <?xml version="1.0" encoding="ISO-8859-1"?>
+    <!DOCTYPE book [<!ENTITY w "...&amp; y">]>
+    <book><para>&w;</para></book>
+
+- Right: both are written, as they are in UTF-8, or with one x more or fewer. It's well-formed.
+- Seen: exit code 2, with `m.xml:2: undefined entity &amp; y"`. So too in windows-1252 and UTF-16.
+- Likewise, in ISO-8859-1, an unused `para` that starts on line 3 is reported on line 65, if its
+  condition is 100 lines of `drive=gearless`, joined by semicolons. In UTF-8 it's line 3.
+
+### For the owner to decide
+Each of these was seen, could mislead a mechanic, and isn't in the list above. The manual is written
+with no remark.
+
+Warnings that can be lost:
+- **A warning in a task's `taskprerequisites`** isn't linked to that task's procedure.
+- **A warning that a procedure's introduction refers to** can be cut along with that introduction.
+  From a step, the same reference would link it.
+- **The paragraph of a warning that a step refers to** can be emptied, if another hazard's words stay.
+- **A warning can shrink to a `citation`,** or to a link with no text if all its words were in that.
+
+Numbers that go wrong:
+- **A substep's letter after a reference,** as in `<xref linkend="s"/>(b)`, goes stale. So does "step
+  i" for the ninth substep, even in a link.
+- **"The step after step 1",** as a link to step 2, becomes "the step after step 2".
+- **"Step: 2", "step [2]" and "step no 2"** go stale, as does a number in an `xrefstyle` or in a
+  paragraph's `xreflabel`.
+- **An `orderedlist` isn't treated as steps,** so a link that reads "item 2" goes stale, and so does a
+  later list's `startingnumber`.
+
+Tables and references:
+- **Alternative cells that aren't side by side** swap the values under two headings, and a
+  `simplelist` with columns shifts its values if a `member` is cut.
+- **A table can lose every row of its body** while the text still refers to it, and a `calloutlist`
+  every callout while the marks stay.
+- **A reference can be left with nothing to print,** if its section's title is cut, or its `endterm`
+  is emptied.
+- **An index's "see overspeed"** stays when every entry for overspeed is cut.
+- **An XInclude in the 2003 namespace,** or a `textdata` with a `fileref`, is copied and not refused,
+  so nothing in the other file is cut or checked.
