@@ -910,6 +910,37 @@ test "a reference to an emptied section withholds the manual, and fails the chec
   })
 }
 
+test "a voltage or a count in a link stays as it's typed, and is reported" with scenarios {
+  body = """
+    <procedure>
+    <step condition="drive=traction"><para>Oil it.</para></step>
+    <step id="s"><para>Test it.</para></step>
+    <step><para>Do <link linkend="s">the two-step 24V test</link>.</para></step>
+    <step><para><link linkend="s">Repeat this step 3 times</link>.</para></step>
+    <step><para>Do <link linkend="s">step 2 again</link>.</para></step>
+    <step><para>Log the result <link linkend="s">(Step 7)</link>.</para></step>
+    </procedure>
+    """
+  with_tool(() => {
+    expect run_for_each_drive(body) == CommandResult {
+      stdout: """
+        T: written
+        G: written
+        H: written
+
+        Step numbers that can't be updated:
+          m.xml:5: the number 24V is printed as it's typed
+          m.xml:6: the number 3 is printed as it's typed
+
+        """,
+    }
+
+    for text in ["the two-step 24V test", "Repeat this step 3 times", "step 1 again", "(Step 1)"] {
+      expect read_file("out/H.xml") is some(manual) and manual.contains(">{text}</link>")
+    }
+  })
+}
+
 // Gives each heading with its remarks, which are sorted as text.
 fn sections_of(report: Str) -> List<(Text, List<Text>)> {
   var sections = List<(Text, List<Text>)>()
