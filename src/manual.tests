@@ -102,6 +102,42 @@ test "however a link spells its step's number, it's put right or it's reported" 
   expect is_right == master_of(body).fixed_numbers.is_empty()
 }
 
+// What a link can have around its number.
+table Filler   | text: Str     | is_other_word: Bool {
+  step         | " step "      | false
+  capitalized  | " STEP\u{a0}" | false
+  bracket      | " ("          | false
+  punctuation  | "). – "       | false
+  compound     | " two-step "  | true
+  plural       | " steps "     | true
+  unit         | " times"      | true
+  accented     | " éstep "     | true
+  other_script | " 回"         | true
+}
+
+type Fillers = List<Filler> where it.size <= 3
+
+// The step is 2 in the master and for a hydraulic elevator, and 1 for a traction elevator.
+test "among other words, only the step's own number changes, and any other is reported" (
+  before: Fillers,
+  after: Fillers,
+) {
+  start = before.map(filler => filler.text).join("") + each("", " step ")
+  end = after.map(filler => filler.text).join("")
+  number = each("2", "3", "24V", "2x", "2.a", "2.5")
+  link = "<link linkend=\"a\">{start}{number}{end}</link>"
+  body = "{link}<step condition='door=side'/><step id='a'/>"
+
+  is_reported = master_of(body).fixed_numbers.any(remark => remark.message.contains(" {number} "))
+  is_doubtful = number != "2" and (before + after).any(filler => filler.is_other_word)
+  if is_doubtful or start.ends_with(" step ") { expect is_reported == is_doubtful }
+
+  for (configuration, label) in [(hydraulic, "2"), (traction, "1")] {
+    printed = if is_reported { link } else { link.replace(number, label) }
+    expect body_for(configuration, body).starts_with(printed)
+  }
+}
+
 test "a lone letter doesn't stop the number of a step without substeps from being updated" {
   steps = "<step condition='door=side'/><step id='a'/>"
   expect body_for(traction, "<link linkend='a'>step 2 a second time</link>{steps}")

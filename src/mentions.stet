@@ -1,7 +1,7 @@
 // Finds the places where a step's number is printed, so that each manual can put its own there.
 import unicode
 import ./book { Book, Passage, Remark, attribute, id_of, is_element }
-import ./numbering { number_steps }
+import ./numbering { label_of, number_steps }
 import ./references { Reference, are_the_references, destinations_of, leads_to }
 
 // The step's number goes between `before` and `after`.
@@ -37,8 +37,18 @@ spec fn is_right(passages: [Passage], at: Int, mention: Mention) -> Bool {
       and text.starts_with(mention.before)
       and text.ends_with(mention.after)
       and is_number(text.bytes, mention.before.size, text.size - mention.after.size)
+      and is_surely_the_steps(passages, text, mention)
     :instruction(_) => false
   }
+}
+
+// Among other words, any number but the step's own in the master may be a voltage or a count.
+spec fn is_surely_the_steps(passages: [Passage], text: Str, mention: Mention) -> Bool {
+  text.bytes[mention.before.size..text.size - mention.after.size]
+      == label_of(passages, List.filled(passages.size, true), mention.step)
+    or every side in [mention.before, mention.after] {
+      says_only_step(side) returns _ and says_only_step(side)
+    }
 }
 
 spec fn is_number(text: [u8], start: Int, end: Int) -> Bool {
@@ -144,6 +154,13 @@ fn step_number_in(text: Str, master_label: Str, has_substeps: Bool) -> Span? {
     or (typed == master_label and not has_substeps and starts_with_lone_letter(after))
   is_named = last_word(text[..number.start]) == "step" and is_whole
   if is_named or text.trim() == master_label { number } else { none }
+}
+
+// Whether the text has no word but "step", in any script.
+fn says_only_step(text: Str) -> Bool {
+  unicode
+    .split_where(text, c => not unicode.is_letter(c) and not unicode.is_digit(c))
+    .all(word => word.is_empty() or word.equals_no_case_ascii("step"))
 }
 
 // Whether more of a number follows, as in "2 (b)" and "2.a–c", or its unit, as in "24 V".

@@ -59,7 +59,7 @@ pub type Standard = en_81 | iso_4190
 pub type MoreRows = Int where 0 <= it <= 3
 
 // How a reference is written.
-pub type Link = xref | page | address | typed_step | bare_number | voltage
+pub type Link = xref | page | address | typed_step | stale_step | bare_number | voltage | count
 
 // What stands beside a passage's words, and isn't a message by itself.
 pub table Trimming | element: Str | text: Str     | is_picture: Bool {
@@ -355,9 +355,11 @@ fn Model.text(self, order: Str?, at: Int) -> Text {
   match link {
     :xref | :address => printed.map(number => "Step {number}") else ""
     :page => ""
-    :typed_step => "see step {printed else "99"}, first"
+    :typed_step => "see step {label else "99"}, first"
+    :stale_step => "(Step {printed else "99"})"
     :bare_number => label else "7"
     :voltage => "the 24 V check"
+    :count => "repeat this step 99 times"
   }
 }
 
@@ -655,7 +657,8 @@ fn Model.fixed_numbers(self) -> List<Text> {
     is_to_step = @step_named_by(item) is not none
     number = match item.link {
       some(:voltage) if is_to_step => 24
-      some(:typed_step) if not is_to_step => 99
+      some(:typed_step | :stale_step) if not is_to_step => 99
+      some(:count) => 99
       else => continue
     }
 
@@ -735,7 +738,7 @@ test "the likely moves give manuals of each kind, and each reason as the only on
 
   for text in [
     "Step 1.b\"", "Step 1.a.ii\"", "Step 2</link>", "see step 1.a,", ">1.a</link>", "morerows",
-    "rowspan", "<citation", "xrefstyle",
+    "rowspan", "<citation", "xrefstyle", "(Step 1)", "99 times",
   ] {
     expect manuals.contains(text)
   }
