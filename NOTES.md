@@ -13,7 +13,8 @@
 2. I never get a manual that has a step or a procedure but lacks a warning linked to it.
 3. Every linked reference in my manual points to something in that same manual.
 4. Where the master offers alternatives, my manual has exactly one of them.
-5. My steps are numbered without gaps, and a reference to a step gives that step's number.
+5. My steps are numbered without gaps, and a reference to a step gives that step's number, unless
+   rule 14 keeps it as it's typed.
 6. A passage is reported as unused exactly when no order uses it.
 7. A manual that's reported as withheld isn't in the output folder, even from an earlier run, and no
    manual there is half written.
@@ -26,6 +27,8 @@
 12. With a catalog, I never get a manual for an elevator outside it, or from a master that names a
     type outside it. A manual that I do get is the same as without the catalog.
 13. Each list or section that's left out for being emptied is reported, or is inside one that is.
+14. In a link with other words, a typed number changes only if it's the linked step's number in the
+    master.
 
 ## Other rules
 ### Input
@@ -130,7 +133,9 @@
   reported, and so is one that runs into a word or a lone letter, as in "2nd", "2.Then", "2 (b)" or
   "24 V". A substep's letter without its number, as in "step c", is reported and never updated,
   except that "a" and "i" aren't reported.
-- But in "step 2 a second time", with a space and a lone letter after it, the number is updated if
+- If the link has any word besides "step", in any script, the number also has to be spelled just as
+  the step's is in the master, so "see step 2a" is reported for step 2.a. Punctuation isn't a word.
+- In "step 2 a second time", with a space and a lone letter after it, the number is updated if
   it's the linked step's in the master, and neither that step nor its alternatives have substeps.
 - In plain text, a number or a substep's letter is reported if it comes straight after "step",
   "steps" or "substep", or after "step no.", even with markup between them. The report gives the

@@ -93,7 +93,7 @@ something that's cut, and a chosen alternative can't be one. Tag the reference f
 have the content.
 
 ## Limits
-None of these withholds a manual, and only "Repeat step 3" is reported.
+None of these withholds a manual, and none is reported unless it says so.
 - **Warnings that aren't linked** can be cut: one that only stands before a step or in a sidebar, one
   with a paragraph or any other element between it and its procedure, and any `important`.
 - **A shortened warning or step** passes, even if "Before you start:" or a `result` is all that's
@@ -110,8 +110,11 @@ None of these withholds a manual, and only "Repeat step 3" is reported.
 - **Alternative cells** aren't checked to span the same rows and columns as each other.
 - **A link in an SVG drawing** isn't checked, nor is a citation that matches no entry. An entry
   that's kept counts even if its `abbrev` is tagged out.
-- **"Repeat step 3" in plain text** is printed as it's typed. "Step two" isn't found, even in a link,
-  and nor is the 4 in "steps `<xref/>` to 4". In a link to a step, "step 40 Nm" is taken for step 40.
+- **"Repeat step 3" in plain text** is printed as it's typed, and reported. "Step two" isn't found,
+  even in a link, and nor is the 4 in "steps `<xref/>` to 4".
+- **A count in a link** is still updated if it happens to equal the step's number in the master, as
+  in "Repeat this step 2 times" for step 2. A link that reads only "step 24V" is updated too. Other
+  numbers among a link's words are printed as they're typed, and reported.
 - **"Step 2.a"** is printed in English, whatever the manual's language.
 - **A DTD's own entities** aren't read. Most are refused, but one that shares a name with an HTML
   character prints as that, as `&phone;` and `&part;` do.
@@ -143,7 +146,8 @@ None of these withholds a manual, and only "Repeat step 3" is reported.
 - If a link is empty in the master and leads to a step, it prints that step's number in this manual,
   unless it has an `endterm` or is an `xref` with an `xrefstyle`.
 - Where a number that's typed in a link is updated, it becomes the linked step's number, and the text
-  around it stays. Finding typed numbers is only tested, and a stale one can go unreported.
+  around it stays. If that text has a word besides "step", the number was the step's in the master.
+  Finding typed numbers and words is only tested, and a stale number can go unreported.
 - An order's file is only ever saved with that order's manual, and only removed if that's withheld.
   No other file is saved or removed.
 - If a run prints its report, each order's file has been saved or removed, and the report's line for

@@ -56,9 +56,10 @@ test "an xref with a style of its own is left to the stylesheet, but a link isn'
 test "a number that's typed in a link to a step is updated" {
   (typed, printed) = each(
     ("step 2.a", "step 1.a"),
-    ("see Step\u{a0}7b.", "see Step\u{a0}1.a."),
-    ("step 2 of the test", "step 1.a of the test"),
-    ("step 2, Fit a new O-ring", "step 1.a, Fit a new O-ring"),
+    ("(Step\u{a0}7b.)", "(Step\u{a0}1.a.)"),
+    ("see Step\u{a0}2.a.", "see Step\u{a0}1.a."),
+    ("step 2.a of the test", "step 1.a of the test"),
+    ("step 2.a, Fit a new O-ring", "step 1.a, Fit a new O-ring"),
     ("2.a", "1.a"),
     ("step 3.b.iv.C.XI", "step 1.a"),
   )
@@ -71,6 +72,9 @@ test "other numbers and references are left alone" {
   reference = each(
     `<link linkend="test">the 24 V check</link>`,
     `<link linkend="test">40</link>`,
+    "<link linkend=\"test\">see Step\u{a0}7b.</link>",
+    `<link linkend="test">step 2 of the test</link>`,
+    `<link linkend="test">step 2, Fit a new O-ring</link>`,
     `<link linkend="test">the 2.a V check</link>`,
     `<link linkend="test">step 2 (a)</link>`,
     `<link linkend="test">step 2.a–c</link>`,

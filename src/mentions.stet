@@ -146,13 +146,15 @@ fn step_number_in(text: Str, master_label: Str, has_substeps: Bool) -> Span? {
   claim if result is some(span) { is_number(text.bytes, span.start, span.end) }
 
   [number] = numbers_in(text) else return none
+  before = text[..number.start]
   typed = text[number.start..number.end]
-  if typed != master_label and has_word(typed) { return none }
-
   after = text[number.end..]
+  is_bare = says_only_step(before) and says_only_step(after) and not has_word(typed)
+  if typed != master_label and not is_bare { return none }
+
   is_whole = not runs_on(after)
     or (typed == master_label and not has_substeps and starts_with_lone_letter(after))
-  is_named = last_word(text[..number.start]) == "step" and is_whole
+  is_named = last_word(before) == "step" and is_whole
   if is_named or text.trim() == master_label { number } else { none }
 }
 
