@@ -941,6 +941,58 @@ test "a voltage or a count in a link stays as it's typed, and is reported" with 
   })
 }
 
+test "a task's procedure can't lose a warning in its summary or its prerequisites" with scenarios {
+  body = """
+    <task><title>Rescue</title>
+    <tasksummary><para>Free the passengers.</para><caution id="c" condition="drive=traction,hydraulic"><para>The oil is hot.</para></caution></tasksummary>
+    <taskprerequisites><itemizedlist><listitem><para>Bring the key.</para>
+    <warning id="w" condition="drive=traction,gearless"><para>The car can run upward.</para></warning>
+    </listitem></itemizedlist></taskprerequisites>
+    <procedure id="p"><step><para>Move the car.</para></step></procedure>
+    </task>
+    """
+  with_tool(() => {
+    expect run_for_each_drive(body) == CommandResult {
+      exit_code: 1,
+      stdout: """
+        T: written
+        G: WITHHELD
+          m.xml:7: procedure "p" is kept, but caution "c" on line 3 is cut
+        H: WITHHELD
+          m.xml:7: procedure "p" is kept, but warning "w" on line 5 is cut
+
+        """,
+    }
+  })
+}
+
+test "a task's other warnings may be cut, and two sets of alternative cells may take turns"
+    with scenarios {
+  body = """
+    <task><title>Rescue</title><taskprerequisites>
+    <procedure><step><para>Lock out.</para></step><step condition="drive=traction"><para>Chock the sheave.</para><warning><para>It can turn.</para></warning></step></procedure>
+    <warning role="unlinked" condition="drive=traction"><para>The gearbox is hot.</para></warning>
+    <warning condition="drive=traction,gearless"><para>The car can run upward in <xref linkend="brake"/>.</para></warning>
+    </taskprerequisites>
+    <procedure><step><para>Call out.</para></step><step id="brake" condition="drive=traction,gearless"><para>Lift the brake.</para></step></procedure>
+    <taskrelated><para>Log the rescue.</para><caution condition="drive=traction"><para>Old gear oil is harmful.</para></caution></taskrelated></task>
+    <informaltable><tgroup cols="3"><tbody><row><entry>M8</entry>
+    <entry role="choice:dry" condition="drive=traction">20 Nm</entry><entry role="choice:oiled" condition="drive=traction">16 Nm</entry>
+    <entry role="choice:dry" condition="drive=gearless,hydraulic">40 Nm</entry><entry role="choice:oiled" condition="drive=gearless,hydraulic">32 Nm</entry>
+    </row></tbody></tgroup></informaltable>
+    """
+  with_tool(() => {
+    expect run_for_each_drive(body) == CommandResult {
+      stdout: """
+        T: written
+        G: written
+        H: written
+
+        """,
+    }
+  })
+}
+
 // Gives each heading with its remarks, which are sorted as text.
 fn sections_of(report: Str) -> List<(Text, List<Text>)> {
   var sections = List<(Text, List<Text>)>()
