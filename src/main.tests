@@ -5,7 +5,7 @@ import server/scenarios {
   start_command, write_file,
 }
 import ./conditions { Condition, Configuration }
-import ./model { Dialect, Model, Move, catalog_for, likely_moves, orders_csv }
+import ./model { Dialect, Model, Move, catalog_for, likely_moves, likely_tasks, orders_csv }
 
 const declaration = "<?xml version=\"1.0\" encoding=\"UTF-8\"?>\n"
 const header = "order,drive,door,controller\n"
@@ -1044,6 +1044,11 @@ test "they match on longer masters, with steps in their lists" with scenarios {
 
 test "they match on any such master" (dialect: Dialect, seed: u64) with scenarios {
   compare_with(Model.new(dialect, likely_moves(seed)))
+}
+
+test "they match on masters with tasks" with scenarios {
+  seed = each(0..200)
+  compare_with(Model.new(Dialect.all[seed % 3], likely_tasks(u64(seed))))
 }
 
 test "with a catalog, the check and the manuals match the model's too" with scenarios {

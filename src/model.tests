@@ -48,6 +48,10 @@ pub type Shape =
   | caution
   | danger
   | note
+  | task
+  | tasksummary
+  | taskprerequisites
+  | taskrelated
   | procedure
   | substeps
   | stepalternatives
@@ -145,6 +149,41 @@ fn draw_rows(edit rng: random.Rng, rarity: Int) -> List<Move> {
     moves.push(:close)
   }
 
+  moves
+}
+
+// Tasks, beside or inside one another.
+pub fn likely_tasks(seed: u64) -> List<Move> {
+  var rng = random.new(seed), moves = List<Move>()
+  for _ in 0..1 + rng.below(3) {
+    moves.extend(draw_task(edit rng, 6))
+    for _ in 0..rng.below(5) { moves.push(:close) }
+  }
+
+  moves
+}
+
+// A task with a warning somewhere in one of its parts. Its last procedure is left open.
+fn draw_task(edit rng: random.Rng, rarity: Int) -> List<Move> {
+  parts = [Shape.tasksummary, :taskprerequisites, :taskrelated]
+  var around: List<Shape> = [parts[rng.below(3)]]
+  for _ in 0..rng.below(3) {
+    around.push([Shape.note, :itemizedlist, :procedure, :task, :tasksummary][rng.below(5)])
+  }
+
+  var moves: List<Move> = [:open(:task, draw_tag(edit rng, rarity), false)]
+  for shape in around { moves.push(:open(shape, draw_tag(edit rng, rarity), true)) }
+  moves.push(:open(:warning, draw_tag(edit rng, 2), true))
+  if rng.below(3) == 0 { moves.push(:refer(:xref, :untagged, u8(rng.below(256)))) }
+  if rng.below(5) == 0 { moves.push(:unlink) }
+  for _ in 0..=around.size { moves.push(:close) }
+
+  if rng.below(4) == 0 {
+    moves.extend([:open(:procedure, draw_tag(edit rng, 2), true), :close])
+  }
+
+  moves.push(:open(:procedure, draw_tag(edit rng, rarity), false))
+  moves.push(:open(:step, draw_tag(edit rng, rarity), true))
   moves
 }
 
@@ -448,13 +487,24 @@ fn Model.procedure_around(self, at: Int) -> Int? {
   @items[at].path.last_where(outer => @items[outer].name == "procedure")
 }
 
-// The procedure that the warning stands in, outside its steps, and the one that it stands before.
+// The procedure that the warning stands in, outside its steps, and those that it stands before.
 fn Model.procedures_headed_by(self, warning: Int) -> List<Int> {
   item = @items[warning]
   inside = item.path.last_where(outer => @items[outer].name is "procedure" | "step")
   next =
     @children(none, item.around()).first_where(at => at > warning and not @items[at].is_warning())
-  [inside, next].filter_map(at => at).filter(at => @items[at].name == "procedure")
+  ([inside, next].filter_map(at => at) + @parts_of_task_after(item)).filter(
+    at => @items[at].name == "procedure"
+  )
+}
+
+fn Model.parts_of_task_after(self, warning: Item) -> List<Int> {
+  path = warning.path
+  depth = path.find_last_where(outer => @items[outer].name is "procedure" | "task") else return []
+  match (@items[path[depth]].name[..], @items[path[depth + 1]].name[..]) {
+    ("task", "tasksummary" | "taskprerequisites") => @children(none, path[..depth + 1])
+    else => []
+  }
 }
 
 // The same, for the procedures as well as the steps.
@@ -734,7 +784,13 @@ test "the likely moves give manuals of each kind, and each reason as the only on
   }
 
   expect has_controller_mattered
-  for shape in Shape.all { expect manuals.contains("<{shape.name} ") }
+  tasks = List
+    .filled_by(200, seed => Model.new(:docbook_4, likely_tasks(u64(seed))))
+    .filter_map(model => model.manual("A"))
+    .join("")
+  for shape in Shape.all {
+    expect (if shape.name.starts_with("task") { tasks } else { manuals }).contains("<{shape.name} ")
+  }
 
   for text in [
     "Step 1.b\"", "Step 1.a.ii\"", "Step 2</link>", "see step 1.a,", ">1.a</link>", "morerows",
@@ -801,4 +857,23 @@ test "they also give each of the check's sections, and conditions with several p
   ] {
     expect checks.any(check => check.contains(text))
   }
+}
+
+test "the likely tasks withhold a manual just for a warning in a summary, or in prerequisites" {
+  var parts = Set<Text>()
+  for seed in 0..200 {
+    model = Model.new(:docbook_4, likely_tasks(u64(seed)))
+    for order in orders {
+      [only] = model.reasons_to_withhold(order) else continue
+      for at, item in model.items {
+        if only.contains(": procedure")
+            and only.ends_with("{model.named(at)} on line {at + 1} is cut")
+            and not model.parts_of_task_after(item).is_empty() {
+          parts.add(model.items[item.path[item.path.size - 2]].name)
+        }
+      }
+    }
+  }
+
+  expect parts.has("tasksummary") and parts.has("taskprerequisites")
 }

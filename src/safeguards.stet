@@ -1,5 +1,5 @@
 // Finds which warnings are linked to which steps and procedures.
-import ./book { Book, Kind, Passage, has_role, roles_of }
+import ./book { Book, Kind, Passage, has_role, is_element, roles_of }
 import ./citations { Citation, are_the_citations, cites_first }
 import ./references { Reference, are_the_references, refers }
 import ./xml_reader { Content }
@@ -74,6 +74,29 @@ spec fn procedure_ahead(passages: [Passage], parent: Size?, at: Int) -> Int? {
   if passage.kind == :procedure { at } else { none }
 }
 
+// The task whose summary or prerequisites hold the passage, outside any procedure or task in there.
+spec fn task_introduced_by(passages: [Passage], at: Int) -> Int? {
+  decreases max(at, 0)
+
+  passage = try passages.get(at)
+  parent = try passage.parent
+  if passage.kind == :procedure or is_element(passage.content, "task") or parent >= at {
+    return none
+  }
+
+  is_introduction =
+    is_element(passage.content, "tasksummary") or is_element(passage.content, "taskprerequisites")
+  if is_introduction and is_element(passages[parent].content, "task") { return parent }
+  task_introduced_by(passages, parent)
+}
+
+spec fn is_procedure_of(passages: [Passage], task: Int?, at: Int) -> Bool {
+  passages.get(at) is some(passage)
+    and passage.kind == :procedure
+    and passage.parent is some(parent)
+    and task == parent
+}
+
 spec fn guards_step_of(passages: [Passage], procedure: Int, warning: Size) -> Bool {
   opaque
 
@@ -91,13 +114,15 @@ spec fn may_guard_procedure(passages: [Passage], warning: Int) -> Bool {
     and not has_role(passage, "unlinked")
 }
 
-// Whether the warning is in the procedure or straight before it, and isn't about particular steps.
+// Whether the warning is in the procedure, straight before it or in its task's introduction, and
+// isn't about particular steps.
 spec fn heads(passages: [Passage], link: Safeguard) -> Bool {
   opaque
 
   may_guard_procedure(passages, link.warning)
     and (innermost(passages, :procedure, link.warning) == link.work
-      or procedure_ahead(passages, passages.get(link.warning)?.parent, link.warning) == link.work)
+      or procedure_ahead(passages, passages.get(link.warning)?.parent, link.warning) == link.work
+      or is_procedure_of(passages, task_introduced_by(passages, link.warning), link.work))
     and not guards_step_of(passages, link.work, link.warning)
 }
 

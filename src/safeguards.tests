@@ -9,6 +9,10 @@ fn procedure(inside: Str = "") -> Text {
   "<procedure id='p'>{inside}<step>Lock.</step><step>Drain.</step></procedure>"
 }
 
+fn task(introduction: Str, work: Str) -> Text {
+  "<task><taskprerequisites>{introduction}</taskprerequisites>{work}</task>"
+}
+
 fn oil_about(id: Str) -> Text { oil.replace("Hot oil", "Hot oil in <xref linkend='{id}'/>") }
 
 test "a procedure can't lose a warning that's in it, or straight before it" {
@@ -42,12 +46,32 @@ test "a warning that's only near a procedure isn't linked to it" {
   expect problems_for(traction, body).is_empty()
 }
 
+type Wrapper = para | sidebar | caution | tasksummary | procedure | task
+type Wrappers = List<Wrapper> where it.size <= 4
+
+test "a task's procedure can't lose a warning that introduces it, however deep" (
+  wrappers: Wrappers,
+) {
+  var inside: Text = oil
+  for wrapper in wrappers { inside = "<{wrapper.name}>Mind {inside}</{wrapper.name}>" }
+  part = each("tasksummary", "taskprerequisites", "taskrelated", "example")
+  other = each("", "<procedure/>")
+  body = "<task><{part}>{inside}</{part}>{other}{procedure()}</task><procedure id='later'/>"
+
+  is_linked = part is "tasksummary" | "taskprerequisites"
+    and not wrappers.any(wrapper => wrapper is :procedure | :task)
+  expect problems_for(hydraulic, body).is_empty()
+  expect problems_for(traction, body).filter(line => line.starts_with(`1: procedure "`))
+    == if is_linked { [lost] } else { [] }
+}
+
 test "a warning about one of a procedure's steps isn't about all of them" {
   tagged =
     "<step id='s' condition='drive=hydraulic'>Drain. <xref linkend='{each("p", "oil")}'/></step>"
   steps = each(tagged, "<step><substeps><step>Lock.</step>{tagged}</substeps></step>")
   warning = if tagged.contains("oil") { oil } else { oil_about("s") }
-  body = each(procedure(warning + steps), warning + procedure(steps))
+  body =
+    each(procedure(warning + steps), warning + procedure(steps), task(warning, procedure(steps)))
   expect problems_for(traction, body).is_empty()
 }
 
@@ -79,7 +103,12 @@ test "a procedure can't lose its own part of a warning that refers to it" {
 
 test "the role unlinked undoes links to procedures, and never a link to a step" {
   warning = oil_about("p").replace("id=", "role='{each("unlinked", "wide unlinked")}' id=")
-  body = each(procedure(warning), warning + procedure(), procedure() + warning)
+  body = each(
+    procedure(warning),
+    warning + procedure(),
+    procedure() + warning,
+    task(warning, procedure()),
+  )
   expect problems_for(traction, body).is_empty()
   expect problems_for(traction, "{procedure()}<step>Drain.{warning}</step>")
     == [`1: step is kept, but warning "oil" on line 1 is cut`]
