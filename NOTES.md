@@ -80,6 +80,8 @@
 - A warning is linked to the closest procedure around it, and to one that's its next sibling in the
   master with only warnings, spaces, comments and processing instructions between. It isn't if it's
   linked to one of that procedure's steps or substeps. A nested procedure's steps are its own.
+- A warning anywhere in a task's `tasksummary` or `taskprerequisites`, outside any procedure or task
+  in there, counts as standing straight before each procedure that's a child of that task.
 - A warning that still has no link is linked to each procedure that it refers to, or refers into.
 - The role `unlinked` undoes a warning's links to procedures, and never a link to a step.
 - A warning that's linked only by references is lost if the cut removes every part of it that makes

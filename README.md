@@ -60,7 +60,7 @@ For both, a condition that names a type that the catalog lacks is bad input.
 | Accept either of two conditions | `condition="drive=hydraulic and door=side; controller=relay"` |
 | Offer alternatives | The same `role="choice:NAME"` on siblings, or tagged steps in a `stepalternatives` |
 | Link a `warning`, `caution` or `danger` to a `step` | Put it in the step, or refer from either one to the other |
-| Link one to a `procedure` | Put it in the procedure or straight before it, and link it to none of its steps. A warning with no other link can also refer to it |
+| Link one to a `procedure` | Put it in the procedure, straight before it, or in its task's `tasksummary` or `taskprerequisites`, and link it to none of its steps. A warning with no other link can also refer to it |
 | Say that only some elevators have a procedure's hazard | `role="unlinked"` on the warning |
 | Print a step's number | `<xref linkend="ID"/>` or `<link linkend="ID">step 5</link>` |
 
@@ -95,7 +95,8 @@ have the content.
 ## Limits
 None of these withholds a manual, and none is reported unless it says so.
 - **Warnings that aren't linked** can be cut: one that only stands before a step or in a sidebar, one
-  with a paragraph or any other element between it and its procedure, and any `important`.
+  with a paragraph or any other element between it and its procedure (unless it's in the task's
+  summary or prerequisites), and any `important`.
 - **A shortened warning or step** passes, even if "Before you start:" or a `result` is all that's
   left. Mark the wordings as alternatives to guard against that.
 - **A list or section with any content left** stays, even if that's an empty `para`, or a list's

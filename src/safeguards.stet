@@ -230,6 +230,8 @@ fn link_to_headed_procedures(edit links: Safeguards, book: Book) {
 
   around = innermost_of_each(book, :procedure)
   ahead = procedures_ahead(book)
+  tasks = tasks_introduced(book)
+  by_parent = procedures_by_parent(book)
   about_steps = Set.of(links.keys().map(link => (around[link.work], link.warning)))
   prove every link, parts in links { guards_step(book.passages, link, parts[0]) }
   prove every procedure: Size, warning: Size {
@@ -246,7 +248,27 @@ fn link_to_headed_procedures(edit links: Safeguards, book: Book) {
 
     if passage.kind != :warning or is_unlinked(passage) { continue }
 
-    for procedure in [around[warning], ahead[warning]] {
+    var headed = List<Size>()
+    if around[warning] is some(procedure) { headed.push(procedure) }
+    if ahead[warning] is some(procedure) { headed.push(procedure) }
+    if tasks[warning] is some(task) and by_parent.get(task) is some(own) { headed.extend(own) }
+    prove every work: Size {
+      (headed.has(work) and not about_steps.has((work, warning)))
+        == heads(book.passages, Safeguard { work, warning })
+    }
+
+    spec before = links
+    for done, procedure in headed {
+      invariant every _, parts in links { not parts.is_empty() }
+      invariant every link: Safeguard, part: Size {
+        lists(links, link, part)
+          == (lists(before, link, part)
+            or (part == warning
+              and part == link.warning
+              and headed[..done].has(link.work)
+              and heads(book.passages, link)))
+      }
+
       if not about_steps.has((procedure, warning)) {
         add_link(edit links, procedure, warning, warning)
       }
@@ -340,6 +362,49 @@ fn procedures_ahead(book: Book) -> List<Size?> {
   }
 
   all
+}
+
+// For each passage, the task whose summary or prerequisites it's part of.
+fn tasks_introduced(book: Book) -> List<Size?> {
+  claim result.size == book.passages.size
+  claim every at, found in result { found == task_introduced_by(book.passages, at) }
+
+  var all = List<Size?>()
+  for at, passage in book.passages {
+    var task: Size? = none
+    if passage.parent is some(parent)
+        and passage.kind != :procedure
+        and not book.is_named(at, "task") {
+      is_introduction = book.is_named(at, "tasksummary") or book.is_named(at, "taskprerequisites")
+      task = if is_introduction and book.is_named(parent, "task") { parent } else { all[parent] }
+    }
+
+    all.push(task)
+  }
+
+  all
+}
+
+// A task can have several, if they're for different elevators.
+fn procedures_by_parent(book: Book) -> Map<Size, List<Size>> {
+  claim every parent: Size, at: Size {
+    (result.get(parent) is some(group) and group.has(at))
+      == is_procedure_of(book.passages, parent, at)
+  }
+
+  var groups = Map<Size, List<Size>>()
+  for at, passage in book.passages {
+    invariant every parent: Size, done: Size {
+      (groups.get(parent) is some(group) and group.has(done))
+        == (done < at and is_procedure_of(book.passages, parent, done))
+    }
+
+    if passage.kind == :procedure and passage.parent is some(parent) {
+      groups.get_or_insert(parent, []).push(at)
+    }
+  }
+
+  groups
 }
 
 fn is_printed(content: Content) -> Bool {
