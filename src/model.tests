@@ -544,7 +544,7 @@ fn Model.says_something(self, order: Str?, at: Int, in_words: Bool = false) -> B
 
   item.has_text or @children(order, item.path).any(child => {
     not @items[child].is_warning()
-      and @items[child].name is not "note" | "title"
+      and @items[child].name is not "note" | "title" | "sectioninfo"
       and @says_something(order, child, in_words)
   })
 }
