@@ -94,6 +94,11 @@
 - Punctuation, a title, a note, a tip, an `important` or a warning alone doesn't give a step
   something to say, but a picture or a reference does. The same goes for a chosen alternative. One
   that says nothing in the master is deliberate, and passes, unless it's an emptied list or section.
+- Metadata says nothing. That's each DocBook element whose name ends in `info`, except `msginfo` and
+  the kinds of `synopsisinfo`, which are printed.
+- A picture says nothing once the cut has removed all that says something inside it. That goes for
+  an `imagedata` that names no file, a `textobject`, an `alt` and each element in another namespace.
+  SVG's `title`, `desc`, `metadata`, `defs` and `style` don't count.
 - A warning that has words of its own in the master has to keep some. Those in its title, its links
   and its pictures' `alt` or `textobject` don't count.
 - Alternatives are siblings with the same `role="choice:NAME"`, and the steps of a

@@ -99,6 +99,8 @@ None of these withholds a manual, and none is reported unless it says so.
   summary or prerequisites), and any `important`.
 - **A shortened warning or step** passes, even if "Before you start:" or a `result` is all that's
   left. Mark the wordings as alternatives to guard against that.
+- **A picture with any part left** still says something, even if that's only its `alt`, its
+  `textobject` or a `g` that's empty in the master.
 - **A list or section with any content left** stays, even if that's an empty `para`, or a list's
   introduction without its items. So does a `listitem` or a `part` whose only content is left out.
 - **A misspelled type** in `drive=traction,gearles` drops the passage from gearless manuals, unless
@@ -135,7 +137,7 @@ None of these withholds a manual, and none is reported unless it says so.
   or after the emptied lists and sections are left out. What's under Limits is no reason. Three of
   the reasons are only proved in part:
   - A warning has to keep some words, and a step or an alternative something to say, but what counts
-    is only tested. DocBook 4's unprinted metadata, such as a picture's `objectinfo`, counts as words.
+    is only tested. Metadata, such as a picture's `objectinfo`, doesn't, and nor does an emptied picture.
   - A procedure or a `substeps` has to keep a step only if one of its steps says something in the
     master. If they hold only notes or warnings, it can lose them all.
   - A citation is matched by all its text in the master. One with tagged wordings inside it isn't

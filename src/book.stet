@@ -5,6 +5,7 @@ import ./xml_reader { Content, Doctype, Element, LineStart, Name, Node, Parsed }
 
 const docbook_namespace = "http://docbook.org/ns/docbook"
 const xml_namespace = "http://www.w3.org/XML/1998/namespace"
+const svg_namespace = "http://www.w3.org/2000/svg"
 const xinclude_namespace = "http://www.w3.org/2001/XInclude"
 
 // Something to tell the writers about a line of the master.
@@ -16,8 +17,9 @@ pub type Kind =
   | substeps
   | warning
   | words
-  | sign   // a picture or a reference, whose text only labels it
-  | aside  // a title or a note, which says nothing without what it accompanies
+  | sign     // a picture in a file or a reference, whose text only labels it
+  | drawing  // a picture that's in the master, or a part of one, which a cut can empty
+  | aside    // a title, a note or metadata, which says nothing without what it accompanies
   | other
 
 // An element or a run of text. `parent` is the position of the element that encloses it.
@@ -148,19 +150,35 @@ fn has_letter_or_digit(text: Str) -> Bool {
 }
 
 fn kind_of_element(element: Element) -> Kind {
-  if not is_docbook(element) { return :sign }
+  name = element.name.local
+  if not is_docbook(element) {
+    is_undrawn = name is "title" | "desc" | "metadata" | "defs" | "style"
+    return if is_undrawn and element.name.namespace == svg_namespace { :aside } else { :drawing }
+  }
 
-  match element.name.local {
+  match name {
     "step" => :step
     "warning" | "caution" | "danger" => :warning
     "procedure" => :procedure
     "substeps" => :substeps
     "xref" | "link" | "ulink" => :sign
-    "imagedata" | "graphic" | "inlinegraphic" | "videodata" | "textobject" | "alt" => :sign
-    "title" | "titleabbrev" | "info" | "indexterm" | "remark" => :aside
+    "graphic" | "inlinegraphic" | "videodata" | "textdata" => :sign
+    "imagedata" if names_file(element) => :sign
+    "imagedata" | "textobject" | "alt" => :drawing
+    "title" | "titleabbrev" | "indexterm" | "remark" => :aside
     "note" | "tip" | "important" => :aside
-    else => :other
+    else => if is_metadata(name) { :aside } else { :other }
   }
+}
+
+fn names_file(element: Element) -> Bool {
+  attribute(element, "fileref") is not none or attribute(element, "entityref") is not none
+}
+
+// DocBook 5 has `info` where DocBook 4 has `objectinfo`, `sect1info` and so on. A few elements with
+// such names are printed like any other.
+fn is_metadata(name: Str) -> Bool {
+  name.ends_with("info") and not name.ends_with("synopsisinfo") and name != "msginfo"
 }
 
 fn condition_of(element: Element) -> Condition? {

@@ -9,8 +9,26 @@ table counts_toward(child: Kind, parent: Kind, medium: Medium) -> Bool {
   :step              | _                       | _      => true
   _                  | :procedure or :substeps | _      => false
   :warning or :aside | _                       | _      => false
-  :sign              | _                       | :words => false
+  :sign or :drawing  | _                       | :words => false
   _                  | _                       | _      => true
+}
+
+// Whether anything inside the passage says something in the master.
+spec fn has_content(passages: [Passage], at: Int) -> Bool {
+  decreases max(passages.size - at, 0)
+
+  passage = passages.get(at) else return false
+  any child in at + 1..passages.size {
+    passages[child].parent == at
+      and counts_toward(passages[child].kind, passage.kind, :words_or_signs)
+      and (passages[child].kind is :words | :sign | :drawing or has_content(passages, child))
+  }
+}
+
+// A drawing with no content, such as a line or a circle, is a picture by itself. One that has
+// content shows only that.
+fn speaks_for_itself(kind: Kind, is_filled: Bool) -> Bool {
+  kind is :words | :sign or (kind == :drawing and not is_filled)
 }
 
 pub spec fn says_something(passages: [Passage], kept: [Bool], medium: Medium, at: Int) -> Bool {
@@ -18,11 +36,12 @@ pub spec fn says_something(passages: [Passage], kept: [Bool], medium: Medium, at
 
   passage = passages.get(at) else return false
   kept.get(at) == true
-    and (passage.kind is :words | :sign or any child in at + 1..passages.size {
-      passages[child].parent == at
-        and counts_toward(passages[child].kind, passage.kind, medium)
-        and says_something(passages, kept, medium, child)
-    })
+    and (speaks_for_itself(passage.kind, has_content(passages, at))
+      or any child in at + 1..passages.size {
+        passages[child].parent == at
+          and counts_toward(passages[child].kind, passage.kind, medium)
+          and says_something(passages, kept, medium, child)
+      })
 }
 
 pub spec fn says_uncut(passages: [Passage], medium: Medium, at: Int) -> Bool {
@@ -36,8 +55,16 @@ pub fn find_substance(book: Book, kept: [Bool], medium: Medium) -> List<Bool> {
 
   // Going backward, a passage's children are done before it is.
   passages = book.passages
-  var found = List.filled(passages.size, false)
+  var found = List.filled(passages.size, false), filled = List.filled(passages.size, false)
   for at in reverse 0..passages.size {
+    invariant every left in 0..at {
+      filled[left] == any child in at..passages.size {
+        passages[child].parent == left
+          and counts_toward(passages[child].kind, passages[left].kind, :words_or_signs)
+          and (passages[child].kind is :words | :sign | :drawing or has_content(passages, child))
+      }
+    }
+
     invariant every left in 0..at {
       found[left] == any child in at..passages.size {
         passages[child].parent == left
@@ -47,8 +74,14 @@ pub fn find_substance(book: Book, kept: [Bool], medium: Medium) -> List<Bool> {
     }
 
     passage = passages[at]
-    found[at] = kept[at] and (found[at] or passage.kind is :words | :sign)
+    is_alone = speaks_for_itself(passage.kind, filled[at])
+    found[at] = kept[at] and (found[at] or is_alone)
     parent = passage.parent else continue
+    if (filled[at] or is_alone)
+        and counts_toward(passage.kind, passages[parent].kind, :words_or_signs) {
+      filled[parent] = true
+    }
+
     if found[at] and counts_toward(passage.kind, passages[parent].kind, medium) {
       found[parent] = true
     }
