@@ -11,6 +11,7 @@ table Mark | name: Str   | attributes: Str     | text: Str {
   included | "textdata"  | "fileref='oil.txt'" | ""
   shape    | "rect"      | svg                 | ""
   symbol   | "text"      | svg                 | "!"
+  cited    | "biblioref" | "linkend='a'"       | ""
   pointer  | "xref"      | "linkend='a'"       | ""
 }
 
@@ -92,4 +93,10 @@ test "an element that's printed isn't metadata, though it's named like some" {
   name = each("classsynopsisinfo", "funcsynopsisinfo", "synopsisinfo", "msginfo")
   body = "<step><{name}>Fault 7</{name}><para {side_doors}>Drain.</para></step>"
   expect problems_for(traction, body).is_empty()
+}
+
+test "a biblioref says as much as any other reference" {
+  name = each("warning", "step")
+  body = "<{name}><biblioref linkend='a' {side_doors}/></{name}><bibliomixed id='a'/>"
+  expect problems_for(traction, body) == ["1: {name} is kept, but all that it says is cut"]
 }
