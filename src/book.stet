@@ -161,7 +161,7 @@ fn kind_of_element(element: Element) -> Kind {
     "warning" | "caution" | "danger" => :warning
     "procedure" => :procedure
     "substeps" => :substeps
-    "xref" | "link" | "ulink" => :sign
+    "xref" | "link" | "ulink" | "biblioref" => :sign
     "graphic" | "inlinegraphic" | "videodata" | "textdata" => :sign
     "imagedata" if names_file(element) => :sign
     "imagedata" | "textobject" | "alt" => :drawing
