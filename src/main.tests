@@ -1038,6 +1038,41 @@ test "nor can a step or a chosen alternative" with scenarios {
   })
 }
 
+test "a plain cell between two alternatives is bad input" with scenarios {
+  body = """
+    <informaltable><tgroup cols="2"><tbody><row>
+    <entry role="choice:t" condition="drive=traction">20 Nm</entry>
+    <entry>M8</entry>
+    <entry role="choice:t" condition="drive=gearless,hydraulic">40 Nm</entry>
+    </row></tbody></tgroup></informaltable>
+    """
+  with_tool(() => {
+    refused = refusal(
+      "m.xml:5: entry is an alternative to entry on line 3, but entry on line 4 stands between them"
+    )
+    expect run_for_each_drive(body) == refused
+    expect read_file("out/T.xml") is none
+    expect run_command("--check --catalog o.csv m.xml") == refused
+  })
+}
+
+test "so are alternative cells that span different columns" with scenarios {
+  body = """
+    <informaltable><tr>
+    <td role="choice:t" condition="drive=traction">20 Nm</td>
+    <td role="choice:t" colspan="2" condition="drive=gearless,hydraulic">40 Nm</td>
+    <td>M8</td>
+    </tr></informaltable>
+    """
+  with_tool(() => {
+    refused =
+      refusal("m.xml:4: td is an alternative to td on line 3, but differs from it in colspan")
+    expect run_for_each_drive(body) == refused
+    expect read_file("out/T.xml") is none
+    expect run_command("--check --catalog o.csv m.xml") == refused
+  })
+}
+
 // Gives each heading with its remarks, which are sorted as text.
 fn sections_of(report: Str) -> List<(Text, List<Text>)> {
   var sections = List<(Text, List<Text>)>()
