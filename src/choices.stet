@@ -4,7 +4,7 @@ import ./book { Book, Passage, Remark, has_role, is_element, roles_of }
 // The alternatives are children of `parent`, so no choice has to be made if that's cut.
 pub data Choice { name: Text, parent: Size, alternatives: List<Size> }
 
-spec fn has_choice_role(passage: Passage, name: Str) -> Bool {
+pub spec fn has_choice_role(passage: Passage, name: Str) -> Bool {
   name.starts_with("choice:") and has_role(passage, name)
 }
 

@@ -4,6 +4,7 @@ import ./choices { Choice, are_the_choices, find_choices }
 import ./citations {
   Citation, Entries, are_the_citations, are_the_entries, find_citations, find_entries,
 }
+import ./columns { plain_cells_keep_places }
 import ./conditions { Option }
 import ./containers { Contents, are_the_contents, find_contents }
 import ./mentions { Mention, are_the_mentions, find_fixed_numbers, find_mentions, links_to_step }
@@ -42,6 +43,7 @@ pub type Master {
   claim are_the_entries(@book.passages, @entries) and are_the_citations(@book.passages, @citations)
   claim are_the_choices(@book.passages, @choices)
   claim are_the_cells(@book.passages, @cells)
+  claim plain_cells_keep_places(@book.passages)
   claim are_the_contents(@book.passages, @contents)
   claim every option: Option {
     @named_types.get(option) is some(named)
