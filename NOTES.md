@@ -29,6 +29,7 @@
 13. Each list or section that's left out for being emptied is reported, or is inside one that is.
 14. In a link with other words, a typed number changes only if it's the linked step's number in the
     master.
+15. Whichever alternative cells I get, their row's plain cells keep their places.
 
 ## Other rules
 ### Input
@@ -41,7 +42,13 @@
 - A master is bad input if an id is repeated or doesn't exist, a reference leads to another
   document or to two places at once, or an alternative has no other beside it. Web, mail and phone
   addresses are allowed.
-- It has to be one file, with no XInclude, external entities or uses of parameter entities. Its DTD
+- It's bad input if a plain cell, which is one that isn't an alternative, stands between two cells
+  of one set, or if two cells of one set differ as written in `colspan`, `rowspan`, `morerows`,
+  `colname`, `namest`, `nameend` or `spanname`. Cells of other sets may stand between them.
+- If a plain cell follows a set's cell, it's also bad input for one of that set not to be a cell, or
+  not to be in the same sets as the others, since the row would have more cells or fewer.
+- Each such alternative is reported once for each set, at its own line, against the set's first cell.
+- A master has to be one file, with no XInclude, external entities or uses of parameter entities. Its DTD
   isn't read, but HTML's character names, such as `&mdash;`, work in the text of a master that has
   one. They mean what they do in HTML, whatever that DTD says.
 - A `drive`, `door` or `controller` attribute is refused, and so is a `condition` with DocBook's

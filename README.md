@@ -78,7 +78,8 @@ A manual is withheld, and an earlier copy of it is removed, if:
 - the master's root element doesn't apply to the elevator.
 
 So if only some elevators have a step's hazard, give them a tagged step or substep with that warning.
-NOTES.md has the smaller rules.
+Alternative cells need the same spans and column names, and no plain cell between them, or the master
+is bad input. NOTES.md has the smaller rules.
 
 ## Emptied lists and sections
 A list, chapter, appendix or section that has content in the master and none in a manual is left out
@@ -110,7 +111,8 @@ None of these withholds a manual, and none is reported unless it says so.
   elevator that's added later. A `<` in a type's name has to be pasted as `&lt;`.
 - **Most misspelled markup** is passed through, so `role="Choice:a"` offers no alternative, and a
   chapter in a mistyped namespace has no steps or warnings.
-- **Alternative cells** aren't checked to span the same rows and columns as each other.
+- **Cells of different sets of alternatives** may stand between each other, so they can swap places
+  from one manual to the next. If they name their columns or span rows, that can move other cells.
 - **A link in an SVG drawing** isn't checked, nor is a citation that matches no entry. An entry
   that's kept counts even if its `abbrev` is tagged out.
 - **"Repeat step 3" in plain text** is printed as it's typed, and reported. "Step two" isn't found,
@@ -145,6 +147,8 @@ None of these withholds a manual, and none is reported unless it says so.
 - A manual has exactly the passages that are kept, in the master's order and nesting. Only the
   conditions, the steps' labels and the links to steps are changed. Comments, the DOCTYPE's own
   declarations and instructions outside the root, such as `<?xml-stylesheet?>`, aren't copied.
+- Alternative cells of one set have the same spans and column names, as written. Whichever are chosen,
+  each plain cell of their row comes after the same sets' cells.
 - The steps that are kept are numbered 1, 1.a, 1.a.i and so on, with no gaps.
 - If a link is empty in the master and leads to a step, it prints that step's number in this manual,
   unless it has an `endterm` or is an `xref` with an `xrefstyle`.

@@ -130,7 +130,7 @@ pub fn is_offered_by_role(passage: Passage) -> Bool {
   passage.parent is not none and not choice_roles(passage).is_empty()
 }
 
-fn choice_roles(passage: Passage) -> List<Text> {
+pub fn choice_roles(passage: Passage) -> List<Text> {
   claim every name: Text { result.has(name) == has_choice_role(passage, name) }
 
   roles_of(passage).filter(role => role.starts_with("choice:"))

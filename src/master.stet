@@ -4,7 +4,7 @@ import ./choices { Choice, are_the_choices, find_choices }
 import ./citations {
   Citation, Entries, are_the_citations, are_the_entries, find_citations, find_entries,
 }
-import ./columns { plain_cells_keep_places }
+import ./columns { find_misplaced_cells, plain_cells_keep_places }
 import ./conditions { Option }
 import ./containers { Contents, are_the_contents, find_contents }
 import ./mentions { Mention, are_the_mentions, find_fixed_numbers, find_mentions, links_to_step }
@@ -76,6 +76,7 @@ pub fn Master.parse(source: [u8]) -> Master {
   book = Book.from_xml(parsed, edit flaws)
   references = find_references(book, edit flaws)
   choices = find_choices(book, edit flaws)
+  flaws.append(find_misplaced_cells(book, choices))
   if not flaws.is_empty() { fail BadMaster { flaws: flaws.sorted_by(flaw => flaw.line) } }
 
   entries = find_entries(book)

@@ -74,14 +74,22 @@ pub fn find_cells(book: Book) -> List<Cell> {
       }
     }
 
-    if passage.parent is some(row)
-        and is_table_row(book, row)
-        and ["entry", "entrytbl", "td", "th"].any(name => book.is_named(at, name)) {
+    if passage.parent is some(row) and is_cell(book, at) {
       cells.push(Cell { at, row, rows_below: rows_after(book, row, more_rows(passage)) })
     }
   }
 
   cells
+}
+
+pub fn is_cell(book: Book, at: Size) -> Bool {
+  claim every row: Int {
+    is_cell_of(book.passages, row, at) == (result and book.passages[at].parent == row)
+  }
+
+  book.passages[at].parent is some(row)
+    and is_table_row(book, row)
+    and ["entry", "entrytbl", "td", "th"].any(name => book.is_named(at, name))
 }
 
 fn is_table_row(book: Book, at: Size) -> Bool {
