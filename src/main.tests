@@ -1073,6 +1073,30 @@ test "so are alternative cells that span different columns" with scenarios {
   })
 }
 
+test "an index term or a remark doesn't part a citation from its entry" with scenarios {
+  body = """
+    <para>See <citation>EN 81<indexterm><primary>codes</primary></indexterm></citation>.</para>
+    <para>See <citation>ISO 4190</citation>.</para>
+    <bibliography>
+    <biblioentry condition="drive=traction,gearless"><abbrev>EN 81</abbrev></biblioentry>
+    <biblioentry condition="drive=traction,hydraulic"><abbrev>ISO 4190<remark>Check the edition.</remark></abbrev></biblioentry>
+    </bibliography>
+    """
+  with_tool(() => {
+    expect run_for_each_drive(body) == CommandResult {
+      exit_code: 1,
+      stdout: """
+        T: written
+        G: WITHHELD
+          m.xml:3: citation points to biblioentry on line 6, which is cut
+        H: WITHHELD
+          m.xml:2: citation points to biblioentry on line 5, which is cut
+
+        """,
+    }
+  })
+}
+
 // Gives each heading with its remarks, which are sorted as text.
 fn sections_of(report: Str) -> List<(Text, List<Text>)> {
   var sections = List<(Text, List<Text>)>()
