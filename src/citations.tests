@@ -23,6 +23,41 @@ test "a citation needs its entry, however either is spaced or marked up" {
     == ["1: citation points to {name} \"e\" on line 2, which is cut"]
 }
 
+// Markup that prints nothing where it stands.
+table Unprinted | xml: Str {
+  term          | "<indexterm><primary>codes</primary><see>rules</see></indexterm>"
+  remark        | "<remark>Check <emphasis>the</emphasis> edition.</remark>"
+  nested        | "<remark><indexterm>old</indexterm> or <remark>new</remark>?</remark>"
+  in_phrase     | "<phrase><indexterm> </indexterm></phrase>"
+  empty         | "<indexterm/>"
+  instruction   | "<?page?>"
+}
+
+type Insertions = List<(u8, Unprinted)>
+
+// Spells EN 81-2, with each insertion somewhere among its pieces.
+fn spelled_with(insertions: Insertions) -> Text {
+  var pieces: List<Text> = ["<acronym>E", "N</acronym>", " ", "8", "<phrase>1-", "</phrase>", "2"]
+  for (at, unprinted) in insertions { pieces.insert(Int(at) % (pieces.size + 1), unprinted.xml) }
+  pieces.join("")
+}
+
+test "a citation needs the entry that it's printed like, whatever else is in either" (
+  in_citation: Insertions,
+  in_abbrev: Insertions,
+) {
+  entry = "<biblioentry {oil}><abbrev>{spelled_with(in_abbrev)}</abbrev></biblioentry>"
+  body = "<citation>{spelled_with(in_citation)}</citation>{entry}"
+  expect problems_for(traction, body)
+    == ["1: citation points to biblioentry on line 1, which is cut"]
+  expect problems_for(traction, "{body}<biblioentry>{abbrev}</biblioentry>").is_empty()
+}
+
+test "a citation that's itself in a remark still needs its entry" {
+  expect problems_for(traction, "<remark>{cited}</remark><biblioentry {oil}>{abbrev}</biblioentry>")
+    == ["1: citation points to biblioentry on line 1, which is cut"]
+}
+
 test "of several entries, one is enough, and the first is named" {
   entries = "\n<biblioentry {oil}>{abbrev}</biblioentry>\n<bibliomixed condition='door=side'>{abbrev}</bibliomixed>"
   expect problems_for(traction, cited + entries)

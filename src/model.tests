@@ -385,7 +385,8 @@ fn Model.text(self, order: Str?, at: Int) -> Text {
   item = @items[at]
   if item.trimming is some(trimming) { return trimming.text }
   if item.standard is some(standard) {
-    return standard.name.replace("_", " ".repeat(1 + at % 2)) + " ".repeat(at % 3)
+    unprinted = if at % 5 < 2 { @element(["indexterm", "remark"][at % 5], "", "Code") } else { "" }
+    return standard.name.replace("_", unprinted + " ".repeat(1 + at % 2)) + " ".repeat(at % 3)
   }
 
   link = item.link else return if item.has_text { "Text {at}" } else { "" }
