@@ -116,6 +116,7 @@
 - A `citation` refers to each `biblioentry` or `bibliomixed` that has its text in an `abbrev` child.
   Both texts are the master's, without markup and with any spaces collapsed, and case matters. One
   kept entry is enough. The first is the one that a message names, and that can link a warning.
+  Text in an `indexterm` or a `remark` is no part of either.
 
 ### Emptied lists and sections
 - The lists are `itemizedlist`, `orderedlist` and `variablelist`. The sections are `chapter`,

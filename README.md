@@ -142,8 +142,8 @@ None of these withholds a manual, and none is reported unless it says so.
     is only tested. Metadata, such as a picture's `objectinfo`, doesn't, and nor does an emptied picture.
   - A procedure or a `substeps` has to keep a step only if one of its steps says something in the
     master. If they hold only notes or warnings, it can lose them all.
-  - A citation is matched by all its text in the master. One with tagged wordings inside it isn't
-    checked as it's printed.
+  - A citation is matched by all its text in the master, apart from index terms and remarks. One
+    with tagged wordings inside it isn't checked as it's printed.
 - A manual has exactly the passages that are kept, in the master's order and nesting. Only the
   conditions, the steps' labels and the links to steps are changed. Comments, the DOCTYPE's own
   declarations and instructions outside the root, such as `<?xml-stylesheet?>`, aren't copied.

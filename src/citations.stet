@@ -1,7 +1,8 @@
 // Finds the citations that refer to a bibliography entry, by giving its abbreviation.
 import unicode
-import ./book { Book, Passage, is_element }
+import ./book { Book, Passage, is_docbook, is_element }
 import ./references { Reference }
+import ./xml_reader { Content }
 
 // The positions of the entries that have each abbreviation.
 pub type Entries = Map<Text, List<Size>>
@@ -9,15 +10,26 @@ pub type Entries = Map<Text, List<Size>>
 // The reference's target is the first entry that has the abbreviation.
 pub data Citation { reference: Reference, abbrev: Text }
 
-// All the text inside the element, with its spacing collapsed.
+// The text that the element prints, with its spacing collapsed.
 fn wording(passages: [Passage], element: Size) -> Text {
-  var text = ""
-  for passage in passages[element + 1..] {
-    if passage.parent is not some(parent) or parent < element { break }
-    if passage.content is :text(piece) { text.add(piece) }
+  var text = "", skipped: Size? = none
+  for at in element + 1..passages.size {
+    parent = passages[at].parent else break
+    if parent < element { break }
+    if skipped is some(outer) and parent >= outer { continue }
+
+    content = passages[at].content
+    skipped = if is_unprinted(content) { at } else { none }
+    if content is :text(piece) { text.add(piece) }
   }
 
   unicode.words(text).join(" ")
+}
+
+fn is_unprinted(content: Content) -> Bool {
+  content is :element(element)
+    and is_docbook(element)
+    and element.name.local is "indexterm" | "remark"
 }
 
 // Any real book meets the limit on its size, which `wording` needs as ordinary code.
