@@ -1,11 +1,13 @@
 # Notes
 
 ## Open questions
-- **Should a reference to an emptied list or section withhold the manual?** For now it does, like a
-  reference to anything else that's cut, since rule 3 forbids printing it. So some manuals that used
-  to be written are withheld. The other way is to keep the bare heading or the empty list.
-- **Should links in SVG drawings be checked?** For now they're printed unchecked. This waits for a
-  later ticket.
+- **Should cells of different sets be allowed to swap places?** For now they are, since cells of other
+  sets may stand between two alternatives. With the sets in the order a, b, b, a, one manual's row
+  reads a, b and another's b, a. If only one of those sets names its column, a plain cell after them
+  can move too, against rule 15. The other way is to withhold a manual whose sets are out of order.
+- **Which of a task's procedures do its warnings belong to?** DocBook gives a task one, but a master
+  can have several, for different elevators. For now a warning in the summary or the prerequisites is
+  linked to each, which withholds more manuals. The other way is to link it only to the first.
 
 ## Rules that must always hold
 1. Apart from emptied lists and sections, a passage is in my manual exactly when its own condition
@@ -41,7 +43,7 @@
   type with no passages of its own has to be named in some condition, even if the catalog lists it.
 - A master is bad input if an id is repeated or doesn't exist, a reference leads to another
   document or to two places at once, or an alternative has no other beside it. Web, mail and phone
-  addresses are allowed.
+  addresses are allowed. Links in SVG drawings are printed unchecked.
 - It's bad input if a plain cell, which is one that isn't an alternative, stands between two cells
   of one set, or if two cells of one set differ as written in `colspan`, `rowspan`, `morerows`,
   `colname`, `namest`, `nameend` or `spanname`. Cells of other sets may stand between them.
@@ -131,7 +133,8 @@
 - Only the outermost is reported, and only under a written manual. They're sorted by line among the
   spare warnings, which come first on a tie.
 - What's left out counts as cut for references, citations, warnings, spare warnings and what a step,
-  a warning or an alternative has to say. It still counts as used.
+  a warning or an alternative has to say. It still counts as used. So a reference to an emptied list
+  or section withholds the manual.
 - Leaving them out never saves a manual from being withheld. A reference in the heading of one still
   needs its target, and its alternatives still have to leave exactly one.
 - A manual is withheld if its chosen alternative is an emptied list or section, even one that says

@@ -1,4 +1,6 @@
 # Reviews
+Fixed since: the first review's bug 1, and the second's bugs 1 to 4. So are the gaps for a warning in
+a task's prerequisites, and for alternative cells that stand apart or differ in their spans.
 
 ## 2027-01-07, at 5f28a8c
 Four bugs were seen, and none is in finding or reporting emptied lists and sections.
