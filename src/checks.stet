@@ -351,8 +351,8 @@ fn emptied_passages(master: Master, kept: [Bool]) -> List<Problem> {
   proved require kept.size == master.book.passages.size
   claim result.is_empty() == nothing_is_emptied(master.book.passages, kept)
 
-  has_substance = find_substance(master.book, kept, :words_or_signs)
-  has_words = find_substance(master.book, kept, :words)
+  has_substance = find_substance(master.book, master.messages, kept, :words_or_signs)
+  has_words = find_substance(master.book, master.messages, kept, :words)
 
   var problems = List<Problem>()
   for at, passage in master.book.passages {

@@ -13,7 +13,7 @@ import ./references {
   named_ids_exist,
 }
 import ./safeguards { Safeguards, are_the_safeguards, find_safeguards }
-import ./substance { find_substance, says_uncut }
+import ./substance { are_the_messages, find_messages, find_substance, says_uncut }
 import ./tables { Cell, are_the_cells, find_cells }
 import ./xml_reader { XmlReader }
 
@@ -29,6 +29,7 @@ pub type Master {
   pub readonly mentions: Map<Size, Mention>,
   pub readonly fixed_numbers: List<Remark>,
   pub readonly named_types: Map<Option, Set<Text>>,
+  pub readonly messages: List<Bool>,
   pub readonly has_substance: List<Bool>,  // for each passage, before any cut
   pub readonly has_words: List<Bool>,
 }
@@ -37,6 +38,7 @@ pub type Master {
     has_any == says_uncut(@book.passages, :words_or_signs, at)
   }
   claim every at, has_any in @has_words { has_any == says_uncut(@book.passages, :words, at) }
+  claim are_the_messages(@book.passages, @messages)
   claim are_the_references(@book.passages, @references)
   claim ids_are_unique(@book.passages) and named_ids_exist(@book.passages)
   claim every passage in @book.passages { has_one_destination(passage) }
@@ -84,9 +86,10 @@ pub fn Master.parse(source: [u8]) -> Master {
   safeguards = find_safeguards(book, references, citations)
   cells = find_cells(book)
   contents = find_contents(book)
+  messages = find_messages(book)
   uncut = List.filled(book.passages.size, true)
-  has_substance = find_substance(book, uncut, :words_or_signs)
-  has_words = find_substance(book, uncut, :words)
+  has_substance = find_substance(book, messages, uncut, :words_or_signs)
+  has_words = find_substance(book, messages, uncut, :words)
   mentions = find_mentions(book, references)
   fixed_numbers = find_fixed_numbers(book, references, mentions)
   var named_types = Map<Option, Set<Text>>()
@@ -103,6 +106,7 @@ pub fn Master.parse(source: [u8]) -> Master {
     mentions,
     fixed_numbers,
     named_types,
+    messages,
     has_substance,
     has_words,
   }

@@ -27,8 +27,14 @@ spec fn has_content(passages: [Passage], at: Int) -> Bool {
 
 // A drawing with no content, such as a line or a circle, is a picture by itself. One that has
 // content shows only that.
-fn speaks_for_itself(kind: Kind, is_filled: Bool) -> Bool {
-  kind is :words | :sign or (kind == :drawing and not is_filled)
+spec fn is_message(passages: [Passage], at: Int) -> Bool {
+  passage = passages.get(at) else return false
+  passage.kind is :words | :sign or (passage.kind == :drawing and not has_content(passages, at))
+}
+
+pub spec fn are_the_messages(passages: [Passage], messages: [Bool]) -> Bool {
+  messages.size == passages.size
+    and every at, is_one in messages { is_one == is_message(passages, at) }
 }
 
 pub spec fn says_something(passages: [Passage], kept: [Bool], medium: Medium, at: Int) -> Bool {
@@ -36,26 +42,23 @@ pub spec fn says_something(passages: [Passage], kept: [Bool], medium: Medium, at
 
   passage = passages.get(at) else return false
   kept.get(at) == true
-    and (speaks_for_itself(passage.kind, has_content(passages, at))
-      or any child in at + 1..passages.size {
-        passages[child].parent == at
-          and counts_toward(passages[child].kind, passage.kind, medium)
-          and says_something(passages, kept, medium, child)
-      })
+    and (is_message(passages, at) or any child in at + 1..passages.size {
+      passages[child].parent == at
+        and counts_toward(passages[child].kind, passage.kind, medium)
+        and says_something(passages, kept, medium, child)
+    })
 }
 
 pub spec fn says_uncut(passages: [Passage], medium: Medium, at: Int) -> Bool {
   says_something(passages, List.filled(passages.size, true), medium, at)
 }
 
-pub fn find_substance(book: Book, kept: [Bool], medium: Medium) -> List<Bool> {
-  require kept.size == book.passages.size
-  claim result.size == kept.size
-  claim every at, has_any in result { has_any == says_something(book.passages, kept, medium, at) }
+// Says of each passage whether it says something by itself, whatever is cut from inside it.
+pub fn find_messages(book: Book) -> List<Bool> {
+  claim are_the_messages(book.passages, result)
 
-  // Going backward, a passage's children are done before it is.
   passages = book.passages
-  var found = List.filled(passages.size, false), filled = List.filled(passages.size, false)
+  var messages = List.filled(passages.size, false), filled = List.filled(passages.size, false)
   for at in reverse 0..passages.size {
     invariant every left in 0..at {
       filled[left] == any child in at..passages.size {
@@ -65,6 +68,28 @@ pub fn find_substance(book: Book, kept: [Bool], medium: Medium) -> List<Bool> {
       }
     }
 
+    kind = passages[at].kind
+    messages[at] = kind is :words | :sign or (kind == :drawing and not filled[at])
+    parent = passages[at].parent else continue
+    if (messages[at] or filled[at])
+        and counts_toward(kind, passages[parent].kind, :words_or_signs) {
+      filled[parent] = true
+    }
+  }
+
+  messages
+}
+
+pub fn find_substance(book: Book, messages: [Bool], kept: [Bool], medium: Medium) -> List<Bool> {
+  proved require are_the_messages(book.passages, messages)
+  require kept.size == book.passages.size
+  claim result.size == kept.size
+  claim every at, has_any in result { has_any == says_something(book.passages, kept, medium, at) }
+
+  // Going backward, a passage's children are done before it is.
+  passages = book.passages
+  var found = List.filled(passages.size, false)
+  for at in reverse 0..passages.size {
     invariant every left in 0..at {
       found[left] == any child in at..passages.size {
         passages[child].parent == left
@@ -73,16 +98,10 @@ pub fn find_substance(book: Book, kept: [Bool], medium: Medium) -> List<Bool> {
       }
     }
 
-    passage = passages[at]
-    is_alone = speaks_for_itself(passage.kind, filled[at])
-    found[at] = kept[at] and (found[at] or is_alone)
-    parent = passage.parent else continue
-    if (filled[at] or is_alone)
-        and counts_toward(passage.kind, passages[parent].kind, :words_or_signs) {
-      filled[parent] = true
-    }
-
-    if found[at] and counts_toward(passage.kind, passages[parent].kind, medium) {
+    found[at] = kept[at] and (found[at] or messages[at])
+    if found[at]
+        and passages[at].parent is some(parent)
+        and counts_toward(passages[at].kind, passages[parent].kind, medium) {
       found[parent] = true
     }
   }
