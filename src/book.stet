@@ -94,9 +94,7 @@ pub fn Book.from_xml(take parsed: Parsed, edit flaws: List<Remark>) -> Book {
 
   Parsed { doctype, nodes } = take parsed
   var passages = List<Passage>()
-  for done, node in take nodes {
-    invariant passages.size == done and is_nested(passages)
-
+  for node in take nodes {
     Node { parent, line, later_lines, content } = take node
     if parent is some(at) and not is_open(passages, at) { panic("nodes come in document order") }
 
