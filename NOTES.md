@@ -12,7 +12,8 @@
 ## Rules that must always hold
 1. Apart from emptied lists and sections, a passage is in my manual exactly when its own condition
    and all the enclosing ones hold.
-2. I never get a manual that has a step or a procedure but lacks a warning linked to it.
+2. I never get a manual that has a step or a procedure but lacks a warning linked to it, or
+   has one that the cut has left with nothing to say.
 3. Every linked reference in my manual points to something in that same manual.
 4. Where the master offers alternatives, my manual has exactly one of them.
 5. My steps are numbered without gaps, and a reference to a step gives that step's number, unless
@@ -50,9 +51,9 @@
 - If a plain cell follows a set's cell, it's also bad input for one of that set not to be a cell, or
   not to be in the same sets as the others, since the row would have more cells or fewer.
 - Each such alternative is reported once for each set, at its own line, against the set's first cell.
-- A master has to be one file, with no XInclude, external entities or uses of parameter entities. Its DTD
-  isn't read, but HTML's character names, such as `&mdash;`, work in the text of a master that has
-  one. They mean what they do in HTML, whatever that DTD says.
+- A master has to be one file, with no XInclude, external entities or uses of parameter entities.
+  Its DTD isn't read, but HTML's character names, such as `&mdash;`, work in the text of a master
+  that has one. They mean what they do in HTML, whatever that DTD says.
 - A `drive`, `door` or `controller` attribute is refused, and so is a `condition` with DocBook's
   prefix or a capital in its name, and a `role` that has both `choice:` and a semicolon. Other
   misspelled markup is passed through, as are profiling attributes such as `audience`.

@@ -117,9 +117,9 @@ None of these withholds a manual, and none is reported unless it says so.
   that's kept counts even if its `abbrev` is tagged out.
 - **"Repeat step 3" in plain text** is printed as it's typed, and reported. "Step two" isn't found,
   even in a link, and nor is the 4 in "steps `<xref/>` to 4".
-- **A count in a link** is still updated if it happens to equal the step's number in the master, as
-  in "Repeat this step 2 times" for step 2. A link that reads only "step 24V" is updated too. Other
-  numbers among a link's words are printed as they're typed, and reported.
+- **A count in a link to a step** is still updated if it happens to equal the step's number in the
+  master, as in "Repeat this step 2 times" for step 2. A link that reads only "step 24V" is updated
+  too. Other numbers among such a link's words are printed as they're typed, and reported.
 - **"Step 2.a"** is printed in English, whatever the manual's language.
 - **A DTD's own entities** aren't read. Most are refused, but one that shares a name with an HTML
   character prints as that, as `&phone;` and `&part;` do.
@@ -139,7 +139,7 @@ None of these withholds a manual, and none is reported unless it says so.
   or after the emptied lists and sections are left out. What's under Limits is no reason. Three of
   the reasons are only proved in part:
   - A warning has to keep some words, and a step or an alternative something to say, but what counts
-    is only tested. Metadata, such as a picture's `objectinfo`, doesn't, and nor does an emptied picture.
+    is only tested.
   - A procedure or a `substeps` has to keep a step only if one of its steps says something in the
     master. If they hold only notes or warnings, it can lose them all.
   - A citation is matched by all its text in the master, apart from index terms and remarks. One
@@ -147,8 +147,9 @@ None of these withholds a manual, and none is reported unless it says so.
 - A manual has exactly the passages that are kept, in the master's order and nesting. Only the
   conditions, the steps' labels and the links to steps are changed. Comments, the DOCTYPE's own
   declarations and instructions outside the root, such as `<?xml-stylesheet?>`, aren't copied.
-- Alternative cells of one set have the same spans and column names, as written. Whichever are chosen,
-  each plain cell of their row comes after the same sets' cells.
+- Alternative cells of one set have the same spans and column names, as written. Whichever are
+  chosen, each plain cell of their row comes after the same sets' cells, though maybe in another
+  order. Which column that puts it in is only tested, and only with `colspan`.
 - The steps that are kept are numbered 1, 1.a, 1.a.i and so on, with no gaps.
 - If a link is empty in the master and leads to a step, it prints that step's number in this manual,
   unless it has an `endterm` or is an `xref` with an `xrefstyle`.
@@ -171,8 +172,9 @@ None of these withholds a manual, and none is reported unless it says so.
   only tested.
 
 The proofs don't rule out a panic. They take as given the lists of attributes that hold or name an
-id, the table of Roman numerals, what counts as words, a picture, a title or a note, the text of a
-citation or an `abbrev`, and the count in a `morerows` or a `rowspan`. REVIEWS.md has the known bugs.
+id or place a cell, the table of Roman numerals, what counts as words, a picture, a title, a note or
+metadata, the text of a citation or an `abbrev`, and the count in a `morerows` or a `rowspan`.
+REVIEWS.md has the known bugs.
 
 **Only tested:**
 - Reading the files, parsing the XML, the conditions, the orders and the catalog, and which of them
@@ -189,9 +191,9 @@ citation or an `abbrev`, and the count in a `morerows` or a `rowspan`. REVIEWS.m
   two runs at once are simulated.
 
 Whole runs, with their reports, are compared with a plain model on generated masters in DocBook 4
-and 5. A test shows that those masters reach each kind of step, list of steps and warning, emptied
-lists and sections, and all but the last three reasons to withhold. The check is compared with that
-model too, and with runs that order every elevator of a generated catalog.
+and 5. Tests show that those masters reach each kind of step, list of steps and warning, tasks,
+emptied lists and sections, and all but the last three reasons to withhold. The check is compared
+with that model too, and with runs that order every elevator of a generated catalog.
 
 An 11 MB master and 108 orders take 5 to 10 seconds and 140 MB. The check's time grows with the
 master's size times the number of elevators: about a minute for that master and 1,000 elevators, in
