@@ -1,14 +1,5 @@
 # Notes
 
-## Open questions
-- **Should cells of different sets be allowed to swap places?** For now they are, since cells of other
-  sets may stand between two alternatives. With the sets in the order a, b, b, a, one manual's row
-  reads a, b and another's b, a. If only one of those sets names its column, a plain cell after them
-  can move too, against rule 15. The other way is to withhold a manual whose sets are out of order.
-- **Which of a task's procedures do its warnings belong to?** DocBook gives a task one, but a master
-  can have several, for different elevators. For now a warning in the summary or the prerequisites is
-  linked to each, which withholds more manuals. The other way is to link it only to the first.
-
 ## Rules that must always hold
 1. Apart from emptied lists and sections, a passage is in my manual exactly when its own condition
    and all the enclosing ones hold.
@@ -32,7 +23,9 @@
 13. Each list or section that's left out for being emptied is reported, or is inside one that is.
 14. In a link with other words, a typed number changes only if it's the linked step's number in the
     master.
-15. Whichever alternative cells I get, their row's plain cells keep their places.
+15. Whichever alternative cells I get, their row's plain cells keep their places. The exception is
+    that cells of different sets may swap places, and if they name their columns or span rows, that
+    can move a plain cell too.
 
 ## Other rules
 ### Input
@@ -91,7 +84,8 @@
   master with only warnings, spaces, comments and processing instructions between. It isn't if it's
   linked to one of that procedure's steps or substeps. A nested procedure's steps are its own.
 - A warning anywhere in a task's `tasksummary` or `taskprerequisites`, outside any procedure or task
-  in there, counts as standing straight before each procedure that's a child of that task.
+  in there, counts as standing straight before each procedure that's a child of that task, even if
+  they're for different elevators.
 - A warning that still has no link is linked to each procedure that it refers to, or refers into.
 - The role `unlinked` undoes a warning's links to procedures, and never a link to a step.
 - A warning that's linked only by references is lost if the cut removes every part of it that makes
