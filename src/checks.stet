@@ -1,4 +1,7 @@
 // Finds what a cut leaves stranded. Any problem withholds the manual.
+//
+// A step, a warning or an alternative that's kept with nothing to say is *silenced*. A list or a
+// section that loses all its content is *emptied*, and is left out (containers.stet).
 import ./book { Book, Passage, Remark, names_type }
 import ./choices { Choice, is_alternative, is_named_alternative, is_offered_by_role, is_whole }
 import ./citations { Citation, cites, is_right }
@@ -16,7 +19,8 @@ pub type Problem =
   | dangling(Reference)
   | lost_warning(Safeguard)
   | lost_part_of_warning(Safeguard)
-  | emptied(Size)
+  | silenced(Size)
+  | emptied_alternative(Size)
   | undecided(Choice, left: List<Size>)
   | lost_cell(Size, row: Size)
   | split_span(cell: Size)
@@ -73,21 +77,21 @@ pub spec fn work_keeps_warnings(passages: [Passage], kept: [Bool]) -> Bool {
   }
 }
 
-spec fn falls_silent(passages: [Passage], kept: [Bool], medium: Medium, at: Int) -> Bool {
+spec fn is_silenced_in(passages: [Passage], kept: [Bool], medium: Medium, at: Int) -> Bool {
   keeps(kept, at)
     and says_uncut(passages, medium, at)
     and not says_something(passages, kept, medium, at)
 }
 
-spec fn is_emptied(passages: [Passage], kept: [Bool], at: Int) -> Bool {
+spec fn is_silenced(passages: [Passage], kept: [Bool], at: Int) -> Bool {
   passage = passages.get(at) else return false
   ((passage.kind is :step | :procedure | :substeps | :warning or is_named_alternative(passage))
-      and falls_silent(passages, kept, :words_or_signs, at))
-    or (passage.kind == :warning and falls_silent(passages, kept, :words, at))
+      and is_silenced_in(passages, kept, :words_or_signs, at))
+    or (passage.kind == :warning and is_silenced_in(passages, kept, :words, at))
 }
 
-pub spec fn nothing_is_emptied(passages: [Passage], kept: [Bool]) -> Bool {
-  every at in 0..passages.size { not is_emptied(passages, kept, at) }
+pub spec fn nothing_is_silenced(passages: [Passage], kept: [Bool]) -> Bool {
+  every at in 0..passages.size { not is_silenced(passages, kept, at) }
 }
 
 spec fn is_chosen(passages: [Passage], kept: [Bool], parent: Int, name: Str, at: Int) -> Bool {
@@ -132,13 +136,13 @@ pub spec fn strands_nothing(passages: [Passage], kept: [Bool]) -> Bool {
   references_resolve(passages, kept)
     and citations_resolve(passages, kept)
     and work_keeps_warnings(passages, kept)
-    and nothing_is_emptied(passages, kept)
+    and nothing_is_silenced(passages, kept)
     and choices_leave_one(passages, kept)
     and rows_keep_cells(passages, kept)
     and spans_are_whole(passages, kept)
 }
 
-pub spec fn no_alternative_is_left_out(passages: [Passage], configuration: Configuration) -> Bool {
+pub spec fn no_alternative_is_emptied(passages: [Passage], configuration: Configuration) -> Bool {
   every at, passage in passages {
     if is_emptied_for(passages, configuration, at) { not is_named_alternative(passage) }
   }
@@ -151,7 +155,7 @@ pub spec fn is_fit_to_issue(passages: [Passage], configuration: Configuration) -
   belongs(passages, configuration, 0)
     and types_are_known(passages, configuration)
     and strands_nothing(passages, applying_to(passages, configuration))
-    and no_alternative_is_left_out(passages, configuration)
+    and no_alternative_is_emptied(passages, configuration)
     and strands_nothing(passages, kept_by(passages, configuration))
 }
 
@@ -168,14 +172,19 @@ pub fn find_problems(cut: Cut) -> List<Problem> {
   problems = lost_warnings(cut.master, cut.applies)
     + dangling_references(cut.master, cut.applies)
     + dangling_citations(cut.master, cut.applies)
-    + emptied_passages(cut.master, cut.applies)
+    + silenced_passages(cut.master, cut.applies)
     + undecided_choices(cut.master, cut.applies)
     + lost_cells(cut.master, cut.applies)
     + split_spans(cut.master, cut.applies)
   if not cut.emptied.has(true) { return problems }
 
   known = Set.of(problems)
-  problems + stranded_by_leaving_out(cut).filter(problem => not known.has(problem))
+  problems + stranded_by_leaving_out(cut).filter(problem => not is_repeat(problem, known))
+}
+
+// An alternative can be both silenced and emptied, which a report puts in the same words.
+fn is_repeat(problem: Problem, known: Set<Problem>) -> Bool {
+  known.has(problem) or (problem is :emptied_alternative(at) and known.has(:silenced(at)))
 }
 
 // An emptied list or section takes its heading with it, and the rest may need either of them.
@@ -184,7 +193,7 @@ fn stranded_by_leaving_out(cut: Cut) -> List<Problem> {
   claim if strands_nothing(passages, cut.applies) {
     result.is_empty()
       == (strands_nothing(passages, cut.kept)
-        and no_alternative_is_left_out(passages, cut.configuration))
+        and no_alternative_is_emptied(passages, cut.configuration))
   }
 
   proof choices_stay_decided(cut)
@@ -192,20 +201,20 @@ fn stranded_by_leaving_out(cut: Cut) -> List<Problem> {
   lost_warnings(cut.master, cut.kept)
     + dangling_references(cut.master, cut.kept)
     + dangling_citations(cut.master, cut.kept)
-    + emptied_passages(cut.master, cut.kept)
-    + left_out_alternatives(cut)
+    + silenced_passages(cut.master, cut.kept)
+    + emptied_alternatives(cut)
 }
 
 proof fn choices_stay_decided(cut: Cut) {
   spec passages = cut.master.book.passages
   claim if choices_leave_one(passages, cut.applies)
-      and no_alternative_is_left_out(passages, cut.configuration) {
+      and no_alternative_is_emptied(passages, cut.configuration) {
     choices_leave_one(passages, cut.kept)
   }
 
   passages_follow_parents(cut)
   prove every parent: Size, name: Text, at: Size {
-    if no_alternative_is_left_out(passages, cut.configuration) and cut.has(parent) {
+    if no_alternative_is_emptied(passages, cut.configuration) and cut.has(parent) {
       is_chosen(passages, cut.kept, parent, name, at)
         == is_chosen(passages, cut.applies, parent, name, at)
     }
@@ -221,12 +230,12 @@ proof fn tables_stay_whole(cut: Cut) {
   passages_follow_parents(cut)
 }
 
-fn left_out_alternatives(cut: Cut) -> List<Problem> {
-  claim result.is_empty() == no_alternative_is_left_out(cut.master.book.passages, cut.configuration)
+fn emptied_alternatives(cut: Cut) -> List<Problem> {
+  claim result.is_empty() == no_alternative_is_emptied(cut.master.book.passages, cut.configuration)
 
   var problems = List<Problem>()
   for at, passage in cut.master.book.passages {
-    if cut.emptied[at] and is_offered_by_role(passage) { problems.push(:emptied(at)) }
+    if cut.emptied[at] and is_offered_by_role(passage) { problems.push(:emptied_alternative(at)) }
   }
 
   problems
@@ -347,9 +356,9 @@ fn has_entry(master: Master, kept: [Bool], citation: Citation) -> Bool {
   entries.any(entry => kept[entry])
 }
 
-fn emptied_passages(master: Master, kept: [Bool]) -> List<Problem> {
+fn silenced_passages(master: Master, kept: [Bool]) -> List<Problem> {
   proved require kept.size == master.book.passages.size
-  claim result.is_empty() == nothing_is_emptied(master.book.passages, kept)
+  claim result.is_empty() == nothing_is_silenced(master.book.passages, kept)
 
   has_substance = find_substance(master.book, master.messages, kept, :words_or_signs)
   has_words = find_substance(master.book, master.messages, kept, :words)
@@ -357,19 +366,19 @@ fn emptied_passages(master: Master, kept: [Bool]) -> List<Problem> {
   var problems = List<Problem>()
   for at, passage in master.book.passages {
     invariant problems.is_empty()
-      == every done in 0..at { not is_emptied(master.book.passages, kept, done) }
+      == every done in 0..at { not is_silenced(master.book.passages, kept, done) }
 
     if not kept[at] { continue }
 
     loses_all = master.has_substance[at] and not has_substance[at]
     loses_words = master.has_words[at] and not has_words[at]
-    is_hollow = match passage.kind {
+    is_problem = match passage.kind {
       :step | :procedure | :substeps => loses_all
       :warning => loses_all or loses_words
       else => loses_all and is_offered_by_role(passage)
     }
 
-    if is_hollow { problems.push(:emptied(at)) }
+    if is_problem { problems.push(:silenced(at)) }
   }
 
   problems
@@ -448,9 +457,10 @@ pub fn Problem.explain(self, book: Book) -> Remark {
     :lost_warning(link) => book.remark(link.work, "is kept, but {book.locate(link.warning)} is cut")
     :lost_part_of_warning(link) =>
       book.remark(link.work, "is kept, but its part of {book.locate(link.warning)} is cut")
-    :emptied(at) if book.passages[at].kind is :procedure | :substeps =>
+    :silenced(at) if book.passages[at].kind is :procedure | :substeps =>
       book.remark(at, "is kept, but has no step left to do")
-    :emptied(at) => book.remark(at, "is kept, but all that it says is cut")
+    :silenced(at) | :emptied_alternative(at) =>
+      book.remark(at, "is kept, but all that it says is cut")
     :lost_cell(cell, row) => book.remark(row, "is kept, but {book.locate(cell)} is cut")
     :split_span(cell) => book.remark(cell, "spans rows of which only some are kept")
     :undecided(choice, left) => {
