@@ -360,8 +360,8 @@ fn silenced_passages(master: Master, kept: [Bool]) -> List<Problem> {
   proved require kept.size == master.book.passages.size
   claim result.is_empty() == nothing_is_silenced(master.book.passages, kept)
 
-  has_substance = find_substance(master.book, master.messages, kept, :words_or_signs)
-  has_words = find_substance(master.book, master.messages, kept, :words)
+  has_substance = find_substance(master.book, master.statements, kept, :words_or_signs)
+  has_words = find_substance(master.book, master.statements, kept, :words)
 
   var problems = List<Problem>()
   for at, passage in master.book.passages {

@@ -1,6 +1,6 @@
-// Finds the lists and sections that a cut has emptied. These are called containers here.
+// Finds the lists and sections that a cut has emptied. These are called containers here. A
+// container's *content* is what it holds besides its heading, whether or not that says anything.
 import ./book { Book, Passage, is_docbook, is_element }
-import ./xml_reader { Content }
 
 // The root doesn't count, since it's never left out.
 pub spec fn is_container(passage: Passage) -> Bool {
@@ -12,24 +12,24 @@ pub spec fn is_container(passage: Passage) -> Bool {
       or element.name.local is "sect1" | "sect2" | "sect3" | "sect4" | "sect5")
 }
 
-pub spec fn is_heading(content: Content) -> Bool {
-  content is :element(element)
-    and is_element(content, element.name.local)
+spec fn is_heading(passage: Passage) -> Bool {
+  passage.content is :element(element)
+    and is_element(passage.content, element.name.local)
     and (element.name.local is "title" | "subtitle" | "titleabbrev" | "indexterm"
       or element.name.local.ends_with("info"))
 }
 
-pub spec fn is_content(content: Content) -> Bool {
+pub spec fn is_content(passage: Passage) -> Bool {
   opaque
 
-  (content is :element(_) and not is_heading(content))
-    or (content is :text(text) and not text.is_blank())
+  (passage.content is :element(_) and not is_heading(passage))
+    or (passage.content is :text(text) and not text.is_blank())
 }
 
 pub spec fn is_content_of(passages: [Passage], container: Int, child: Int) -> Bool {
   outer = passages.get(container) else return false
   inner = passages.get(child) else return false
-  is_container(outer) and inner.parent == container and is_content(inner.content)
+  is_container(outer) and inner.parent == container and is_content(inner)
 }
 
 // Whether the container applies and has content in the master, but all of that is cut or emptied.
@@ -62,7 +62,7 @@ pub fn find_contents(book: Book) -> Contents {
   for at, passage in book.passages {
     if passage.parent is some(parent)
         and can_be_left_out(book.passages[parent])
-        and counts_as_content(passage.content) {
+        and counts_as_content(passage) {
       contents[parent].push(at)
     }
   }
@@ -84,10 +84,10 @@ fn can_be_left_out(passage: Passage) -> Bool {
     and container_names.has(element.name.local)
 }
 
-fn counts_as_content(content: Content) -> Bool {
-  claim result == is_content(content)
+fn counts_as_content(passage: Passage) -> Bool {
+  claim result == is_content(passage)
 
-  match content {
+  match passage.content {
     :element(element) => not (is_docbook(element) and names_heading(element.name.local))
     :text(text) => not text.is_blank()
     :instruction(_) => false

@@ -172,9 +172,8 @@ pub proof fn only_headings_are_lost(cut: Cut, at: Size) {
 
   require at < passages.size, belongs(passages, cut.configuration, at), not cut.has(at)
 
-  claim is_emptied_for(passages, cut.configuration, at) or any outer, passage in passages {
-    encloses(passages, outer, at) and not is_content(passage.content)
-  }
+  claim is_emptied_for(passages, cut.configuration, at)
+    or any outer, passage in passages { encloses(passages, outer, at) and not is_content(passage) }
 
   decreases at
 

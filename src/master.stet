@@ -13,7 +13,7 @@ import ./references {
   named_ids_exist,
 }
 import ./safeguards { Safeguards, are_the_safeguards, find_safeguards }
-import ./substance { are_the_messages, find_messages, find_substance, says_uncut }
+import ./substance { are_the_statements, find_statements, find_substance, says_uncut }
 import ./tables { Cell, are_the_cells, find_cells }
 import ./xml_reader { XmlReader }
 
@@ -29,8 +29,8 @@ pub type Master {
   pub readonly mentions: Map<Size, Mention>,
   pub readonly fixed_numbers: List<Remark>,
   pub readonly named_types: Map<Option, Set<Text>>,
-  pub readonly messages: List<Bool>,
-  pub readonly has_substance: List<Bool>,  // for each passage, before any cut
+  pub readonly statements: List<Bool>,  // these three are for each passage, before any cut
+  pub readonly has_substance: List<Bool>,
   pub readonly has_words: List<Bool>,
 }
   claim @has_substance.size == @book.passages.size and @has_words.size == @book.passages.size
@@ -38,7 +38,7 @@ pub type Master {
     has_any == says_uncut(@book.passages, :words_or_signs, at)
   }
   claim every at, has_any in @has_words { has_any == says_uncut(@book.passages, :words, at) }
-  claim are_the_messages(@book.passages, @messages)
+  claim are_the_statements(@book.passages, @statements)
   claim are_the_references(@book.passages, @references)
   claim ids_are_unique(@book.passages) and named_ids_exist(@book.passages)
   claim every passage in @book.passages { has_one_destination(passage) }
@@ -86,10 +86,10 @@ pub fn Master.parse(source: [u8]) -> Master {
   safeguards = find_safeguards(book, references, citations)
   cells = find_cells(book)
   contents = find_contents(book)
-  messages = find_messages(book)
+  statements = find_statements(book)
   uncut = List.filled(book.passages.size, true)
-  has_substance = find_substance(book, messages, uncut, :words_or_signs)
-  has_words = find_substance(book, messages, uncut, :words)
+  has_substance = find_substance(book, statements, uncut, :words_or_signs)
+  has_words = find_substance(book, statements, uncut, :words)
   mentions = find_mentions(book, references)
   fixed_numbers = find_fixed_numbers(book, references, mentions)
   var named_types = Map<Option, Set<Text>>()
@@ -106,7 +106,7 @@ pub fn Master.parse(source: [u8]) -> Master {
     mentions,
     fixed_numbers,
     named_types,
-    messages,
+    statements,
     has_substance,
     has_words,
   }

@@ -65,7 +65,7 @@ pub type MoreRows = Int where 0 <= it <= 3
 // How a reference is written.
 pub type Link = xref | page | address | typed_step | stale_step | bare_number | voltage | count
 
-// What stands beside a passage's words, and isn't a message by itself.
+// What stands beside a passage's words, and isn't words itself.
 pub table Trimming | element: Str | text: Str     | is_picture: Bool {
   full_stop        | "phrase"     | "."           | false
   brackets         | "para"       | " («–») "     | false

@@ -14,27 +14,27 @@ table counts_toward(child: Kind, parent: Kind, medium: Medium) -> Bool {
 }
 
 // Whether anything inside the passage says something in the master.
-spec fn has_content(passages: [Passage], at: Int) -> Bool {
+spec fn holds_statement(passages: [Passage], at: Int) -> Bool {
   decreases max(passages.size - at, 0)
 
   passage = passages.get(at) else return false
   any child in at + 1..passages.size {
     passages[child].parent == at
       and counts_toward(passages[child].kind, passage.kind, :words_or_signs)
-      and (passages[child].kind is :words | :sign | :drawing or has_content(passages, child))
+      and (passages[child].kind is :words | :sign | :drawing or holds_statement(passages, child))
   }
 }
 
-// A drawing with no content, such as a line or a circle, is a picture by itself. One that has
-// content shows only that.
-spec fn is_message(passages: [Passage], at: Int) -> Bool {
+// A statement says something by itself, whatever is cut from inside it. A drawing that holds no
+// other, such as a line or a circle, is one. A drawing that holds some shows only those.
+spec fn is_statement(passages: [Passage], at: Int) -> Bool {
   passage = passages.get(at) else return false
-  passage.kind is :words | :sign or (passage.kind == :drawing and not has_content(passages, at))
+  passage.kind is :words | :sign or (passage.kind == :drawing and not holds_statement(passages, at))
 }
 
-pub spec fn are_the_messages(passages: [Passage], messages: [Bool]) -> Bool {
-  messages.size == passages.size
-    and every at, is_one in messages { is_one == is_message(passages, at) }
+pub spec fn are_the_statements(passages: [Passage], statements: [Bool]) -> Bool {
+  statements.size == passages.size
+    and every at, is_one in statements { is_one == is_statement(passages, at) }
 }
 
 pub spec fn says_something(passages: [Passage], kept: [Bool], medium: Medium, at: Int) -> Bool {
@@ -42,7 +42,7 @@ pub spec fn says_something(passages: [Passage], kept: [Bool], medium: Medium, at
 
   passage = passages.get(at) else return false
   kept.get(at) == true
-    and (is_message(passages, at) or any child in at + 1..passages.size {
+    and (is_statement(passages, at) or any child in at + 1..passages.size {
       passages[child].parent == at
         and counts_toward(passages[child].kind, passage.kind, medium)
         and says_something(passages, kept, medium, child)
@@ -53,35 +53,36 @@ pub spec fn says_uncut(passages: [Passage], medium: Medium, at: Int) -> Bool {
   says_something(passages, List.filled(passages.size, true), medium, at)
 }
 
-// Says of each passage whether it says something by itself, whatever is cut from inside it.
-pub fn find_messages(book: Book) -> List<Bool> {
-  claim are_the_messages(book.passages, result)
+// Says of each passage whether it's a statement.
+pub fn find_statements(book: Book) -> List<Bool> {
+  claim are_the_statements(book.passages, result)
 
   passages = book.passages
-  var messages = List.filled(passages.size, false), filled = List.filled(passages.size, false)
+  var statements = List.filled(passages.size, false), holds_one = List.filled(passages.size, false)
   for at in reverse 0..passages.size {
     invariant every left in 0..at {
-      filled[left] == any child in at..passages.size {
+      holds_one[left] == any child in at..passages.size {
         passages[child].parent == left
           and counts_toward(passages[child].kind, passages[left].kind, :words_or_signs)
-          and (passages[child].kind is :words | :sign | :drawing or has_content(passages, child))
+          and (passages[child].kind is :words | :sign | :drawing
+            or holds_statement(passages, child))
       }
     }
 
     kind = passages[at].kind
-    messages[at] = kind is :words | :sign or (kind == :drawing and not filled[at])
+    statements[at] = kind is :words | :sign or (kind == :drawing and not holds_one[at])
     parent = passages[at].parent else continue
-    if (messages[at] or filled[at])
+    if (statements[at] or holds_one[at])
         and counts_toward(kind, passages[parent].kind, :words_or_signs) {
-      filled[parent] = true
+      holds_one[parent] = true
     }
   }
 
-  messages
+  statements
 }
 
-pub fn find_substance(book: Book, messages: [Bool], kept: [Bool], medium: Medium) -> List<Bool> {
-  proved require are_the_messages(book.passages, messages)
+pub fn find_substance(book: Book, statements: [Bool], kept: [Bool], medium: Medium) -> List<Bool> {
+  proved require are_the_statements(book.passages, statements)
   require kept.size == book.passages.size
   claim result.size == kept.size
   claim every at, has_any in result { has_any == says_something(book.passages, kept, medium, at) }
@@ -98,7 +99,7 @@ pub fn find_substance(book: Book, messages: [Bool], kept: [Bool], medium: Medium
       }
     }
 
-    found[at] = kept[at] and (found[at] or messages[at])
+    found[at] = kept[at] and (found[at] or statements[at])
     if found[at]
         and passages[at].parent is some(parent)
         and counts_toward(passages[at].kind, passages[parent].kind, medium) {
