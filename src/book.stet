@@ -1,6 +1,7 @@
 // A DocBook document as a flat list of passages, each with its condition.
 import unicode
 import ./conditions { Condition, Option }
+import ./standing { standing_of }
 import ./xml_reader { Content, Doctype, Element, LineStart, Name, Node, Parsed }
 
 const docbook_namespace = "http://docbook.org/ns/docbook"
@@ -163,20 +164,12 @@ fn kind_of_element(element: Element) -> Kind {
     "graphic" | "inlinegraphic" | "videodata" | "textdata" => :sign
     "imagedata" if names_file(element) => :sign
     "imagedata" | "textobject" | "alt" => :drawing
-    "title" | "titleabbrev" | "indexterm" | "remark" => :aside
-    "note" | "tip" | "important" => :aside
-    else => if is_metadata(name) { :aside } else { :other }
+    else => if standing_of(name).can_speak { :other } else { :aside }
   }
 }
 
 fn names_file(element: Element) -> Bool {
   attribute(element, "fileref") is not none or attribute(element, "entityref") is not none
-}
-
-// DocBook 5 has `info` where DocBook 4 has `objectinfo`, `sect1info` and so on. A few elements with
-// such names are printed like any other.
-fn is_metadata(name: Str) -> Bool {
-  name.ends_with("info") and not name.ends_with("synopsisinfo") and name != "msginfo"
 }
 
 fn condition_of(element: Element) -> Condition? {

@@ -2,6 +2,7 @@
 import unicode
 import ./book { Book, Passage, is_docbook, is_element }
 import ./references { Reference }
+import ./standing { standing_of }
 import ./xml_reader { Content }
 
 // The positions of the entries that have each abbreviation.
@@ -19,17 +20,17 @@ fn wording(passages: [Passage], element: Size) -> Text {
     if skipped is some(outer) and parent >= outer { continue }
 
     content = passages[at].content
-    skipped = if is_unprinted(content) { at } else { none }
+    skipped = if is_passed_over(content) { at } else { none }
     if content is :text(piece) { text.add(piece) }
   }
 
   unicode.words(text).join(" ")
 }
 
-fn is_unprinted(content: Content) -> Bool {
+fn is_passed_over(content: Content) -> Bool {
   content is :element(element)
     and is_docbook(element)
-    and element.name.local is "indexterm" | "remark"
+    and not standing_of(element.name.local).is_wording
 }
 
 // Any real book meets the limit on its size, which `wording` needs as ordinary code.

@@ -1,6 +1,7 @@
 // Finds the lists and sections that a cut has emptied. These are called containers here. A
 // container's *content* is what it holds besides its heading, whether or not that says anything.
 import ./book { Book, Passage, is_docbook, is_element }
+import ./standing { is_filler, standing_of }
 
 // The root doesn't count, since it's never left out.
 pub spec fn is_container(passage: Passage) -> Bool {
@@ -87,15 +88,11 @@ fn can_be_left_out(passage: Passage) -> Bool {
 fn counts_as_content(passage: Passage) -> Bool {
   claim result == is_content(passage)
 
-  match passage.content {
-    :element(element) => not (is_docbook(element) and names_heading(element.name.local))
-    :text(text) => not text.is_blank()
-    :instruction(_) => false
+  if passage.content is :element(element) and is_docbook(element) {
+    standing_of(element.name.local).is_content
+  } else {
+    not is_filler(passage.content)
   }
-}
-
-fn names_heading(name: Str) -> Bool {
-  name is "title" | "subtitle" | "titleabbrev" | "indexterm" or name.ends_with("info")
 }
 
 // `applies` says of each passage whether its own condition and all the enclosing ones hold.

@@ -2,7 +2,7 @@
 import ./book { Book, Kind, Passage, has_role, is_element, roles_of }
 import ./citations { Citation, are_the_citations, cites_first }
 import ./references { Reference, are_the_references, refers }
-import ./xml_reader { Content }
+import ./standing { is_filler }
 
 // A step or a procedure, and a warning that it mustn't be printed without. Both are positions.
 pub data Safeguard { work: Size, warning: Size }
@@ -354,7 +354,7 @@ fn procedures_ahead(book: Book) -> List<Size?> {
 
     if passage.kind == :procedure {
       by_parent[passage.parent] = at
-    } else if passage.kind != :warning and is_printed(passage.content) {
+    } else if passage.kind != :warning and not is_filler(passage.content) {
       _ = by_parent.swap_remove(passage.parent)
     }
 
@@ -405,8 +405,4 @@ fn procedures_by_parent(book: Book) -> Map<Size, List<Size>> {
   }
 
   groups
-}
-
-fn is_printed(content: Content) -> Bool {
-  content is :element(_) or (content is :text(text) and not text.is_blank())
 }
