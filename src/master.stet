@@ -7,7 +7,8 @@ import ./citations {
 import ./columns { find_misplaced_cells, plain_cells_keep_places }
 import ./conditions { Option }
 import ./containers { Contents, are_the_contents, find_contents }
-import ./mentions { Mention, are_the_mentions, find_fixed_numbers, find_mentions, links_to_step }
+import ./fixed_numbers { find_fixed_numbers }
+import ./mentions { Mention, are_the_mentions, find_mentions, links_to_step }
 import ./references {
   Reference, are_the_references, find_references, has_one_destination, ids_are_unique,
   named_ids_exist,

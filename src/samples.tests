@@ -3,6 +3,7 @@ import ./book { Remark }
 import ./checks { reasons_to_withhold }
 import ./conditions { Configuration }
 import ./cut { Cut }
+import ./manual { render }
 import ./master { Master }
 
 pub const traction = Configuration { drive: "traction", door: "center", controller: "relay" }
@@ -25,4 +26,12 @@ const all_types = "<para condition='drive=traction,hydraulic; door=center,side'/
 pub fn problems_for(configuration: Configuration, body: Str) -> List<Text> {
   master = master_of(body + all_types)
   lines_of(reasons_to_withhold(Cut.new(master, configuration)))
+}
+
+// Returns what's inside the manual's root element.
+pub fn body_for(configuration: Configuration, body: Str) -> Text {
+  master = master_of(body)
+  manual = render(Cut.new(master, configuration))
+  inside = manual.cut_text("<book>").1 else panic("the root isn't empty")
+  inside.trim_suffix("</book>\n")
 }
