@@ -4,7 +4,7 @@ import unicode
 import ./book { Book, Remark }
 import ./mentions { Mention, is_link_to_step }
 import ./references { Reference }
-import ./scanning { last_word, letters_in, numbers_in }
+import ./scanning { trailing_letters, letters_in, numbers_in }
 
 const signs_before_number = ascii_set("#(")
 
@@ -58,6 +58,6 @@ fn seems_a_step(before: Str, typed: Str, is_in_link: Bool) -> Bool {
 
 fn announces_step(before: Str) -> Bool {
   text = unicode.trim(before).lower_ascii()
-  word = last_word(text.trim_chars(signs_before_number).trim_suffix("no.").trim_suffix("number"))
-  word is "step" | "steps" | "substep" | "substeps"
+  unsigned = text.trim_chars(signs_before_number).trim_suffix("no.").trim_suffix("number")
+  trailing_letters(unsigned) is "step" | "steps" | "substep" | "substeps"
 }

@@ -2,7 +2,9 @@
 import ./book { Book, Passage, attribute, id_of, is_element }
 import ./numbering { label_of, number_steps }
 import ./references { Reference, are_the_references, destinations_of, leads_to }
-import ./scanning { Span, has_word, is_number, last_word, letters_in, numbers_in, says_only_step }
+import ./scanning {
+  Span, is_number, is_spelled_like_label, letters_in, numbers_in, says_only_step, trailing_letters,
+}
 
 // The step's number goes between `before` and `after`.
 pub data Mention { step: Size, before: Text, after: Text }
@@ -37,13 +39,13 @@ spec fn is_right(passages: [Passage], at: Int, mention: Mention) -> Bool {
       and text.starts_with(mention.before)
       and text.ends_with(mention.after)
       and is_number(text.bytes, mention.before.size, text.size - mention.after.size)
-      and is_surely_the_steps(passages, text, mention)
+      and may_be_replaced(passages, text, mention)
     :instruction(_) => false
   }
 }
 
 // Among other words, any number but the step's own in the master may be a voltage or a count.
-spec fn is_surely_the_steps(passages: [Passage], text: Str, mention: Mention) -> Bool {
+spec fn may_be_replaced(passages: [Passage], text: Str, mention: Mention) -> Bool {
   text.bytes[mention.before.size..text.size - mention.after.size]
       == label_of(passages, List.filled(passages.size, true), mention.step)
     or every side in [mention.before, mention.after] {
@@ -134,23 +136,49 @@ fn steps_with_substeps(book: Book) -> Set<Size> {
   owners
 }
 
-// Replacing a torque or a voltage would be far worse than leaving a stale number, so this only
-// accepts a number that can't be anything but the step's.
+// A link's text, cut around its only number.
+type LinkText { before: Str, number: Str, after: Str }
+
+// Finds the number to update in a link's text. Replacing a torque or a voltage would be far worse
+// than leaving a stale number, so a number that isn't the step's in the master has more to show.
+// It's still a guess: "Repeat this step 2 times" for step 2 passes, and so does a bare "step 24V".
 fn step_number_in(text: Str, master_label: Str, has_substeps: Bool) -> Span? {
   claim if result is some(span) { is_number(text.bytes, span.start, span.end) }
 
-  [number] = numbers_in(text) else return none
-  before = text[..number.start]
-  typed = text[number.start..number.end]
-  after = text[number.end..]
-  is_bare = says_only_step(before) and says_only_step(after) and not has_word(typed)
-  if typed != master_label and not is_bare { return none }
+  [span] = numbers_in(text) else return none
+  link = LinkText {
+    before: text[..span.start],
+    number: text[span.start..span.end],
+    after: text[span.end..],
+  }
 
-  is_whole = not runs_on(after)
-    or (typed == master_label and not has_substeps and starts_with_lone_letter(after))
-  is_named = last_word(before) == "step" and is_whole
-  if is_named or text.trim() == master_label { number } else { none }
+  is_the_steps = if link.number == master_label {
+    link.gives_current_number(has_substeps)
+  } else {
+    link.gives_stale_number()
+  }
+
+  if is_the_steps { span } else { none }
 }
+
+// The step's own number counts if it's the whole text, or follows "step" and ends there. It also
+// ends in "step 2 a second time", unless the letter could be a substep's.
+fn LinkText.gives_current_number(self, has_substeps: Bool) -> Bool {
+  if @before.trim().is_empty() and @after.trim().is_empty() { return true }
+  @follows_step()
+    and (not runs_on(@after) or (starts_with_lone_letter(@after) and not has_substeps))
+}
+
+// Any other number has to follow "step" and end there too, in a link with no other word.
+fn LinkText.gives_stale_number(self) -> Bool {
+  @follows_step()
+    and not runs_on(@after)
+    and is_spelled_like_label(@number)
+    and says_only_step(@before)
+    and says_only_step(@after)
+}
+
+fn LinkText.follows_step(self) -> Bool { trailing_letters(@before) == "step" }
 
 // Whether more of a number follows, as in "2 (b)" and "2.a–c", or its unit, as in "24 V".
 fn runs_on(after: Str) -> Bool {
