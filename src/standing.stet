@@ -37,7 +37,7 @@ pub fn standing_of(docbook_name: Str) -> Standing {
 }
 
 // The fourth rule passes over only this, and other warnings, between a warning and its procedure
-// (safeguards.stet). Any other element parts them whatever its standing, even an index term.
+// (surroundings.stet). Any other element parts them whatever its standing, even an index term.
 pub fn is_filler(content: Content) -> Bool {
   match content {
     :element(_) => false
