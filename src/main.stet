@@ -5,10 +5,12 @@ import io
 import printf
 import ./book { Remark }
 import ./catalog { Catalog }
+import ./conditions { Configuration }
 import ./master { Master }
 import ./orders { Order, parse_orders }
 import ./publish { gets_manual, is_fit, is_settled, manual_path, publish, verdicts_for }
 import ./report { Report, verdicts_in }
+import ./sheet { BadSheet }
 import ./survey { Survey }
 import ./unused { describe_unused, find_unused }
 
@@ -45,25 +47,22 @@ fn bad_master(file: cli.File, flaws: [Remark]) -> Failure {
   :bad_input(flaws.map(flaw => "{file.setting()}:{flaw.line}: {flaw.message}"))
 }
 
-fn read_catalog(file: cli.File) -> Catalog {
+fn read_sheet<T: Owned>(file: cli.File, parse: fn(Str) -> T fails BadSheet) -> T {
   text = io.read_text(file.path()) catch e { fail Failure.bad_input([e.unquoted()]) }
-  Catalog.parse(text) catch e {
+  parse(text) catch e {
     fail Failure.bad_input(["{file.setting()}:{e.line}: {e.message}"])
   }
 }
+
+fn read_orders(file: cli.File) -> List<Order> { read_sheet(file, parse_orders) }
+
+fn read_catalog(file: cli.File) -> Catalog { read_sheet(file, text => Catalog.parse(text)) }
 
 fn refuse_missing_types(file: cli.File, master: Master, catalog: Catalog) {
   claim succeeds == catalog.covers(master.book.passages)
 
   missing = catalog.missing_types(master.book)
   if not missing.is_empty() { fail bad_master(file, missing) }
-}
-
-fn read_orders(file: cli.File) -> List<Order> {
-  text = io.read_text(file.path()) catch e { fail Failure.bad_input([e.unquoted()]) }
-  parse_orders(text) catch e {
-    fail Failure.bad_input(["{file.setting()}:{e.line}: {e.message}"])
-  }
 }
 
 fn protect_inputs(job: Job, orders: [Order]) {
@@ -138,11 +137,8 @@ fn issue(job: Job, master: Master, catalog: Catalog?, orders: [Order]) -> u8 {
     fail Failure.output_failed(e.unquoted())
   }
 
-  unused = find_unused(master, orders.map(order => order.configuration))
-    .map(at => describe_unused(master, at))
-  report.add_section("Passages that no order uses", unused)
-  report.add_section("Step numbers that can't be updated", master.fixed_numbers)
-  io.write_stdout(report.text) catch e { fail Failure.output_failed("the report was lost: {e}") }
+  elevators = orders.map(order => order.configuration)
+  finish_report(edit report, master, elevators, "Passages that no order uses")
   if report.has_withheld { 1 } else { 0 }
 }
 
@@ -169,15 +165,27 @@ fn check(master_file: cli.File, catalog_file: cli.File) -> u8 {
   refuse_missing_types(master_file, master, catalog)
 
   survey = Survey.of(master, catalog)
-  unused = find_unused(master, catalog.elevators.keys()).map(at => describe_unused(master, at))
   var report = Report.new(master_file.text())
   report.add_totals(catalog.elevators.size, survey.withheld)
   report.add_findings("Reasons to withhold", survey.reasons)
   report.add_findings("Spare warnings", survey.spare_warnings)
-  report.add_section("Passages that no elevator uses", unused)
+  finish_report(edit report, master, catalog.elevators.keys(), "Passages that no elevator uses")
+  if survey.withheld > 0 { 1 } else { 0 }
+}
+
+// Adds the sections that end both a run's report and the check's, and prints it.
+fn finish_report(
+  edit report: Report,
+  master: Master,
+  elevators: [Configuration],
+  unused_heading: Str,
+) {
+  proved require not unused_heading.has('\n')
+
+  unused = find_unused(master, elevators).map(at => describe_unused(master, at))
+  report.add_section(unused_heading, unused)
   report.add_section("Step numbers that can't be updated", master.fixed_numbers)
   io.write_stdout(report.text) catch e { fail Failure.output_failed("the report was lost: {e}") }
-  if survey.withheld > 0 { 1 } else { 0 }
 }
 
 fn run_or_check(options: Options) -> u8 {
