@@ -148,8 +148,9 @@ pub spec fn no_alternative_is_emptied(passages: [Passage], configuration: Config
   }
 }
 
-// This speaks only of the markup, and not of the lists that Master has worked out from it.
-pub spec fn is_fit_to_issue(passages: [Passage], configuration: Configuration) -> Bool {
+// Whether the master gives no reason to withhold this elevator's manual. This speaks only of the
+// markup, and not of any catalog or of the lists that Master has worked out.
+pub spec fn cuts_soundly(passages: [Passage], configuration: Configuration) -> Bool {
   opaque
 
   belongs(passages, configuration, 0)
@@ -160,7 +161,7 @@ pub spec fn is_fit_to_issue(passages: [Passage], configuration: Configuration) -
 }
 
 pub fn find_problems(cut: Cut) -> List<Problem> {
-  claim result.is_empty() == is_fit_to_issue(cut.master.book.passages, cut.configuration)
+  claim result.is_empty() == cuts_soundly(cut.master.book.passages, cut.configuration)
 
   if not cut.applies[0] { return [:nothing_kept] }
 
@@ -440,7 +441,7 @@ fn split_spans(master: Master, kept: [Bool]) -> List<Problem> {
 
 // A run and the check both go by this.
 pub fn reasons_to_withhold(cut: Cut) -> List<Remark> {
-  claim result.is_empty() == is_fit_to_issue(cut.master.book.passages, cut.configuration)
+  claim result.is_empty() == cuts_soundly(cut.master.book.passages, cut.configuration)
 
   find_problems(cut).map(problem => problem.explain(cut.master.book))
 }

@@ -8,7 +8,7 @@ import ./catalog { Catalog }
 import ./conditions { Configuration }
 import ./master { Master }
 import ./orders { Order, parse_orders }
-import ./publish { gets_manual, is_fit, is_settled, manual_path, publish, verdicts_for }
+import ./publish { gets_manual, is_settled, manual_path, publish, verdicts_for }
 import ./report { Report, verdicts_in }
 import ./sheet { BadSheet }
 import ./survey { Survey }
@@ -121,7 +121,12 @@ fn issue(job: Job, master: Master, catalog: Catalog?, orders: [Order]) -> u8 {
   }
 
   claim if succeeds {
-    result == if every order in orders { is_fit(master, catalog, order) } { 0 } else { 1 }
+    result
+      == if every order in orders { gets_manual(master, catalog, order.configuration) } {
+        0
+      } else {
+        1
+      }
   }
 
   claim if succeeds {

@@ -2,7 +2,7 @@
 import io
 import ./book { Remark }
 import ./catalog { Catalog }
-import ./checks { is_fit_to_issue, reasons_to_withhold, spare_warnings }
+import ./checks { cuts_soundly, reasons_to_withhold, spare_warnings }
 import ./conditions { Configuration }
 import ./cut { Cut, kept_by }
 import ./manual { manual_xml }
@@ -12,13 +12,10 @@ import ./report { Report, verdict_line, verdicts_in }
 
 pub fn manual_path(folder: Path, order: Order) -> Path { "{folder}/{order.number}.xml" }
 
+// Besides a sound cut, an elevator needs a place in the catalog, if there is one.
 pub spec fn gets_manual(master: Master, catalog: Catalog?, elevator: Configuration) -> Bool {
   (if catalog is some(built) { built.elevators.has(elevator) })
-    and is_fit_to_issue(master.book.passages, elevator)
-}
-
-pub spec fn is_fit(master: Master, catalog: Catalog?, order: Order) -> Bool {
-  gets_manual(master, catalog, order.configuration)
+    and cuts_soundly(master.book.passages, elevator)
 }
 
 pub spec fn manual_for(master: Master, order: Order) -> [u8] {
@@ -27,7 +24,7 @@ pub spec fn manual_for(master: Master, order: Order) -> [u8] {
 
 // The order's file has been saved with its own manual, or else removed.
 pub spec fn is_settled(master: Master, catalog: Catalog?, order: Order, folder: Path) -> Bool {
-  if is_fit(master, catalog, order) {
+  if gets_manual(master, catalog, order.configuration) {
     any io.save(path, contents) returned _ {
       path == manual_path(folder, order) and contents == manual_for(master, order)
     }
@@ -37,7 +34,7 @@ pub spec fn is_settled(master: Master, catalog: Catalog?, order: Order, folder: 
 }
 
 pub spec fn verdicts_for(master: Master, catalog: Catalog?, orders: [Order]) -> [[u8]] {
-  orders.map(order => verdict_line(order, is_fit(master, catalog, order)))
+  orders.map(order => verdict_line(order, gets_manual(master, catalog, order.configuration)))
 }
 
 pub fn publish(
@@ -53,14 +50,14 @@ pub fn publish(
   claim before io.save(path, contents, durable) {
     durable and any order in orders {
       path == manual_path(folder, order)
-        and is_fit(master, catalog, order)
+        and gets_manual(master, catalog, order.configuration)
         and contents == manual_for(master, order)
     }
   }
 
   claim before io.remove(path, durable) {
     durable and any order in orders {
-      path == manual_path(folder, order) and not is_fit(master, catalog, order)
+      path == manual_path(folder, order) and not gets_manual(master, catalog, order.configuration)
     }
   }
 
@@ -71,7 +68,8 @@ pub fn publish(
   claim if succeeds {
     verdicts_in(report.text) == verdicts_in(old report.text) + verdicts_for(master, catalog, orders)
       and report.has_withheld
-        == (old report.has_withheld or any order in orders { not is_fit(master, catalog, order) })
+        == (old report.has_withheld
+          or any order in orders { not gets_manual(master, catalog, order.configuration) })
   }
 
   io.make_folders(folder)
@@ -82,8 +80,9 @@ pub fn publish(
     invariant verdicts_in(report.text)
       == verdicts_in(old report.text) + verdicts_for(master, catalog, orders[..done])
     invariant report.has_withheld
-      == (old report.has_withheld
-        or any earlier in orders[..done] { not is_fit(master, catalog, earlier) })
+      == (old report.has_withheld or any earlier in orders[..done] {
+        not gets_manual(master, catalog, earlier.configuration)
+      })
 
     path = manual_path(folder, order)
     if catalog is some(built) and not built.elevators.has(order.configuration) {
@@ -110,7 +109,7 @@ fn notes_on(cut: Cut) -> List<Remark> {
 
 // Returns the reasons for withholding the manual, if there are any.
 fn save_or_withhold(cut: Cut, path: Path) -> List<Remark> {
-  spec can_issue = is_fit_to_issue(cut.master.book.passages, cut.configuration)
+  spec can_issue = cuts_soundly(cut.master.book.passages, cut.configuration)
   claim if succeeds { result.is_empty() == can_issue }
   claim if succeeds and can_issue { save_manual(path: path) returned _ }
   claim if succeeds and not can_issue { io.remove(path: path) returned _ }
@@ -123,7 +122,7 @@ fn save_or_withhold(cut: Cut, path: Path) -> List<Remark> {
 }
 
 fn save_manual(cut: Cut, path: Path) {
-  proved require is_fit_to_issue(cut.master.book.passages, cut.configuration)
+  proved require cuts_soundly(cut.master.book.passages, cut.configuration)
 
   io.save(path, manual.render(cut))
 }

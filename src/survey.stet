@@ -2,7 +2,7 @@
 import printf
 import ./book { Remark }
 import ./catalog { Catalog }
-import ./checks { is_fit_to_issue, reasons_to_withhold, spare_warnings }
+import ./checks { cuts_soundly, reasons_to_withhold, spare_warnings }
 import ./conditions { Condition, Configuration, meets }
 import ./cut { Cut }
 import ./master { Master }
@@ -50,16 +50,16 @@ pub fn Survey.of(master: Master, catalog: Catalog) -> Survey {
     }
   }
 
-  claim result.withheld == catalog.elevators.keys()
-    .count(elevator => not is_fit_to_issue(master.book.passages, elevator))
+  claim result.withheld
+    == catalog.elevators.keys().count(elevator => not cuts_soundly(master.book.passages, elevator))
   claim (result.withheld == 0)
-    == every elevator in catalog.elevators { is_fit_to_issue(master.book.passages, elevator) }
+    == every elevator in catalog.elevators { cuts_soundly(master.book.passages, elevator) }
 
   elevators = catalog.elevators.keys()
   var withheld = 0, reasons: Tally = Map(), spare: Tally = Map()
   for at, elevator in elevators {
     invariant withheld
-      == elevators[..at].count(done => not is_fit_to_issue(master.book.passages, done))
+      == elevators[..at].count(done => not cuts_soundly(master.book.passages, done))
     invariant every reason: Remark, place: Size {
       counts(reasons, reason, place)
         == (place < at and has_reason(master, elevators[place], reason))
