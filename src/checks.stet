@@ -170,13 +170,7 @@ pub fn find_problems(cut: Cut) -> List<Problem> {
   if not unknown.is_empty() { return unknown }
 
   // The conditions are judged by themselves, or leaving out a section could hide its faults.
-  problems = lost_warnings(cut.master, cut.applies)
-    + dangling_references(cut.master, cut.applies)
-    + dangling_citations(cut.master, cut.applies)
-    + silenced_passages(cut.master, cut.applies)
-    + undecided_choices(cut.master, cut.applies)
-    + lost_cells(cut.master, cut.applies)
-    + split_spans(cut.master, cut.applies)
+  problems = stranded_passages(cut.master, cut.applies) + broken_groups(cut.master, cut.applies)
   if not cut.emptied.has(true) { return problems }
 
   known = Set.of(problems)
@@ -199,11 +193,36 @@ fn stranded_by_leaving_out(cut: Cut) -> List<Problem> {
 
   proof choices_stay_decided(cut)
   proof tables_stay_whole(cut)
-  lost_warnings(cut.master, cut.kept)
-    + dangling_references(cut.master, cut.kept)
-    + dangling_citations(cut.master, cut.kept)
-    + silenced_passages(cut.master, cut.kept)
-    + emptied_alternatives(cut)
+  stranded_passages(cut.master, cut.kept) + emptied_alternatives(cut)
+}
+
+// These checks run both before and after the emptied lists and sections are left out. A new check
+// belongs here, unless leaving them out is proved not to upset it.
+fn stranded_passages(master: Master, kept: [Bool]) -> List<Problem> {
+  spec passages = master.book.passages
+  proved require kept.size == passages.size
+  claim result.is_empty()
+    == (work_keeps_warnings(passages, kept)
+      and references_resolve(passages, kept)
+      and citations_resolve(passages, kept)
+      and nothing_is_silenced(passages, kept))
+
+  lost_warnings(master, kept)
+    + dangling_references(master, kept)
+    + dangling_citations(master, kept)
+    + silenced_passages(master, kept)
+}
+
+// These only run before, and `choices_stay_decided` and `tables_stay_whole` say why that's enough.
+fn broken_groups(master: Master, kept: [Bool]) -> List<Problem> {
+  spec passages = master.book.passages
+  proved require kept.size == passages.size
+  claim result.is_empty()
+    == (choices_leave_one(passages, kept)
+      and rows_keep_cells(passages, kept)
+      and spans_are_whole(passages, kept))
+
+  undecided_choices(master, kept) + lost_cells(master, kept) + split_spans(master, kept)
 }
 
 proof fn choices_stay_decided(cut: Cut) {
