@@ -5,7 +5,8 @@ import server/scenarios {
   start_command, write_file,
 }
 import ./conditions { Condition, Configuration }
-import ./model { Dialect, Model, Move, catalog_for, likely_moves, likely_tasks, orders_csv }
+import ./model/manuals { Dialect, Model, catalog_for, orders_csv }
+import ./model/moves { Move, check_seeds, likely_moves, likely_tasks, move_seeds, task_seeds }
 
 const declaration = "<?xml version=\"1.0\" encoding=\"UTF-8\"?>\n"
 const header = "order,drive,door,controller\n"
@@ -1116,14 +1117,14 @@ fn compare_with(plain: Model) {
   with_tool(() => {
     write_file("m.xml", plain.master())
     write_file("o.csv", orders_csv)
-    for order in model.orders { write_file("out/{order}.xml", "an earlier manual") }
+    for order in manuals.orders { write_file("out/{order}.xml", "an earlier manual") }
 
     outcome = run_command("m.xml o.csv out")
     expect outcome.stderr == ""
     expect sections_of(outcome.stdout) == plain.report()
-    for order in model.orders { expect read_file("out/{order}.xml") == plain.manual(order) }
+    for order in manuals.orders { expect read_file("out/{order}.xml") == plain.manual(order) }
 
-    is_any_withheld = model.orders.any(order => plain.manual(order) is none)
+    is_any_withheld = manuals.orders.any(order => plain.manual(order) is none)
     expect outcome.exit_code == if is_any_withheld { 1 } else { 0 }
   })
 }
@@ -1140,9 +1141,8 @@ test "the manuals and the report match a plain model's" (dialect: Dialect, moves
   compare_with(Model.new(dialect, each([], start) + moves))
 }
 
-// These are the seeds that model.tests shows to reach every kind of markup.
 test "they match on longer masters, with steps in their lists" with scenarios {
-  seed = each(0..500)
+  seed = each(0..move_seeds)
   compare_with(Model.new(Dialect.all[seed % 3], likely_moves(u64(seed))))
 }
 
@@ -1151,12 +1151,12 @@ test "they match on any such master" (dialect: Dialect, seed: u64) with scenario
 }
 
 test "they match on masters with tasks" with scenarios {
-  seed = each(0..200)
+  seed = each(0..task_seeds)
   compare_with(Model.new(Dialect.all[seed % 3], likely_tasks(u64(seed))))
 }
 
 test "with a catalog, the check and the manuals match the model's too" with scenarios {
-  seed = each(0..200)
+  seed = each(0..check_seeds)
   plain = Model.new(Dialect.all[seed % 3], likely_moves(u64(seed)))
 
   // Without A or D, the catalog would lack a type that the master names.
@@ -1168,9 +1168,9 @@ test "with a catalog, the check and the manuals match the model's too" with scen
     expect run_command(check_command) == CommandResult { exit_code: 1, stdout: plain.check(built) }
 
     write_file("o.csv", orders_csv)
-    for order in model.orders { write_file("out/{order}.xml", "an earlier manual") }
+    for order in manuals.orders { write_file("out/{order}.xml", "an earlier manual") }
     expect run_command("--catalog c.csv m.xml o.csv out").stderr == ""
-    for order in model.orders {
+    for order in manuals.orders {
       expect read_file("out/{order}.xml")
         == if built.has(order) { plain.manual(order) } else { none }
     }

@@ -1,4 +1,4 @@
-import ./selection_model { plain_condition }
+import ./model/selection { plain_condition }
 
 fn catalog_of(rows: Str) -> Catalog { Catalog.parse("drive,door,controller\n{rows}") }
 

@@ -1,19 +1,7 @@
 // A slow, plain model of the spec, which shares no code with the program. It builds a master from
 // generated moves, and works out each order's manual and the report.
-import random
-import ./selection_model { plain_condition }
-
-pub table Tag | attribute: Str                           | orders: Str {
-  untagged    | ""                                       | "ABCD"
-  everyone    | ` condition="drive=traction; door=side"` | "ABCD"
-  traction    | ` condition="drive=traction"`            | "AB"
-  hydraulic   | ` condition="drive=hydraulic"`           | "CD"
-  side        | ` condition="door=side,manual"`          | "BCD"
-  both        | ` condition="drive=traction and door=side"` | "B"
-  relay       | ` condition="controller=relay"`          | "ABC"
-  battery     | ` condition="controller=battery"`        | "D"
-  nobody      | ` condition="controller=can"`            | ""
-}
+import ./moves { Cell, Link, Move, Standard, Tag, Trimming }
+import ./selection { plain_condition }
 
 // Each differs from the one before it in a single option.
 pub const orders: List<Text> = ["A", "B", "C", "D"]
@@ -34,191 +22,8 @@ pub table Dialect | prefix: Str | id: Str  | namespace: Str {
   prefixed        | "d:"        | "xml:id" | ` xmlns:d="http://docbook.org/ns/docbook"`
 }
 
-pub type Shape =
-  | section
-  | chapter
-  | sect1
-  | itemizedlist
-  | variablelist
-  | title
-  | subtitle
-  | sectioninfo
-  | step
-  | warning
-  | caution
-  | danger
-  | note
-  | task
-  | tasksummary
-  | taskprerequisites
-  | taskrelated
-  | procedure
-  | substeps
-  | stepalternatives
-  | row
-  | tr
-
-pub type Cell = entry | entrytbl | td | th
-pub type Standard = en_81 | iso_4190
-pub type MoreRows = Int where 0 <= it <= 3
-
-// How a reference is written.
-pub type Link = xref | page | address | typed_step | stale_step | bare_number | voltage | count
-
-// What stands beside a passage's words, and isn't words itself.
-pub table Trimming | element: Str | text: Str     | is_picture: Bool {
-  full_stop        | "phrase"     | "."           | false
-  brackets         | "para"       | " («–») "     | false
-  important        | "important"  | "Slowly"      | false
-  picture          | "graphic"    | ""            | true
-  described        | "textobject" | "Hazard sign" | true
-}
-
-// An element that's opened without text has only what's put in it, so a cut can empty it. So has
-// the second of two alternatives, if it's left open.
-pub type Move =
-  | open(Shape, Tag, has_text: Bool)
-  | close
-  | unlink
-  | say(Tag)
-  | trim(Trimming, Tag)
-  | refer(Link, Tag, target: u8)
-  | choose(Tag, Tag, is_open: Bool)
-  | cell(Cell, Tag, MoreRows)
-  | cite(Standard, Tag)
-  | list(Standard, Tag, is_mixed: Bool)
-
-// Generated lists are short and seldom nest, so this makes longer ones, with steps in their lists.
-// Tags are rare in some, or nearly every manual would be withheld.
-pub fn likely_moves(seed: u64) -> List<Move> {
-  var rng = random.new(seed), moves = List<Move>()
-  rarity = 2 + rng.below(8)
-  for _ in 0..4 + rng.below(16) {
-    tag = draw_tag(edit rng, rarity)
-    step = Move.open(:step, draw_tag(edit rng, rarity), rng.below(4) > 0)
-    trimming = Move.trim(Trimming.all[moves.size % Trimming.all.size], :untagged)
-    match rng.below(17) {
-      0 => {
-        moves.push(:open(:procedure, tag, false))
-        if rng.below(2) > 0 {
-          moves.extend([:open(:warning, draw_tag(edit rng, 2), true), :close])
-        }
-
-        moves.push(step)
-      }
-      1 | 2 => moves.extend([:open(:substeps, tag, false), step])
-      3 => moves.extend([:open(:stepalternatives, tag, false), step])
-      4 | 5 => moves.extend([:close, step])
-      6 | 7 => {
-        shape = [Shape.warning, :caution, :danger, :note][rng.below(4)]
-        moves.push(:open(shape, draw_tag(edit rng, 2), rng.below(2) > 0))
-        moves.extend([:say(tag), trimming])
-        if rng.below(2) > 0 { moves.push(:refer(:xref, tag, u8(rng.below(256)))) }
-        if rng.below(5) == 0 { moves.push(:unlink) }
-        moves.push(:close)
-        if rng.below(4) == 0 { moves.extend([:open(:procedure, tag, false), step]) }
-      }
-      8 => moves.extend([:say(tag), trimming])
-      9 => {
-        is_open = rng.below(2) > 0
-        moves.push(:choose(:relay, if tag == :untagged { :battery } else { tag }, is_open))
-        if is_open {
-          moves.extend([:say(draw_tag(edit rng, 2)), trimming, :close])
-        }
-      }
-      10 => moves.extend([:close, :close])
-      11 => moves.extend(draw_rows(edit rng, rarity))
-      12 => {
-        moves.push(:cite(Standard.all[rng.below(2)], tag))
-        moves.push(:list(Standard.all[rng.below(2)], draw_tag(edit rng, 2), rng.below(2) > 0))
-      }
-      13 | 14 => moves.extend(draw_sections(edit rng, rarity))
-      else => moves.push(:refer(Link.all[rng.below(Link.all.size)], tag, u8(rng.below(256))))
-    }
-  }
-
-  moves
-}
-
-fn draw_rows(edit rng: random.Rng, rarity: Int) -> List<Move> {
-  var moves = List<Move>()
-  for _ in 0..1 + rng.below(3) {
-    moves.push(:open([Shape.row, :tr][rng.below(2)], draw_tag(edit rng, rarity), false))
-    moves.push(:cell(Cell.all[rng.below(4)], draw_tag(edit rng, rarity), rng.below(3)))
-    if rng.below(4) == 0 { moves.push(:choose(:relay, :battery, false)) }
-    moves.push(:close)
-  }
-
-  moves
-}
-
-// Tasks, beside or inside one another.
-pub fn likely_tasks(seed: u64) -> List<Move> {
-  var rng = random.new(seed), moves = List<Move>()
-  for _ in 0..1 + rng.below(3) {
-    moves.extend(draw_task(edit rng, 6))
-    for _ in 0..rng.below(5) { moves.push(:close) }
-  }
-
-  moves
-}
-
-// A task with a warning somewhere in one of its parts. Its last procedure is left open.
-fn draw_task(edit rng: random.Rng, rarity: Int) -> List<Move> {
-  parts = [Shape.tasksummary, :taskprerequisites, :taskrelated]
-  var around: List<Shape> = [parts[rng.below(3)]]
-  for _ in 0..rng.below(3) {
-    around.push([Shape.note, :itemizedlist, :procedure, :task, :tasksummary][rng.below(5)])
-  }
-
-  var moves: List<Move> = [:open(:task, draw_tag(edit rng, rarity), false)]
-  for shape in around { moves.push(:open(shape, draw_tag(edit rng, rarity), true)) }
-  moves.push(:open(:warning, draw_tag(edit rng, 2), true))
-  if rng.below(3) == 0 { moves.push(:refer(:xref, :untagged, u8(rng.below(256)))) }
-  if rng.below(5) == 0 { moves.push(:unlink) }
-  for _ in 0..=around.size { moves.push(:close) }
-
-  if rng.below(4) == 0 {
-    moves.extend([:open(:procedure, draw_tag(edit rng, 2), true), :close])
-  }
-
-  moves.push(:open(:procedure, draw_tag(edit rng, rarity), false))
-  moves.push(:open(:step, draw_tag(edit rng, rarity), true))
-  moves
-}
-
-// A list or section, or one inside another, whose content may all be cut.
-fn draw_sections(edit rng: random.Rng, rarity: Int) -> List<Move> {
-  var moves = List<Move>()
-  depth = 1 + rng.below(2)
-  for _ in 0..depth {
-    shape = [Shape.section, :chapter, :sect1, :itemizedlist, :variablelist][rng.below(5)]
-    moves.push(:open(shape, draw_tag(edit rng, rarity), rng.below(8) == 0))
-    moves.push(:open([Shape.title, :subtitle, :sectioninfo][rng.below(3)], :untagged, true))
-    match rng.below(8) {
-      0 => moves.push(:refer(:xref, :untagged, u8(rng.below(256))))
-      1 => moves.extend([:open(:warning, :untagged, true), :close])
-      2 => moves.push(:list(Standard.all[rng.below(2)], :untagged, false))
-      else => {}
-    }
-
-    moves.push(:close)
-  }
-
-  for _ in 0..depth {
-    if rng.below(3) > 0 { moves.push(:say(draw_tag(edit rng, 1))) }
-    moves.push(:close)
-  }
-
-  moves
-}
-
-fn draw_tag(edit rng: random.Rng, rarity: Int) -> Tag {
-  if rng.below(rarity) > 0 { :untagged } else { Tag.all[rng.below(Tag.all.size)] }
-}
-
 // `path` lists the elements from the outermost down to this one. Element n starts on line n + 1.
-type Item {
+pub data Item {
   name: Text,
   tag: Tag,
   path: List<Int>,
@@ -239,7 +44,7 @@ fn Item.is_heading(self) -> Bool { @name is "title" | "subtitle" | "sectioninfo"
 fn Item.around(self) -> List<Int> { copy @path[..@path.size - 1] }
 
 // While `keeps_emptied`, it goes by the conditions alone.
-pub type Model { dialect: Dialect, items: List<Item>, keeps_emptied: Bool = false }
+pub data Model { dialect: Dialect, items: List<Item>, keeps_emptied: Bool = false }
 
 pub fn Model.new(dialect: Dialect, moves: [Move]) -> Model {
   opened = moves.count(move => move is :open(_, _, _))
@@ -312,7 +117,7 @@ fn Model.applies(self, order: Str, path: [Int]) -> Bool {
   path.all(at => @items[at].tag.orders.contains(order))
 }
 
-fn Model.is_emptied(self, order: Str, at: Int) -> Bool {
+pub fn Model.is_emptied(self, order: Str, at: Int) -> Bool {
   item = @items[at]
   if item.name is not "section" | "chapter" | "sect1" | "itemizedlist" | "variablelist" {
     return false
@@ -499,7 +304,7 @@ fn Model.procedures_headed_by(self, warning: Int) -> List<Int> {
   )
 }
 
-fn Model.parts_of_task_after(self, warning: Item) -> List<Int> {
+pub fn Model.parts_of_task_after(self, warning: Item) -> List<Int> {
   path = warning.path
   depth = path.find_last_where(outer => @items[outer].name is "procedure" | "task") else return []
   match (@items[path[depth]].name[..], @items[path[depth + 1]].name[..]) {
@@ -550,7 +355,7 @@ fn Model.says_something(self, order: Str?, at: Int, in_words: Bool = false) -> B
   })
 }
 
-fn Model.named(self, at: Int) -> Text { "{@items[at].name} \"e{at}\"" }
+pub fn Model.named(self, at: Int) -> Text { "{@items[at].name} \"e{at}\"" }
 fn Model.remark(self, at: Int, predicate: Str) -> Text { "{at + 1}: {@named(at)} {predicate}" }
 
 // A manual has to pass both before and after its emptied lists and sections are left out.
@@ -570,7 +375,7 @@ pub fn Model.reasons_to_withhold(self, order: Str) -> List<Text> {
   reasons
 }
 
-fn Model.stranded(self, order: Str) -> List<Text> {
+pub fn Model.stranded(self, order: Str) -> List<Text> {
   var reasons = List<Text>()
   for (work, warning), parts in @safeguards() {
     if @has(order, @items[work].path) and not parts.any(at => @has(order, @items[at].path)) {
@@ -658,7 +463,7 @@ fn Model.spare_warnings(self, order: Str) -> List<Text> {
   notes
 }
 
-fn Model.left_out(self, order: Str) -> List<Text> {
+pub fn Model.left_out(self, order: Str) -> List<Text> {
   var notes = List<Text>()
   for at, item in @items {
     if item.path.first_where(outer => @is_emptied(order, outer)) == at {
@@ -765,116 +570,4 @@ pub fn Model.check(self, built: [Text]) -> Text {
   }
 
   text
-}
-
-// Without this, a change to the moves could leave the comparisons with nothing to compare.
-test "the likely moves give manuals of each kind, and each reason as the only one" {
-  var manuals = "", only_reasons = "", has_controller_mattered = false
-  for seed in 0..500 {
-    model = Model.new(:docbook_4, likely_moves(u64(seed)))
-    for order in orders {
-      manuals.add(model.manual(order) else "")
-      if model.reasons_to_withhold(order) is [only] { only_reasons.add("{only}\n") }
-    }
-
-    if model.manual("C") is some(relay)
-        and model.manual("D") is some(battery)
-        and relay != battery {
-      has_controller_mattered = true
-    }
-  }
-
-  expect has_controller_mattered
-  tasks = List
-    .filled_by(200, seed => Model.new(:docbook_4, likely_tasks(u64(seed))))
-    .filter_map(model => model.manual("A"))
-    .join("")
-  for shape in Shape.all {
-    expect (if shape.name.starts_with("task") { tasks } else { manuals }).contains("<{shape.name} ")
-  }
-
-  for text in [
-    "Step 1.b\"", "Step 1.a.ii\"", "Step 2</link>", "see step 1.a,", ">1.a</link>", "morerows",
-    "rowspan", "<citation", "xrefstyle", "(Step 1)", "99 times",
-  ] {
-    expect manuals.contains(text)
-  }
-
-  for text in [
-    "but warning",
-    "but caution",
-    "but danger",
-    "but its part of",
-    "points to",
-    "points to biblioentry",
-    "points to bibliomixed",
-    "no step left",
-    "all that it says",
-    "no alternative",
-    "2 alternatives",
-    "stepalternatives leaves",
-    "but entry",
-    "but td",
-    "spans rows",
-  ] {
-    expect only_reasons.contains(text)
-  }
-
-  expect only_reasons.lines().any(line => line.contains(": procedure") and line.ends_with("is cut"))
-  expect only_reasons.lines().any(line => line.contains(": para") and line.contains("all that"))
-}
-
-test "they leave out each kind of list and section, and withhold manuals for that alone" {
-  var notes = "", new_reasons = "", has_nested = false
-  for seed in 0..500 {
-    model = Model.new(:docbook_4, likely_moves(u64(seed)))
-    for order in orders {
-      reasons = model.reasons_to_withhold(order)
-      if reasons.is_empty() {
-        left_out = model.left_out(order)
-        notes.add(left_out.join("\n"))
-        emptied = model.items.count(item => model.is_emptied(order, item.path[item.path.size - 1]))
-        if emptied > left_out.size { has_nested = true }
-      } else if (Model { ..model, keeps_emptied: true }).stranded(order).is_empty() {
-        new_reasons.add(reasons.join("\n"))
-      }
-    }
-  }
-
-  expect has_nested
-  for name in ["section", "chapter", "sect1", "itemizedlist", "variablelist"] {
-    expect notes.contains(": {name} ")
-  }
-
-  for text in ["points to section", "points to title", "but warning", "all that it says"] {
-    expect new_reasons.contains(text)
-  }
-}
-
-test "they also give each of the check's sections, and conditions with several parts" {
-  checks = List.filled_by(200, seed => Model.new(:docbook_4, likely_moves(u64(seed))).check(orders))
-  for text in [
-    "Spare warnings", "no elevator uses", "Step numbers", " and controller=", "; drive=",
-  ] {
-    expect checks.any(check => check.contains(text))
-  }
-}
-
-test "the likely tasks withhold a manual just for a warning in a summary, or in prerequisites" {
-  var parts = Set<Text>()
-  for seed in 0..200 {
-    model = Model.new(:docbook_4, likely_tasks(u64(seed)))
-    for order in orders {
-      [only] = model.reasons_to_withhold(order) else continue
-      for at, item in model.items {
-        if only.contains(": procedure")
-            and only.ends_with("{model.named(at)} on line {at + 1} is cut")
-            and not model.parts_of_task_after(item).is_empty() {
-          parts.add(model.items[item.path[item.path.size - 2]].name)
-        }
-      }
-    }
-  }
-
-  expect parts.has("tasksummary") and parts.has("taskprerequisites")
 }
