@@ -1,21 +1,53 @@
 // These tests run the real main on a simulated machine.
-import random
 import server/scenarios {
   CommandResult, check_all_or_nothing, check_concurrent, power_loss, read_file, run_command,
   start_command, write_file,
 }
-import ./conditions { Condition, Configuration }
-import ./model/manuals { Dialect, Model, catalog_for, orders_csv }
-import ./model/moves { Move, check_seeds, likely_moves, likely_tasks, move_seeds, task_seeds }
 
-const declaration = "<?xml version=\"1.0\" encoding=\"UTF-8\"?>\n"
-const header = "order,drive,door,controller\n"
+pub const declaration = "<?xml version=\"1.0\" encoding=\"UTF-8\"?>\n"
+pub const header = "order,drive,door,controller\n"
+pub const check_command = "--check --catalog c.csv m.xml"
 
-fn with_tool(scene: fn()) {
+pub const each_drive =
+  "{header}T,traction,center,relay\nG,gearless,center,relay\nH,hydraulic,center,relay\n"
+
+pub const catalog_csv = """
+  drive,door,controller,family
+  "traction, gearless","center,side","relay,can",Tower
+  hydraulic,"side,swing",relay,Low rise
+  traction,side,can,Listed again
+
+  """
+
+// The machine starts with a master, m.xml, and a traction and a hydraulic order in o.csv.
+pub fn with_tool(scene: fn()) {
   master = `<book><para condition="drive=traction">Ropes</para><para condition="drive=hydraulic">Oil</para></book>`
   orders = "{header}T,traction,center,relay\nH,hydraulic,side,relay\n"
   scenarios.run(main, autostart: false, files: [("m.xml", master), ("o.csv", orders)], scene)
 }
+
+// The body starts on the master's second line.
+pub fn with_catalog(body: Str, scene: fn()) {
+  all_types = "drive=traction,gearless,hydraulic; door=center,side,swing; controller=relay,can"
+  with_tool(() => {
+    write_file("c.csv", catalog_csv)
+    write_file("m.xml", "<book condition=\"{all_types}\">\n{body}\n</book>\n")
+    scene()
+  })
+}
+
+// The body starts on the master's second line.
+pub fn run_for_each_drive(body: Str) -> CommandResult {
+  write_file("m.xml", "<book condition=\"drive=traction,gearless,hydraulic\">\n{body}\n</book>\n")
+  write_file("o.csv", each_drive)
+  run_command("m.xml o.csv out")
+}
+
+pub fn refusal(message: Str) -> CommandResult {
+  CommandResult { exit_code: 2, stderr: "manuals: {message}\n" }
+}
+
+const withheld_order = "{header}T,misspelled,center,relay\n"
 
 test "each order gets its own manual" with scenarios {
   with_tool(() => {
@@ -32,10 +64,6 @@ test "orders whose numbers look alike don't share a file" with scenarios {
     expect read_file("out/A.xml") == "{declaration}<book><para>Ropes</para></book>\n"
     expect read_file("out/A.xml.xml") == "{declaration}<book><para>Oil</para></book>\n"
   })
-}
-
-fn refusal(message: Str) -> CommandResult {
-  CommandResult { exit_code: 2, stderr: "manuals: {message}\n" }
 }
 
 test "bad input is refused before anything is written" with scenarios {
@@ -112,8 +140,6 @@ test "a withheld manual is removed, and the other orders go ahead" with scenario
   })
 }
 
-const withheld_order = "{header}T,misspelled,center,relay\n"
-
 test "a withheld manual doesn't come back after a power loss, and other files stay" with scenarios {
   with_tool(() => {
     write_file("o.csv", withheld_order)
@@ -187,16 +213,6 @@ test "unused passages and fixed numbers are reported, and withhold nothing" with
         """,
     }
   })
-}
-
-const each_drive =
-  "{header}T,traction,center,relay\nG,gearless,center,relay\nH,hydraulic,center,relay\n"
-
-// The body starts on the master's second line.
-fn run_for_each_drive(body: Str) -> CommandResult {
-  write_file("m.xml", "<book condition=\"drive=traction,gearless,hydraulic\">\n{body}\n</book>\n")
-  write_file("o.csv", each_drive)
-  run_command("m.xml o.csv out")
 }
 
 test "a procedure can't lose a warning that heads it" with scenarios {
@@ -380,24 +396,6 @@ test "step numbers are updated, left to the stylesheet or reported at their own 
   })
 }
 
-const catalog_csv = """
-  drive,door,controller,family
-  "traction, gearless","center,side","relay,can",Tower
-  hydraulic,"side,swing",relay,Low rise
-  traction,side,can,Listed again
-
-  """
-
-// The body starts on the master's second line.
-fn with_catalog(body: Str, scene: fn()) {
-  all_types = "drive=traction,gearless,hydraulic; door=center,side,swing; controller=relay,can"
-  with_tool(() => {
-    write_file("c.csv", catalog_csv)
-    write_file("m.xml", "<book condition=\"{all_types}\">\n{body}\n</book>\n")
-    scene()
-  })
-}
-
 test "a type that the catalog lacks is bad input" with scenarios {
   with_catalog(`<para condition="drive=traction,hydralic">Lock the main switch.</para>`, () => {
     expect run_command("--catalog c.csv m.xml o.csv out")
@@ -491,8 +489,6 @@ test "a type that no condition names is withheld, though the catalog has it" wit
     }
   })
 }
-
-const check_command = "--check --catalog c.csv m.xml"
 
 test "the check gives each reason once, with the elevators that have it" with scenarios {
   body = """
@@ -1094,149 +1090,6 @@ test "an index term or a remark doesn't part a citation from its entry" with sce
           m.xml:2: citation points to biblioentry on line 5, which is cut
 
         """,
-    }
-  })
-}
-
-// Gives each heading with its remarks, which are sorted as text.
-fn sections_of(report: Str) -> List<(Text, List<Text>)> {
-  var sections = List<(Text, List<Text>)>()
-  for line in report.lines() {
-    if line.strip_prefix("  m.xml:") is some(remark) {
-      sections[sections.size - 1].1.push(remark)
-    } else if not line.is_empty() {
-      sections.push((line, []))
-    }
-  }
-
-  for edit section in sections { section.1.sort() }
-  sections
-}
-
-fn compare_with(plain: Model) {
-  with_tool(() => {
-    write_file("m.xml", plain.master())
-    write_file("o.csv", orders_csv)
-    for order in manuals.orders { write_file("out/{order}.xml", "an earlier manual") }
-
-    outcome = run_command("m.xml o.csv out")
-    expect outcome.stderr == ""
-    expect sections_of(outcome.stdout) == plain.report()
-    for order in manuals.orders { expect read_file("out/{order}.xml") == plain.manual(order) }
-
-    is_any_withheld = manuals.orders.any(order => plain.manual(order) is none)
-    expect outcome.exit_code == if is_any_withheld { 1 } else { 0 }
-  })
-}
-
-test "the manuals and the report match a plain model's" (dialect: Dialect, moves: List<Move>)
-    with scenarios {
-  // Generated lists are short, so this gives them a step whose number differs between orders.
-  start: List<Move> = [
-    :open(:step, :hydraulic, true),
-    :close,
-    :open(:step, :untagged, true),
-    :close,
-  ]
-  compare_with(Model.new(dialect, each([], start) + moves))
-}
-
-test "they match on longer masters, with steps in their lists" with scenarios {
-  seed = each(0..move_seeds)
-  compare_with(Model.new(Dialect.all[seed % 3], likely_moves(u64(seed))))
-}
-
-test "they match on any such master" (dialect: Dialect, seed: u64) with scenarios {
-  compare_with(Model.new(dialect, likely_moves(seed)))
-}
-
-test "they match on masters with tasks" with scenarios {
-  seed = each(0..task_seeds)
-  compare_with(Model.new(Dialect.all[seed % 3], likely_tasks(u64(seed))))
-}
-
-test "with a catalog, the check and the manuals match the model's too" with scenarios {
-  seed = each(0..check_seeds)
-  plain = Model.new(Dialect.all[seed % 3], likely_moves(u64(seed)))
-
-  // Without A or D, the catalog would lack a type that the master names.
-  catalogs: List<List<Text>> = [["A", "B", "C", "D"], ["A", "B", "D"], ["A", "C", "D"], ["A", "D"]]
-  built = catalogs[seed % 4]
-  with_tool(() => {
-    write_file("m.xml", plain.master())
-    write_file("c.csv", catalog_for(built))
-    expect run_command(check_command) == CommandResult { exit_code: 1, stdout: plain.check(built) }
-
-    write_file("o.csv", orders_csv)
-    for order in manuals.orders { write_file("out/{order}.xml", "an earlier manual") }
-    expect run_command("--catalog c.csv m.xml o.csv out").stderr == ""
-    for order in manuals.orders {
-      expect read_file("out/{order}.xml")
-        == if built.has(order) { plain.manual(order) } else { none }
-    }
-  })
-}
-
-// The first three have every type that the model's masters name.
-fn draw_elevators(seed: u64) -> List<Configuration> {
-  var rng = random.new(seed)
-  drives = ["traction", "hydraulic"]
-  doors = ["center", "side", "manual"]
-  controllers = ["relay", "battery", "can"]
-  var elevators = List<Configuration>()
-  for at in 0..3 + rng.below(16) {
-    (drive, door, controller) = if at < 3 {
-      (at % 2, at, at)
-    } else {
-      (rng.below(2), rng.below(3), rng.below(3))
-    }
-
-    elevators.push_unique(Configuration {
-      drive: drives[drive],
-      door: doors[door],
-      controller: controllers[controller],
-    })
-  }
-
-  elevators
-}
-
-// The reasons in a check's report whose conditions, as they're printed, hold for the elevator.
-fn reasons_for(elevator: Configuration, report: Str) -> List<Text> {
-  section =
-    report.split_text("\n\n").first_where(each => each.starts_with("Reasons")) else return []
-  var reasons = List<Text>()
-  for pair in section.lines()[1..].chunks(2) {
-    written = pair[1].trim_prefix("    for ")
-    if written == "every elevator" or Condition.parse(written).holds(elevator) {
-      reasons.push(pair[0].trim_prefix("  m.xml:"))
-    }
-  }
-
-  reasons.sorted()
-}
-
-test "the check says what a run does, if every elevator is ordered" (seed: u64) with scenarios {
-  elevators = draw_elevators(seed)
-  var orders: Text = header
-  for at, each in elevators {
-    orders.add("{at},{each.drive},{each.door},{each.controller}\n")
-  }
-
-  with_tool(() => {
-    write_file("m.xml", Model.new(:docbook_5, likely_moves(seed)).master())
-    write_file("c.csv", orders)
-    write_file("o.csv", orders)
-    ran = run_command("--catalog c.csv m.xml o.csv out")
-    checked = run_command(check_command)
-    expect checked.exit_code == ran.exit_code and checked.stderr == ""
-    expect checked.stdout.lines()[0]
-      == "Elevators: {elevators.size}, withheld: {ran.stdout.count(": WITHHELD")}"
-
-    for at, elevator in elevators {
-      (verdict, remarks) = sections_of(ran.stdout)[at]
-      reasons = if verdict == "{at}: WITHHELD" { remarks } else { [] }
-      expect reasons_for(elevator, checked.stdout) == Set.of(reasons).keys()
     }
   })
 }
