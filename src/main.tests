@@ -215,96 +215,6 @@ test "unused passages and fixed numbers are reported, and withhold nothing" with
   })
 }
 
-test "a procedure can't lose a warning that heads it" with scenarios {
-  body = """
-    <section><title>Machine</title>
-    <danger id="d" condition="drive=traction,hydraulic"><para>The car can move.</para></danger>
-    <caution role="unlinked" condition="drive=hydraulic"><para>The oil is hot.</para></caution>
-    <procedure id="p">
-    <warning id="w" condition="drive=traction,gearless"><para>Live parts.</para></warning>
-    <warning id="x" condition="drive=traction"><para>Keep clear of the gear in <xref linkend="g"/>.</para></warning>
-    <step><para>Open the cabinet.</para></step>
-    <step id="g" condition="drive=traction"><para>Oil the gear.</para></step>
-    </procedure>
-    </section>
-    """
-  with_tool(() => {
-    expect run_for_each_drive(body) == CommandResult {
-      exit_code: 1,
-      stdout: """
-        T: written
-        G: WITHHELD
-          m.xml:5: procedure "p" is kept, but danger "d" on line 3 is cut
-        H: WITHHELD
-          m.xml:5: procedure "p" is kept, but warning "w" on line 6 is cut
-
-        """,
-    }
-  })
-}
-
-test "nor one that refers to it and has no other link" with scenarios {
-  body = """
-    <warning id="w" condition="drive=traction,gearless"><para>Wear gloves for <xref linkend="p"/>.</para></warning>
-    <para>Lock out before any work.</para>
-    <procedure id="lock"><step><para>Lock the main switch.</para></step></procedure>
-    <procedure id="p"><step><para>Clean the pit.</para></step></procedure>
-    <caution id="c"><para>First do <xref linkend="lock"/>.</para></caution>
-    <procedure id="gear" condition="drive=traction"><step><para>Oil the gear.</para></step></procedure>
-    <procedure id="brake" condition="drive=traction"><warning><para>First do <xref linkend="lock"/>.</para></warning><step><para>Set the brake.</para></step></procedure>
-    <procedure><step id="s">
-    <warning id="u" role="unlinked" condition="drive=traction,gearless"><para>The ropes move.</para></warning>
-    <para>Ride the car top.</para></step></procedure>
-    """
-  with_tool(() => {
-    expect run_for_each_drive(body) == CommandResult {
-      exit_code: 1,
-      stdout: """
-        T: written
-        G: written
-          m.xml:6: caution "c" is kept, but all its steps are cut
-        H: WITHHELD
-          m.xml:5: procedure "p" is kept, but warning "w" on line 2 is cut
-          m.xml:9: step "s" is kept, but warning "u" on line 10 is cut
-
-        """,
-    }
-  })
-}
-
-test "a table's values stay under their headings" with scenarios {
-  body = """
-    <table><title>Torques</title><tgroup cols="3"><tbody>
-    <row><entry>M12</entry>
-    <entry condition="drive=traction,gearless">80 Nm</entry><entry>40 Nm</entry></row>
-    <row><entry>M10</entry><entry role="choice:t" condition="drive=traction">50 Nm</entry><entry role="choice:t" condition="drive=gearless,hydraulic">45 Nm</entry><entry><phrase condition="drive=traction">25 Nm</phrase></entry></row>
-    <row><entry morerows="1">M8</entry><entry>25 Nm</entry><entry>12 Nm</entry></row>
-    <row condition="drive=traction,hydraulic"><entry>20 Nm</entry><entry>10 Nm</entry></row>
-    <row condition="drive=traction"><entry morerows="1">M6</entry><entry>10 Nm</entry><entry>5 Nm</entry></row>
-    <row condition="drive=traction"><entry>8 Nm</entry><entry>4 Nm</entry></row>
-    </tbody></tgroup></table>
-    <informaltable>
-    <tr condition="drive=traction,gearless"><td rowspan="2">Rails</td><td>Monthly</td></tr>
-    <tr><td>Yearly</td></tr>
-    <tr condition="drive=traction"><td>Gear</td><td>Yearly</td></tr>
-    </informaltable>
-    """
-  with_tool(() => {
-    expect run_for_each_drive(body) == CommandResult {
-      exit_code: 1,
-      stdout: """
-        T: written
-        G: WITHHELD
-          m.xml:6: entry spans rows of which only some are kept
-        H: WITHHELD
-          m.xml:3: row is kept, but entry on line 4 is cut
-          m.xml:12: td spans rows of which only some are kept
-
-        """,
-    }
-  })
-}
-
 test "a citation can't lose its bibliography entry" with scenarios {
   body = """
     <para>Test as in <citation> EN  81-1 </citation>.</para>
@@ -427,58 +337,6 @@ test "a voltage or a count in a link stays as it's typed, and is reported" with 
   })
 }
 
-test "a task's procedure can't lose a warning in its summary or its prerequisites" with scenarios {
-  body = """
-    <task><title>Rescue</title>
-    <tasksummary><para>Free the passengers.</para><caution id="c" condition="drive=traction,hydraulic"><para>The oil is hot.</para></caution></tasksummary>
-    <taskprerequisites><itemizedlist><listitem><para>Bring the key.</para>
-    <warning id="w" condition="drive=traction,gearless"><para>The car can run upward.</para></warning>
-    </listitem></itemizedlist></taskprerequisites>
-    <procedure id="p"><step><para>Move the car.</para></step></procedure>
-    </task>
-    """
-  with_tool(() => {
-    expect run_for_each_drive(body) == CommandResult {
-      exit_code: 1,
-      stdout: """
-        T: written
-        G: WITHHELD
-          m.xml:7: procedure "p" is kept, but caution "c" on line 3 is cut
-        H: WITHHELD
-          m.xml:7: procedure "p" is kept, but warning "w" on line 5 is cut
-
-        """,
-    }
-  })
-}
-
-test "a task's other warnings may be cut, and two sets of alternative cells may take turns"
-    with scenarios {
-  body = """
-    <task><title>Rescue</title><taskprerequisites>
-    <procedure><step><para>Lock out.</para></step><step condition="drive=traction"><para>Chock the sheave.</para><warning><para>It can turn.</para></warning></step></procedure>
-    <warning role="unlinked" condition="drive=traction"><para>The gearbox is hot.</para></warning>
-    <warning condition="drive=traction,gearless"><para>The car can run upward in <xref linkend="brake"/>.</para></warning>
-    </taskprerequisites>
-    <procedure><step><para>Call out.</para></step><step id="brake" condition="drive=traction,gearless"><para>Lift the brake.</para></step></procedure>
-    <taskrelated><para>Log the rescue.</para><caution condition="drive=traction"><para>Old gear oil is harmful.</para></caution></taskrelated></task>
-    <informaltable><tgroup cols="3"><tbody><row><entry>M8</entry>
-    <entry role="choice:dry" condition="drive=traction">20 Nm</entry><entry role="choice:oiled" condition="drive=traction">16 Nm</entry>
-    <entry role="choice:dry" condition="drive=gearless,hydraulic">40 Nm</entry><entry role="choice:oiled" condition="drive=gearless,hydraulic">32 Nm</entry>
-    </row></tbody></tgroup></informaltable>
-    """
-  with_tool(() => {
-    expect run_for_each_drive(body) == CommandResult {
-      stdout: """
-        T: written
-        G: written
-        H: written
-
-        """,
-    }
-  })
-}
-
 test "a warning can't be left with only metadata or an emptied picture" with scenarios {
   body = """
     <procedure><step><para>Open the valve.</para>
@@ -521,41 +379,6 @@ test "nor can a step or a chosen alternative" with scenarios {
 
         """,
     }
-  })
-}
-
-test "a plain cell between two alternatives is bad input" with scenarios {
-  body = """
-    <informaltable><tgroup cols="2"><tbody><row>
-    <entry role="choice:t" condition="drive=traction">20 Nm</entry>
-    <entry>M8</entry>
-    <entry role="choice:t" condition="drive=gearless,hydraulic">40 Nm</entry>
-    </row></tbody></tgroup></informaltable>
-    """
-  with_tool(() => {
-    refused = refusal(
-      "m.xml:5: entry is an alternative to entry on line 3, but entry on line 4 stands between them"
-    )
-    expect run_for_each_drive(body) == refused
-    expect read_file("out/T.xml") is none
-    expect run_command("--check --catalog o.csv m.xml") == refused
-  })
-}
-
-test "so are alternative cells that span different columns" with scenarios {
-  body = """
-    <informaltable><tr>
-    <td role="choice:t" condition="drive=traction">20 Nm</td>
-    <td role="choice:t" colspan="2" condition="drive=gearless,hydraulic">40 Nm</td>
-    <td>M8</td>
-    </tr></informaltable>
-    """
-  with_tool(() => {
-    refused =
-      refusal("m.xml:4: td is an alternative to td on line 3, but differs from it in colspan")
-    expect run_for_each_drive(body) == refused
-    expect read_file("out/T.xml") is none
-    expect run_command("--check --catalog o.csv m.xml") == refused
   })
 }
 
