@@ -1,4 +1,5 @@
-// These tests run the real main on a simulated machine.
+// These tests run the real main on a simulated machine. Those here are about the files, the report
+// and the exit codes. Those in runs/ take one subject each, and share the helpers below.
 import server/scenarios {
   CommandResult, check_all_or_nothing, check_concurrent, power_loss, read_file, run_command,
   start_command, write_file,
@@ -47,7 +48,7 @@ pub fn refusal(message: Str) -> CommandResult {
   CommandResult { exit_code: 2, stderr: "manuals: {message}\n" }
 }
 
-const withheld_order = "{header}T,misspelled,center,relay\n"
+// What a run writes and reports
 
 test "each order gets its own manual" with scenarios {
   with_tool(() => {
@@ -63,57 +64,6 @@ test "orders whose numbers look alike don't share a file" with scenarios {
     expect run_command("m.xml o.csv out").exit_code == 1
     expect read_file("out/A.xml") == "{declaration}<book><para>Ropes</para></book>\n"
     expect read_file("out/A.xml.xml") == "{declaration}<book><para>Oil</para></book>\n"
-  })
-}
-
-test "bad input is refused before anything is written" with scenarios {
-  with_tool(() => {
-    write_file("bad.xml", "<book>\n</para>")
-    write_file("bad.csv", "{header}T,traction,center,relay\nH,,side,relay\n")
-    expect run_command("bad.xml o.csv out") == refusal("bad.xml:2: mismatched tag")
-    expect run_command("m.xml bad.csv out") == refusal("bad.csv:3: the drive is blank")
-    expect run_command("none.xml o.csv out") == refusal("none.xml: no such file or folder")
-    expect read_file("out/T.xml") is none
-  })
-}
-
-test "a manual never replaces the master" with scenarios {
-  with_tool(() => {
-    before = read_file("m.xml")
-    write_file("o.csv", "{header}m,traction,center,relay\n")
-    expect run_command("m.xml o.csv .") == refusal("the manual for m would replace an input")
-    expect read_file("m.xml") == before
-  })
-}
-
-test "a withheld order never removes the list of orders" with scenarios {
-  with_tool(() => {
-    write_file("list.xml", "{header}list,misspelled,center,relay\n")
-    expect run_command("m.xml list.xml .") == refusal("the manual for list would replace an input")
-    expect read_file("list.xml") is not none
-  })
-}
-
-test "a manual that can't be saved is an error" with scenarios {
-  with_tool(() => {
-    write_file("out/H.xml/in-the-way", "")
-    expect run_command("m.xml o.csv out")
-      == CommandResult { exit_code: 3, stderr: "manuals: out/H.xml: it's a folder\n" }
-  })
-}
-
-test "whatever fails, a manual is the old one or the new one" with scenarios {
-  with_tool(() => {
-    write_file("o.csv", "{header}T,traction,center,relay\n")
-    write_file("out/T.xml", "an earlier manual")
-    check_all_or_nothing("m.xml o.csv out")
-  })
-}
-
-test "two runs at once don't mix their manuals" with scenarios {
-  with_tool(() => {
-    write_file("newer.xml", "<book>Newer</book>")
-    check_concurrent("m.xml o.csv out", "newer.xml o.csv out")
   })
 }
 
@@ -140,59 +90,6 @@ test "a withheld manual is removed, and the other orders go ahead" with scenario
   })
 }
 
-test "a withheld manual doesn't come back after a power loss, and other files stay" with scenarios {
-  with_tool(() => {
-    write_file("o.csv", withheld_order)
-    write_file("out/T.xml", "an earlier manual")
-    write_file("out/other.xml", "no listed order's")
-    expect run_command("m.xml o.csv out").stdout.starts_with("T: WITHHELD\n")
-    power_loss()
-    expect read_file("out/T.xml") is none
-    expect read_file("out/other.xml") == "no listed order's"
-  })
-}
-
-test "a manual that can't be removed is an error, and isn't reported as withheld" with scenarios {
-  with_tool(() => {
-    write_file("o.csv", withheld_order)
-    write_file("out/T.xml/in-the-way", "")
-    expect run_command("m.xml o.csv out")
-      == CommandResult { exit_code: 3, stderr: "manuals: out/T.xml: the folder isn't empty\n" }
-  })
-}
-
-test "a run that withholds and one that writes take turns" with scenarios {
-  with_tool(() => {
-    write_file("misspelled.csv", "{withheld_order}H,misspelled,side,relay\n")
-    (first, second) = each(("o.csv", "misspelled.csv"), ("misspelled.csv", "o.csv"))
-    check_concurrent("m.xml {first} out", "m.xml {second} out")
-  })
-}
-
-test "if the report is lost, the work is still done, and the exit code says so" with scenarios {
-  with_tool(() => {
-    process = start_command("m.xml o.csv out")
-    process.close_output()
-    expect process.wait_for_exit(10s) == 3
-    expect read_file("out/H.xml") == "{declaration}<book><para>Oil</para></book>\n"
-  })
-}
-
-test "the master can't put a line of its own in the report" with scenarios {
-  with_tool(() => {
-    write_file("m.xml", "<book id='a&#10;T: written&#10;' condition='door=side'/>")
-    expect run_command("m.xml o.csv out") == CommandResult {
-      exit_code: 1,
-      stdout: """
-        T: WITHHELD
-          m.xml:1: book "a\u{fffd}T: written\u{fffd}" doesn't apply to this elevator
-        H: written
-
-        """,
-    }
-  })
-}
-
 test "unused passages and fixed numbers are reported, and withhold nothing" with scenarios {
   with_tool(() => {
     write_file(
@@ -215,49 +112,31 @@ test "unused passages and fixed numbers are reported, and withhold nothing" with
   })
 }
 
-test "a citation can't lose its bibliography entry" with scenarios {
-  body = """
-    <para>Test as in <citation> EN  81-1 </citation>.</para>
-    <para>See <citation>Parts</citation> and <citation>ISO 4190</citation>.</para>
-    <bibliography>
-    <bibliomixed condition="drive=traction,gearless"><abbrev>EN 81-1</abbrev> Electric lifts.</bibliomixed>
-    <biblioentry condition="drive=traction"><abbrev>Parts</abbrev><title>Geared parts</title></biblioentry>
-    <biblioentry condition="drive=gearless"><abbrev>Parts</abbrev><title>Gearless parts</title></biblioentry>
-    </bibliography>
-    """
+test "the master can't put a line of its own in the report" with scenarios {
   with_tool(() => {
-    expect run_for_each_drive(body) == CommandResult {
+    write_file("m.xml", "<book id='a&#10;T: written&#10;' condition='door=side'/>")
+    expect run_command("m.xml o.csv out") == CommandResult {
       exit_code: 1,
       stdout: """
-        T: written
-        G: written
-        H: WITHHELD
-          m.xml:2: citation points to bibliomixed on line 5, which is cut
-          m.xml:3: citation points to biblioentry on line 6, which is cut
+        T: WITHHELD
+          m.xml:1: book "a\u{fffd}T: written\u{fffd}" doesn't apply to this elevator
+        H: written
 
         """,
     }
   })
 }
 
-test "a sentence can't end where its chosen alternative should be" with scenarios {
-  body = """
-    <para>Unlock the door, and
-    <phrase role="choice:then" condition="drive=traction,hydraulic"><phrase condition="drive=traction">block the counterweight.</phrase></phrase>
-    <phrase role="choice:then" condition="drive=gearless">check the encoder.</phrase></para>
-    <para>Close the door<phrase role="choice:also" condition="drive=traction"> and the gear cover</phrase><phrase role="choice:also" condition="drive=gearless,hydraulic"/>.</para>
-    """
-  with_tool(() => {
-    expect run_for_each_drive(body) == CommandResult {
-      exit_code: 1,
-      stdout: """
-        T: written
-        G: written
-        H: WITHHELD
-          m.xml:3: phrase is kept, but all that it says is cut
+// Bad input
 
-        """,
-    }
+test "bad input is refused before anything is written" with scenarios {
+  with_tool(() => {
+    write_file("bad.xml", "<book>\n</para>")
+    write_file("bad.csv", "{header}T,traction,center,relay\nH,,side,relay\n")
+    expect run_command("bad.xml o.csv out") == refusal("bad.xml:2: mismatched tag")
+    expect run_command("m.xml bad.csv out") == refusal("bad.csv:3: the drive is blank")
+    expect run_command("none.xml o.csv out") == refusal("none.xml: no such file or folder")
+    expect read_file("out/T.xml") is none
   })
 }
 
@@ -275,133 +154,84 @@ test "misspelled markup is refused, and its attribute is named" with scenarios {
   })
 }
 
-test "step numbers are updated, left to the stylesheet or reported at their own line"
-    with scenarios {
-  body = """
-    <procedure>
-    <step condition="drive=traction"><para>Oil the gear.</para></step>
-    <step id="a"><para>Run the car.</para></step>
-    <step><para>Do <link linkend="a">step 2 a second time</link>, on page <xref linkend="a" xrefstyle="select: page"/>.</para></step>
-    </procedure>
-    <para>If it fails,<!-- checked
-    against the
-    drawing -->
-    repeat step 3.</para>
-    """
+test "a manual never replaces the master" with scenarios {
   with_tool(() => {
-    expect run_for_each_drive(body) == CommandResult {
-      stdout: """
-        T: written
-        G: written
-        H: written
-
-        Step numbers that can't be updated:
-          m.xml:10: the number 3 is printed as it's typed
-
-        """,
-    }
-
-    expect read_file("out/H.xml") is some(manual)
-      and manual.contains(`step 1 a second time</link>, on page <xref linkend="a" xrefstyle=`)
+    before = read_file("m.xml")
+    write_file("o.csv", "{header}m,traction,center,relay\n")
+    expect run_command("m.xml o.csv .") == refusal("the manual for m would replace an input")
+    expect read_file("m.xml") == before
   })
 }
 
-test "a voltage or a count in a link stays as it's typed, and is reported" with scenarios {
-  body = """
-    <procedure>
-    <step condition="drive=traction"><para>Oil it.</para></step>
-    <step id="s"><para>Test it.</para></step>
-    <step><para>Do <link linkend="s">the two-step 24V test</link>.</para></step>
-    <step><para><link linkend="s">Repeat this step 3 times</link>.</para></step>
-    <step><para>Do <link linkend="s">step 2 again</link>.</para></step>
-    <step><para>Log the result <link linkend="s">(Step 7)</link>.</para></step>
-    </procedure>
-    """
+test "a withheld order never removes the list of orders" with scenarios {
   with_tool(() => {
-    expect run_for_each_drive(body) == CommandResult {
-      stdout: """
-        T: written
-        G: written
-        H: written
-
-        Step numbers that can't be updated:
-          m.xml:5: the number 24V is printed as it's typed
-          m.xml:6: the number 3 is printed as it's typed
-
-        """,
-    }
-
-    for text in ["the two-step 24V test", "Repeat this step 3 times", "step 1 again", "(Step 1)"] {
-      expect read_file("out/H.xml") is some(manual) and manual.contains(">{text}</link>")
-    }
+    write_file("list.xml", "{header}list,misspelled,center,relay\n")
+    expect run_command("m.xml list.xml .") == refusal("the manual for list would replace an input")
+    expect read_file("list.xml") is not none
   })
 }
 
-test "a warning can't be left with only metadata or an emptied picture" with scenarios {
-  body = """
-    <procedure><step><para>Open the valve.</para>
-    <warning id="w"><mediaobject><objectinfo><releaseinfo>ISO 7010</releaseinfo></objectinfo><imageobject><imagedata fileref="crush.png"/></imageobject></mediaobject>
-    <para condition="drive=traction,gearless">The car can move.</para></warning>
-    <caution id="c"><mediaobject><imageobject><imagedata><svg xmlns="http://www.w3.org/2000/svg" condition="drive=traction,hydraulic"><text>Lock out</text></svg></imagedata></imageobject></mediaobject></caution>
-    </step></procedure>
-    """
-  with_tool(() => {
-    expect run_for_each_drive(body) == CommandResult {
-      exit_code: 1,
-      stdout: """
-        T: written
-        G: WITHHELD
-          m.xml:5: caution "c" is kept, but all that it says is cut
-        H: WITHHELD
-          m.xml:3: warning "w" is kept, but all that it says is cut
+// Failures, and two runs at once
 
-        """,
-    }
+const withheld_order = "{header}T,misspelled,center,relay\n"
+
+test "a manual that can't be saved is an error" with scenarios {
+  with_tool(() => {
+    write_file("out/H.xml/in-the-way", "")
+    expect run_command("m.xml o.csv out")
+      == CommandResult { exit_code: 3, stderr: "manuals: out/H.xml: it's a folder\n" }
   })
 }
 
-test "nor can a step or a chosen alternative" with scenarios {
-  body = """
-    <procedure><step><para>Open the cabinet.</para></step>
-    <step id="s"><mediaobject><imageobject><imagedata><svg xmlns="http://www.w3.org/2000/svg" condition="drive=traction,hydraulic"><text>Lock out</text></svg></imagedata></imageobject></mediaobject></step></procedure>
-    <sidebar role="choice:oil" condition="drive=traction"><para>Use gear oil.</para></sidebar>
-    <sidebar role="choice:oil" condition="drive=gearless,hydraulic"><sidebarinfo><date>2027</date></sidebarinfo><para condition="drive=gearless">Use no oil.</para></sidebar>
-    """
+test "a manual that can't be removed is an error, and isn't reported as withheld" with scenarios {
   with_tool(() => {
-    expect run_for_each_drive(body) == CommandResult {
-      exit_code: 1,
-      stdout: """
-        T: written
-        G: WITHHELD
-          m.xml:3: step "s" is kept, but all that it says is cut
-        H: WITHHELD
-          m.xml:5: sidebar is kept, but all that it says is cut
-
-        """,
-    }
+    write_file("o.csv", withheld_order)
+    write_file("out/T.xml/in-the-way", "")
+    expect run_command("m.xml o.csv out")
+      == CommandResult { exit_code: 3, stderr: "manuals: out/T.xml: the folder isn't empty\n" }
   })
 }
 
-test "an index term or a remark doesn't part a citation from its entry" with scenarios {
-  body = """
-    <para>See <citation>EN 81<indexterm><primary>codes</primary></indexterm></citation>.</para>
-    <para>See <citation>ISO 4190</citation>.</para>
-    <bibliography>
-    <biblioentry condition="drive=traction,gearless"><abbrev>EN 81</abbrev></biblioentry>
-    <biblioentry condition="drive=traction,hydraulic"><abbrev>ISO 4190<remark>Check the edition.</remark></abbrev></biblioentry>
-    </bibliography>
-    """
+test "if the report is lost, the work is still done, and the exit code says so" with scenarios {
   with_tool(() => {
-    expect run_for_each_drive(body) == CommandResult {
-      exit_code: 1,
-      stdout: """
-        T: written
-        G: WITHHELD
-          m.xml:3: citation points to biblioentry on line 6, which is cut
-        H: WITHHELD
-          m.xml:2: citation points to biblioentry on line 5, which is cut
+    process = start_command("m.xml o.csv out")
+    process.close_output()
+    expect process.wait_for_exit(10s) == 3
+    expect read_file("out/H.xml") == "{declaration}<book><para>Oil</para></book>\n"
+  })
+}
 
-        """,
-    }
+test "whatever fails, a manual is the old one or the new one" with scenarios {
+  with_tool(() => {
+    write_file("o.csv", "{header}T,traction,center,relay\n")
+    write_file("out/T.xml", "an earlier manual")
+    check_all_or_nothing("m.xml o.csv out")
+  })
+}
+
+test "a withheld manual doesn't come back after a power loss, and other files stay" with scenarios {
+  with_tool(() => {
+    write_file("o.csv", withheld_order)
+    write_file("out/T.xml", "an earlier manual")
+    write_file("out/other.xml", "no listed order's")
+    expect run_command("m.xml o.csv out").stdout.starts_with("T: WITHHELD\n")
+    power_loss()
+    expect read_file("out/T.xml") is none
+    expect read_file("out/other.xml") == "no listed order's"
+  })
+}
+
+test "two runs at once don't mix their manuals" with scenarios {
+  with_tool(() => {
+    write_file("newer.xml", "<book>Newer</book>")
+    check_concurrent("m.xml o.csv out", "newer.xml o.csv out")
+  })
+}
+
+test "a run that withholds and one that writes take turns" with scenarios {
+  with_tool(() => {
+    write_file("misspelled.csv", "{withheld_order}H,misspelled,side,relay\n")
+    (first, second) = each(("o.csv", "misspelled.csv"), ("misspelled.csv", "o.csv"))
+    check_concurrent("m.xml {first} out", "m.xml {second} out")
   })
 }
