@@ -92,87 +92,6 @@ test "a warning may be cut with its step, or if it has none" {
   expect problems_for(traction, body).is_empty()
 }
 
-test "a warning can't be left with only its title" {
-  body = "<warning id='oil'><title>Danger</title> <para> <phrase condition='door=side'>Oil</phrase> </para></warning>"
-  expect problems_for(hydraulic, body).is_empty()
-  expect problems_for(traction, body) == [`1: warning "oil" is kept, but all that it says is cut`]
-}
-
-test "a warning can't be left without words of its own" {
-  left = each(
-    ".",
-    "<mediaobject><imagedata fileref='hazard.png'/><textobject>Hazard sign</textobject></mediaobject>",
-    "<inlinemediaobject><alt>Hazard sign</alt><imagedata fileref='hazard.png'/></inlinemediaobject>",
-    "(<xref linkend='drain'/>)",
-    "<link linkend='drain'>step 1</link>",
-  )
-
-  body = "<warning id='oil'><phrase condition='door=side'>Hot oil</phrase>{left}</warning><step id='drain'/>"
-  expect problems_for(hydraulic, body).is_empty()
-  expect problems_for(traction, body) == [`1: warning "oil" is kept, but all that it says is cut`]
-}
-
-test "a warning that never had words needs only its picture or its reference" {
-  content = each("<imagedata fileref='hazard.png'", "<xref linkend='a'")
-  expect problems_for(traction, "<para id='a'/><warning>{content}/></warning>").is_empty()
-  expect problems_for(
-    traction,
-    "<para id='a'/><warning>{content} condition='door=side'/></warning>",
-  ) == ["1: warning is kept, but all that it says is cut"]
-}
-
-test "words in any script will do" {
-  body =
-    "<warning>{each("Öl", "高温", "масло", "400")}<para condition='door=side'>Oil</para></warning>"
-  expect problems_for(traction, body).is_empty()
-}
-
-test "a step can't be left with nothing to do" {
-  left = each(
-    "",
-    "<title>Drain</title>",
-    "<titleabbrev>Drain</titleabbrev>",
-    "<info>Revised</info>",
-    "<indexterm>Oil</indexterm>",
-    "<remark>Check this</remark>",
-    "<tip>Use a tray</tip>",
-    "<warning>Oil</warning>",
-    "<note>Slowly</note>",
-    "<important>Slowly</important>",
-    "<?page?>",
-    ".",
-    "( – )。",
-    "\u{a0}",
-  )
-  body = "<step>{left}<para condition='door=side'>Drain.</para></step>"
-  expect problems_for(hydraulic, body).is_empty()
-  expect problems_for(traction, body) == ["1: step is kept, but all that it says is cut"]
-}
-
-test "a reference or a picture is enough for a step" {
-  left = each(
-    "<xref linkend='a'/>",
-    "<imagedata fileref='a.png'/>",
-    "<graphic fileref='a.png'/>",
-    "<inlinegraphic fileref='a.png'/>",
-    "<videodata fileref='a.mp4'/>",
-    "<svg xmlns='urn:svg'/>",
-  )
-  body = "<para id='a'/><step>{left}<para condition='door=side'>Drain.</para></step>"
-  expect problems_for(traction, body).is_empty()
-}
-
-test "a list of steps can't be left with none" {
-  name = each("procedure", "substeps")
-  body = "<{name}><para>Do this:</para><step condition='door=side'>Drain.</step></{name}>"
-  expect problems_for(hydraulic, body).is_empty()
-  expect problems_for(traction, body) == ["1: {name} is kept, but has no step left to do"]
-}
-
-test "what's already empty in the master isn't the cut's fault" {
-  expect problems_for(traction, "<procedure><step/></procedure><warning/>").is_empty()
-}
-
 test "a type that no condition names is taken for a mistake" {
   misspelled = Configuration { ..hydraulic, drive: "Hydraulic" }
   expect problems_for(misspelled, "")

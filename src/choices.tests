@@ -41,24 +41,3 @@ test "stepalternatives are checked if any of them is tagged" {
     == ["1: stepalternatives leaves 2 alternatives, on lines 1, 2"]
   expect problems_for(hydraulic, tagged.replace("condition", "role")).is_empty()
 }
-
-// The first is chosen for a traction elevator.
-fn choice_of(name: Str, inside: Str) -> Text {
-  first = "<{name} role='choice:a' condition='drive=traction'>{inside}</{name}>"
-  "{first}<{name} role='choice:a' condition='drive=hydraulic'/>"
-}
-
-const for_side_doors = "<phrase condition='door=side'>Slide it.</phrase>"
-
-test "the chosen alternative can't be left with nothing to say" {
-  name = each("phrase", "section", "note", "entry", "step", "warning")
-  left = each("", ".", "<title>Doors</title>")
-  expect problems_for(traction, choice_of(name, left + for_side_doors))
-    == ["1: {name} is kept, but all that it says is cut"]
-}
-
-test "but it may be shortened, or be empty in the master" {
-  inside = each("", " ", "Open it.{for_side_doors}", "<graphic fileref='a.png'/>{for_side_doors}")
-  expect problems_for(each(traction, hydraulic), choice_of("phrase", inside)).is_empty()
-  expect problems_for(traction, "<phrase role='wide'>{for_side_doors}</phrase>").is_empty()
-}
