@@ -1,6 +1,11 @@
 import ./conditions { Configuration }
 import ./master { Master }
-import ./samples { hydraulic, lines_of, master_of, problems_for, traction }
+import ./samples { hydraulic, problems_for, traction }
+
+// It's emptied for a traction elevator.
+fn oil_section(heading: Str, attributes: Str = "") -> Text {
+  "<section id='oil' {attributes}>{heading}<para condition='drive=hydraulic'>Oil</para></section>"
+}
 
 test "a reference to a passage that's cut is a problem" {
   body =
@@ -21,77 +26,6 @@ test "a master for another kind of elevator gives no manual" {
   expect find_problems(Cut.new(master, traction)) == [:nothing_kept]
 }
 
-const lost = `1: step "drain" is kept, but warning "oil" on line 2 is cut`
-
-test "a step can't lose a warning that's inside it" {
-  name = each("warning", "caution", "danger")
-  body =
-    "<step id='drain'>Drain.\n<{name} id='oil' condition='drive=hydraulic'>Hot oil</{name}></step>"
-  expect problems_for(hydraulic, body).is_empty()
-  expect problems_for(traction, body) == [lost.replace("warning", name)]
-}
-
-test "a step can't lose a warning that refers to it" {
-  target = each("drain", "part-of-drain")
-  body = """
-    <step id='drain'><para id='part-of-drain'>Drain.</para></step>
-    <section condition='drive=hydraulic'><warning id='oil'><para>Before <xref linkend='{target}'/></para></warning></section>
-    """
-  expect problems_for(hydraulic, body).is_empty()
-  expect problems_for(traction, body) == [lost]
-}
-
-test "a step can't lose a warning that it refers to, even if the reference goes too" {
-  target = each("oil", "part-of-oil")
-  body = """
-    <step id='drain'>Drain. <xref linkend='{target}' condition='drive=hydraulic'/></step>
-    <warning id='oil' condition='drive=hydraulic'><para id='part-of-oil'>Hot oil</para></warning>
-    """
-  expect problems_for(hydraulic, body).is_empty()
-  expect problems_for(traction, body) == [lost]
-}
-
-test "a step can't lose its own part of a warning that's otherwise kept" {
-  (in_step, in_warning) = each(
-    ("", "Before <xref linkend='drain'/>"),
-    ("<xref linkend='part-of-oil' condition='drive=hydraulic'/>", ""),
-  )
-
-  body = """
-    <step id='drain'>Drain.{in_step}</step>
-    <warning id='oil'>Wear gloves.<para id='part-of-oil' condition='drive=hydraulic'>Hot oil {in_warning}</para></warning>
-    """
-  expect problems_for(hydraulic, body).is_empty()
-  expect problems_for(traction, body)
-    == [`1: step "drain" is kept, but its part of warning "oil" on line 2 is cut`]
-}
-
-test "a warning can address one step in different words for different elevators" {
-  body = """
-    <step id='stop'>Stop.</step>
-    <warning>
-      <para condition='drive=hydraulic'>The car can sink in <xref linkend='stop'/></para>
-      <para condition='drive=traction'>The car can rise in <xref linkend='stop'/></para>
-    </warning>
-    """
-  expect problems_for(each(traction, hydraulic), body).is_empty()
-}
-
-test "one of a step's warnings doesn't make up for another" {
-  body = "<step id='drain'>Drain.<warning>Power</warning>\n<warning id='oil' condition='door=side'>Oil</warning></step>"
-  expect problems_for(traction, body) == [lost]
-}
-
-test "a warning may be cut with its step, or if it has none" {
-  body = each(
-    "<step>Isolate.<substeps><step>Lock.</step><step condition='door=side'>Drain.<warning>Oil</warning></step></substeps></step>",
-    "<section><warning condition='door=side'>Oil</warning><step>Isolate.</step></section>",
-    "<step>Isolate.<note condition='door=side'>Oil</note></step>",
-  )
-
-  expect problems_for(traction, body).is_empty()
-}
-
 test "a type that no condition names is taken for a mistake" {
   misspelled = Configuration { ..hydraulic, drive: "Hydraulic" }
   expect problems_for(misspelled, "")
@@ -100,22 +34,6 @@ test "a type that no condition names is taken for a mistake" {
 
 test "any type will do for an option that the master never asks about" {
   expect problems_for(Configuration { ..hydraulic, controller: "new" }, "").is_empty()
-}
-
-test "a warning that outlives all its steps is pointed out, but isn't a problem" {
-  body = "<warning id='oil'>Oil</warning><step condition='door=side'><xref linkend='oil'/></step>"
-  master = master_of(body)
-  expect problems_for(traction, body).is_empty()
-  expect lines_of(spare_warnings(Cut.new(master, traction)))
-    == [`1: warning "oil" is kept, but all its steps are cut`]
-
-  shared = master_of("<step><xref linkend='oil'/></step>{body}<warning>Unlinked</warning>")
-  expect spare_warnings(Cut.new(shared, traction)).is_empty()
-}
-
-// It's emptied for a traction elevator.
-fn oil_section(heading: Str, attributes: Str = "") -> Text {
-  "<section id='oil' {attributes}>{heading}<para condition='drive=hydraulic'>Oil</para></section>"
 }
 
 test "a reference to an emptied section, or into its heading, is a problem" {

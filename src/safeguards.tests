@@ -3,7 +3,8 @@ import ./cut { Cut }
 import ./samples { hydraulic, lines_of, master_of, problems_for, traction }
 
 const oil = "<warning id='oil' condition='drive=hydraulic'>Hot oil</warning>"
-const lost = `1: procedure "p" is kept, but warning "oil" on line 1 is cut`
+const step_loses = `1: step "drain" is kept, but warning "oil" on line 2 is cut`
+const procedure_loses = `1: procedure "p" is kept, but warning "oil" on line 1 is cut`
 
 fn procedure(inside: Str = "") -> Text {
   "<procedure id='p'>{inside}<step>Lock.</step><step>Drain.</step></procedure>"
@@ -14,6 +15,75 @@ fn task(introduction: Str, work: Str) -> Text {
 }
 
 fn oil_about(id: Str) -> Text { oil.replace("Hot oil", "Hot oil in <xref linkend='{id}'/>") }
+
+test "a step can't lose a warning that's inside it" {
+  name = each("warning", "caution", "danger")
+  body =
+    "<step id='drain'>Drain.\n<{name} id='oil' condition='drive=hydraulic'>Hot oil</{name}></step>"
+  expect problems_for(hydraulic, body).is_empty()
+  expect problems_for(traction, body) == [step_loses.replace("warning", name)]
+}
+
+test "a step can't lose a warning that refers to it" {
+  target = each("drain", "part-of-drain")
+  body = """
+    <step id='drain'><para id='part-of-drain'>Drain.</para></step>
+    <section condition='drive=hydraulic'><warning id='oil'><para>Before <xref linkend='{target}'/></para></warning></section>
+    """
+  expect problems_for(hydraulic, body).is_empty()
+  expect problems_for(traction, body) == [step_loses]
+}
+
+test "a step can't lose a warning that it refers to, even if the reference goes too" {
+  target = each("oil", "part-of-oil")
+  body = """
+    <step id='drain'>Drain. <xref linkend='{target}' condition='drive=hydraulic'/></step>
+    <warning id='oil' condition='drive=hydraulic'><para id='part-of-oil'>Hot oil</para></warning>
+    """
+  expect problems_for(hydraulic, body).is_empty()
+  expect problems_for(traction, body) == [step_loses]
+}
+
+test "a step can't lose its own part of a warning that's otherwise kept" {
+  (in_step, in_warning) = each(
+    ("", "Before <xref linkend='drain'/>"),
+    ("<xref linkend='part-of-oil' condition='drive=hydraulic'/>", ""),
+  )
+
+  body = """
+    <step id='drain'>Drain.{in_step}</step>
+    <warning id='oil'>Wear gloves.<para id='part-of-oil' condition='drive=hydraulic'>Hot oil {in_warning}</para></warning>
+    """
+  expect problems_for(hydraulic, body).is_empty()
+  expect problems_for(traction, body)
+    == [`1: step "drain" is kept, but its part of warning "oil" on line 2 is cut`]
+}
+
+test "a warning can address one step in different words for different elevators" {
+  body = """
+    <step id='stop'>Stop.</step>
+    <warning>
+      <para condition='drive=hydraulic'>The car can sink in <xref linkend='stop'/></para>
+      <para condition='drive=traction'>The car can rise in <xref linkend='stop'/></para>
+    </warning>
+    """
+  expect problems_for(each(traction, hydraulic), body).is_empty()
+}
+
+test "one of a step's warnings doesn't make up for another" {
+  body = "<step id='drain'>Drain.<warning>Power</warning>\n<warning id='oil' condition='door=side'>Oil</warning></step>"
+  expect problems_for(traction, body) == [step_loses]
+}
+
+test "a warning may be cut with its step, or if it has none" {
+  body = each(
+    "<step>Isolate.<substeps><step>Lock.</step><step condition='door=side'>Drain.<warning>Oil</warning></step></substeps></step>",
+    "<section><warning condition='door=side'>Oil</warning><step>Isolate.</step></section>",
+    "<step>Isolate.<note condition='door=side'>Oil</note></step>",
+  )
+
+  expect problems_for(traction, body).is_empty()
+}
 
 test "a procedure can't lose a warning that's in it, or straight before it" {
   body = each(
@@ -28,7 +98,7 @@ test "a procedure can't lose a warning that's in it, or straight before it" {
 
   expect problems_for(hydraulic, body).is_empty()
   expect problems_for(traction, body).filter(line => line.contains("procedure"))
-    == ["{body.count("\n") + 1}{lost[1..]}"]
+    == ["{body.count("\n") + 1}{procedure_loses[1..]}"]
 }
 
 test "a warning that's only near a procedure isn't linked to it" {
@@ -62,7 +132,7 @@ test "a task's procedure can't lose a warning that introduces it, however deep" 
     and not wrappers.any(wrapper => wrapper is :procedure | :task)
   expect problems_for(hydraulic, body).is_empty()
   expect problems_for(traction, body).filter(line => line.starts_with(`1: procedure "`))
-    == if is_linked { [lost] } else { [] }
+    == if is_linked { [procedure_loses] } else { [] }
 }
 
 test "a warning about one of a procedure's steps isn't about all of them" {
@@ -78,14 +148,15 @@ test "a warning about one of a procedure's steps isn't about all of them" {
 test "but a link to another procedure's step doesn't count" {
   other = "<procedure condition='drive=hydraulic'><step id='s'>Drain.</step></procedure>"
   body = each(oil_about("s") + procedure() + other, procedure(oil_about("s") + "<para/>" + other))
-  expect problems_for(traction, body) == [lost]
+  expect problems_for(traction, body) == [procedure_loses]
 }
 
 test "a warning with no other link is linked to each procedure that it refers to" {
   warning = oil_about(each("p", "title")).replace("Hot", "<xref linkend='q'/> Hot")
   body = "{procedure("<title id='title'/>")}<procedure id='q'/>{warning}"
   expect problems_for(hydraulic, body).is_empty()
-  expect problems_for(traction, body).sorted() == [lost, lost.replace(`"p"`, `"q"`)]
+  expect problems_for(traction, body).sorted()
+    == [procedure_loses, procedure_loses.replace(`"p"`, `"q"`)]
 }
 
 test "a warning that has a link only mentions the procedures that it refers to" {
@@ -97,7 +168,8 @@ test "a warning that has a link only mentions the procedures that it refers to" 
 test "a procedure can't lose its own part of a warning that refers to it" {
   part = "<para condition='drive=hydraulic'>Hot oil in <xref linkend='p'/></para>"
   warning = "<warning id='oil'>Wear gloves.{part}</warning>"
-  expect problems_for(traction, procedure() + warning) == [lost.replace("but", "but its part of")]
+  expect problems_for(traction, procedure() + warning)
+    == [procedure_loses.replace("but", "but its part of")]
   expect problems_for(traction, warning + procedure()).is_empty()
 }
 
@@ -112,7 +184,19 @@ test "the role unlinked undoes links to procedures, and never a link to a step" 
   expect problems_for(traction, body).is_empty()
   expect problems_for(traction, "{procedure()}<step>Drain.{warning}</step>")
     == [`1: step is kept, but warning "oil" on line 1 is cut`]
-  expect problems_for(traction, procedure(oil.replace("id=", "role='not-unlinked' id="))) == [lost]
+  expect problems_for(traction, procedure(oil.replace("id=", "role='not-unlinked' id=")))
+    == [procedure_loses]
+}
+
+test "a warning that outlives all its steps is pointed out, but isn't a problem" {
+  body = "<warning id='oil'>Oil</warning><step condition='door=side'><xref linkend='oil'/></step>"
+  master = master_of(body)
+  expect problems_for(traction, body).is_empty()
+  expect lines_of(spare_warnings(Cut.new(master, traction)))
+    == [`1: warning "oil" is kept, but all its steps are cut`]
+
+  shared = master_of("<step><xref linkend='oil'/></step>{body}<warning>Unlinked</warning>")
+  expect spare_warnings(Cut.new(shared, traction)).is_empty()
 }
 
 test "a warning that outlives its procedure is pointed out" {
