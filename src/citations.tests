@@ -1,6 +1,5 @@
-import ./samples { hydraulic, problems_for, traction }
+import ./samples { hydraulic, hydraulic_only, problems_for, traction }
 
-const oil = "condition='drive=hydraulic'"
 const cited = "<citation>EN 81-2</citation>"
 const abbrev = "<abbrev>EN 81-2</abbrev>"
 
@@ -11,12 +10,12 @@ test "a citation needs its entry, however either is spaced or marked up" {
     " EN &#9;&#10;81-2 ",
     "EN\u{a0}81-2",
     "<acronym>EN</acronym> 8<!-- -->1<?page?>-2",
-    "EN 81<phrase {oil}>-2</phrase>",
+    "EN 81<phrase {hydraulic_only}>-2</phrase>",
   ]
 
   body = """
     <citation>{each(spellings)}</citation>.
-    <{name} id='e' {oil}><abbrev>{each(spellings)}</abbrev> Hydraulic lifts</{name}>
+    <{name} id='e' {hydraulic_only}><abbrev>{each(spellings)}</abbrev> Hydraulic lifts</{name}>
     """
   expect problems_for(hydraulic, body).is_empty()
   expect problems_for(traction, body)
@@ -46,7 +45,7 @@ test "a citation needs the entry that it's printed like, whatever else is in eit
   in_citation: Insertions,
   in_abbrev: Insertions,
 ) {
-  entry = "<biblioentry {oil}><abbrev>{spelled_with(in_abbrev)}</abbrev></biblioentry>"
+  entry = "<biblioentry {hydraulic_only}><abbrev>{spelled_with(in_abbrev)}</abbrev></biblioentry>"
   body = "<citation>{spelled_with(in_citation)}</citation>{entry}"
   expect problems_for(traction, body)
     == ["1: citation points to biblioentry on line 1, which is cut"]
@@ -54,12 +53,14 @@ test "a citation needs the entry that it's printed like, whatever else is in eit
 }
 
 test "a citation that's itself in a remark still needs its entry" {
-  expect problems_for(traction, "<remark>{cited}</remark><biblioentry {oil}>{abbrev}</biblioentry>")
-    == ["1: citation points to biblioentry on line 1, which is cut"]
+  expect problems_for(
+    traction,
+    "<remark>{cited}</remark><biblioentry {hydraulic_only}>{abbrev}</biblioentry>",
+  ) == ["1: citation points to biblioentry on line 1, which is cut"]
 }
 
 test "of several entries, one is enough, and the first is named" {
-  entries = "\n<biblioentry {oil}>{abbrev}</biblioentry>\n<bibliomixed condition='door=side'>{abbrev}</bibliomixed>"
+  entries = "\n<biblioentry {hydraulic_only}>{abbrev}</biblioentry>\n<bibliomixed condition='door=side'>{abbrev}</bibliomixed>"
   expect problems_for(traction, cited + entries)
     == ["1: citation points to biblioentry on line 2, which is cut"]
   expect problems_for(traction, cited + entries.replace("side", "center")).is_empty()
@@ -67,10 +68,10 @@ test "of several entries, one is enough, and the first is named" {
 
 test "a citation that's cut, or that matches no entry, is left alone" {
   body = each(
-    "<para {oil}>{cited}</para><biblioentry {oil}>{abbrev}</biblioentry>",
-    "{cited}<biblioentry {oil}><abbrev>{each("en 81-2", "EN81-2", "EN 81-20")}</abbrev></biblioentry>",
-    "{cited}<biblioentry {oil}><title>{abbrev}</title></biblioentry>",
-    "{cited}<glossentry {oil}>{abbrev}</glossentry>",
+    "<para {hydraulic_only}>{cited}</para><biblioentry {hydraulic_only}>{abbrev}</biblioentry>",
+    "{cited}<biblioentry {hydraulic_only}><abbrev>{each("en 81-2", "EN81-2", "EN 81-20")}</abbrev></biblioentry>",
+    "{cited}<biblioentry {hydraulic_only}><title>{abbrev}</title></biblioentry>",
+    "{cited}<glossentry {hydraulic_only}>{abbrev}</glossentry>",
   )
 
   expect problems_for(traction, body).is_empty()
@@ -78,6 +79,8 @@ test "a citation that's cut, or that matches no entry, is left alone" {
 
 test "a citation links a warning to a step, as any reference does" {
   entry = "<bibliolist><biblioentry>{abbrev}</biblioentry></bibliolist>"
-  expect problems_for(traction, "<warning {oil}>Heed {cited}</warning><step>Drain.{entry}</step>")
-    == ["1: step is kept, but warning on line 1 is cut"]
+  expect problems_for(
+    traction,
+    "<warning {hydraulic_only}>Heed {cited}</warning><step>Drain.{entry}</step>",
+  ) == ["1: step is kept, but warning on line 1 is cut"]
 }

@@ -2,7 +2,7 @@ import ./cut { find_applying }
 import ./master { Master }
 import ./samples { master_of, traction }
 
-const oil = "<para condition='drive=hydraulic'>Oil</para>"
+const oil_paragraph = "<para condition='drive=hydraulic'>Oil</para>"
 
 fn emptied_in(master: Master) -> List<Text> {
   emptied = find_emptied(master.book, master.contents, find_applying(master.book, traction))
@@ -32,14 +32,14 @@ test "each kind of list and section can be emptied" {
   )
 
   namespace = each("", " xmlns='http://docbook.org/ns/docbook'")
-  expect emptied("<{name}{namespace}>{oil}</{name}>") == [name]
+  expect emptied("<{name}{namespace}>{oil_paragraph}</{name}>") == [name]
 }
 
 test "no other element can, and nor can the root" {
   name = each("simplelist", "listitem", "sidebar", "part", "preface", "simplesect", "sect6")
-  expect emptied("<{name}>{oil}</{name}>").is_empty()
-  expect emptied("<x:section xmlns:x='urn:x'>{oil}</x:section>").is_empty()
-  expect emptied_in(Master.parse("<chapter>{oil}</chapter>")).is_empty()
+  expect emptied("<{name}>{oil_paragraph}</{name}>").is_empty()
+  expect emptied("<x:section xmlns:x='urn:x'>{oil_paragraph}</x:section>").is_empty()
+  expect emptied_in(Master.parse("<chapter>{oil_paragraph}</chapter>")).is_empty()
 }
 
 test "a heading, white space, a comment or an instruction isn't content" {
@@ -56,7 +56,7 @@ test "a heading, white space, a comment or an instruction isn't content" {
     "<?dbfo keep-together='always'?>",
   )
 
-  expect emptied("<section>{left}{oil}{left}</section>") == ["section"]
+  expect emptied("<section>{left}{oil_paragraph}{left}</section>") == ["section"]
   expect emptied("<section>{left}</section>").is_empty()
 }
 
@@ -72,8 +72,8 @@ test "any other child or text is, even if it says nothing" {
     ".",
   )
 
-  expect emptied("<section>{left}{oil}</section>").is_empty()
-  expect emptied("<section>{oil}{left}</section>").is_empty()
+  expect emptied("<section>{left}{oil_paragraph}</section>").is_empty()
+  expect emptied("<section>{oil_paragraph}{left}</section>").is_empty()
 }
 
 test "one that loses only its heading, or is cut itself, isn't emptied" {
@@ -82,8 +82,8 @@ test "one that loses only its heading, or is cut itself, isn't emptied" {
 }
 
 test "what's emptied no longer counts as content" {
-  list = "<itemizedlist>{oil}</itemizedlist>"
-  expect emptied("<chapter>{oil}<section>{list}</section></chapter>")
+  list = "<itemizedlist>{oil_paragraph}</itemizedlist>"
+  expect emptied("<chapter>{oil_paragraph}<section>{list}</section></chapter>")
     == ["chapter", "section", "itemizedlist"]
   expect emptied("<section><para>{list}</para></section>") == ["itemizedlist"]
 }

@@ -2,7 +2,7 @@ import ./checks { spare_warnings }
 import ./cut { Cut }
 import ./samples { hydraulic, lines_of, master_of, problems_for, traction }
 
-const oil = "<warning id='oil' condition='drive=hydraulic'>Hot oil</warning>"
+const oil_warning = "<warning id='oil' condition='drive=hydraulic'>Hot oil</warning>"
 const step_loses = `1: step "drain" is kept, but warning "oil" on line 2 is cut`
 const procedure_loses = `1: procedure "p" is kept, but warning "oil" on line 1 is cut`
 
@@ -14,7 +14,9 @@ fn task(introduction: Str, work: Str) -> Text {
   "<task><taskprerequisites>{introduction}</taskprerequisites>{work}</task>"
 }
 
-fn oil_about(id: Str) -> Text { oil.replace("Hot oil", "Hot oil in <xref linkend='{id}'/>") }
+fn oil_warning_about(id: Str) -> Text {
+  oil_warning.replace("Hot oil", "Hot oil in <xref linkend='{id}'/>")
+}
 
 test "a step can't lose a warning that's inside it" {
   name = each("warning", "caution", "danger")
@@ -87,13 +89,13 @@ test "a warning may be cut with its step, or if it has none" {
 
 test "a procedure can't lose a warning that's in it, or straight before it" {
   body = each(
-    procedure(oil),
-    procedure("<title>Pit</title><para>First: {oil}</para>"),
-    "<procedure id='p'><step>Drain.</step><result>{oil}</result></procedure>",
-    oil + procedure(),
-    "{oil} <!-- checked --><?page?>\u{a0}\n{procedure()}",
-    "{oil}<danger>Power</danger> <caution role='unlinked'>Ropes</caution>{procedure()}",
-    "<step>Drain.{oil}{procedure()}</step>",
+    procedure(oil_warning),
+    procedure("<title>Pit</title><para>First: {oil_warning}</para>"),
+    "<procedure id='p'><step>Drain.</step><result>{oil_warning}</result></procedure>",
+    oil_warning + procedure(),
+    "{oil_warning} <!-- checked --><?page?>\u{a0}\n{procedure()}",
+    "{oil_warning}<danger>Power</danger> <caution role='unlinked'>Ropes</caution>{procedure()}",
+    "<step>Drain.{oil_warning}{procedure()}</step>",
   )
 
   expect problems_for(hydraulic, body).is_empty()
@@ -103,14 +105,14 @@ test "a procedure can't lose a warning that's in it, or straight before it" {
 
 test "a warning that's only near a procedure isn't linked to it" {
   body = each(
-    "{oil}<para>Then:</para>{procedure()}",
-    "{oil}<note condition='drive=hydraulic'>Slowly</note>{procedure()}",
-    "{oil}Then:{procedure()}",
-    "{oil}<section>{procedure()}</section>",
-    "<section>{oil}</section>{procedure()}",
-    "{oil}<procedure condition='drive=hydraulic'/>{procedure()}",
-    procedure() + oil,
-    procedure("<procedure condition='drive=hydraulic'>{oil}</procedure>"),
+    "{oil_warning}<para>Then:</para>{procedure()}",
+    "{oil_warning}<note condition='drive=hydraulic'>Slowly</note>{procedure()}",
+    "{oil_warning}Then:{procedure()}",
+    "{oil_warning}<section>{procedure()}</section>",
+    "<section>{oil_warning}</section>{procedure()}",
+    "{oil_warning}<procedure condition='drive=hydraulic'/>{procedure()}",
+    procedure() + oil_warning,
+    procedure("<procedure condition='drive=hydraulic'>{oil_warning}</procedure>"),
   )
 
   expect problems_for(traction, body).is_empty()
@@ -122,7 +124,7 @@ type Wrappers = List<Wrapper> where it.size <= 4
 test "a task's procedure can't lose a warning that introduces it, however deep" (
   wrappers: Wrappers,
 ) {
-  var inside: Text = oil
+  var inside: Text = oil_warning
   for wrapper in wrappers { inside = "<{wrapper.name}>Mind {inside}</{wrapper.name}>" }
   part = each("tasksummary", "taskprerequisites", "taskrelated", "example")
   other = each("", "<procedure/>")
@@ -139,7 +141,7 @@ test "a warning about one of a procedure's steps isn't about all of them" {
   tagged =
     "<step id='s' condition='drive=hydraulic'>Drain. <xref linkend='{each("p", "oil")}'/></step>"
   steps = each(tagged, "<step><substeps><step>Lock.</step>{tagged}</substeps></step>")
-  warning = if tagged.contains("oil") { oil } else { oil_about("s") }
+  warning = if tagged.contains("oil") { oil_warning } else { oil_warning_about("s") }
   body =
     each(procedure(warning + steps), warning + procedure(steps), task(warning, procedure(steps)))
   expect problems_for(traction, body).is_empty()
@@ -147,12 +149,15 @@ test "a warning about one of a procedure's steps isn't about all of them" {
 
 test "but a link to another procedure's step doesn't count" {
   other = "<procedure condition='drive=hydraulic'><step id='s'>Drain.</step></procedure>"
-  body = each(oil_about("s") + procedure() + other, procedure(oil_about("s") + "<para/>" + other))
+  body = each(
+    oil_warning_about("s") + procedure() + other,
+    procedure(oil_warning_about("s") + "<para/>" + other),
+  )
   expect problems_for(traction, body) == [procedure_loses]
 }
 
 test "a warning with no other link is linked to each procedure that it refers to" {
-  warning = oil_about(each("p", "title")).replace("Hot", "<xref linkend='q'/> Hot")
+  warning = oil_warning_about(each("p", "title")).replace("Hot", "<xref linkend='q'/> Hot")
   body = "{procedure("<title id='title'/>")}<procedure id='q'/>{warning}"
   expect problems_for(hydraulic, body).is_empty()
   expect problems_for(traction, body).sorted()
@@ -161,7 +166,7 @@ test "a warning with no other link is linked to each procedure that it refers to
 
 test "a warning that has a link only mentions the procedures that it refers to" {
   name = each("procedure", "step")
-  body = "{procedure()}<{name} condition='drive=hydraulic'>{oil_about("p")}</{name}>"
+  body = "{procedure()}<{name} condition='drive=hydraulic'>{oil_warning_about("p")}</{name}>"
   expect problems_for(traction, body).is_empty()
 }
 
@@ -174,7 +179,7 @@ test "a procedure can't lose its own part of a warning that refers to it" {
 }
 
 test "the role unlinked undoes links to procedures, and never a link to a step" {
-  warning = oil_about("p").replace("id=", "role='{each("unlinked", "wide unlinked")}' id=")
+  warning = oil_warning_about("p").replace("id=", "role='{each("unlinked", "wide unlinked")}' id=")
   body = each(
     procedure(warning),
     warning + procedure(),
@@ -184,7 +189,7 @@ test "the role unlinked undoes links to procedures, and never a link to a step" 
   expect problems_for(traction, body).is_empty()
   expect problems_for(traction, "{procedure()}<step>Drain.{warning}</step>")
     == [`1: step is kept, but warning "oil" on line 1 is cut`]
-  expect problems_for(traction, procedure(oil.replace("id=", "role='not-unlinked' id=")))
+  expect problems_for(traction, procedure(oil_warning.replace("id=", "role='not-unlinked' id=")))
     == [procedure_loses]
 }
 

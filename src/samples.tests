@@ -9,6 +9,8 @@ import ./master { Master }
 pub const traction = Configuration { drive: "traction", door: "center", controller: "relay" }
 pub const hydraulic = Configuration { drive: "hydraulic", door: "side", controller: "relay" }
 
+pub const hydraulic_only = "condition='drive=hydraulic'"
+
 pub fn master_of(body: Str) -> Master { Master.parse("<book>{body}</book>") }
 
 pub fn lines_of(remarks: [Remark]) -> List<Text> {
@@ -21,7 +23,7 @@ pub fn flaws_in(body: Str) -> List<Text> {
 }
 
 // Names the samples' types, so that each test's own markup needn't.
-const all_types = "<para condition='drive=traction,hydraulic; door=center,side'/>"
+pub const all_types = "<para condition='drive=traction,hydraulic; door=center,side'/>"
 
 pub fn problems_for(configuration: Configuration, body: Str) -> List<Text> {
   master = master_of(body + all_types)

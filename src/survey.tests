@@ -1,11 +1,8 @@
-import ./samples { master_of }
+import ./samples { all_types, master_of }
 
 fn survey_of(body: Str) -> Survey {
   catalog = Catalog.parse("drive,door,controller\n\"traction,hydraulic\",\"center,side\",relay\n")
-  Survey.of(
-    master_of("{body}<para condition='drive=traction,hydraulic; door=center,side'/>"),
-    catalog,
-  )
+  Survey.of(master_of(body + all_types), catalog)
 }
 
 fn listed(found: [Finding]) -> List<Text> {

@@ -1,20 +1,18 @@
-import ./samples { hydraulic, problems_for, traction }
-
-const oil = "condition='drive=hydraulic'"
+import ./samples { hydraulic, hydraulic_only, problems_for, traction }
 
 test "a row can't lose a cell" {
   (row, cell) = each(("row", "entry"), ("row", "entrytbl"), ("tr", "td"), ("tr", "th"))
-  body = "<{row}><{cell}/>\n<{cell} {oil}/></{row}>"
+  body = "<{row}><{cell}/>\n<{cell} {hydraulic_only}/></{row}>"
   expect problems_for(hydraulic, body).is_empty()
   expect problems_for(traction, body) == ["1: {row} is kept, but {cell} on line 2 is cut"]
 }
 
 test "a whole row, a cell's text or an alternative cell may be cut" {
   body = each(
-    "<row {oil}><entry {oil}>80 Nm</entry></row>",
-    "<row><entry><phrase {oil}>80 Nm</phrase></entry></row>",
-    "<row><entry role='choice:a' {oil}/><entry role='choice:a' condition='drive=traction'/></row>",
-    "<row><entry xmlns='urn:other' {oil}/></row>",
+    "<row {hydraulic_only}><entry {hydraulic_only}>80 Nm</entry></row>",
+    "<row><entry><phrase {hydraulic_only}>80 Nm</phrase></entry></row>",
+    "<row><entry role='choice:a' {hydraulic_only}/><entry role='choice:a' condition='drive=traction'/></row>",
+    "<row><entry xmlns='urn:other' {hydraulic_only}/></row>",
   )
 
   expect problems_for(traction, body).is_empty()
@@ -23,7 +21,7 @@ test "a whole row, a cell's text or an alternative cell may be cut" {
 // The second of four rows has the cell, and one of them is cut.
 fn table_without(cut: Int, row: Str, cell: Str) -> Text {
   rows = [0, 1, 2, 3].map(at => {
-    "<{row} {if at == cut { oil } else { "" }}>{if at == 1 { cell } else { "" }}</{row}>"
+    "<{row} {if at == cut { hydraulic_only } else { "" }}>{if at == 1 { cell } else { "" }}</{row}>"
   })
 
   "<tbody>{rows.join(" <?page?>")}</tbody>"
@@ -53,9 +51,9 @@ test "a cell that spans no other row doesn't tie any" {
 }
 
 test "a span counts only the rows of its own part of its own table" {
-  inner = "<entrytbl><tbody><row {oil}/><row/></tbody></entrytbl>"
+  inner = "<entrytbl><tbody><row {hydraulic_only}/><row/></tbody></entrytbl>"
   head = "<thead><row><entry morerows='5'/>{inner}</row></thead>"
-  expect problems_for(traction, "{head}<tbody><row {oil}/></tbody>").is_empty()
-  expect problems_for(traction, "<row><entry morerows='1'/>{inner}</row><row {oil}/>")
+  expect problems_for(traction, "{head}<tbody><row {hydraulic_only}/></tbody>").is_empty()
+  expect problems_for(traction, "<row><entry morerows='1'/>{inner}</row><row {hydraulic_only}/>")
     == ["1: entry spans rows of which only some are kept"]
 }
