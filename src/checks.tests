@@ -44,12 +44,12 @@ test "a reference to an emptied section, or into its heading, is a problem" {
     == ["1: xref points to {name} \"{id}\" on line 2, which is cut"]
 }
 
-test "such a reference may be cut, or be left out with its own heading" {
+test "a reference to an emptied section may be cut, or be left out with its heading" {
   section = oil_section("<indexterm zone='oil'><primary>oil</primary></indexterm>")
   expect problems_for(traction, "<xref linkend='oil' condition='door=side'/>{section}").is_empty()
 }
 
-test "a citation can't lose its entry with a heading" {
+test "a citation can't lose its entry with an emptied section's heading" {
   entry = "<biblioentry><abbrev>EN 81</abbrev></biblioentry>"
   body = "<citation>EN 81</citation>\n{oil_section("<info>{entry}</info>")}"
   expect problems_for(traction, body)
@@ -57,7 +57,7 @@ test "a citation can't lose its entry with a heading" {
   expect problems_for(traction, body + entry).is_empty()
 }
 
-test "nor can a step lose its warning, or its part of one" {
+test "a step can't lose its warning, or its part of one, with an emptied section's heading" {
   step = "<step id='drain'>Drain.</step>\n"
   link = "<xref linkend='drain'/>"
   expect problems_for(traction, step + oil_section("<info><warning>Hot {link}</warning></info>"))
@@ -68,7 +68,7 @@ test "nor can a step lose its warning, or its part of one" {
   ) == [`1: step "drain" is kept, but its part of warning on line 2 is cut`]
 }
 
-test "nor can a step or a warning lose its last words" {
+test "a step or a warning can't lose its last words with an emptied section" {
   name = each("step", "warning")
   heading = each("", "<subtitle>Oil</subtitle>")
   expect problems_for(traction, "<{name}>{oil_section(heading)}</{name}>")

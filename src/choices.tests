@@ -21,7 +21,7 @@ test "no choice is needed in a passage that's cut" {
   expect problems_for(hydraulic, body) == ["1: choice:pit leaves no alternative"]
 }
 
-test "a name can be used again under another parent" {
+test "a choice's name can be used again under another parent" {
   section = "<section>{alternative("door=center")}{alternative("door=side")}</section>"
   expect problems_for(traction, section.repeat(2)).is_empty()
 }

@@ -59,7 +59,7 @@ test "a citation that's itself in a remark still needs its entry" {
   ) == ["1: citation points to biblioentry on line 1, which is cut"]
 }
 
-test "of several entries, one is enough, and the first is named" {
+test "a citation needs only one of its entries, and the first is named" {
   entries = "\n<biblioentry {hydraulic_only}>{abbrev}</biblioentry>\n<bibliomixed condition='door=side'>{abbrev}</bibliomixed>"
   expect problems_for(traction, cited + entries)
     == ["1: citation points to biblioentry on line 2, which is cut"]

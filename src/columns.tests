@@ -82,7 +82,7 @@ test "alternative cells have to agree, as written, on where they start and how f
     == ["3: {cell} is an alternative to {cell} on line 1, but differs from it in {name}"]
 }
 
-test "they may differ in anything else, and have anything but a plain cell between them" {
+test "alternative cells may differ in other attributes, and have all but plain cells between them" {
   between = each("", "<indexterm/>", "<?page?>", "<entry xmlns='urn:other'/>")
   inner = alternative("entrytbl").replace("/>", "><row><entry/></row></entrytbl>")
   expect flaws_in("<row>{inner}{between}{alternative("entry", "align='left'")}<entry/></row>")

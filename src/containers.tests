@@ -35,7 +35,7 @@ test "each kind of list and section can be emptied" {
   expect emptied("<{name}{namespace}>{oil_paragraph}</{name}>") == [name]
 }
 
-test "no other element can, and nor can the root" {
+test "only a list or a section can be emptied, and never the root" {
   name = each("simplelist", "listitem", "sidebar", "part", "preface", "simplesect", "sect6")
   expect emptied("<{name}>{oil_paragraph}</{name}>").is_empty()
   expect emptied("<x:section xmlns:x='urn:x'>{oil_paragraph}</x:section>").is_empty()
@@ -60,7 +60,7 @@ test "a heading, white space, a comment or an instruction isn't content" {
   expect emptied("<section>{left}</section>").is_empty()
 }
 
-test "any other child or text is, even if it says nothing" {
+test "any text or child outside the heading is content, even if it says nothing" {
   left = each(
     "<para/>",
     "<anchor/>",
@@ -76,7 +76,7 @@ test "any other child or text is, even if it says nothing" {
   expect emptied("<section>{oil_paragraph}{left}</section>").is_empty()
 }
 
-test "one that loses only its heading, or is cut itself, isn't emptied" {
+test "a section that loses only its heading, or is cut itself, isn't emptied" {
   expect emptied("<section><title condition='drive=hydraulic'>Oil</title></section>").is_empty()
   expect emptied("<section condition='drive=hydraulic'><para>Oil</para></section>").is_empty()
 }

@@ -13,14 +13,14 @@ test "a step's number that isn't a link is pointed out" {
     .is_empty()
 }
 
-test "so is one that markup or a sign parts from the word" {
+test "a step's number is pointed out even if markup or a sign parts it from the word" {
   text =
     each("step <emphasis>3</emphasis>", "<emphasis>Step</emphasis> 3", "step no. 3", "substep 3")
   expect fixed_numbers_in("<para>Repeat {text}.</para>")
     == ["1: the number 3 is printed as it's typed"]
 }
 
-test "however it's worded, and wherever the markup starts and ends" {
+test "a step's number is pointed out however it's worded, and wherever the markup is" {
   word = each("step", "Steps", "substep", "sub-step")
   sign = each(" ", "\u{a0}", " #", " (", " No. ", " number ")
   number = each("3", "3.b", "b")
@@ -32,14 +32,14 @@ test "however it's worded, and wherever the markup starts and ends" {
     == ["1: the number {number} is printed as it's typed"]
 }
 
-test "so is a number in a link to a step, unless it's updated" {
+test "a number in a link to a step is pointed out, unless it's updated" {
   text = each("Schritt 1", "step <emphasis>1</emphasis>", "step 1(a)")
   expect fixed_numbers_in("<link linkend='a'>{text}</link>")
     == ["1: the number 1 is printed as it's typed"]
   expect fixed_numbers_in("<link linkend='a'>step 1</link>").is_empty()
 }
 
-test "so is a substep's letter in a link, even beside a number that's updated" {
+test "a substep's letter in a link is pointed out, even beside a number that's updated" {
   (text, letter) = each(
     ("step c", "c"),
     ("(iii)", "iii"),
@@ -52,7 +52,7 @@ test "so is a substep's letter in a link, even beside a number that's updated" {
     == ["1: the number {letter} is printed as it's typed"]
 }
 
-test "so is a number that runs into a word" {
+test "a link's number that runs into a word is pointed out" {
   expect fixed_numbers_in("<link linkend='a'>step 1.Then stop</link>")
     == ["1: the number 1.Then is printed as it's typed"]
 }

@@ -33,7 +33,7 @@ test "a number that's typed in a link to a step is updated" {
     == "<link linkend=\"test\">{printed}</link>"
 }
 
-test "other numbers and references are left alone" {
+test "a link stays as it's typed if its number may not be its step's, or it leads elsewhere" {
   reference = each(
     `<link linkend="test">the 24 V check</link>`,
     `<link linkend="test">40</link>`,

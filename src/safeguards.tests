@@ -147,7 +147,7 @@ test "a warning about one of a procedure's steps isn't about all of them" {
   expect problems_for(traction, body).is_empty()
 }
 
-test "but a link to another procedure's step doesn't count" {
+test "a warning about another procedure's step is still linked to the one that it accompanies" {
   other = "<procedure condition='drive=hydraulic'><step id='s'>Drain.</step></procedure>"
   body = each(
     oil_warning_about("s") + procedure() + other,

@@ -62,7 +62,7 @@ test "a condition matches a plain model's, and reads back as its selection" (row
 }
 
 // Each of the eight elevators is left out, listed or selected.
-test "so does every selection from every catalog with two types for each option" {
+test "a condition matches the model's for every catalog with two types for each option" {
   names = [Name.long, :short]
   for number in 0..3.pow(8) {
     var rows = List<Row>()

@@ -74,7 +74,7 @@ test "no entity is lost silently" {
 
 const latin_1 = `<?xml version="1.0" encoding="ISO-8859-1"?>`
 
-test "nor is one at the end of a long tag, or in an attribute's default" {
+test "an undefined entity is refused at the end of a long tag, or in an attribute's default" {
   source = each(
     "{latin_1}{docbook_4}>\n<a alt='{"x".repeat(1100)}' condition='x &more;'/>",
     "{docbook_4} [\n<!ATTLIST a condition CDATA 'x &more;'>]><a/>",
@@ -86,7 +86,7 @@ test "nor is one at the end of a long tag, or in an attribute's default" {
   }
 }
 
-test "nor is a declaration skipped because of a parameter entity" {
+test "a parameter entity is refused, so that no declaration after it is skipped" {
   subset = "<!ENTITY % shared ''>\n%shared;<!ENTITY phone '555 0100'>"
   expect texts("{docbook_4} [{subset}]><a>Call &phone;</a>") fails Malformed {
     line: 2,
