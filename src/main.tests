@@ -90,6 +90,33 @@ test "a withheld manual is removed, and the other orders go ahead" with scenario
   })
 }
 
+test "an elevator that the root doesn't apply to gets no manual, and uses no passage"
+    with scenarios {
+  master = """
+    <book condition="drive=traction,gearless">
+    <para>Check the ropes.</para>
+    <para condition="drive=hydraulic">Bleed the ram.</para>
+    </book>
+    """
+  with_tool(() => {
+    write_file("m.xml", master)
+    write_file("o.csv", each_drive)
+    expect run_command("m.xml o.csv out") == CommandResult {
+      exit_code: 1,
+      stdout: """
+        T: written
+        G: written
+        H: WITHHELD
+          m.xml:1: book doesn't apply to this elevator
+
+        Passages that no order uses:
+          m.xml:3: para for drive=hydraulic
+
+        """,
+    }
+  })
+}
+
 test "unused passages and fixed numbers are reported, and withhold nothing" with scenarios {
   with_tool(() => {
     write_file(
@@ -137,6 +164,13 @@ test "bad input is refused before anything is written" with scenarios {
     expect run_command("m.xml bad.csv out") == refusal("bad.csv:3: the drive is blank")
     expect run_command("none.xml o.csv out") == refusal("none.xml: no such file or folder")
     expect read_file("out/T.xml") is none
+  })
+}
+
+test "two orders whose numbers differ only in case are refused" with scenarios {
+  with_tool(() => {
+    write_file("o.csv", "{header}E-1,traction,center,relay\ne-1,hydraulic,center,relay\n")
+    expect run_command("m.xml o.csv out") == refusal("o.csv:3: order e-1 is also on line 2")
   })
 }
 

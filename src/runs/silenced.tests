@@ -68,3 +68,27 @@ test "a sentence can't end where its chosen alternative should be" with scenario
     }
   })
 }
+
+test "a msginfo or a subtitle speaks but isn't content, and a remark is content but doesn't speak"
+    with scenarios {
+  body = """
+    <section id="a"><title>Faults</title><msginfo><msglevel>Fault 7</msglevel></msginfo><para condition="drive=traction,hydraulic">Reset it.</para></section>
+    <section id="b"><title>Oil</title><remark>Check the grade.</remark><para condition="drive=traction">Oil it.</para></section>
+    <procedure><step id="c"><msginfo><msglevel>Fault 7</msglevel></msginfo><para condition="drive=traction">Reset it.</para></step>
+    <step id="d"><subtitle>Monthly</subtitle><para condition="drive=traction">Oil it.</para></step>
+    <step id="e"><remark>Check the grade.</remark><para condition="drive=traction,gearless">Grease it.</para></step></procedure>
+    """
+  with_tool(() => {
+    expect run_for_each_drive(body) == CommandResult {
+      exit_code: 1,
+      stdout: """
+        T: written
+        G: written
+          m.xml:2: section "a" is left out, since the cut has emptied it
+        H: WITHHELD
+          m.xml:6: step "e" is kept, but all that it says is cut
+
+        """,
+    }
+  })
+}

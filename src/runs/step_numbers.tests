@@ -63,3 +63,33 @@ test "a voltage or a count in a link stays as it's typed, and is reported" with 
     }
   })
 }
+
+test "a link to a substep is updated only if it spells the number as the master does"
+    with scenarios {
+  body = """
+    <procedure><step condition="drive=traction"><para>Oil the gear.</para></step>
+    <step><para>Test the doors.</para><substeps><step condition="drive=traction"><para>Open them.</para></step>
+    <step id="s"><para>Close them.</para></step></substeps></step></procedure>
+    <para>See <xref linkend="s"/>, <link linkend="s">2.b</link> and <link linkend="s">step 2.b above</link>.</para>
+    <para>Then <link linkend="s">see step 2b</link>.</para>
+    <para>Repeat <link linkend="s">step b</link>.</para>
+    """
+  with_tool(() => {
+    expect run_for_each_drive(body) == CommandResult {
+      stdout: """
+        T: written
+        G: written
+        H: written
+
+        Step numbers that can't be updated:
+          m.xml:6: the number 2b is printed as it's typed
+          m.xml:7: the number b is printed as it's typed
+
+        """,
+    }
+
+    for text in ["Step 1.a", "1.a", "step 1.a above", "see step 2b", "step b"] {
+      expect read_file("out/H.xml") is some(manual) and manual.contains(">{text}</link>")
+    }
+  })
+}

@@ -88,3 +88,24 @@ test "alternative cells that span different columns are bad input" with scenario
     expect run_command("--check --catalog o.csv m.xml") == refused
   })
 }
+
+test "cells of different sets may swap places" with scenarios {
+  body = """
+    <informaltable><tr>
+    <td role="choice:dry" condition="drive=traction">20 Nm dry</td>
+    <td role="choice:oiled" condition="drive=traction">16 Nm oiled</td>
+    <td role="choice:oiled" condition="drive=gearless,hydraulic">32 Nm oiled</td>
+    <td role="choice:dry" condition="drive=gearless,hydraulic">40 Nm dry</td>
+    <td>M8</td></tr></informaltable>
+    """
+  with_tool(() => {
+    expect run_for_each_drive(body) == CommandResult {
+      stdout: """
+        T: written
+        G: written
+        H: written
+
+        """,
+    }
+  })
+}

@@ -106,3 +106,50 @@ test "a task may lose a warning that's unlinked, about one step or in another of
     }
   })
 }
+
+test "each of a task's procedures needs its warning, but one after an index term doesn't"
+    with scenarios {
+  body = """
+    <task><title>Rescue</title><taskprerequisites>
+    <warning id="w" condition="drive=traction,gearless"><para>The car can move.</para></warning></taskprerequisites>
+    <procedure id="brake" condition="drive=traction,gearless"><step><para>Ease the brake.</para></step></procedure>
+    <procedure id="valve" condition="drive=hydraulic"><step><para>Open the valve.</para></step></procedure></task>
+    <caution condition="drive=traction"><para>The gearbox is hot.</para></caution><indexterm><primary>pit</primary></indexterm>
+    <procedure><step><para>Clean the pit.</para></step></procedure>
+    """
+  with_tool(() => {
+    expect run_for_each_drive(body) == CommandResult {
+      exit_code: 1,
+      stdout: """
+        T: written
+        G: written
+        H: WITHHELD
+          m.xml:5: procedure "valve" is kept, but warning "w" on line 3 is cut
+
+        """,
+    }
+  })
+}
+
+test "a step can't lose its part of a warning, or all its substeps" with scenarios {
+  body = """
+    <warning id="w"><para>Wear gloves.</para><para condition="drive=traction,hydraulic">Oil is hot in <xref linkend="drain"/>.</para></warning>
+    <procedure><step id="drain"><para>Drain the oil.</para></step>
+    <step><para>Inspect the ropes.</para>
+    <substeps><step condition="drive=traction,gearless"><para>Count the broken wires.</para></step></substeps>
+    </step></procedure>
+    """
+  with_tool(() => {
+    expect run_for_each_drive(body) == CommandResult {
+      exit_code: 1,
+      stdout: """
+        T: written
+        G: WITHHELD
+          m.xml:3: step "drain" is kept, but its part of warning "w" on line 2 is cut
+        H: WITHHELD
+          m.xml:5: substeps is kept, but has no step left to do
+
+        """,
+    }
+  })
+}
