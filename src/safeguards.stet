@@ -188,7 +188,6 @@ fn link_to_accompanied_procedures(edit links: Safeguards, book: Book) {
   about_steps = procedures_with_guarded_steps(surroundings, links)
   candidates = accompanied_procedures(surroundings)
   for done, candidate in candidates {
-    invariant every _, parts in links { not parts.is_empty() }
     invariant every link: Safeguard, part: Size {
       lists(links, link, part)
         == (guards_step(book.passages, link, part)
