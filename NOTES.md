@@ -79,13 +79,13 @@ README.md's limits give the known gaps in these.
 ### Alternatives and tables
 - If any step of a `stepalternatives` is tagged, all its steps are alternatives.
 - It's bad input if a plain cell stands between two cells of one set, or if two cells of one set
-  differ as written in `colspan`, `rowspan`, `morerows`, `colname`, `namest`, `nameend` or `spanname`.
-  If a plain cell follows a set's cell, each of that set also has to be a cell, and in the same sets
-  as the others. Each alternative at fault is reported once for each set, at its own line, against
-  the set's first cell.
+  differ as written in `colspan`, `rowspan`, `morerows`, `colname`, `namest`, `nameend` or
+  `spanname`. If a plain cell follows a set's cell, each of that set also has to be a cell, and in
+  the same sets as the others. Each alternative at fault is reported once for each set, at its own
+  line, against the set's first cell.
 - A cell's rows are kept or cut together even if it's an alternative that isn't chosen. A span ends
-  with its `tbody` or other parent, and `rowspan="0"` reaches that far. A `morerows` or `rowspan` that
-  isn't a count spans nothing.
+  with its `tbody` or other parent, and `rowspan="0"` reaches that far. A `morerows` or `rowspan`
+  that isn't a count spans nothing.
 
 ### Citations
 - A `citation` refers to each `biblioentry` or `bibliomixed` that has its text in an `abbrev` child.

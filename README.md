@@ -40,6 +40,7 @@ output failed.
 | Print a step's number | `<xref linkend="ID"/>` or `<link linkend="ID">step 5</link>` |
 
 If only some elevators have a step's hazard, give them a tagged step or substep with that warning.
+A number in plain text, as in "Repeat step 3", can't be updated, so the report points it out.
 Conditions have no "not", so a new type never gets a passage that was written before it existed.
 NOTES.md has the finer rules.
 
@@ -101,17 +102,19 @@ A run can have the catalog too, and then it withholds any order that isn't one o
 For both, a condition that names a type that the catalog lacks is bad input.
 
 ## What can still mislead a mechanic
-In these cases the manual is written, and nothing is reported. Look for them when you proofread.
+In these cases the manual is written, and the fault isn't reported. Look for them when you proofread.
 
 **A warning can be lost.**
-- A warning that isn't linked can be cut. Standing before a step or in a sidebar doesn't link it, nor
-  does a reference from a procedure's introduction. Any element between it and its procedure parts
-  them, even an `indexterm`. An `important` isn't a warning at all.
+- A warning that isn't linked can be cut. It isn't linked by standing before a step, by standing in
+  a sidebar that the step refers to, or by a reference from a procedure's introduction. Any other
+  element between it and its procedure parts them, even an `indexterm`. An `important` isn't a
+  warning at all.
 - A warning before two alternative procedures is linked only to the first, so the second can be
   printed without it. Put a copy in each.
-- A warning or a step passes if any of its words are left, even just "Before you start:", a
+- A shortened warning or step passes, even if all that's left is "Before you start:", a `result`, a
   `citation` or another hazard's paragraph. Mark the wordings as alternatives to guard against that.
-- A picture counts as kept if any part of it is, even just its `alt`, its `textobject` or an empty `g`.
+- A picture still says something if any part of it is left, even just its `alt`, its `textobject` or
+  a `g` that's empty in the master.
 
 **A value can land under the wrong heading.**
 - A `segmentedlist` can lose a `seg`, and a `simplelist` with columns a `member`, which shifts the
@@ -141,8 +144,8 @@ the run would have withheld.
 - Links in SVG drawings aren't checked, and nor is a citation that matches no entry. A citation is
   matched by its text in the master, so one with tagged wordings isn't checked as it's printed.
 - A list or section stays if it has any content left, even an empty `para` or only its introduction.
-  A table can lose all its rows, and a reference the title that it prints. Neither the master nor a
-  manual is checked against DocBook's schema.
+  A `listitem` or a `part` stays even with none. A table can lose all its rows, and a reference the
+  title that it prints. Neither the master nor a manual is checked against DocBook's schema.
 - "Step 2.a" is printed in English, whatever the manual's language.
 - The check's conditions are only exact within the catalog, and may hold for an elevator that's added
   later. A `<` in a type's name has to be pasted as `&lt;`.
@@ -157,9 +160,10 @@ the run would have withheld.
 The proofs hold for any master that's accepted. They start from the parsed XML, conditions, orders
 and catalog, and they don't rule out a panic.
 
-**No manual is written with a fault that's listed under "When a manual is withheld",** and none is
-withheld without one. The gaps above aren't on that list. A warning has to keep some words, and a
-step or an alternative something to say, but what counts as saying something is only tested.
+**A manual is withheld exactly when one of the listed reasons applies.** The gaps and limits above
+are no reason, so the proof doesn't cover a procedure whose steps hold only notes or warnings, or a
+citation's tagged wordings. A warning has to keep some words, and a step or an alternative
+something to say, but what counts as saying something is only tested.
 
 **Each manual has the right passages.** A passage is kept exactly when its own condition and all the
 enclosing ones hold, unless it's an emptied list or section, or inside one. The passages keep the
@@ -199,8 +203,9 @@ it saves are the same as without the catalog.
   hold or name an id or place a cell, the count in a `morerows` or a `rowspan`, and Roman numerals.
 - Finding typed step numbers and the words around them is only tested. So is the column that a cell
   ends up in, and that only with `colspan`.
-- Apart from each order's line, the text of both reports is only tested. That includes the reasons,
-  the spare warnings, their order, and that the check's conditions are short and read back as meant.
+- Apart from each order's line, the text of both reports is only tested. That includes the reasons
+  and the spare warnings, that the check and a run print the same ones, and that the check's
+  conditions are short and read back as they're meant.
 - It's proved that orders have different numbers, but only tested that they get different files.
 - That no manual is half written, and that runs take turns, is tested with simulated crashes, power
   cuts, failing disks and two runs at once.
