@@ -1,10 +1,9 @@
-// Finds the step numbers that are printed as they're typed, so that a writer can make links of
-// them.
+// Finds the step numbers that are printed as they're typed, for the report to point out.
 import unicode
 import ./book { Book, Remark }
 import ./mentions { Mention, is_link_to_step }
 import ./references { Reference }
-import ./scanning { trailing_letters, letters_in, numbers_in }
+import ./scanning { letters_in, numbers_in, trailing_letters }
 
 const signs_before_number = ascii_set("#(")
 
